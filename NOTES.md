@@ -1,0 +1,37 @@
+# Notes
+
+## Open questions about the spec
+
+- **Does a photo count before its picture is handed in?** The spec counts confirmed matches in
+  placed photos, so it does. A placed photo whose picture hasn't come is flagged, for staff to chase.
+- **What may an editor do?** The spec names an adviser and editors, and doesn't divide the work.
+  Here editors review and place photos, and the adviser also keeps the roster, spreads and staff.
+- **Does a name that nobody has confirmed move a photo up the queue?** Yes, if it clearly points to
+  one missing student. Otherwise a new offer would start at the bottom. It never adds to a count.
+
+## Rules that must always hold
+
+Who may see and do what:
+
+- A family needs no account. They can read the school's name and how to hand in a picture, and can
+  offer a photo. They can't read or change any offer afterward, even their own.
+- The public form never suggests a name, and nothing that it answers depends on who attends.
+- Only yearbook staff can read offers or the roster. Nobody joins the staff without an invitation.
+- An editor can match names, and can place, move, take back and drop photos.
+- Only an adviser can change the roster, the spreads, the public form or the staff, or delete offers.
+- Nobody can rewrite what a family typed.
+
+Counting:
+
+- A student's count includes only confirmed matches in placed photos, once per photo.
+- A suggestion is never a match until someone on the staff confirms it.
+- A student is missing if their count is 0.
+- A photo that would bring in more missing students is ahead of one that would bring in fewer.
+
+Placing:
+
+- A spread never holds more photos than it has slots, and a photo is on one spread at most.
+- If two editors reach for a spread's last slot, one gets it, and the other's photo stays in the
+  queue.
+- Before a photo is dropped or taken back, a match is undone or a spread is cut, the person sees who
+  would lose their only appearance. If that list has changed since they saw it, nothing is done.
