@@ -1,0 +1,26 @@
+// Reads the names that a family types. The form shows them the same list that the server saves.
+import unicode
+
+pub const max_names = 40
+pub const max_name_length = 60
+
+// Names may be on separate lines, or have commas, semicolons, "and" or "&" between them.
+pub fn split(typed: Str) -> List<Text> {
+  var lines = Text(typed)
+  for separator in [",", ";", "&", " and "] { lines = lines.replace(separator, "\n") }
+  lines.lines().map(line => Text(unicode.trim(line))).filter(name => not name.is_empty())
+}
+
+pub fn are_acceptable(typed: Str) -> Bool {
+  if typed.size > 10_000 { return false }
+  names = split(typed)
+  1 <= names.size <= max_names and names.all(name => name.char_count() <= max_name_length)
+}
+
+expect split("Liz Park, Mo and  Andy\r\n\n Rosalind; Bo & Cy,")
+  == ["Liz Park", "Mo", "Andy", "Rosalind", "Bo", "Cy"]
+
+expect split("Ana, Bo, and Cy") == ["Ana", "Bo", "Cy"]
+expect not are_acceptable(" , \n")
+expect are_acceptable("Bo,".repeat(40)) and not are_acceptable("Bo,".repeat(41))
+expect are_acceptable("é".repeat(60)) and not are_acceptable("é".repeat(61))

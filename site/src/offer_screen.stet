@@ -1,0 +1,104 @@
+// The public form. It shows families only what they have typed, so it can't suggest a name.
+import icons { Icon }
+import ../../share/typed_names
+import ../../src/families { NewOffer }
+import ./layout { Field, Layout }
+
+data Receipt { code: Text, occasion: Text }
+
+view OfferScreen() at "/" in Layout {
+  var receipts: List<Receipt> = []
+
+  <title>"Offer a photo for the yearbook"</title>
+  <main class="public">
+    <Invitation/>
+    <div class="stack">
+      for receipt in @receipts key receipt.code { <ReceiptCard receipt={receipt}/> }
+      <OfferForm is_first={@receipts.is_empty()} on.sent={@receipts.insert(0, value)}/>
+    </div>
+  </main>
+}
+
+view Invitation() {
+  <div class="invitation">
+    <p class="eyebrow">"The yearbook"</p>
+    <h1>"Everyone belongs in the book."</h1>
+    <p class="lead">
+      "Some students only turn up in their portrait. A snapshot on your phone or your fridge could change that."
+    </p>
+    <div class="prints" aria-hidden="true">
+      <span><Icon name={icons.drama}/></span>
+      <span><Icon name={icons.bus}/></span>
+      <span class="wanted">"Your photo"</span>
+    </div>
+    <ol class="steps">
+      <li>
+        <b>"Tell us about the photo."</b> " There's nothing to upload, and no account to make."
+      </li>
+      <li><b>"Hand in the picture,"</b> " with the code that we give you."</li>
+      <li><b>"We find it a page,"</b> " starting with students who aren't in the book yet."</li>
+    </ol>
+    <a class="staff-link" href="/account">"Yearbook staff"</a>
+  </div>
+}
+
+view OfferForm(is_first: Bool, on.sent: Receipt) {
+  var typed = ""
+  live names = typed_names.split(@typed)
+
+  fn send(offer: NewOffer) {
+    code = await Server.families.offer_photo(offer)
+    on.sent(Receipt { code, occasion: offer.occasion })
+  }
+
+  // With autocomplete off, a shared computer doesn't offer the names that the last family typed.
+  <form
+    class="card"
+    autocomplete="off"
+    key={1}
+    on.submit={
+      await send(form)
+      form.reset()
+      @typed = ""
+    }
+  >
+    <h2>
+      if is_first { "Offer a photo" } else { "Offer another photo" }
+    </h2>
+    <Field
+      label="What was the occasion?"
+      name="occasion"
+      placeholder="Such as the fall play, backstage"
+    />
+    <div>
+      <label>
+        "Who is in it?"
+        <textarea name="names" rows="3" spellcheck="false" on.input={@typed = value}></textarea>
+      </label>
+      <small class="muted">
+        "Put a comma or a new line between names. Nicknames and guesses at spelling are fine."
+      </small>
+      <ul class="chips" aria-label="The names that you've typed">
+        for i, name in @names key i { <li class="chip">{name}</li> }
+      </ul>
+    </div>
+    <div class="pair">
+      <Field label="Your name" name="sender"/>
+      <Field label="Email or phone (optional)" name="contact"/>
+    </div>
+    <button class="primary">"Offer this photo"</button>
+    <small class="muted">
+      <Icon name={icons.lock}/>" Only the yearbook staff can read what you send."
+    </small>
+  </form>
+}
+
+view ReceiptCard(receipt: Receipt) {
+  <div class="card receipt" role="status" tabindex="-1" autofocus>
+    <div>
+      <h2>"Thank you!"</h2>
+      <p>"Hand in “{receipt.occasion}” with this code."</p>
+    </div>
+    <strong class="receipt-code">{receipt.code}</strong>
+  </div>
+}

@@ -1,0 +1,63 @@
+// All that someone can do without signing in. Nothing here can look inside an offer or the roster.
+import calls
+import server/backend { After, Request, Tx, User }
+import server/private_rows { Private }
+import server/rate
+import ../share/typed_names
+import ./rows { Contact, Occasion, Offer, PersonName }
+import ./state { State, yearbook_staff }
+
+pub type TypedNames = Text
+  where typed_names.are_acceptable(it),
+    "Type from 1 to 40 names, with a comma or a new line after each."
+
+pub data NewOffer { occasion: Occasion, names: TypedNames, sender: PersonName, contact: Contact }
+
+// This is generous, since the families at an open evening all share the school's address.
+const offers_per_address = rate.Rate { name: "offers", n: 100, per: 1h }
+
+// Returns the code for the family to write on the picture.
+export mutation offer_photo(
+  _user: User?,
+  request: Request,
+  offer: NewOffer,
+) -> After<NewOffer, Text> by anyone {
+  if not rate.spend(offers_per_address, "{request.source()}", 1) {
+    fail calls.forbidden(
+      "A lot of photos have come from your network. Please try again in an hour."
+    )
+  }
+
+  After(offer)
+}
+
+NewOffer is backend.Change {
+  fn save(self, _user: User?, edit db: State, edit tx: Tx) -> Text {
+    offer = Offer {
+      occasion: @occasion,
+      names: typed_names.split(@names),
+      sender: @sender,
+      contact: @contact,
+      sent_at: tx.now,
+    }
+
+    add_offer(edit db, offer)
+  }
+}
+
+// Saves an offer under a code that no other has, and returns that.
+pub fn add_offer(edit db: State, take offer: Offer) -> Text {
+  var code = random_code()
+  while db.offers.has(code) { code = random_code() }
+  db.offers.insert(code, Private(yearbook_staff, offer))
+  code
+}
+
+// A code such as "KT-482". A running number would tell families how many offers there are. The
+// letters leave out vowels and those that look like digits.
+fn random_code() -> Text {
+  letters = "CDFHJKMNPRTVWX"
+  first = Char(letters[Random.below(letters.size)])
+  second = Char(letters[Random.below(letters.size)])
+  "{first}{second}-{100 + Random.below(900)}"
+}

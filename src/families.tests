@@ -1,0 +1,47 @@
+import test_tabs { css, open_tab }
+import server/scenarios { anonymous }
+import ./main { play }
+
+pub fn new_offer(occasion: Occasion, names: TypedNames) -> NewOffer {
+  NewOffer { occasion, names, sender: "Pat Lee", contact: "555-0100" }
+}
+
+test "a family offers two photos, and gets a code for each" with scenarios, test_tabs {
+  play(() => {
+    tab = open_tab("/")
+    for occasion in ["Field day", "The bake sale"] {
+      tab.type("What was the occasion?", occasion)
+      tab.type("Who is in it?", "Liz, Mo and Bo")
+      tab.type("Your name", "Pat Lee")
+      expect tab.texts(css(".chip")) == ["Liz", "Mo", "Bo"]
+      tab.click("Offer this photo")
+      expect tab.is_visible("Hand in “{occasion}” with this code.")
+      expect tab.value("Who is in it?") == "" and tab.count(css(".chip")) == 0
+    }
+
+    codes = tab.texts(css(".receipt-code"))
+    expect codes.size == 2 and codes[0] != codes[1] and codes[0].size == 6
+  })
+}
+
+test "a mistake is explained, and what was typed stays" with scenarios, test_tabs {
+  play(() => {
+    tab = open_tab("/")
+    tab.type("What was the occasion?", "Field day")
+    tab.type("Who is in it?", " , ")
+    tab.click("Offer this photo")
+    expect tab.is_visible("Type from 1 to 40 names, with a comma or a new line after each.")
+    expect tab.is_visible("Enter a name of up to 100 characters.")
+    expect tab.value("What was the occasion?") == "Field day"
+  })
+}
+
+test "one address can send 100 offers in an hour" with scenarios {
+  play(() => {
+    offering = Server.families.offer_photo(new_offer("Field day", "Bo"))
+    for _ in 0..100 { _ = anonymous().send(offering) }
+    expect anonymous().send(offering) fails e and e.message.contains("try again in an hour")
+    scenarios.wait(70m)
+    _ = anonymous().send(offering)
+  })
+}
