@@ -23,14 +23,14 @@ pub const store_options: saved_state.Options = saved_state.Options {
   members: members.Options {
     token_transport: :cookie,
     names: :confirmed_emails,
-    top_role: Role.admin.rank(),  // This lets one admin remove another who has left.
+    top_role: Role.adviser.rank(),  // This lets one adviser remove another who has left.
   },
 }
 
 pub State is saved_state.Stored {
   keeps_members = true
   keeps_jobs = true
-  staff_role = Role.staff.rank()
+  staff_role = Role.editor.rank()
 
   // This runs after every change. If a rule is broken, nothing is saved.
   fn rules(before: State, after: State, edit tx: saved_state.Tx) {
@@ -38,8 +38,8 @@ pub State is saved_state.Stored {
 
     only_own_name = names.all_changes(before.names, (member_id, _, _) => member_id == tx.user_id)
     tx.guard_rule(
-      "only staff can set someone else's name",
-      only_own_name or tx.role >= Role.staff.rank(),
+      "only an adviser can set someone else's name",
+      only_own_name or tx.role >= Role.adviser.rank(),
     )
 
     offers_stand = offers.all_old_rows(before.offers, _ => false)
