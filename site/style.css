@@ -15,6 +15,7 @@
 body { background: var(--paper) }
 
 .pair { display: grid; grid-template-columns: repeat(auto-fit, minmax(11rem, 1fr)); gap: 1rem }
+.apart { margin-inline-end: auto }
 .chips { display: flex; flex-wrap: wrap; gap: .25rem; margin: 0; padding: 0; list-style: none }
 .chip { padding: .05rem .5rem; border: 1px solid transparent; border-radius: 1rem; background: var(--muted); font-size: .85rem }
 

@@ -4,6 +4,7 @@ import server/two_worlds
 import ./account { as_adviser }
 import ./main { play }
 import ./people { invited }
+import ./roster
 
 // The staff all work on the same book, so this is about roles. It finds each export by itself, and
 // the lists below say what a role may use, so a new export is expected to refuse them.
@@ -19,13 +20,14 @@ const closed_to_outsiders = """
 
 const closed_to_editors = """
   /_calls/* except /_calls/families/* /_calls/reset/* /_calls/account/* /_calls/session
-  /_calls/sign_out
+  /_calls/sign_out /_calls/roster/list
   """
 
 fn set_up_users(name: Str) -> Customer {
   adviser = as_adviser()
   ((editor, _), (leaver, leaver_id)) = (invited(name), invited("left-{name}"))
   adviser.send(Server.people.set_disabled(leaver_id, true))
+  _ = adviser.send(Server.roster.add("{name}, Okafor, 7"))
   Customer {
     people: [adviser, copy editor],
     refused: [

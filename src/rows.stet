@@ -17,3 +17,14 @@ pub data Offer {
   contact: Contact,
   sent_at: Moment,
 }
+
+pub type NamePart = Text
+  where not it.is_blank() and it.char_count() <= 50, "Enter a name of up to 50 characters."
+
+pub type Nickname = Text where it.char_count() <= 50, "Keep this to 50 characters."
+pub type Grade = Int where 0 <= it <= 12, "Enter a grade from 1 to 12, or 0 for kindergarten."
+
+// `goes_by` is empty unless the school knows them by another name.
+pub data Student { first: NamePart, last: NamePart, grade: Grade, goes_by: Nickname = "" }
+
+pub fn Student.name(self) -> Text { "{@first} {@last}" }

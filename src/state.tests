@@ -33,3 +33,9 @@ test "nobody rewrites what a family typed" {
   expect is_allowed("", current => current.offers.put("B", offer_of("Bo")))
   expect not is_allowed("ann", each(0, 1, 5), current => current.offers.put("A", offer_of("Bo")))
 }
+
+test "only an adviser changes the roster" {
+  bo = Private(yearbook_staff, Student { first: "Bo", last: "Li", grade: 6 })
+  expect is_allowed("ann", 5, current => current.students.put("bo", bo))
+  expect not is_allowed("ed", each(0, 1), current => current.students.put("bo", bo))
+}

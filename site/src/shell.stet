@@ -17,6 +17,7 @@ pub view Shell(children: view()) in Layout {
     <header>
       <a class="brand" href="/account"><Icon name={icons.book_open}/>"Who's Missing"</a>
       <nav>
+        <a href="/roster" aria-current={current("roster")}><Icon name={icons.users}/>"Roster"</a>
         if @me.is_adviser {
           <a href="/staff" aria-current={current("staff")}><Icon name={icons.id_card}/>"Staff"</a>
         }

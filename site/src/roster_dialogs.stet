@@ -1,0 +1,91 @@
+// The adviser's forms for the roster.
+import calls
+import editing { Draft }
+import widgets/dialog
+import widgets/toasts
+import ../../src/roster { Added, Enrolled }
+import ./layout { Field }
+
+pub view AddStudents(on.close) {
+  <dialog.Dialog aria-label="Add students" on.close={on.close()}>
+    <form
+      data-never-store=""
+      on.submit={
+        toasts.show(summary(await Server.roster.add(form)), kind: :success)
+        on.close()
+      }
+    >
+      <h2>"Add students"</h2>
+      <p class="muted">
+        "Give each a line with their first name, last name, grade, and any name that they go by. You can paste those columns from a spreadsheet."
+      </p>
+      <div>
+        <textarea
+          name="lines"
+          aria-label="Students"
+          rows="8"
+          placeholder="Ada, Okafor, 7\nWei, Zhang, 8, Vivian"
+          autofocus
+        ></textarea>
+      </div>
+      <footer>
+        <button type="button" on.click={on.close()}>"Cancel"</button>
+        <button class="primary">"Add to the roster"</button>
+      </footer>
+    </form>
+  </dialog.Dialog>
+}
+
+fn summary(outcome: Added) -> Text {
+  added = "Added {outcome.added.with_noun("student", "students")}."
+  if outcome.repeated == 0 {
+    added
+  } else {
+    "{added} Skipped {outcome.repeated} already on the roster."
+  }
+}
+
+pub view EditStudent(entry: Enrolled, on.close) {
+  var draft = Draft.of(entry.student)
+  live decision = calls.deciding_on(entry)
+
+  fn remove() {
+    question = "Take {entry.student.first} {entry.student.last} off the roster?"
+    detail = "Any names that were matched to them go back to being unmatched."
+    if await dialog.confirm(
+      question,
+      detail: detail,
+      accept: "Take them off",
+      is_destructive: true,
+    ) {
+      await Server.roster.remove(@decision.seen)
+    }
+  }
+
+  <dialog.Dialog aria-label="Edit a student" on.close={on.close()}>
+    <form
+      edits={edit @draft}
+      key={entry.id}
+      data-never-store=""
+      on.submit={
+        await Server.roster.update(entry.id, form)
+        on.close()
+      }
+    >
+      <h2>"Edit a student"</h2>
+      <div class="pair">
+        <Field label="First name" value={edit @draft.first} autofocus/>
+        <Field label="Last name" value={edit @draft.last}/>
+        <Field label="Goes by" value={edit @draft.goes_by}/>
+        <Field label="Grade" inputmode="numeric" value={edit @draft.grade}/>
+      </div>
+      <footer>
+        <button type="button" class="ghost danger apart" on.click={await remove()}>
+          "Left the school"
+        </button>
+        <button type="button" on.click={on.close()}>"Cancel"</button>
+        <button class="primary">"Save"</button>
+      </footer>
+    </form>
+  </dialog.Dialog>
+}

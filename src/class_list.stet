@@ -1,0 +1,56 @@
+// Reads a list of students that the adviser has typed, or pasted from a spreadsheet.
+import calls
+import csv
+import unicode
+import ./rows { Grade, NamePart, Nickname, Student }
+
+// Each line has a first name, a last name, a grade, and perhaps a nickname. One bad line refuses
+// the whole list, since a student who was left out would never show up as missing.
+pub fn read(text: Str) -> List<Student> {
+  var students = List<Student>()
+  for index, line in text.lines() {
+    if line.is_blank() { continue }
+    cells = cells_of(line)
+    if students.is_empty() and is_heading(cells) { continue }
+    student = student_from(cells) else fail calls.invalid(
+      "Line {index + 1} should have a first name, a last name and a grade from K to 12, as in “Ada, Okafor, 7”.",
+      field: "lines",
+    )
+
+    students.push(student)
+  }
+
+  students
+}
+
+fn cells_of(line: Str) -> List<Text> {
+  rows = csv.rows(line, if line.has('\t') { '\t' } else { ',' }) catch _ { return [] }
+  rows.flat_map(row => row.map(cell => Text(unicode.trim(cell))))
+}
+
+fn is_heading(cells: [Text]) -> Bool {
+  cells.get(2) is some(cell) and cell.lower_ascii().starts_with("grade")
+}
+
+fn student_from(cells: [Text]) -> Student? {
+  if not (3 <= cells.size <= 4) { return none }
+  Student {
+    first: try NamePart.of(cells[0]),
+    last: try NamePart.of(cells[1]),
+    grade: if cells[2] is "K" | "k" { 0 } else { try Grade.of(try cells[2].to_int()) },
+    goes_by: try Nickname.of(cells.get(3) else ""),
+  }
+}
+
+test "a list may have a heading, blank lines, tabs, quotes and nicknames" {
+  expect read("First,Last,Grade\n\nAda, Okafor, 7\r\nJo\tKing, Jr.\tK\tJJ\nAl,\"Ng, III\",12,") == [
+    Student { first: "Ada", last: "Okafor", grade: 7 },
+    Student { first: "Jo", last: "King, Jr.", grade: 0, goes_by: "JJ" },
+    Student { first: "Al", last: "Ng, III", grade: 12 },
+  ]
+}
+
+test "a bad line is refused by its number" {
+  bad = each("Bo Li 7", "Bo, Li, 13", "Bo, , 7", "Bo, Li, 7, B, extra", "Bo, \"Li, 7")
+  expect read("Ada, Okafor, 7\n\n{bad}") fails e and e.message.starts_with("Line 3 ")
+}

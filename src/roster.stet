@@ -1,0 +1,56 @@
+// The students who attend the school. All of the staff read the roster, and the adviser keeps it.
+import calls { Edit, Seen }
+import server/backend { Staff, Tx }
+import server/private_rows { Private }
+import ./access
+import ./class_list
+import ./rows { Grade, NamePart, Nickname, Student }
+import ./state { State, yearbook_staff }
+
+pub data Details { first: NamePart, last: NamePart, grade: Grade, goes_by: Nickname }
+pub data Enrolled { key id: Text, student: Details }
+
+pub fn Details.new(student: Student) -> Details {
+  Student { first, last, grade, goes_by } = student
+  Details { first, last, grade, goes_by }
+}
+
+export query list(staff: Staff, db: State) -> List<Enrolled> {
+  access.students(db, staff).map((id, student) => Enrolled { id, student: Details(student) })
+}
+
+// `repeated` counts the lines that were skipped, since that student was on the roster already.
+pub data Added { added: Int, repeated: Int }
+
+export mutation add(staff: Staff, edit db: State, edit tx: Tx, lines: Text) -> Added {
+  access.check_adviser(staff)
+  listed = class_list.read(lines)
+  if listed.is_empty() {
+    fail calls.invalid("Enter at least one student.", field: "lines")
+  }
+
+  var known = Set.of(access.students(db, staff).values()), added = 0
+  for student in listed {
+    if not known.add(student) { continue }
+    db.students.insert(tx.new_id(), Private(yearbook_staff, student))
+    added += 1
+  }
+
+  Added { added, repeated: listed.size - added }
+}
+
+export mutation update(staff: Staff, edit db: State, id: Text, change: Edit<Details>) -> Details {
+  access.check_adviser(staff)
+  Details { first, last, grade, goes_by } = change.over(Details(access.student(db, staff, id)))
+  student = Student { first, last, grade, goes_by }
+  db.students.put(id, Private(yearbook_staff, student))
+  Details(student)
+}
+
+// For a student who has left the school.
+export mutation remove(staff: Staff, edit db: State, seen: Seen<Enrolled>) {
+  access.check_adviser(staff)
+  id = seen.value.id
+  seen.check_unchanged(Enrolled { id, student: Details(access.student(db, staff, id)) })
+  db.students.remove(id)
+}
