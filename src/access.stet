@@ -3,7 +3,7 @@ import calls
 import server/backend { Staff }
 import server/private_rows { Private }
 import ./roles { Role }
-import ./rows { Student }
+import ./rows { Review, Spread, Student }
 import ./state { State }
 
 pub fn is_adviser(staff: Staff) -> Bool { staff.role >= Role.adviser.rank() }
@@ -32,4 +32,13 @@ pub fn students(db: State, staff: Staff) -> Map<Text, Student> {
 pub fn student(db: State, staff: Staff, id: Str) -> Student {
   stored = db.students.get(id) else fail calls.not_found("That student is no longer on the roster.")
   open(staff, stored)
+}
+
+pub fn spread(db: State, _staff: Staff, id: Str) -> Spread {
+  db.spreads.get(id) else fail calls.not_found("That spread has been cut.")
+}
+
+pub fn review(db: State, _staff: Staff, code: Str) -> Review {
+  if not db.offers.has(code) { fail calls.not_found("That offer has been deleted.") }
+  db.reviews.get(code) else Review {}
 }

@@ -5,6 +5,7 @@ import ./account { as_adviser }
 import ./main { play }
 import ./people { invited }
 import ./roster
+import ./spreads { added_spread }
 
 // The staff all work on the same book, so this is about roles. It finds each export by itself, and
 // the lists below say what a role may use, so a new export is expected to refuse them.
@@ -20,7 +21,7 @@ const closed_to_outsiders = """
 
 const closed_to_editors = """
   /_calls/* except /_calls/families/* /_calls/reset/* /_calls/account/* /_calls/session
-  /_calls/sign_out /_calls/roster/list
+  /_calls/sign_out /_calls/roster/list /_calls/spreads/list /_calls/placing/*
   """
 
 fn set_up_users(name: Str) -> Customer {
@@ -28,6 +29,7 @@ fn set_up_users(name: Str) -> Customer {
   ((editor, _), (leaver, leaver_id)) = (invited(name), invited("left-{name}"))
   adviser.send(Server.people.set_disabled(leaver_id, true))
   _ = adviser.send(Server.roster.add("{name}, Okafor, 7"))
+  _ = added_spread(name, if name == "avocet" { 2 } else { 4 }, slots: 3)
   Customer {
     people: [adviser, copy editor],
     refused: [

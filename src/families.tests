@@ -6,6 +6,11 @@ pub fn new_offer(occasion: Occasion, names: TypedNames) -> NewOffer {
   NewOffer { occasion, names, sender: "Pat Lee", contact: "555-0100" }
 }
 
+// Offers a photo as a visitor, and returns its code.
+pub fn offered(occasion: Occasion, names: TypedNames) -> Text {
+  anonymous().send(Server.families.offer_photo(new_offer(occasion, names)))
+}
+
 test "a family offers two photos, and gets a code for each" with scenarios, test_tabs {
   play(() => {
     tab = open_tab("/")

@@ -5,8 +5,10 @@ import ./account
 import ./account_mail
 import ./families
 import ./people
+import ./placing
 import ./reset
 import ./roster
+import ./spreads
 import ./state { database }
 
 // To keep one user from filling the server, add `calls_per_tenant` (`stet doc OVERLOAD`).
@@ -21,8 +23,10 @@ pub fn add(edit router: backend.Router) {
   account.add_routes(edit router)
   families.add_routes(edit router)
   people.add_routes(edit router)
+  placing.add_routes(edit router)
   reset.add_routes(edit router)
   roster.add_routes(edit router)
+  spreads.add_routes(edit router)
   backend.add_sign_out(edit router, database)
   router.background(() => account_mail.send_links(database))
 }

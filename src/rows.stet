@@ -28,3 +28,19 @@ pub type Grade = Int where 0 <= it <= 12, "Enter a grade from 1 to 12, or 0 for 
 pub data Student { first: NamePart, last: NamePart, grade: Grade, goes_by: Nickname = "" }
 
 pub fn Student.name(self) -> Text { "{@first} {@last}" }
+
+pub type Title = Text
+  where not it.is_blank() and it.char_count() <= 60, "Enter a title of up to 60 characters."
+
+pub type LeftPage = Int
+  where 2 <= it <= 998 and it % 2 == 0, "A spread starts on an even page, from 2 to 998."
+
+pub type Slots = Int where 1 <= it <= 12, "A spread has from 1 to 12 slots."
+
+pub data Spread { title: Title, page: LeftPage, slots: Slots }
+
+// Where a photo is. A spread is given by its id.
+pub type Place = queue | spread(Text) | dropped
+
+// What the staff have done with an offer. One that they haven't touched has these defaults.
+pub data Review { place: Place = :queue, is_handed_in: Bool = false }

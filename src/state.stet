@@ -4,15 +4,36 @@ import server/private_rows { Private }
 import server/saved_state
 import server/store
 import ./roles { Role }
-import ./rows { Offer, PersonName, Student }
+import ./rows { Offer, PersonName, Review, Spread, Student }
 
 // The owner of every private row.
 pub const yearbook_staff = "staff"
 
+pub data SpreadIndexes { page: store.Index<Int> }
+
+pub SpreadIndexes is store.Indexes<Text, Spread> {
+  fn add_keys(edit self, _id: Text, spread: Spread) { @page.add_unique(spread.page) }
+}
+
+pub data ReviewIndexes { spread: store.Index<Text> }
+
+pub ReviewIndexes is store.Indexes<Text, Review> {
+  fn add_keys(edit self, _code: Text, review: Review) {
+    if review.place is :spread(id) { @spread.add(id) }
+  }
+}
+
+// Offers and their reviews are kept by the photo's code, and the rest by an id.
 pub type State {
-  pub names: store.Table<Text, PersonName> = store.Table(),           // The staff's, by account id.
-  pub offers: store.Table<Text, Private<Offer>> = store.Table(),      // By the photo's code.
-  pub students: store.Table<Text, Private<Student>> = store.Table(),  // By id.
+  pub names: store.Table<Text, PersonName> = store.Table(),  // These are the staff's.
+  pub offers: store.Table<Text, Private<Offer>> = store.Table(),
+  pub students: store.Table<Text, Private<Student>> = store.Table(),
+  pub spreads: store.Table<Text, Spread, store.InMemory, SpreadIndexes> = store.Table(),
+  pub reviews: store.Table<Text, Review, store.InMemory, ReviewIndexes> = store.Table(),
+}
+
+pub fn State.photos_on(self, spread_id: Str) -> Int {
+  @reviews.count_by(it => it.spread, spread_id)
 }
 
 pub State is store.Tables
@@ -35,7 +56,8 @@ pub State is saved_state.Stored {
 
   // This runs after every change. If a rule is broken, nothing is saved.
   fn rules(before: State, after: State, edit tx: saved_state.Tx) {
-    State { names, offers, students } = after
+    State { names, offers, students, spreads, reviews } = after
+    is_staff = tx.role >= Role.editor.rank()
     is_adviser = tx.role >= Role.adviser.rank()
 
     only_own_name = names.all_changes(before.names, (member_id, _, _) => member_id == tx.user_id)
@@ -48,5 +70,38 @@ pub State is saved_state.Stored {
     same_roster = students.all_changes(before.students, (_, _, _) => false)
     kept_roster = tx.keeps_rule("only an adviser changes the roster", is_adviser or same_roster)
     proved require kept_roster
+
+    same_spreads = spreads.all_changes(before.spreads, (_, _, _) => false)
+    kept_spreads = tx.keeps_rule("only an adviser changes the spreads", is_adviser or same_spreads)
+    proved require kept_spreads
+
+    same_reviews = reviews.all_changes(before.reviews, (_, _, _) => false)
+    kept_reviews = tx.keeps_rule("only staff review photos", is_staff or same_reviews)
+    proved require kept_reviews
+  }
+
+  // These are true of all the rows. They run after every change, and when a new release starts.
+  fn invariants(before: State, after: State, edit checks: saved_state.Checks) {
+    State { spreads, reviews, .. } = after
+
+    // A spread could overflow by gaining a photo or by losing a slot, so this takes two rules.
+    has_slot = reviews.all_new_values(
+      before.reviews,
+      review => review.place,
+      place => {
+        :spread(id) = place else return true
+        spreads.get(id) is some(spread) and after.photos_on(id) <= spread.slots
+      },
+    )
+
+    kept_has_slot = checks.keeps_rule("a photo is only placed in a free slot", has_slot)
+    proved require kept_has_slot
+
+    keeps_slots = spreads.all_changes(before.spreads, (id, _, spread) => {
+      after.photos_on(id) <= (spread?.slots else 0)
+    })
+
+    kept_slots = checks.keeps_rule("a spread keeps a slot for each of its photos", keeps_slots)
+    proved require kept_slots
   }
 }

@@ -13,10 +13,16 @@ fn offer_of(name: Str) -> Private<Offer> {
   Private(yearbook_staff, offer)
 }
 
-// Returns whether the rules let `user_id` make this edit, starting from a State with one offer.
+// Returns whether the rules let `user_id` make this edit, starting from a State with one offer and
+// a full spread.
 fn is_allowed(user_id: Str, role: Int = 0, make_edit: fn(edit State)) -> Bool {
   var before = State {}
   before.offers.insert("A", offer_of("Liz"))
+  before.spreads.insert("clubs", Spread { title: "Clubs", page: 2, slots: 2 })
+  for code in ["X", "Y"] {
+    before.reviews.insert(code, Review { place: :spread("clubs") })
+  }
+
   var after = copy before, tx = saved_state.fake_tx(user_id, Moment.epoch(), role)
   make_edit(edit after)
   saved_state.run_rules(before, after, edit tx)
@@ -38,4 +44,24 @@ test "only an adviser changes the roster" {
   bo = Private(yearbook_staff, Student { first: "Bo", last: "Li", grade: 6 })
   expect is_allowed("ann", 5, current => current.students.put("bo", bo))
   expect not is_allowed("ed", each(0, 1), current => current.students.put("bo", bo))
+}
+
+test "only an adviser changes the spreads" {
+  band = Spread { title: "Band", page: 4, slots: 1 }
+  expect is_allowed("ann", 5, current => current.spreads.put("band", band))
+  expect not is_allowed("ed", each(0, 1), current => current.spreads.put("band", band))
+}
+
+test "only staff review photos" {
+  dropped = Review { place: :dropped }
+  expect is_allowed("ed", 1, current => current.reviews.put("A", dropped))
+  expect not is_allowed("", current => current.reviews.put("A", dropped))
+}
+
+test "a spread never holds more photos than it has slots" {
+  placed = Review { place: :spread(each("clubs", "no such spread")) }
+  expect not is_allowed("ann", 5, current => current.reviews.put("A", placed))
+  smaller = Spread { title: "Clubs", page: 2, slots: 1 }
+  expect not is_allowed("ann", 5, current => current.spreads.put("clubs", smaller))
+  expect not is_allowed("ann", 5, current => current.spreads.remove("clubs"))
 }
