@@ -2,8 +2,9 @@
 import calls
 import server/backend { Staff }
 import server/private_rows { Private }
+import ./book { Book, Mention, Photo }
 import ./roles { Role }
-import ./rows { Review, Spread, Student }
+import ./rows { Offer, Review, Spread, Student }
 import ./state { State }
 
 pub fn is_adviser(staff: Staff) -> Bool { staff.role >= Role.adviser.rank() }
@@ -41,4 +42,35 @@ pub fn spread(db: State, _staff: Staff, id: Str) -> Spread {
 pub fn review(db: State, _staff: Staff, code: Str) -> Review {
   if not db.offers.has(code) { fail calls.not_found("That offer has been deleted.") }
   db.reviews.get(code) else Review {}
+}
+
+pub fn photo(db: State, staff: Staff, code: Str) -> Photo {
+  stored = db.offers.get(code) else fail calls.not_found("That offer has been deleted.")
+  offer = open(staff, stored)
+  Photo { code, offer, review: review(db, staff, code), mentions: mentions(db, code, offer) }
+}
+
+// The family's names come first. A match at any later position is a student whom the staff added.
+fn mentions(db: State, code: Str, offer: Offer) -> List<Mention> {
+  var found = List<Mention>()
+  for position, typed in offer.names {
+    found.push(Mention { position, typed, matched: db.matches.get((code, position)) })
+  }
+
+  for row in db.matches.all().under(code) {
+    (_, position) = row.key()
+    if position >= offer.names.size {
+      found.push(Mention { position, typed: none, matched: row.value() })
+    }
+  }
+
+  found
+}
+
+pub fn book(db: State, staff: Staff) -> Book {
+  Book {
+    students: students(db, staff),
+    spreads: db.spreads.all().to_map(),
+    photos: db.offers.all().keys().map(code => photo(db, staff, code)),
+  }
 }

@@ -21,7 +21,7 @@ const closed_to_outsiders = """
 
 const closed_to_editors = """
   /_calls/* except /_calls/families/* /_calls/reset/* /_calls/account/* /_calls/session
-  /_calls/sign_out /_calls/roster/list /_calls/spreads/list /_calls/placing/*
+  /_calls/sign_out /_calls/roster/list /_calls/spreads/list /_calls/placing/* /_calls/matching/*
   """
 
 fn set_up_users(name: Str) -> Customer {

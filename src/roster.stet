@@ -4,6 +4,7 @@ import server/backend { Staff, Tx }
 import server/private_rows { Private }
 import ./access
 import ./class_list
+import ./counting
 import ./rows { Grade, NamePart, Nickname, Student }
 import ./state { State, yearbook_staff }
 
@@ -15,8 +16,15 @@ pub fn Details.new(student: Student) -> Details {
   Details { first, last, grade, goes_by }
 }
 
-export query list(staff: Staff, db: State) -> List<Enrolled> {
-  access.students(db, staff).map((id, student) => Enrolled { id, student: Details(student) })
+pub data Listed { entry: Enrolled, count: Int }
+
+export query list(staff: Staff, db: State) -> List<Listed> {
+  book = access.book(db, staff)
+  counts = counting.appearances(book.photos)
+  book.students.map((id, student) => Listed {
+    entry: Enrolled { id, student: Details(student) },
+    count: counts.get(id) else 0,
+  })
 }
 
 // `repeated` counts the lines that were skipped, since that student was on the roster already.
@@ -52,5 +60,6 @@ export mutation remove(staff: Staff, edit db: State, seen: Seen<Enrolled>) {
   access.check_adviser(staff)
   id = seen.value.id
   seen.check_unchanged(Enrolled { id, student: Details(access.student(db, staff, id)) })
+  for key in db.matches.all_with_key(it => it.student, id).keys() { db.matches.remove(key) }
   db.students.remove(id)
 }

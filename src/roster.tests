@@ -5,7 +5,7 @@ import ./main { play }
 import ./people { invited }
 
 pub fn enrolled(staff: TestClient, first: Str) -> Enrolled {
-  everyone = staff.send(Server.roster.list())
+  everyone = staff.send(Server.roster.list()).map(it => it.entry)
   everyone.first_where(it => it.student.first == first) else panic("not on the roster")
 }
 

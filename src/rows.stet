@@ -44,3 +44,6 @@ pub type Place = queue | spread(Text) | dropped
 
 // What the staff have done with an offer. One that they haven't touched has these defaults.
 pub data Review { place: Place = :queue, is_handed_in: Bool = false }
+
+// What someone on the staff has confirmed that a name means. A student is given by their id.
+pub type Match = student(Text) | not_a_student

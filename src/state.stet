@@ -4,7 +4,7 @@ import server/private_rows { Private }
 import server/saved_state
 import server/store
 import ./roles { Role }
-import ./rows { Offer, PersonName, Review, Spread, Student }
+import ./rows { Match, Offer, PersonName, Review, Spread, Student }
 
 // The owner of every private row.
 pub const yearbook_staff = "staff"
@@ -23,6 +23,14 @@ pub ReviewIndexes is store.Indexes<Text, Review> {
   }
 }
 
+pub data MatchIndexes { student: store.Index<Text> }
+
+pub MatchIndexes is store.Indexes<(Text, Int), Match> {
+  fn add_keys(edit self, _key: (Text, Int), matched: Match) {
+    if matched is :student(id) { @student.add(id) }
+  }
+}
+
 // Offers and their reviews are kept by the photo's code, and the rest by an id.
 pub type State {
   pub names: store.Table<Text, PersonName> = store.Table(),  // These are the staff's.
@@ -30,6 +38,9 @@ pub type State {
   pub students: store.Table<Text, Private<Student>> = store.Table(),
   pub spreads: store.Table<Text, Spread, store.InMemory, SpreadIndexes> = store.Table(),
   pub reviews: store.Table<Text, Review, store.InMemory, ReviewIndexes> = store.Table(),
+
+  // The key is the photo's code and the name's position. A suggestion is never saved.
+  pub matches: store.Table<(Text, Int), Match, store.InMemory, MatchIndexes> = store.Table(),
 }
 
 pub fn State.photos_on(self, spread_id: Str) -> Int {
@@ -56,7 +67,7 @@ pub State is saved_state.Stored {
 
   // This runs after every change. If a rule is broken, nothing is saved.
   fn rules(before: State, after: State, edit tx: saved_state.Tx) {
-    State { names, offers, students, spreads, reviews } = after
+    State { names, offers, students, spreads, reviews, matches } = after
     is_staff = tx.role >= Role.editor.rank()
     is_adviser = tx.role >= Role.adviser.rank()
 
@@ -76,13 +87,15 @@ pub State is saved_state.Stored {
     proved require kept_spreads
 
     same_reviews = reviews.all_changes(before.reviews, (_, _, _) => false)
-    kept_reviews = tx.keeps_rule("only staff review photos", is_staff or same_reviews)
+      and matches.all_changes(before.matches, (_, _, _) => false)
+    kept_reviews =
+      tx.keeps_rule("only staff match names and place photos", is_staff or same_reviews)
     proved require kept_reviews
   }
 
   // These are true of all the rows. They run after every change, and when a new release starts.
   fn invariants(before: State, after: State, edit checks: saved_state.Checks) {
-    State { spreads, reviews, .. } = after
+    State { students, spreads, reviews, matches, .. } = after
 
     // A spread could overflow by gaining a photo or by losing a slot, so this takes two rules.
     has_slot = reviews.all_new_values(
@@ -103,5 +116,20 @@ pub State is saved_state.Stored {
 
     kept_slots = checks.keeps_rule("a spread keeps a slot for each of its photos", keeps_slots)
     proved require kept_slots
+
+    is_enrolled = matches.all_new_values(
+      before.matches,
+      matched => matched,
+      matched => {
+        :student(id) = matched else return true
+        students.has(id)
+      },
+    )
+
+    none_left = students.all_changes(before.students, (id, _, student) => {
+      student is not none or matches.count_by(it => it.student, id) == 0
+    })
+
+    checks.guard_rule("a match is to a student on the roster", is_enrolled and none_left)
   }
 }

@@ -13,11 +13,18 @@ fn offer_of(name: Str) -> Private<Offer> {
   Private(yearbook_staff, offer)
 }
 
-// Returns whether the rules let `user_id` make this edit, starting from a State with one offer and
-// a full spread.
+// Returns whether the rules let `user_id` make this edit, starting from a State with a matched
+// offer and a full spread.
 fn is_allowed(user_id: Str, role: Int = 0, make_edit: fn(edit State)) -> Bool {
   var before = State {}
   before.offers.insert("A", offer_of("Liz"))
+  before.students.insert("liz", Private(yearbook_staff, Student {
+    first: "Liz",
+    last: "Ng",
+    grade: 6,
+  }))
+
+  before.matches.insert(("A", 0), :student("liz"))
   before.spreads.insert("clubs", Spread { title: "Clubs", page: 2, slots: 2 })
   for code in ["X", "Y"] {
     before.reviews.insert(code, Review { place: :spread("clubs") })
@@ -52,10 +59,12 @@ test "only an adviser changes the spreads" {
   expect not is_allowed("ed", each(0, 1), current => current.spreads.put("band", band))
 }
 
-test "only staff review photos" {
+test "only staff match names and place photos" {
   dropped = Review { place: :dropped }
   expect is_allowed("ed", 1, current => current.reviews.put("A", dropped))
   expect not is_allowed("", current => current.reviews.put("A", dropped))
+  expect is_allowed("ed", 1, current => current.matches.put(("A", 0), :not_a_student))
+  expect not is_allowed("", current => current.matches.put(("A", 0), :not_a_student))
 }
 
 test "a spread never holds more photos than it has slots" {
@@ -64,4 +73,9 @@ test "a spread never holds more photos than it has slots" {
   smaller = Spread { title: "Clubs", page: 2, slots: 1 }
   expect not is_allowed("ann", 5, current => current.spreads.put("clubs", smaller))
   expect not is_allowed("ann", 5, current => current.spreads.remove("clubs"))
+}
+
+test "a match is to a student on the roster" {
+  expect not is_allowed("ann", 5, current => current.matches.put(("A", 0), :student("nobody")))
+  expect not is_allowed("ann", 5, current => current.students.remove("liz"))
 }

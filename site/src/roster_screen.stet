@@ -4,21 +4,22 @@ import icons { Icon }
 import extra/data_table
 import ../../share/words
 import ../../src/account
-import ../../src/roster { Enrolled }
+import ../../src/roster { Listed }
 import ./roster_dialogs { AddStudents, EditStudent }
 import ./shell { Shell }
 
-data Line { id: Text, first: Text, last: Text, goes_by: Text, grade: Int }
+data Line { id: Text, first: Text, last: Text, goes_by: Text, grade: Int, count: Int }
 Line is fields.Fields
 
-fn line_for(entry: Enrolled) -> Line {
-  student = entry.student
+fn line_for(listed: Listed) -> Line {
+  student = listed.entry.student
   Line {
-    id: entry.id,
+    id: listed.entry.id,
     first: student.first,
     last: student.last,
     goes_by: student.goes_by,
     grade: student.grade,
+    count: listed.count,
   }
 }
 
@@ -40,19 +41,20 @@ view RosterScreen() at "/roster" in Shell {
     </header>
     <RosterTable students={@students} may_edit={@me.is_adviser} on.edit={@edited_id = value}/>
     if @is_adding { <AddStudents on.close={@is_adding = false}/> }
-    if @students.first_where(entry => entry.id == @edited_id) is some(entry) {
+    if @students.map(it => it.entry).first_where(entry => entry.id == @edited_id) is some(entry) {
       <EditStudent entry={entry} key={entry.id} on.close={@edited_id = none}/>
     }
   </main>
 }
 
-view RosterTable(students: [Enrolled], may_edit: Bool, on.edit: Text) {
-  live grades = Set.of(students.map(entry => entry.student.grade)).keys().sorted()
+view RosterTable(students: [Listed], may_edit: Bool, on.edit: Text) {
+  live grades = Set.of(students.map(it => it.entry.student.grade)).keys().sorted()
   live grade_options =
     @grades.map(it => data_table.FilterOption { value: "{it}", label: words.grade(it) })
   live columns = [
     data_table.column("last", "Student", also_shows: ["first", "goes_by"]),
     data_table.column("grade", "Grade", options: @grade_options),
+    data_table.column("count", "Appearances"),
     data_table.actions_column("Edit"),
   ]
   live table =

@@ -1,0 +1,39 @@
+// Confirming who is in a photo.
+import calls
+import server/backend { Staff }
+import ./access
+import ./rows { Match }
+import ./state { State }
+
+// Says who the name at `position` is, or with none, that it isn't a student's. This never replaces
+// a match, since that could cost a student their only appearance with no warning.
+export mutation confirm(
+  staff: Staff,
+  edit db: State,
+  code: Text,
+  position: Int,
+  student_id: Text?,
+) {
+  photo = access.photo(db, staff, code)
+  if not (0 <= position < photo.offer.names.size) { fail calls.not_found("There's no such name.") }
+
+  chosen: Match = if student_id is some(id) { :student(id) } else { :not_a_student }
+  if student_id is some(id) { _ = access.student(db, staff, id) }
+  if db.matches.get((code, position)) is some(earlier) and earlier != chosen {
+    typed = photo.offer.names[position]
+    fail calls.invalid("“{typed}” has just been matched differently. Undo that match to change it.")
+  }
+
+  db.matches.put((code, position), chosen)
+}
+
+// Adds a student who is in the picture, but whom the family didn't name.
+export mutation add_student(staff: Staff, edit db: State, code: Text, student_id: Text) {
+  (photo, student) = (access.photo(db, staff, code), access.student(db, staff, student_id))
+  if photo.students().has(student_id) {
+    fail calls.invalid("{student.name()} is already in this photo.")
+  }
+
+  position = (photo.mentions.last()?.position else 0) + 1
+  db.matches.put((code, position), :student(student_id))
+}
