@@ -1,0 +1,158 @@
+// Guesses which student a typed name means. Only staff see a guess, and it counts for nothing until
+// one of them confirms it.
+import ./book { Book }
+import ./likeness { Likeness, Word, words_of }
+import ./nicknames
+
+// `partial` is for a student who fits only some of the words that were typed.
+pub type Reason = same | nickname | spelling | matched_before | partial
+
+// A guess is `best` if it fits the whole name, and no other fits better. Several can tie.
+pub data Guess { student_id: Text, reason: Reason, is_best: Bool }
+
+const max_guesses = 3
+
+// These are the words that people put around a name.
+const filler =
+  Set.of(words_of("my our the her his son daughter friend left right middle front back on in"))
+
+// The students, by position, who have a word in their first name or nickname, or their last name.
+data Entry { word: Word, given: List<Int> = [], family: List<Int> = [] }
+
+// How well one typed word fits one student.
+data Hit { likeness: Likeness, is_given: Bool }
+
+// How well a whole typed name fits one student.
+data Fit { student: Int, points: Int, reason: Reason }
+
+pub type Guesser {
+  ids: List<Text> = [],
+  initials: List<(Text, Text)> = [],
+  entries: Map<Text, Entry> = Map(),
+  confirmed: Map<List<Text>, Set<Int>> = Map(),  // Who each name has meant in other photos.
+  hits: Map<Text, Map<Int, Hit>> = Map(),  // This remembers each word that has been looked up.
+}
+
+pub fn Guesser.new(book: Book) -> Guesser {
+  var guesser = Guesser {}, positions = Map<Text, Int>()
+  for id, student in book.students {
+    positions[id] = guesser.ids.size
+    guesser.enroll(id, words_of("{student.first} {student.goes_by}"), words_of(student.last))
+  }
+
+  for photo in book.photos {
+    for mention in photo.mentions {
+      (some(typed), some(:student(id))) = (mention.typed, mention.matched) else continue
+      _ = guesser.confirmed.get_or_insert(words_of(typed), Set()).add(positions[id])
+    }
+  }
+
+  guesser
+}
+
+fn Guesser.enroll(edit self, id: Str, given: [Text], family: [Text]) {
+  for word in given {
+    @entries.get_or_insert(word, Entry { word: Word(word) }).given.push(@ids.size)
+  }
+
+  for word in family {
+    @entries.get_or_insert(word, Entry { word: Word(word) }).family.push(@ids.size)
+  }
+
+  @initials.push((Text(given.first() else ""), Text(family.first() else "")))
+  @ids.push(id)
+}
+
+// Returns the likeliest students first. Any who tie for best are all there.
+pub fn Guesser.guesses(edit self, typed: Str) -> List<Guess> {
+  var fits = @fits(typed)
+  fits.sort_by(fit => (fit.reason is :partial, -fit.points))
+  top = fits.first()?.points else 0
+  var found = List<Guess>()
+  for fit in fits {
+    is_best = fit.points == top and fit.reason is not :partial
+    if found.size >= max_guesses and not is_best { break }
+
+    // Once a student fits the whole name, those who share just a part of it are noise.
+    if fit.reason is :partial and found.any(guess => guess.is_best) { break }
+    found.push(Guess { student_id: @ids[fit.student], reason: fit.reason, is_best })
+  }
+
+  found
+}
+
+fn Guesser.fits(edit self, typed: Str) -> List<Fit> {
+  all_words = words_of(typed)
+  var words = all_words.filter(word => not filler.has(word))
+  if words.is_empty() { words = copy all_words }
+  words.truncate(4)
+
+  var fits = Map<Int, Fit>()
+  for word in words { @look_up(word) }
+  for word in words {
+    for student, _ in @hits[word] { fits[student] = @fit(student, words) }
+  }
+
+  // An earlier match is worth a nickname. So it teaches "Bubba", but doesn't settle "Maya".
+  for student in @confirmed.get(all_words) else Set() {
+    if fits.get(student) is some(fit) and fit.reason is not :partial { continue }
+    fits[student] = Fit {
+      student,
+      points: Likeness.nickname.points * words.size,
+      reason: :matched_before,
+    }
+  }
+
+  fits.values()
+}
+
+fn Guesser.look_up(edit self, typed: Str) {
+  if @hits.has(typed) { return }
+  var hits = Map<Int, Hit>()
+  (word, full_names) = (Word(typed), nicknames.full_names(typed))
+  for _, entry in @entries {
+    found = likeness.compare(word, full_names, entry.word) else continue
+    for student in entry.given {
+      keep_closer(edit hits, student, Hit { likeness: found, is_given: true })
+    }
+
+    if found is :nickname | :shortened { continue }
+    for student in entry.family {
+      keep_closer(edit hits, student, Hit { likeness: found, is_given: false })
+    }
+  }
+
+  @hits[typed] = hits
+}
+
+fn keep_closer(edit hits: Map<Int, Hit>, student: Int, hit: Hit) {
+  if hit.likeness.points > (hits.get(student)?.likeness.points else 0) { hits[student] = hit }
+}
+
+fn Guesser.fit(self, student: Int, words: [Text]) -> Fit {
+  var points = 0, reason = Reason.same
+  (first, last) = @initials[student]
+  for position, word in words {
+    if @hits[word].get(student) is some(hit) {
+      // A name usually starts with the first name, so "Jordan" is likelier that than a last name.
+      points += hit.likeness.points + (if hit.is_given == (position == 0) { 1 } else { 0 })
+      reason = weaker(reason, reason_for(hit.likeness))
+    } else if (if position == 0 { first } else { last }).starts_with(word) {
+      points += 6  // This is an initial, or the start of a last name.
+    } else {
+      reason = :partial
+    }
+  }
+
+  Fit { student, points, reason }
+}
+
+fn weaker(first: Reason, second: Reason) -> Reason {
+  if Int(first) > Int(second) { first } else { second }
+}
+
+table reason_for(likeness: Likeness) -> Reason {
+  :same                            => :same
+  :nickname or :shortened          => :nickname
+  :misspelled or :badly_misspelled => :spelling
+}

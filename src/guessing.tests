@@ -1,0 +1,51 @@
+import ./book { book_of, photo_of }
+
+const roster = """
+  Elizabeth, Park, 7
+  Daniel, Park, 6
+  Maya, Chen, 6
+  Maya, Rodríguez, 8
+  Wei, Zhang, 8, Vivian
+  Caitlin, O'Neil, 7
+  Jordan, Diaz-Reed, 7
+  Tess, Jordan, 6
+  Samuel, Ito, 6
+  Samantha, Wu, 8
+  """
+
+fn guessed(typed: Str) -> List<Guess> {
+  earlier = photo_of("A", :queue, ["Bubba=Daniel Park", "Maya=Maya Chen"])
+  var guesser = Guesser(book_of(roster, [earlier]))
+  guesser.guesses(typed)
+}
+
+fn best(typed: Str) -> List<(Text, Reason)> {
+  guessed(typed).filter(it => it.is_best).map(it => (it.student_id, it.reason))
+}
+
+expect best("elizabeth PARK") == [("Elizabeth Park", :same)]
+expect best("Liz Park") == [("Elizabeth Park", :nickname)]
+expect best("my daughter Lizzie (left)") == [("Elizabeth Park", :nickname)]
+expect best("Dan P.") == [("Daniel Park", :nickname)]
+expect best("Vivian Zhang") == [("Wei Zhang", :same)]
+expect best("Kaitlyn Oneill") == [("Caitlin O'Neil", :spelling)]
+expect best("Maya R") == [("Maya Rodríguez", :same)]
+expect best("Maya Rodriquez") == [("Maya Rodríguez", :spelling)]
+expect best("Jordan") == [("Jordan Diaz-Reed", :same)]
+expect best("Jordan Reed") == [("Jordan Diaz-Reed", :same)]
+expect best("bubba") == [("Daniel Park", :matched_before)]
+
+test "a name that fits two students equally is a tie, even if it has been matched before" {
+  expect best("Maya") == [("Maya Chen", :same), ("Maya Rodríguez", :same)]
+  expect best("Sam") == [("Samuel Ito", :nickname), ("Samantha Wu", :nickname)]
+}
+
+test "a shared last name is offered, but is never the best guess" {
+  expect guessed("Coach Park").map(it => it.student_id) == ["Elizabeth Park", "Daniel Park"]
+  expect best(each("Coach Park", "Maya Smith", "Maya M")).is_empty()
+  expect guessed(each("Grandma", "?", "M")).is_empty()
+}
+
+test "no text that a family can type breaks the guessing" (typed: Text) {
+  expect guessed(typed).size <= 10
+}
