@@ -1,11 +1,14 @@
+import calls { Edit }
 import server/access_test { Customer }
-import server/scenarios { anonymous }
+import server/scenarios { TestClient, anonymous }
 import server/two_worlds
 import ./account { as_adviser }
+import ./families { new_offer, offered }
 import ./main { play }
 import ./people { invited }
 import ./roster
 import ./spreads { added_spread }
+import ./reset
 
 // The staff all work on the same book, so this is about roles. It finds each export by itself, and
 // the lists below say what a role may use, so a new export is expected to refuse them.
@@ -22,6 +25,7 @@ const closed_to_outsiders = """
 const closed_to_editors = """
   /_calls/* except /_calls/families/* /_calls/reset/* /_calls/account/* /_calls/session
   /_calls/sign_out /_calls/roster/list /_calls/spreads/list /_calls/placing/* /_calls/matching/*
+  /_calls/photos/*
   """
 
 fn set_up_users(name: Str) -> Customer {
@@ -30,6 +34,7 @@ fn set_up_users(name: Str) -> Customer {
   adviser.send(Server.people.set_disabled(leaver_id, true))
   _ = adviser.send(Server.roster.add("{name}, Okafor, 7"))
   _ = added_spread(name, if name == "avocet" { 2 } else { 4 }, slots: 3)
+  _ = offered("The fall play", name)
   Customer {
     people: [adviser, copy editor],
     refused: [
@@ -52,5 +57,47 @@ test "only an adviser can tell what an editor's email address is" with scenarios
       () => adviser.post_call(Server.people.invite("Ann", "ann@example.com", :editor)),
       () => adviser.post_call(Server.people.invite("Ann", "amy@example.com", :editor)),
     )
+
+    for outsider in [bo, anonymous()] { try_the_other_forms(outsider) }
   })
+}
+
+test "a family can't tell whether a name is on the roster" with scenarios {
+  set_time_limit(5m)
+  two_worlds.run(play, worlds => {
+    adviser = as_adviser()
+    _ = worlds.secretly(
+      owner: adviser,
+      outsiders: [anonymous()],
+      () => adviser.post_call(Server.roster.add("Elizabeth, Park, 7")),
+    )
+
+    _ = offered("Field day", "Elizabeth Park, Liz, Elizabeth Prak")
+    try_the_other_forms(anonymous())
+  })
+}
+
+test "a family can't tell that another has offered a photo" with scenarios {
+  set_time_limit(5m)
+  two_worlds.run(play, worlds => {
+    _ = worlds.secretly(
+      owner: as_adviser(),
+      outsiders: [anonymous()],
+      () => anonymous().post_call(Server.families.offer_photo(new_offer("Field day", "Liz"))),
+    )
+
+    _ = offered("Field day", "Liz")
+    try_the_other_forms(anonymous())
+  })
+}
+
+// two_worlds can't make up arguments for these by itself.
+fn try_the_other_forms(outsider: TestClient) {
+  student = roster.Details { first: "Elizabeth", last: "Park", grade: 7, goes_by: "" }
+  plan = spreads.Plan { title: "Clubs", page: 2, slots: 3 }
+  _ = outsider.post_call(Server.reset.set_password("a-code", "a-password"))
+  _ = outsider.post_call(Server.roster.add("Elizabeth, Park, 7"))
+  _ = outsider.post_call(Server.roster.update("1", Edit.of(student, student)))
+  _ = outsider.post_call(Server.spreads.add(plan))
+  _ = outsider.post_call(Server.spreads.update("1", Edit.of(plan, plan)))
 }

@@ -6,6 +6,7 @@ import ./account_mail
 import ./families
 import ./matching
 import ./people
+import ./photos
 import ./placing
 import ./reset
 import ./roster
@@ -25,6 +26,7 @@ pub fn add(edit router: backend.Router) {
   families.add_routes(edit router)
   matching.add_routes(edit router)
   people.add_routes(edit router)
+  photos.add_routes(edit router)
   placing.add_routes(edit router)
   reset.add_routes(edit router)
   roster.add_routes(edit router)
