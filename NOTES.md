@@ -35,3 +35,13 @@ Placing:
   queue.
 - Before a photo is dropped or taken back, a match is undone or a spread is cut, the person sees who
   would lose their only appearance. If that list has changed since they saw it, nothing is done.
+
+## Other rules that a user would notice
+
+- One network address can send 100 offers an hour, which everyone at that address shares.
+- A cut spread's photos go back to the queue. A photo keeps its matches wherever it goes.
+- A match is never replaced. It's undone first, which brings the warning above.
+- A spread can't be given fewer slots than it has photos, and no two spreads share their pages.
+- In the queue, a tie goes to a photo that's some student's only chance, then to one with a doubtful
+  name that may be a missing student's, and then to the older offer.
+- A class list with one bad line is refused whole. A line that repeats a student exactly is skipped.

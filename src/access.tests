@@ -1,4 +1,4 @@
-import calls { Edit }
+import calls { Edit, Seen }
 import server/access_test { Customer }
 import server/scenarios { TestClient, anonymous }
 import server/two_worlds
@@ -9,6 +9,9 @@ import ./people { invited }
 import ./roster
 import ./spreads { added_spread }
 import ./reset
+import ./matching
+import ./placing
+import ./removing
 
 // The staff all work on the same book, so this is about roles. It finds each export by itself, and
 // the lists below say what a role may use, so a new export is expected to refuse them.
@@ -25,7 +28,7 @@ const closed_to_outsiders = """
 const closed_to_editors = """
   /_calls/* except /_calls/families/* /_calls/reset/* /_calls/account/* /_calls/session
   /_calls/sign_out /_calls/roster/list /_calls/spreads/list /_calls/placing/* /_calls/matching/*
-  /_calls/photos/*
+  /_calls/photos/* /_calls/removing/*
   """
 
 fn set_up_users(name: Str) -> Customer {
@@ -33,8 +36,10 @@ fn set_up_users(name: Str) -> Customer {
   ((editor, _), (leaver, leaver_id)) = (invited(name), invited("left-{name}"))
   adviser.send(Server.people.set_disabled(leaver_id, true))
   _ = adviser.send(Server.roster.add("{name}, Okafor, 7"))
-  _ = added_spread(name, if name == "avocet" { 2 } else { 4 }, slots: 3)
-  _ = offered("The fall play", name)
+  spread = added_spread(name, if name == "avocet" { 2 } else { 4 }, slots: 3)
+  code = offered("The fall play", "{name}, Coach")
+  adviser.send(Server.matching.confirm(code, 1, none))
+  adviser.send(Server.placing.place(code, none, spread))
   Customer {
     people: [adviser, copy editor],
     refused: [
@@ -86,6 +91,8 @@ test "a family can't tell that another has offered a photo" with scenarios {
       () => anonymous().post_call(Server.families.offer_photo(new_offer("Field day", "Liz"))),
     )
 
+    // The scene's families share an address, and so they share its hourly limit on offers too.
+    scenarios.wait(70m)
     _ = offered("Field day", "Liz")
     try_the_other_forms(anonymous())
   })
@@ -96,6 +103,8 @@ fn try_the_other_forms(outsider: TestClient) {
   student = roster.Details { first: "Elizabeth", last: "Park", grade: 7, goes_by: "" }
   plan = spreads.Plan { title: "Clubs", page: 2, slots: 3 }
   _ = outsider.post_call(Server.reset.set_password("a-code", "a-password"))
+  nothing = Seen.of(removing.Warning { lost: [], unplaced: [] })
+  _ = outsider.post_call(Server.removing.remove(:drop("XX-100"), nothing))
   _ = outsider.post_call(Server.roster.add("Elizabeth, Park, 7"))
   _ = outsider.post_call(Server.roster.update("1", Edit.of(student, student)))
   _ = outsider.post_call(Server.spreads.add(plan))

@@ -24,3 +24,7 @@ pub fn Photo.students(self) -> Set<Text> {
 
   found
 }
+
+pub fn Book.placed_codes(self) -> List<Text> {
+  @photos.filter(photo => photo.is_placed()).map(photo => photo.code)
+}

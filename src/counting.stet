@@ -24,3 +24,15 @@ pub fn appearances(photos: [Photo]) -> Map<Text, Int> {
 
   counts
 }
+
+// Returns the ids of the students who are in the book `before` some change, and not `after` it.
+pub fn who_is_lost(before: [Photo], after: [Photo]) -> List<Text> {
+  claim every id: Text {
+    result.has(id)
+      == (before.any(photo => appears_in(photo, id))
+        and not after.any(photo => appears_in(photo, id)))
+  }
+
+  remaining = appearances(after)
+  appearances(before).keys().filter(id => not remaining.has(id))
+}

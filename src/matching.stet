@@ -17,7 +17,7 @@ export mutation confirm(
   photo = access.photo(db, staff, code)
   if not (0 <= position < photo.offer.names.size) { fail calls.not_found("There's no such name.") }
 
-  chosen: Match = if student_id is some(id) { :student(id) } else { :not_a_student }
+  chosen = Match.of(student_id)
   if student_id is some(id) { _ = access.student(db, staff, id) }
   if db.matches.get((code, position)) is some(earlier) and earlier != chosen {
     typed = photo.offer.names[position]

@@ -8,6 +8,7 @@ import ./matching
 import ./people
 import ./photos
 import ./placing
+import ./removing
 import ./reset
 import ./roster
 import ./spreads
@@ -28,6 +29,7 @@ pub fn add(edit router: backend.Router) {
   people.add_routes(edit router)
   photos.add_routes(edit router)
   placing.add_routes(edit router)
+  removing.add_routes(edit router)
   reset.add_routes(edit router)
   roster.add_routes(edit router)
   spreads.add_routes(edit router)

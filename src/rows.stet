@@ -47,3 +47,7 @@ pub data Review { place: Place = :queue, is_handed_in: Bool = false }
 
 // What someone on the staff has confirmed that a name means. A student is given by their id.
 pub type Match = student(Text) | not_a_student
+
+pub fn Match.of(student_id: Text?) -> Match {
+  if student_id is some(id) { :student(id) } else { :not_a_student }
+}

@@ -1,0 +1,108 @@
+import tasks
+import server/scenarios { TestClient }
+import ./account { as_adviser }
+import ./families { offered }
+import ./main { play }
+import ./matching { confirm_as, counts }
+import ./people { invited }
+import ./photos { occasions_in }
+import ./placing
+import ./roster { enrolled }
+import ./spreads { added_spread }
+
+// Offers a photo of these students, confirms each of them, and places it. Returns its code.
+pub fn placed(occasion: Str, first_names: [Text], spread_id: Str) -> Text {
+  (adviser, code) = (as_adviser(), offered(occasion, first_names.join(",")))
+  for position, first in first_names { confirm_as(adviser, code, position, first) }
+  adviser.send(Server.placing.place(code, none, spread_id))
+  code
+}
+
+// Ada is in both of the photos on Clubs, and Bo in just one. Cy is on Clubs and on Sports.
+pub data SmallBook { clubs: Text, sports: Text, chess: Text, choir: Text, relay: Text }
+
+pub fn small_book() -> SmallBook {
+  _ = as_adviser().send(Server.roster.add("Ada, Okafor, 7\nBo, Li, 6\nCy, Moss, 6\nDi, Wu, 8"))
+  (clubs, sports) = (added_spread("Clubs", 2, slots: 3), added_spread("Sports", 4, slots: 2))
+  chess = placed("Chess", ["Ada", "Bo", "Cy"], clubs)
+  choir = placed("Choir", ["Ada", "Ada"], clubs)
+  SmallBook { chess, choir, relay: placed("Relay", ["Cy"], sports), clubs, sports }
+}
+
+fn who_would_lose(staff: TestClient, removal: Removal) -> List<Text> {
+  staff.send(Server.removing.warning(removal)).lost.map(student => student.name)
+}
+
+pub fn remove_as_warned(staff: TestClient, removal: Removal) {
+  staff.send(Server.removing.remove(removal, Seen.of(staff.send(Server.removing.warning(removal)))))
+}
+
+test "a warning names just those who would lose their only appearance, and changes nothing"
+    with scenarios {
+  play(() => {
+    (book, adviser) = (small_book(), as_adviser())
+    (ada, bo) = (enrolled(adviser, "Ada").id, enrolled(adviser, "Bo").id)
+    expect who_would_lose(adviser, :drop(book.chess)) == ["Bo Li"]
+    expect who_would_lose(adviser, :take_back(book.chess)) == ["Bo Li"]
+    expect who_would_lose(adviser, :drop(book.choir)).is_empty()
+    expect who_would_lose(adviser, :unmatch(book.chess, 1, bo)) == ["Bo Li"]
+    expect who_would_lose(adviser, :unmatch(book.chess, 0, ada)).is_empty()
+    expect who_would_lose(adviser, :cut(book.sports)).is_empty()
+    expect who_would_lose(adviser, :cut(book.clubs)) == ["Ada Okafor", "Bo Li"]
+    expect counts(adviser) == [("Ada", 2), ("Bo", 1), ("Cy", 2), ("Di", 0)]
+  })
+}
+
+test "only the adviser cuts a spread, and its photos go back to the queue" with scenarios {
+  play(() => {
+    (book, adviser, (editor, _)) = (small_book(), as_adviser(), invited("ed"))
+    seen = Seen.of(adviser.send(Server.removing.warning(:cut(book.clubs))))
+    expect editor.send(Server.removing.remove(:cut(book.clubs), seen)) fails e
+      and e.kind is :forbidden
+    adviser.send(Server.removing.remove(:cut(book.clubs), seen))
+    expect counts(adviser) == [("Ada", 0), ("Bo", 0), ("Cy", 1), ("Di", 0)]
+    expect occasions_in(adviser, :queue) == ["Chess", "Choir"]
+    expect editor.send(Server.placing.place(book.chess, none, book.clubs)) fails e
+      and e.message == "That spread has been cut."
+  })
+}
+
+test "two editors who each drop one of a student's two photos can't both go unwarned"
+    with scenarios {
+  play(() => {
+    simulate(only: [], () => {
+      book = small_book()
+      editors = [invited("ed").0, invited("flo").0]
+      removals: List<Removal> = [:drop(book.relay), :drop(book.chess)]
+      seen = removals.map(it => Seen.of(editors[0].send(Server.removing.warning(it))))
+      replies =
+        tasks.map_index(2, i => editors[i].post_call(Server.removing.remove(removals[i], seen[i])))
+      expect replies.count(reply => reply.status() == 200) == 1
+      expect replies.count(reply => reply.contains("The book has changed since you looked")) == 1
+      expect counts(editors[0]).has(("Cy", 1))
+    })
+  })
+}
+
+test "a dropped photo frees its slot, and keeps its matches for when it's restored" with scenarios {
+  play(() => {
+    (book, (editor, _)) = (small_book(), invited("ed"))
+    remove_as_warned(editor, :drop(book.chess))
+    expect counts(editor) == [("Ada", 1), ("Bo", 0), ("Cy", 1), ("Di", 0)]
+    expect remove_as_warned(editor, :take_back(book.chess)) fails e and e.kind is :invalid
+    editor.send(Server.placing.restore(book.chess))
+    editor.send(Server.placing.place(book.chess, none, book.sports))
+    expect counts(editor) == [("Ada", 2), ("Bo", 1), ("Cy", 2), ("Di", 0)]
+  })
+}
+
+test "a match is only undone if it's still the one that was seen" with scenarios {
+  play(() => {
+    (book, adviser) = (small_book(), as_adviser())
+    undoing: Removal = :unmatch(book.chess, 1, enrolled(adviser, "Bo").id)
+    remove_as_warned(adviser, undoing)
+    confirm_as(adviser, book.chess, 1, "Di")
+    expect remove_as_warned(adviser, undoing) fails e and e.message.contains("changed that match")
+    expect counts(adviser) == [("Ada", 2), ("Bo", 0), ("Cy", 2), ("Di", 1)]
+  })
+}
