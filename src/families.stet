@@ -4,8 +4,16 @@ import server/backend { After, Request, Tx, User }
 import server/private_rows { Private }
 import server/rate
 import ../share/typed_names
-import ./rows { Contact, Occasion, Offer, PersonName }
+import ./rows { Contact, Directions, Occasion, Offer, PersonName, School, SchoolName }
 import ./state { State, yearbook_staff }
+
+pub data Notice { name: SchoolName, how_to_hand_in: Directions, is_open: Bool }
+
+pub fn Notice.new(school: School) -> Notice {
+  Notice { name: school.name, how_to_hand_in: school.how_to_hand_in, is_open: school.is_open }
+}
+
+export query notice(db: State) -> Notice by anyone { Notice(db.school) }
 
 pub type TypedNames = Text
   where typed_names.are_acceptable(it),
@@ -33,6 +41,10 @@ export mutation offer_photo(
 
 NewOffer is backend.Change {
   fn save(self, _user: User?, edit db: State, edit tx: Tx) -> Text {
+    if not db.school.is_open {
+      fail calls.forbidden("The yearbook has stopped taking photos, so this one wasn't sent.")
+    }
+
     offer = Offer {
       occasion: @occasion,
       names: typed_names.split(@names),

@@ -11,6 +11,7 @@ import ./placing
 import ./removing
 import ./reset
 import ./roster
+import ./school
 import ./spreads
 import ./state { database }
 
@@ -32,6 +33,7 @@ pub fn add(edit router: backend.Router) {
   removing.add_routes(edit router)
   reset.add_routes(edit router)
   roster.add_routes(edit router)
+  school.add_routes(edit router)
   spreads.add_routes(edit router)
   backend.add_sign_out(edit router, database)
   router.background(() => account_mail.send_links(database))

@@ -51,3 +51,16 @@ pub type Match = student(Text) | not_a_student
 pub fn Match.of(student_id: Text?) -> Match {
   if student_id is some(id) { :student(id) } else { :not_a_student }
 }
+
+pub type SchoolName = Text where it.char_count() <= 80, "Keep the name to 80 characters."
+
+pub type Directions = Text
+  where not it.is_blank() and it.char_count() <= 400, "Say how, in up to 400 characters."
+
+// What the public form says. Anyone can read this.
+pub data School {
+  name: SchoolName = "",
+  how_to_hand_in: Directions =
+    "Write the code on the back of the picture, and leave it at the school office.",
+  is_open: Bool = true,
+}

@@ -4,7 +4,7 @@ import server/private_rows { Private }
 import server/saved_state
 import server/store
 import ./roles { Role }
-import ./rows { Match, Offer, PersonName, Review, Spread, Student }
+import ./rows { Match, Offer, PersonName, Review, School, Spread, Student }
 
 // The owner of every private row.
 pub const yearbook_staff = "staff"
@@ -33,6 +33,7 @@ pub MatchIndexes is store.Indexes<(Text, Int), Match> {
 
 // Offers and their reviews are kept by the photo's code, and the rest by an id.
 pub type State {
+  pub school: School = School {},
   pub names: store.Table<Text, PersonName> = store.Table(),  // These are the staff's.
   pub offers: store.Table<Text, Private<Offer>> = store.Table(),
   pub students: store.Table<Text, Private<Student>> = store.Table(),
@@ -67,16 +68,26 @@ pub State is saved_state.Stored {
 
   // This runs after every change. If a rule is broken, nothing is saved.
   fn rules(before: State, after: State, edit tx: saved_state.Tx) {
-    State { names, offers, students, spreads, reviews, matches } = after
+    State { school, names, offers, students, spreads, reviews, matches } = after
     is_staff = tx.role >= Role.editor.rank()
     is_adviser = tx.role >= Role.adviser.rank()
 
     only_own_name = names.all_changes(before.names, (member_id, _, _) => member_id == tx.user_id)
     tx.guard_rule("only an adviser can set someone else's name", only_own_name or is_adviser)
 
-    offers_stand = offers.all_old_rows(before.offers, _ => false)
-    kept_offers = tx.keeps_rule("nobody rewrites what a family typed", offers_stand)
+    offers_stand = offers.all_changes(before.offers, (_, old_offer, new_offer) => {
+      old_offer is none or (new_offer is none and is_adviser)
+    })
+
+    kept_offers =
+      tx.keeps_rule("nobody rewrites an offer, and only an adviser deletes one", offers_stand)
     proved require kept_offers
+
+    kept_form = tx.keeps_rule(
+      "only an adviser changes the public form",
+      is_adviser or school == before.school,
+    )
+    proved require kept_form
 
     same_roster = students.all_changes(before.students, (_, _, _) => false)
     kept_roster = tx.keeps_rule("only an adviser changes the roster", is_adviser or same_roster)

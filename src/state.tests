@@ -42,7 +42,14 @@ test "only an adviser can set someone else's name" {
   expect is_allowed("bo", Role.adviser.rank(), current => current.names.put("ann", "Ann"))
 }
 
-test "nobody rewrites what a family typed" {
+test "only an adviser changes the public form" {
+  expect is_allowed("ann", 5, current => current.school.is_open = false)
+  expect not is_allowed("ed", each(0, 1), current => current.school.is_open = false)
+}
+
+test "nobody rewrites an offer, and only an adviser deletes one" {
+  expect is_allowed("ann", 5, current => current.offers.remove("A"))
+  expect not is_allowed("ed", each(0, 1), current => current.offers.remove("A"))
   expect is_allowed("", current => current.offers.put("B", offer_of("Bo")))
   expect not is_allowed("ann", each(0, 1, 5), current => current.offers.put("A", offer_of("Bo")))
 }

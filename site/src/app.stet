@@ -7,6 +7,7 @@ import ./account_screen
 import ./offer_screen
 import ./reset_screens
 import ./roster_screen
+import ./settings_screen
 import ./staff_screen
 import ./sign_in { SignInForm }
 

@@ -44,7 +44,7 @@
 .steps li::marker { color: var(--missing); font-weight: 700 }
 
 form.card { padding: 1.75rem; box-shadow: 0 10px 30px #0001 }
-form h2, .receipt h2 { font-size: 1.4rem }
+h2 { font-size: 1.4rem }
 textarea { min-height: 5.5rem }
 .chips { margin-top: .5rem }
 

@@ -1,27 +1,41 @@
 // The public form. It shows families only what they have typed, so it can't suggest a name.
 import icons { Icon }
 import ../../share/typed_names
-import ../../src/families { NewOffer }
+import ../../src/families { NewOffer, Notice }
 import ./layout { Field, Layout }
 
 data Receipt { code: Text, occasion: Text }
 
 view OfferScreen() at "/" in Layout {
+  live notice = await Server.families.notice()
   var receipts: List<Receipt> = []
 
   <title>"Offer a photo for the yearbook"</title>
   <main class="public">
-    <Invitation/>
+    <Invitation notice={@notice}/>
     <div class="stack">
-      for receipt in @receipts key receipt.code { <ReceiptCard receipt={receipt}/> }
-      <OfferForm is_first={@receipts.is_empty()} on.sent={@receipts.insert(0, value)}/>
+      for receipt in @receipts key receipt.code {
+        <ReceiptCard receipt={receipt} directions={@notice.how_to_hand_in}/>
+      }
+      if @notice.is_open {
+        <OfferForm is_first={@receipts.is_empty()} on.sent={@receipts.insert(0, value)}/>
+      } else {
+        <div class="card stack">
+          <h2>"We've stopped taking photos"</h2>
+          <p>
+            "Thank you to every family who sent one. Ask the yearbook adviser if you have another."
+          </p>
+        </div>
+      }
     </div>
   </main>
 }
 
-view Invitation() {
+view Invitation(notice: Notice) {
   <div class="invitation">
-    <p class="eyebrow">"The yearbook"</p>
+    <p class="eyebrow">
+      if notice.name.is_blank() { "The school yearbook" } else { "{notice.name} yearbook" }
+    </p>
     <h1>"Everyone belongs in the book."</h1>
     <p class="lead">
       "Some students only turn up in their portrait. A snapshot on your phone or your fridge could change that."
@@ -35,7 +49,9 @@ view Invitation() {
       <li>
         <b>"Tell us about the photo."</b> " There's nothing to upload, and no account to make."
       </li>
-      <li><b>"Hand in the picture,"</b> " with the code that we give you."</li>
+      <li>
+        <b>"Hand in the picture with the code that we give you."</b> " {notice.how_to_hand_in}"
+      </li>
       <li><b>"We find it a page,"</b> " starting with students who aren't in the book yet."</li>
     </ol>
     <a class="staff-link" href="/account">"Yearbook staff"</a>
@@ -93,11 +109,12 @@ view OfferForm(is_first: Bool, on.sent: Receipt) {
   </form>
 }
 
-view ReceiptCard(receipt: Receipt) {
+view ReceiptCard(receipt: Receipt, directions: Str) {
   <div class="card receipt" role="status" tabindex="-1" autofocus>
     <div>
       <h2>"Thank you!"</h2>
       <p>"Hand in “{receipt.occasion}” with this code."</p>
+      <p class="muted">{directions}</p>
     </div>
     <strong class="receipt-code">{receipt.code}</strong>
   </div>

@@ -20,6 +20,9 @@ pub view Shell(children: view()) in Layout {
         <a href="/roster" aria-current={current("roster")}><Icon name={icons.users}/>"Roster"</a>
         if @me.is_adviser {
           <a href="/staff" aria-current={current("staff")}><Icon name={icons.id_card}/>"Staff"</a>
+          <a href="/settings" aria-current={current("settings")}>
+            <Icon name={icons.settings}/>"Settings"
+          </a>
         }
       </nav>
       <menus.Menu class="ghost end" aria-label="Account menu">

@@ -1,0 +1,58 @@
+// The adviser's settings for the public form, and deleting what's no longer wanted.
+import calls { Edit, Seen }
+import server/backend { Staff }
+import ./access
+import ./families { Notice }
+import ./rows { School }
+import ./state { State }
+
+export mutation update(staff: Staff, edit db: State, change: Edit<Notice>) -> Notice {
+  access.check_adviser(staff)
+  Notice { name, how_to_hand_in, is_open } = change.over(Notice(db.school))
+  db.school = School { name, how_to_hand_in, is_open }
+  Notice(db.school)
+}
+
+// How much there is to delete. `dropped` has the codes of the dropped photos.
+pub data Contents { students: Int, spreads: Int, offers: Int, dropped: List<Text> }
+
+export query contents(staff: Staff, db: State) -> Contents {
+  access.check_adviser(staff)
+  contents_of(db)
+}
+
+fn contents_of(db: State) -> Contents {
+  dropped = db.reviews.all().keys().filter(code => db.reviews.get(code)?.place == some(:dropped))
+  Contents {
+    students: db.students.size(),
+    spreads: db.spreads.size(),
+    offers: db.offers.size(),
+    dropped,
+  }
+}
+
+// Deletes the dropped offers for good, as when they're junk or a family has asked.
+export mutation delete_dropped(staff: Staff, edit db: State, seen: Seen<List<Text>>) {
+  access.check_adviser(staff)
+  dropped = contents_of(db).dropped
+  seen.check_unchanged(dropped)
+  for code in dropped { delete_offer(edit db, code) }
+}
+
+// Empties the book, to be rid of the sample or to begin a new year. The staff's accounts stay.
+export mutation start_over(staff: Staff, edit db: State, seen: Seen<Contents>) {
+  access.check_adviser(staff)
+  seen.check_unchanged(contents_of(db))
+  for code in db.offers.all().keys() { delete_offer(edit db, code) }
+  for id in db.students.all().keys() { db.students.remove(id) }
+  for id in db.spreads.all().keys() {
+    if db.photos_on(id) != 0 { panic("every photo has just been deleted") }
+    db.spreads.remove(id)
+  }
+}
+
+fn delete_offer(edit db: State, code: Str) {
+  for key in db.matches.all().under(code).keys() { db.matches.remove(key) }
+  db.reviews.remove(code)
+  db.offers.remove(code)
+}
