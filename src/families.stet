@@ -5,7 +5,7 @@ import server/private_rows { Private }
 import server/rate
 import ../share/typed_names
 import ./rows { Contact, Directions, Occasion, Offer, PersonName, School, SchoolName }
-import ./state { State, yearbook_staff }
+import ./state { Offers, State, yearbook_staff }
 
 pub data Notice { name: SchoolName, how_to_hand_in: Directions, is_open: Bool }
 
@@ -53,15 +53,15 @@ NewOffer is backend.Change {
       sent_at: tx.now,
     }
 
-    add_offer(edit db, offer)
+    add_offer(edit db.offers, offer)
   }
 }
 
 // Saves an offer under a code that no other has, and returns that.
-pub fn add_offer(edit db: State, take offer: Offer) -> Text {
+pub fn add_offer(edit offers: Offers, take offer: Offer) -> Text {
   var code = random_code()
-  while db.offers.has(code) { code = random_code() }
-  db.offers.insert(code, Private(yearbook_staff, offer))
+  while offers.has(code) { code = random_code() }
+  offers.insert(code, Private(yearbook_staff, offer))
   code
 }
 

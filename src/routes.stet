@@ -11,6 +11,7 @@ import ./placing
 import ./removing
 import ./reset
 import ./roster
+import ./sample
 import ./school
 import ./spreads
 import ./state { database }
@@ -33,6 +34,7 @@ pub fn add(edit router: backend.Router) {
   removing.add_routes(edit router)
   reset.add_routes(edit router)
   roster.add_routes(edit router)
+  sample.add_routes(edit router)
   school.add_routes(edit router)
   spreads.add_routes(edit router)
   backend.add_sign_out(edit router, database)

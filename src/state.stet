@@ -31,17 +31,20 @@ pub MatchIndexes is store.Indexes<(Text, Int), Match> {
   }
 }
 
+pub type Offers = store.Table<Text, Private<Offer>>
+pub type Matches = store.Table<(Text, Int), Match, store.InMemory, MatchIndexes>
+
 // Offers and their reviews are kept by the photo's code, and the rest by an id.
 pub type State {
   pub school: School = School {},
   pub names: store.Table<Text, PersonName> = store.Table(),  // These are the staff's.
-  pub offers: store.Table<Text, Private<Offer>> = store.Table(),
+  pub offers: Offers = store.Table(),
   pub students: store.Table<Text, Private<Student>> = store.Table(),
   pub spreads: store.Table<Text, Spread, store.InMemory, SpreadIndexes> = store.Table(),
   pub reviews: store.Table<Text, Review, store.InMemory, ReviewIndexes> = store.Table(),
 
   // The key is the photo's code and the name's position. A suggestion is never saved.
-  pub matches: store.Table<(Text, Int), Match, store.InMemory, MatchIndexes> = store.Table(),
+  pub matches: Matches = store.Table(),
 }
 
 pub fn State.photos_on(self, spread_id: Str) -> Int {
