@@ -9,15 +9,28 @@
   --missing-tint: light-dark(#fdeee3, #3d2315);
   --covered: light-dark(#1f6b4f, #74d3ab);
   --covered-tint: light-dark(#e3f3ea, #163227);
+  --cursor: light-dark(#e9f0fa, #1d2a3d);
   --paper: light-dark(#faf7f1, #171513);
 }
 
 body { background: var(--paper) }
+h2 { font-family: var(--font-heading) }
+.shell > header { padding-inline: 1rem }
 
 .pair { display: grid; grid-template-columns: repeat(auto-fit, minmax(11rem, 1fr)); gap: 1rem }
 .apart { margin-inline-end: auto }
 .chips { display: flex; flex-wrap: wrap; gap: .25rem; margin: 0; padding: 0; list-style: none }
 .chip { padding: .05rem .5rem; border: 1px solid transparent; border-radius: 1rem; background: var(--muted); font-size: .85rem }
+.chip.missing { background: var(--missing-tint); color: var(--missing); font-weight: 550 }
+.chip.unconfirmed { border: 1px dashed color-mix(in srgb, currentColor 55%, transparent) }
+.chip.unconfirmed:not(.missing) { background: none; color: var(--muted-foreground) }
+.chip.outsider { background: none; color: var(--muted-foreground); text-decoration: line-through }
+.count { padding-inline: .35rem; border-radius: .3rem; background: var(--covered-tint); color: var(--covered); font-size: .75rem; font-weight: 600; white-space: nowrap }
+.count.missing { background: var(--missing-tint); color: var(--missing) }
+
+dialog.picker { width: 28rem; margin-top: 12dvh }
+dialog.picker[open] { display: grid; gap: .75rem }
+dialog.picker [role=listbox] { max-height: 20rem; overflow-y: auto }
 
 .sign-in { width: 100%; max-width: 24rem; margin-inline: auto }
 .signed-out { visibility: hidden }

@@ -1,5 +1,6 @@
 import calls { Seen }
-import server/scenarios { TestClient }
+import test_tabs { BrowserTab, css }
+import server/scenarios { TestClient, becomes_true }
 import ./account { as_adviser }
 import ./families { offered }
 import ./main { play }
@@ -65,5 +66,41 @@ test "a match needs a name that was typed, and a student who is still on the ros
     expect adviser.send(Server.matching.confirm(code, 0, alan.id)) fails e
       and e.message == "That student is no longer on the roster."
     confirm_as(adviser, code, 0, "Alice")
+  })
+}
+
+// ## Through the page
+
+// Returns each row of the chosen photo's panel, as it's read out.
+pub fn names_shown(tab: BrowserTab) -> List<Text> { tab.texts(css(".choices")) }
+
+test "an editor confirms a guess, finds one student, and adds another" with scenarios, test_tabs {
+  play(() => {
+    _ = as_adviser().send(Server.roster.add("Elizabeth, Park, 7\nRobert, Li, 6\nCy, Moss, K"))
+    _ = offered("Chess", "Liz Park, Bubba, Coach Park")
+    tab = invited("ed").0.open_tab("/review")
+    expect tab.texts(css("td .chip")) == ["Liz Park?", "Bubba?", "Coach Park?"]
+    expect tab.texts(css(".gain b")) == ["+1"]
+
+    tab.click("Liz Park is Elizabeth Park")
+    tab.click("Coach Park is not a student")
+    tab.click("Find Bubba")
+    tab.type("Search the roster", "li rob")
+    tab.press("enter")
+    tab.click("Add someone")
+    tab.type("Search the roster", "moss")
+    tab.press("enter")
+    expect tab.texts(css("td .chip")) == ["Elizabeth Park", "Robert Li", "Coach Park", "Cy Moss"]
+    expect tab.texts(css(".gain b")) == ["+3"]
+    expect names_shown(tab) == [
+      "Elizabeth Park gr. 7 missing",
+      "Robert Li gr. 6 missing",
+      "Not a student",
+      "Cy Moss gr. K missing",
+    ]
+
+    // The next family who says Bubba benefits.
+    _ = offered("Choir", "bubba")
+    expect becomes_true(5s, () => tab.texts(css(".gain b")) == ["+3", "+1"])
   })
 }

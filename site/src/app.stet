@@ -6,6 +6,7 @@ import ./layout { Layout }
 import ./account_screen
 import ./offer_screen
 import ./reset_screens
+import ./review/screen
 import ./roster_screen
 import ./settings_screen
 import ./staff_screen

@@ -10,6 +10,7 @@
 }
 
 .invitation { display: grid; gap: 1.1rem; justify-items: start }
+.invitation > * { margin-block: 0 }
 .invitation h1 { font-size: clamp(2rem, 4.5vw, 3.3rem); line-height: 1.05 }
 .eyebrow { color: var(--missing); font-weight: 650; letter-spacing: .08em; text-transform: uppercase; font-size: .85rem }
 .lead { font-size: 1.15rem; color: var(--muted-foreground) }

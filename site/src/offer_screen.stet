@@ -54,7 +54,7 @@ view Invitation(notice: Notice) {
       </li>
       <li><b>"We find it a page,"</b> " starting with students who aren't in the book yet."</li>
     </ol>
-    <a class="staff-link" href="/account">"Yearbook staff"</a>
+    <a class="staff-link" href="/review">"Yearbook staff"</a>
   </div>
 }
 

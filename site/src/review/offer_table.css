@@ -1,0 +1,10 @@
+.offer-table { flex: 0 1 auto; min-height: 0; margin: 0; padding: 0; border: 1px solid var(--border); border-radius: var(--radius); background: var(--card); --background: var(--card); font-size: .875rem }
+.offer-table :global(td) { height: auto; padding-block: .3rem; cursor: pointer }
+.offer-table :global(tr[aria-current]) { --row-background: var(--cursor) }
+.offer-table :global(tr[aria-current] td:first-child) { box-shadow: inset 3px 0 var(--primary) }
+.offer-table :global(:is(td, th):first-child) { padding-inline-start: .9rem }
+.occasion { font-weight: 550 }
+.gain { display: inline-flex; gap: .5rem; align-items: center; color: var(--muted-foreground) }
+.gain b { min-width: 1.9rem; border-radius: .3rem; background: var(--missing); color: var(--card); text-align: center }
+.only-chance { display: inline-flex; gap: .2rem; align-items: center; color: var(--missing) }
+.only-chance :global(svg) { width: .8rem; height: .8rem; fill: currentColor }

@@ -1,0 +1,113 @@
+// The photo that the cursor is on, with a row for each name to confirm.
+import icons { Icon }
+import widgets/relative_time { RelativeTime }
+import ../../../src/guessing { Reason }
+import ../../../src/photos { Name, OfferedPhoto, Suggestion }
+import ../../../src/placing
+import ../name_chips { StudentLabel }
+import ./desk
+
+pub view PhotoPanel(photo: OfferedPhoto, cursor: desk.desk) {
+  <section class="panel" aria-label="The chosen photo" tabindex="-1">
+    <header>
+      <div>
+        <h2>{photo.occasion}</h2>
+        <p class="origin">
+          <code>{photo.code}</code>
+          " from {photo.sender}"
+          if not photo.contact.is_blank() { " ({photo.contact})" }
+          ", "
+          <RelativeTime at={photo.sent_at} is_past={true}/>
+        </p>
+      </div>
+    </header>
+    <ol class="names" id="names">
+      for name in photo.names key (photo.code, name.position) {
+        <NameRow code={photo.code} name={name} cursor={cursor}/>
+      }
+    </ol>
+    <footer>
+      <button class="ghost small" on.click={cursor.ask(:who_else(photo.code))}>
+        <Icon name={icons.user_plus}/>"Add someone"
+      </button>
+      <HandedIn photo={photo}/>
+    </footer>
+  </section>
+}
+
+view HandedIn(photo: OfferedPhoto) {
+  live pending = Server.placing.set_handed_in.pending_for(photo.code)
+
+  <label>
+    <input
+      type="checkbox"
+      checked={@pending?.is_handed_in else photo.is_handed_in}
+      on.change={Server.placing.set_handed_in(photo.code, checked)}
+    />
+    "Picture handed in"
+  </label>
+}
+
+view NameRow(code: Text, name: Name, cursor: desk.desk) {
+  live is_current = cursor.name?.position == name.position
+  live typed = name.typed else ""
+
+  <li
+    id="name-{name.position}"
+    aria-current={if @is_current { "true" }}
+    on.pointerdown={cursor.select_name(name.position)}
+  >
+    <span class="typed">
+      if name.typed is none { <i class="muted">"Added by staff"</i> } else { "“{@typed}”" }
+    </span>
+    <div class="choices">
+      match name.identity {
+        :student(student) => <span class="confirmed">
+          <Icon name={icons.check}/><StudentLabel student={student}/>
+        </span>
+        :not_a_student => <span class="muted">"Not a student"</span>
+        :open(suggestions) => {
+          for suggestion in suggestions key suggestion.student.id {
+            <SuggestionButton
+              suggestion={suggestion}
+              aria-label="{@typed} is {suggestion.student.name}"
+              on.click={cursor.confirm(code, name.position, suggestion.student.id)}
+            />
+          }
+          if suggestions.is_empty() { <span class="muted">"Nobody on the roster is close."</span> }
+        }
+      }
+    </div>
+    if name.identity is :open(_) {
+      <button
+        class="ghost small"
+        aria-label="Find {@typed}"
+        on.click={cursor.ask(:who_is(code, name))}
+      >
+        "Find"
+      </button>
+      <button
+        class="ghost small"
+        aria-label="{@typed} is not a student"
+        on.click={cursor.confirm(code, name.position, none)}
+      >
+        "Not a student"
+      </button>
+    }
+  </li>
+}
+
+table explain(reason: Reason) -> Str {
+  :same           => ""
+  :nickname       => "nickname"
+  :spelling       => "spelling"
+  :matched_before => "matched before"
+  :partial        => "part of the name"
+}
+
+view SuggestionButton(suggestion: Suggestion, ...button) {
+  <button class="small suggestion" class.weak={not suggestion.is_best} ...>
+    <StudentLabel student={suggestion.student}/>
+    if suggestion.reason is not :same { <i class="muted">{explain(suggestion.reason)}</i> }
+  </button>
+}
