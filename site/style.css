@@ -30,6 +30,7 @@ h2 { font-family: var(--font-heading) }
 
 dialog.picker { width: 28rem; margin-top: 12dvh }
 dialog.picker[open] { display: grid; gap: .75rem }
+dialog.picker > * { margin: 0 }
 dialog.picker [role=listbox] { max-height: 20rem; overflow-y: auto }
 
 .sign-in { width: 100%; max-width: 24rem; margin-inline: auto }

@@ -1,9 +1,11 @@
 import tasks
-import server/scenarios { TestClient, kill, start }
+import test_tabs { css }
+import server/scenarios { TestClient, becomes_true, kill, start }
 import ./account { as_adviser }
 import ./families { offered }
 import ./main { play }
 import ./people { invited }
+import ./photos { occasions_in }
 import ./spreads { added_spread }
 
 fn filled(staff: TestClient) -> List<Int> {
@@ -58,5 +60,45 @@ test "a photo is placed once, even if the call is sent again after a crash" with
     start([])
     same_call.send(placing)
     expect filled(adviser) == [1]
+  })
+}
+
+// ## Through the page
+
+test "the editor who loses the last slot is told, and can choose another spread"
+    with scenarios, test_tabs {
+  play(() => {
+    _ = (added_spread("Field day", 2, slots: 1), added_spread("Clubs", 4, slots: 2))
+    _ = (offered("Relay", "Bo"), offered("Tug of war", "Cy"))
+    (ed, flo) = (invited("ed").0.open_tab("/review"), invited("flo").0.open_tab("/review"))
+    flo.click(css("td", text: "Tug of war"))
+    for tab in [ed, flo] { tab.click("Place") }
+    expect flo.texts(css("[role=option]"))
+      == ["Field day pp. 2–3 1 slot left", "Clubs pp. 4–5 2 slots left"]
+    expect flo.is_visible("1 name won't count until confirmed.")
+
+    // Flo chooses first, on a slow connection, and Ed's request overtakes hers.
+    flo.set_network(:late_request(2s))
+    flo.press("enter")
+    ed.press("enter")
+    told = "The last slot on “Field day” has been taken, so this photo stays in the queue."
+    expect becomes_true(10s, () => flo.is_visible(told))
+    expect occasions_in(as_adviser(), :queue) == ["Tug of war"]
+    expect flo.texts(css("[role=option]"))[0] == "Field day pp. 2–3 Full"
+
+    flo.set_network(:ok)
+    flo.press("enter")
+    expect filled(as_adviser()) == [1, 1]
+  })
+}
+
+test "the cursor stays on its photo when someone else places it" with scenarios, test_tabs {
+  play(() => {
+    (spread, relay) = (added_spread("Field day", 2, slots: 1), offered("Relay", "Bo"))
+    _ = offered("Tug of war", "Cy")
+    tab = invited("ed").0.open_tab("/review")
+    as_adviser().send(Server.placing.place(relay, none, spread))
+    expect becomes_true(5s, () => tab.texts(css(".occasion")) == ["Tug of war"])
+    expect tab.texts(css(".panel h2")) == ["Relay"] and tab.is_visible("On Field day")
   })
 }

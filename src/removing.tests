@@ -1,5 +1,6 @@
 import tasks
-import server/scenarios { TestClient }
+import test_tabs { css }
+import server/scenarios { TestClient, becomes_true, wait }
 import ./account { as_adviser }
 import ./families { offered }
 import ./main { play }
@@ -104,5 +105,58 @@ test "a match is only undone if it's still the one that was seen" with scenarios
     confirm_as(adviser, book.chess, 1, "Di")
     expect remove_as_warned(adviser, undoing) fails e and e.message.contains("changed that match")
     expect counts(adviser) == [("Ada", 2), ("Bo", 0), ("Cy", 2), ("Di", 1)]
+  })
+}
+
+// ## Through the page
+
+test "the warning follows another editor's drop, and stops the next press once"
+    with scenarios, test_tabs {
+  play(() => {
+    (book, adviser) = (small_book(), as_adviser())
+    tab = adviser.open_tab("/review?pile=placed&photo={book.chess}")
+    tab.click("Drop")
+    expect tab.texts(css(".losses li")) == ["Bo Li Grade 6"] and tab.is_focused("Keep it")
+
+    remove_as_warned(invited("ed").0, :drop(book.relay))
+    expect becomes_true(5s, () => tab.is_visible("2 students would lose their only appearance"))
+    expect tab.texts(css(".losses b")) == ["Bo Li", "Cy Moss"]
+    wait(1s)
+    tab.click("Drop it")
+    expect occasions_in(adviser, :placed) == ["Chess", "Choir"]
+    wait(1s)
+    tab.click("Drop it")
+    expect tab.texts(css(".occasion")) == ["Choir"] and tab.texts(css(".panel h2")) == ["Choir"]
+  })
+}
+
+test "undoing a match or taking a photo back only asks if someone would lose"
+    with scenarios, test_tabs {
+  play(() => {
+    (book, adviser) = (small_book(), as_adviser())
+    tab = adviser.open_tab("/review?pile=placed&photo={book.chess}")
+    tab.click("Undo the match for Cy")
+    tab.click("Undo the match for Bo")
+    expect tab.texts(css(".losses b")) == ["Bo Li"]
+    tab.click("Keep it")
+    expect counts(adviser) == [("Ada", 2), ("Bo", 1), ("Cy", 1), ("Di", 0)]
+
+    tab.click(css("td", text: "Choir"))
+    tab.click("Back to queue")
+    tab.click(css("td", text: "Chess"))
+    tab.click("Back to queue")
+    expect tab.texts(css(".losses b")) == ["Ada Okafor", "Bo Li"]
+    tab.click("Send it back")
+    expect counts(adviser) == [("Ada", 0), ("Bo", 0), ("Cy", 1), ("Di", 0)]
+  })
+}
+
+test "dropping a waiting photo says whose only chance it is" with scenarios, test_tabs {
+  play(() => {
+    _ = (small_book(), offered("Band", "Di Wu, Ada"))
+    tab = as_adviser().open_tab("/review")
+    tab.click("Drop")
+    expect tab.is_visible("It's the only waiting photo that would bring in Di Wu.")
+    expect tab.is_visible("Nobody would lose their only appearance.")
   })
 }

@@ -1,21 +1,31 @@
 // Which photo and which of its names the reviewer is on, and what they can do to them.
+import calls { Seen }
+import widgets/toasts
 import ../../../src/matching
 import ../../../src/photos { Name, OfferedPhoto }
 import ../../../src/placing
+import ../../../src/removing { Removal }
 
-// What's being asked in a dialog. It names its photo, so that it can't drift to another.
-pub type Question = who_is(code: Text, name: Name) | who_else(code: Text)
+// What's being asked in a dialog. It keeps the photo as it was seen, so it can't drift to another.
+pub type Question =
+  | who_is(code: Text, name: Name)
+  | who_else(code: Text)
+  | which_spread(OfferedPhoto)
+  | drop(OfferedPhoto)
+  | take_back(OfferedPhoto)
+  | unmatch(Removal)
 
 // `listed` has the codes in the table, and `filters` changes whenever the person asks for others.
 pub helper desk(photos: List<OfferedPhoto>, listed: List<Text>, filters: Text, first_code: Text?) {
   var held: (Text, Text?) = (filters, first_code)
-  var row_to_take = 0
+  var last_row = 0
   var name_position: Int? = none
   pub var question: Question? = none
 
   // The cursor holds on to its photo as the queue reorders, and even if someone else takes the
   // photo out of it. Otherwise a key could land on a photo that the reviewer hasn't looked at.
   live held_code = if @held.0 == filters { @held.1 } else { none }
+  live row_to_take = if @held.0 == filters { @last_row } else { 0 }
   live nearest_code = listed.get(min(@row_to_take, listed.size - 1))
 
   pub live photo = photos.first_where(it => it.code == @held_code)
@@ -29,13 +39,21 @@ pub helper desk(photos: List<OfferedPhoto>, listed: List<Text>, filters: Text, f
 
   live code = @photo?.code
 
-  task hold_photo {
-    restart on @code, filters, @held_code
+  live row = listed.find_where(it => it == @code)
 
+  task hold_photo {
+    restart on @code, @held_code, @row
+
+    if @held.0 != filters { @last_row = 0 }
     @held = (filters, @code)
-    @row_to_take = 0
+    @last_row = @row else @last_row
+    if @code is some(shown) and @row is not none { Window.reveal_row("offers", shown) }
+  }
+
+  task start_at_first_name {
+    restart on @code
+
     @name_position = none
-    if @code is some(shown) { Window.reveal_row("offers", shown) }
   }
 
   pub fn select(chosen: Str) { @held = (filters, chosen) }
@@ -55,5 +73,46 @@ pub helper desk(photos: List<OfferedPhoto>, listed: List<Text>, filters: Text, f
   pub fn add_student(photo_code: Str, student_id: Str) {
     @question = none
     Server.matching.add_student(photo_code, student_id)
+  }
+
+  // Once a photo has been dealt with, the cursor takes whichever one is in its row next.
+  pub fn move_on(done: Str) {
+    @question = none
+    @held = (filters, none)
+    toasts.show(done, kind: :success, duration: 3s)
+  }
+
+  pub action unmatch(photo_code: Text, matched: Name) {
+    skip if running
+
+    student_id: Text? = if matched.identity is :student(student) { student.id } else { none }
+    removal: Removal = :unmatch(photo_code, matched.position, student_id)
+    @name_position = matched.position
+    _ = await remove_or_ask(removal, :unmatch(removal))
+  }
+
+  // Sends a placed or a dropped photo back to the queue.
+  pub action send_back(sent: OfferedPhoto) {
+    skip if running
+
+    if sent.pile is :dropped {
+      await Server.placing.restore(sent.code)
+    } else if not await remove_or_ask(:take_back(sent.code), :take_back(sent)) {
+      return
+    }
+
+    move_on("“{sent.occasion}” is back in the queue.")
+  }
+
+  // Returns false if someone would lose their only appearance, and so a dialog has to ask first.
+  fn remove_or_ask(removal: Removal, otherwise: Question) -> Bool {
+    warning = await Server.removing.warning(removal)
+    if not warning.lost.is_empty() {
+      @question = otherwise
+      return false
+    }
+
+    await Server.removing.remove(removal, Seen.of(warning))
+    true
   }
 }

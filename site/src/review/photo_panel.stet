@@ -20,6 +20,7 @@ pub view PhotoPanel(photo: OfferedPhoto, cursor: desk.desk) {
           <RelativeTime at={photo.sent_at} is_past={true}/>
         </p>
       </div>
+      <PhotoButtons photo={photo} cursor={cursor}/>
     </header>
     <ol class="names" id="names">
       for name in photo.names key (photo.code, name.position) {
@@ -33,6 +34,21 @@ pub view PhotoPanel(photo: OfferedPhoto, cursor: desk.desk) {
       <HandedIn photo={photo}/>
     </footer>
   </section>
+}
+
+view PhotoButtons(photo: OfferedPhoto, cursor: desk.desk) {
+  if photo.spread is some(spread) { <span class="badge success">"On {spread.title}"</span> }
+  if photo.pile is :dropped {
+    <span class="badge">"Dropped"</span>
+  } else {
+    <button class="primary" on.click={cursor.ask(:which_spread(photo))}>
+      if photo.pile is :queue { "Place" } else { "Move" }
+    </button>
+    <button on.click={cursor.ask(:drop(photo))}>"Drop"</button>
+  }
+  if photo.pile is not :queue {
+    <button on.click={cursor.send_back(photo)}>"Back to queue"</button>
+  }
 }
 
 view HandedIn(photo: OfferedPhoto) {
@@ -92,6 +108,14 @@ view NameRow(code: Text, name: Name, cursor: desk.desk) {
         on.click={cursor.confirm(code, name.position, none)}
       >
         "Not a student"
+      </button>
+    } else {
+      <button
+        class="ghost small"
+        aria-label="Undo the match for {name.typed else "an added student"}"
+        on.click={cursor.unmatch(code, name)}
+      >
+        "Undo"
       </button>
     }
   </li>

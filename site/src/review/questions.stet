@@ -1,9 +1,13 @@
 // Draws the dialog that the desk is asking in, if any.
+import ../../../src/photos { OfferedPhoto }
 import ../../../src/roster { Listed }
+import ../../../src/spreads { Planned }
+import ../warning_dialog { WarningDialog }
 import ./desk
+import ./spread_picker { SpreadPicker }
 import ./student_picker { StudentPicker }
 
-pub view Questions(cursor: desk.desk, students: [Listed]) {
+pub view Questions(cursor: desk.desk, students: [Listed], spreads: [Planned]) {
   match cursor.question {
     none => {}
     some(:who_is(code, name)) => <StudentPicker
@@ -18,5 +22,45 @@ pub view Questions(cursor: desk.desk, students: [Listed]) {
       on.pick={cursor.add_student(code, value)}
       on.close={cursor.ask(none)}
     />
+    some(:which_spread(photo)) => <SpreadPicker
+      photo={photo}
+      spreads={spreads}
+      on.placed={cursor.move_on("“{photo.occasion}” is on {value.plan.title}.")}
+      on.close={cursor.ask(none)}
+    />
+    some(:drop(photo)) => <DropDialog photo={photo} students={students} cursor={cursor}/>
+    some(:take_back(photo)) => <WarningDialog
+      removal={:take_back(photo.code)}
+      title="Send “{photo.occasion}” back to the queue?"
+      accept="Send it back"
+      on.done={cursor.move_on("“{photo.occasion}” is back in the queue.")}
+      on.close={cursor.ask(none)}
+    />
+    some(:unmatch(removal)) => <WarningDialog
+      removal={removal}
+      title="Undo this match?"
+      accept="Undo it"
+      on.done={cursor.ask(none)}
+      on.close={cursor.ask(none)}
+    />
   }
+}
+
+// A photo in the queue is nobody's appearance yet, but it may be their only hope of one.
+view DropDialog(photo: OfferedPhoto, students: [Listed], cursor: desk.desk) {
+  live ids = photo.prospect?.only_chance_for else []
+  live hopeful = students.map(it => it.entry).filter(entry => @ids.has(entry.id))
+
+  <WarningDialog
+    removal={:drop(photo.code)}
+    title="Drop “{photo.occasion}”?"
+    accept="Drop it"
+    on.done={cursor.move_on("“{photo.occasion}” has been dropped.")}
+    on.close={cursor.ask(none)}
+  >
+    if not @hopeful.is_empty() {
+      names = @hopeful.map(entry => "{entry.student.first} {entry.student.last}").join(", ")
+      <p class="alert warning">"It's the only waiting photo that would bring in {names}."</p>
+    }
+  </WarningDialog>
 }

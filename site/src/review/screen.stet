@@ -4,6 +4,7 @@ import widgets/tabs
 import ../../../src/account
 import ../../../src/photos { OfferedPhoto, Pile }
 import ../../../src/roster { Listed }
+import ../../../src/spreads
 import ../shell { Shell }
 import ./desk
 import ./offer_table { OfferTable }
@@ -15,6 +16,7 @@ view ReviewScreen(edit pile: Pile = :queue, photo: Text? = none) at "/review" in
   live me = await Server.account.me()
   live photos = await Server.photos.list()
   live students = await Server.roster.list()
+  live spreads = await Server.spreads.list()
 
   live lines = @photos.filter(it => it.pile == @pile).map(offer_table.line_for)
   live columns = offer_table.columns_for(@pile)
@@ -36,7 +38,7 @@ view ReviewScreen(edit pile: Pile = :queue, photo: Text? = none) at "/review" in
       </tabs.Panel>
       if @cursor.photo is some(chosen) { <PhotoPanel photo={chosen} cursor={@cursor}/> }
     </div>
-    <Questions cursor={@cursor} students={@students}/>
+    <Questions cursor={@cursor} students={@students} spreads={@spreads}/>
   </main>
 }
 

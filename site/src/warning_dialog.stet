@@ -1,0 +1,69 @@
+// Shows who would lose their only appearance, and asks whether to go ahead. The list follows other
+// people's changes, and the server refuses if it's no longer the one that was shown.
+import calls
+import icons { Icon }
+import widgets/dialog
+import ../../share/words
+import ../../src/removing { Removal, Warning }
+
+pub view WarningDialog(
+  removal: Removal,
+  title: Str,
+  accept: Str,
+  children: view(),
+  on.done,
+  on.close,
+) {
+  live warning = Server.removing.warning(removal)
+
+  <dialog.AlertDialog class="warning-dialog" aria-label={title} on.close={on.close()}>
+    <h2>{title}</h2>
+    children()
+    if @warning is some(effect) {
+      <Decision
+        removal={removal}
+        warning={effect}
+        accept={accept}
+        on.done={on.done()}
+        on.close={on.close()}
+      />
+    } else {
+      <p role="status">{@warning.failure?.message else "Checking who would be left out…"}</p>
+      <div class="answers"><button on.click={on.close()}>"Close"</button></div>
+    }
+  </dialog.AlertDialog>
+}
+
+// Enter goes ahead only if nobody loses anything.
+view Decision(removal: Removal, warning: Warning, accept: Str, on.done, on.close) {
+  live decision = calls.deciding_on(warning)
+  live is_harmless = warning.lost.is_empty()
+
+  if @is_harmless {
+    <p class="harmless"><Icon name={icons.check}/>"Nobody would lose their only appearance."</p>
+  } else {
+    <div class="losses" role="alert">
+      <strong>
+        "{warning.lost.size.with_noun("student", "students")} would lose their only appearance"
+      </strong>
+      <ul>
+        for student in warning.lost {
+          <li><b>{student.name}</b> " " <small>{words.grade(student.grade)}</small></li>
+        }
+      </ul>
+    </div>
+  }
+  <div class="answers">
+    <button autofocus={not @is_harmless} on.click={on.close()}>"Keep it"</button>
+    <button
+      class={if @is_harmless { "primary" } else { "danger" }}
+      autofocus={@is_harmless}
+      on.click={
+        await Server.removing.remove(removal, @decision.seen)
+        await on.done()
+      }
+    >
+      {accept}
+    </button>
+  </div>
+}
