@@ -28,6 +28,9 @@ h2 { font-family: var(--font-heading) }
 .count { padding-inline: .35rem; border-radius: .3rem; background: var(--covered-tint); color: var(--covered); font-size: .75rem; font-weight: 600; white-space: nowrap }
 .count.missing { background: var(--missing-tint); color: var(--missing) }
 
+kbd.key { display: inline-block; min-width: 1.15rem; margin-inline: .08rem; padding: 0 .2rem; border: 1px solid color-mix(in srgb, currentColor 35%, transparent); border-radius: .25rem; background: none; box-shadow: none; color: inherit; font: 600 .7rem/1.05rem var(--font-sans); text-align: center }
+@media (max-width: 56rem) { kbd.key { display: none } }
+
 dialog.picker { width: 28rem; margin-top: 12dvh }
 dialog.picker[open] { display: grid; gap: .75rem }
 dialog.picker > * { margin: 0 }

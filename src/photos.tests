@@ -1,8 +1,9 @@
-import server/scenarios { TestClient }
+import test_tabs { BrowserTab, css }
+import server/scenarios { TestClient, wait }
 import ./account { as_adviser }
 import ./families { offered }
 import ./main { play }
-import ./matching { confirm_as }
+import ./matching { confirm_as, counts }
 import ./placing
 import ./roster
 import ./spreads { added_spread }
@@ -29,5 +30,77 @@ test "the queue reorders as photos are placed and new offers come" with scenario
     _ = offered("Band", "Di Wu and Cy")
     expect occasions_in(adviser, :queue) == ["Band", "Choir", "Relay"]
     expect occasions_in(adviser, :placed) == ["Chess"]
+  })
+}
+
+// ## Through the page
+
+fn press_each(tab: BrowserTab, keys: Str) {
+  for key in keys.split(' ') { tab.press(key) }
+}
+
+fn chosen(tab: BrowserTab) -> Text { tab.texts(css(".panel h2")).join("") }
+
+// The queue starts as Chess, Relay, Choir and Picnic.
+fn desk_with_four_offers() -> BrowserTab {
+  _ = as_adviser()
+    .send(Server.roster.add("Elizabeth,Park,7\nBo,Li,6\nCy,Moss,6\nMaya,Chen,6\nMaya,Ruiz,8"))
+  _ = (added_spread("Clubs", 2, slots: 2), added_spread("Sports", 4, slots: 1))
+  _ = (offered("Picnic", "Grandma"), offered("Choir", "Cy Moss"))
+  _ = (offered("Chess", "Liz Park, Maya, Coach, Bo"), offered("Relay", "Lizzie, Bo Li"))
+  as_adviser().open_tab("/review")
+}
+
+test "the adviser works through the queue with the keys alone" with scenarios, test_tabs {
+  play(() => {
+    tab = desk_with_four_offers()
+    expect tab.texts(css(".occasion")) == ["Chess", "Relay", "Choir", "Picnic"]
+    expect tab.texts(css(".gain b")) == ["+2", "+2", "+1"] and tab.count(css(".only-chance")) == 1
+
+    // The second Y does nothing, since two students are called Maya.
+    press_each(tab, "y y 2 n y i p")
+    tab.type("Search the spreads", "spo")
+    tab.press("enter")
+    expect counts(as_adviser())
+      == [("Elizabeth", 1), ("Bo", 1), ("Cy", 0), ("Maya", 0), ("Maya", 1)]
+    expect tab.texts(css(".occasion")) == ["Choir", "Picnic", "Relay"] and chosen(tab) == "Choir"
+
+    press_each(tab, "j down k d")
+    wait(1s)
+    tab.press("enter")
+    expect tab.texts(css("[role=tab]")) == ["Queue 2", "Placed 1", "Dropped 1"]
+      and chosen(tab) == "Relay"
+
+    press_each(tab, "g d b g p")
+    expect tab.texts(css("[role=tab]")) == ["Queue 3", "Placed 1", "Dropped 0"]
+    expect tab.texts(css(".spread")) == ["Sports"] and tab.is_checked("Picture handed in")
+    press_each(tab, "l l u")
+    expect tab.texts(css("td .chip")) == ["Elizabeth Park", "Maya Ruiz", "Coach?", "Bo Li"]
+  })
+}
+
+test "keys that are pressed ahead of a slow server each reach their own name"
+    with scenarios, test_tabs {
+  play(() => {
+    tab = desk_with_four_offers()
+    tab.set_network(:late_request(1s))
+    press_each(tab, "y 1 n y")
+    wait(10s)
+    expect tab.texts(css("tr[aria-current] .chip"))
+      == ["Elizabeth Park", "Maya Chen", "Coach", "Bo Li"]
+  })
+}
+
+test "a search finds a photo by a guessed name, and its letters aren't commands"
+    with scenarios, test_tabs {
+  play(() => {
+    tab = desk_with_four_offers()
+    press_each(tab, "j j / d")
+    expect tab.is_focused("Search offers") and tab.count(css("dialog")) == 0
+    tab.type("Search offers", "elizabeth")
+    wait(1s)
+    expect tab.texts(css(".occasion")) == ["Chess", "Relay"] and chosen(tab) == "Chess"
+    press_each(tab, "enter j ?")
+    expect chosen(tab) == "Relay" and tab.has_text(css("dialog"), "Confirm Elizabeth Park")
   })
 }

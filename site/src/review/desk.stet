@@ -58,14 +58,29 @@ pub helper desk(photos: List<OfferedPhoto>, listed: List<Text>, filters: Text, f
 
   pub fn select(chosen: Str) { @held = (filters, chosen) }
 
-  pub fn select_name(position: Int) { @name_position = position }
+  pub fn select_name(position: Int) {
+    @name_position = position
+    Window.scroll_into_view("name-{position}")
+  }
+
+  pub fn step_photo(by: Int) {
+    // If the cursor's photo has left the table, the next one is already in its row.
+    from = @row else (if by > 0 { @last_row - 1 } else { @last_row })
+    if listed.get(from + by) is some(next) { select(next) }
+  }
+
+  pub fn step_name(by: Int) {
+    from = @names.find_where(it => it.position == @name?.position) else return
+    next = @names.get(from + by) else return
+    select_name(next.position)
+  }
 
   pub fn ask(asked: Question?) { @question = asked }
 
   // The cursor moves on at once, so that a quick reviewer's next key is for the next name.
   pub fn confirm(photo_code: Str, position: Int, student_id: Text?) {
     next = @names.first_where(it => it.position > position and it.identity is :open(_))
-    @name_position = next?.position else position
+    select_name(next?.position else position)
     @question = none
     Server.matching.confirm(photo_code, position, student_id)
   }

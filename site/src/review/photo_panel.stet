@@ -6,8 +6,9 @@ import ../../../src/photos { Name, OfferedPhoto, Suggestion }
 import ../../../src/placing
 import ../name_chips { StudentLabel }
 import ./desk
+import ./keys { Key }
 
-pub view PhotoPanel(photo: OfferedPhoto, cursor: desk.desk) {
+pub view PhotoPanel(photo: OfferedPhoto, cursor: desk.desk, on.help) {
   <section class="panel" aria-label="The chosen photo" tabindex="-1">
     <header>
       <div>
@@ -29,9 +30,15 @@ pub view PhotoPanel(photo: OfferedPhoto, cursor: desk.desk) {
     </ol>
     <footer>
       <button class="ghost small" on.click={cursor.ask(:who_else(photo.code))}>
-        <Icon name={icons.user_plus}/>"Add someone"
+        <Icon name={icons.user_plus}/>"Add someone"<Key letter="a"/>
       </button>
       <HandedIn photo={photo}/>
+      <span class="legend wide-only">
+        <Key letter="j"/><Key letter="k"/>" photos " <Key letter="h"/><Key letter="l"/>" names"
+      </span>
+      <button class="ghost small wide-only" on.click={on.help()}>
+        "All keys"<Key letter="?"/>
+      </button>
     </footer>
   </section>
 }
@@ -43,11 +50,12 @@ view PhotoButtons(photo: OfferedPhoto, cursor: desk.desk) {
   } else {
     <button class="primary" on.click={cursor.ask(:which_spread(photo))}>
       if photo.pile is :queue { "Place" } else { "Move" }
+      <Key letter="p"/>
     </button>
-    <button on.click={cursor.ask(:drop(photo))}>"Drop"</button>
+    <button on.click={cursor.ask(:drop(photo))}>"Drop"<Key letter="d"/></button>
   }
   if photo.pile is not :queue {
-    <button on.click={cursor.send_back(photo)}>"Back to queue"</button>
+    <button on.click={cursor.send_back(photo)}>"Back to queue"<Key letter="b"/></button>
   }
 }
 
@@ -60,7 +68,7 @@ view HandedIn(photo: OfferedPhoto) {
       checked={@pending?.is_handed_in else photo.is_handed_in}
       on.change={Server.placing.set_handed_in(photo.code, checked)}
     />
-    "Picture handed in"
+    "Picture handed in" <Key letter="i"/>
   </label>
 }
 
@@ -83,9 +91,10 @@ view NameRow(code: Text, name: Name, cursor: desk.desk) {
         </span>
         :not_a_student => <span class="muted">"Not a student"</span>
         :open(suggestions) => {
-          for suggestion in suggestions key suggestion.student.id {
+          for index, suggestion in suggestions key suggestion.student.id {
             <SuggestionButton
               suggestion={suggestion}
+              letter={keys.key_for(name, index)}
               aria-label="{@typed} is {suggestion.student.name}"
               on.click={cursor.confirm(code, name.position, suggestion.student.id)}
             />
@@ -101,6 +110,7 @@ view NameRow(code: Text, name: Name, cursor: desk.desk) {
         on.click={cursor.ask(:who_is(code, name))}
       >
         "Find"
+        <Key letter="f"/>
       </button>
       <button
         class="ghost small"
@@ -108,6 +118,7 @@ view NameRow(code: Text, name: Name, cursor: desk.desk) {
         on.click={cursor.confirm(code, name.position, none)}
       >
         "Not a student"
+        <Key letter="n"/>
       </button>
     } else {
       <button
@@ -116,6 +127,7 @@ view NameRow(code: Text, name: Name, cursor: desk.desk) {
         on.click={cursor.unmatch(code, name)}
       >
         "Undo"
+        <Key letter="u"/>
       </button>
     }
   </li>
@@ -129,9 +141,10 @@ table explain(reason: Reason) -> Str {
   :partial        => "part of the name"
 }
 
-view SuggestionButton(suggestion: Suggestion, ...button) {
+view SuggestionButton(suggestion: Suggestion, letter: Str, ...button) {
   <button class="small suggestion" class.weak={not suggestion.is_best} ...>
     <StudentLabel student={suggestion.student}/>
     if suggestion.reason is not :same { <i class="muted">{explain(suggestion.reason)}</i> }
+    if not letter.is_empty() { <Key letter={letter}/> }
   </button>
 }

@@ -1,5 +1,6 @@
 // The review desk: a table of offers, with the chosen one's names below it.
 import extra/data_table
+import widgets/shortcuts
 import widgets/tabs
 import ../../../src/account
 import ../../../src/photos { OfferedPhoto, Pile }
@@ -7,6 +8,7 @@ import ../../../src/roster { Listed }
 import ../../../src/spreads
 import ../shell { Shell }
 import ./desk
+import ./keys { Action, KeysHelp }
 import ./offer_table { OfferTable }
 import ./photo_panel { PhotoPanel }
 import ./questions { Questions }
@@ -24,7 +26,31 @@ view ReviewScreen(edit pile: Pile = :queue, photo: Text? = none) at "/review" in
   live listed = @table.matching_rows().map(line => line.code)
   live cursor = desk.desk(@photos, @listed, "{@pile.name} {@table.shown_query.search}", photo)
 
-  <main class="desk">
+  live commands = keys.commands(@cursor.photo, @cursor.name)
+  var listener = shortcuts.Listener()
+  var opened: Action? = none
+
+  fn run(chosen: Action) {
+    match chosen {
+      :show(wanted) => @pile = wanted
+      :search => Window.focus_match(".toolbar input", 0)
+      :palette | :help => @opened = chosen
+      else => keys.act_on_photo(@cursor, chosen)
+    }
+  }
+
+  <main
+    class="desk"
+    id="desk"
+    tabindex="-1"
+    autofocus
+    on.keydown={
+      if event.in_text_field and event.key is "Enter" | "Escape" | "ArrowDown" {
+        return Window.focus("desk")
+      }
+      if @listener.press(event, @commands + keys.arrows()) is some(chosen) { run(chosen) }
+    }
+  >
     <title>"Review"</title>
     <h1 class="sr-only">"Review"</h1>
     <div class="workbench">
@@ -36,9 +62,17 @@ view ReviewScreen(edit pile: Pile = :queue, photo: Text? = none) at "/review" in
       <tabs.Panel id="piles" class="offers">
         <OfferTable table={@table} photos={@photos} pile={@pile} cursor={@cursor}/>
       </tabs.Panel>
-      if @cursor.photo is some(chosen) { <PhotoPanel photo={chosen} cursor={@cursor}/> }
+      if @cursor.photo is some(chosen) {
+        <PhotoPanel photo={chosen} cursor={@cursor} on.help={run(:help)}/>
+      }
     </div>
     <Questions cursor={@cursor} students={@students} spreads={@spreads}/>
+    if @opened is some(:help) {
+      <KeysHelp commands={@commands} on.close={@opened = none}/>
+    }
+    if @opened is some(:palette) {
+      <shortcuts.Palette commands={@commands} on.run={run(value)} on.close={@opened = none}/>
+    }
   </main>
 }
 

@@ -1,0 +1,126 @@
+// The desk's keyboard. One list of commands feeds the keys, the palette and the help sheet.
+import widgets/dialog
+import widgets/shortcuts { Command }
+import ../../../src/photos { Name, OfferedPhoto, Pile }
+import ../../../src/placing
+import ./desk
+
+pub type Action =
+  | step_photo(Int)
+  | step_name(Int)
+  | confirm(student_id: Text?)
+  | find
+  | unmatch
+  | add_student
+  | place
+  | drop
+  | send_back
+  | toggle_handed_in
+  | show(Pile)
+  | search
+  | palette
+  | help
+
+fn command(id: Action, label: Str, keys: shortcuts.Keys) -> Command<Action> {
+  Command { id, label, keys }
+}
+
+// Returns the commands that apply to this photo and this name.
+pub fn commands(photo: OfferedPhoto?, name: Name?) -> List<Command<Action>> {
+  var found = List<Command<Action>>()
+  if name is some(current) { found.append(name_commands(current)) }
+  if photo is some(current) { found.append(photo_commands(current)) }
+  found + [
+    command(:step_photo(1), "Next photo", "j"),
+    command(:step_photo(-1), "Previous photo", "k"),
+    command(:step_name(1), "Next name", "l"),
+    command(:step_name(-1), "Previous name", "h"),
+    command(:show(:queue), "Go to the queue", "g q"),
+    command(:show(:placed), "Go to the placed photos", "g p"),
+    command(:show(:dropped), "Go to the dropped photos", "g d"),
+    command(:search, "Search the offers", "/"),
+    command(:palette, "Find a command", "mod+k"),
+    command(:help, "Show the keys", "?"),
+  ]
+}
+
+// The arrows work too, but aren't listed a second time.
+pub fn arrows() -> List<Command<Action>> {
+  [
+    command(:step_photo(1), "", "down"),
+    command(:step_photo(-1), "", "up"),
+    command(:step_name(1), "", "right"),
+    command(:step_name(-1), "", "left"),
+  ]
+}
+
+// Y is only for a clear guess, so that it can't settle a tie by accident.
+pub fn key_for(name: Name, index: Int) -> shortcuts.Keys {
+  :open(suggestions) = name.identity else return ""
+  if index == 0 and suggestions.count(it => it.is_best) == 1 { return "y" }
+  shortcuts.Keys.of("{index + 1}") else ""
+}
+
+fn name_commands(name: Name) -> List<Command<Action>> {
+  :open(suggestions) = name.identity else return [command(:unmatch, "Undo this match", "u")]
+  var found = List<Command<Action>>()
+  for index, suggestion in suggestions {
+    student = suggestion.student
+    found.push(command(:confirm(student.id), "Confirm {student.name}", key_for(name, index)))
+  }
+
+  found + [
+    command(:find, "Find this name on the roster", "f"),
+    command(:confirm(none), "Not a student", "n"),
+  ]
+}
+
+fn photo_commands(photo: OfferedPhoto) -> List<Command<Action>> {
+  var found = List<Command<Action>>()
+  if photo.pile is not :dropped {
+    found.push(command(:place, "Place the photo on a spread", "p"))
+    found.push(command(:drop, "Drop the photo", "d"))
+  }
+
+  if photo.pile is not :queue {
+    found.push(command(:send_back, "Send it back to the queue", "b"))
+  }
+
+  found.push(command(:add_student, "Add someone who wasn't named", "a"))
+  found.push(command(:toggle_handed_in, "Tick or untick “Picture handed in”", "i"))
+  found
+}
+
+// Carries out an action that's about the cursor's photo or name.
+pub fn act_on_photo(cursor: desk.desk, chosen: Action) {
+  (some(photo), some(name)) = (copy cursor.photo, copy cursor.name) else return
+  match chosen {
+    :confirm(student_id) => cursor.confirm(photo.code, name.position, student_id)
+    :find => cursor.ask(:who_is(photo.code, name))
+    :unmatch => cursor.unmatch(photo.code, name)
+    :add_student => cursor.ask(:who_else(photo.code))
+    :place => cursor.ask(:which_spread(photo))
+    :drop => cursor.ask(:drop(photo))
+    :send_back => cursor.send_back(photo)
+    :toggle_handed_in => Server.placing.set_handed_in(photo.code, not photo.is_handed_in)
+    :step_photo(by) => cursor.step_photo(by)
+    :step_name(by) => cursor.step_name(by)
+    else => {}
+  }
+}
+
+pub view KeysHelp(commands: [Command<Action>], on.close) {
+  <dialog.Dialog class="picker" aria-label="Keys" on.close={on.close()}>
+    <h2>"Keys for this photo"</h2>
+    <shortcuts.Sheet commands={commands}/>
+    <p class="muted">
+      "The arrows move too: up and down for photos, and left and right for names."
+    </p>
+    <button on.click={on.close()}>"Close"</button>
+  </dialog.Dialog>
+}
+
+// A reminder beside a button's words. Screen readers have the help sheet instead.
+pub view Key(letter: Str) {
+  <kbd class="key" aria-hidden="true">{letter.upper_ascii()}</kbd>
+}
