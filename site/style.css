@@ -10,10 +10,8 @@
   --covered: light-dark(#1f6b4f, #74d3ab);
   --covered-tint: light-dark(#e3f3ea, #163227);
   --cursor: light-dark(#e9f0fa, #1d2a3d);
-  --paper: light-dark(#faf7f1, #171513);
 }
 
-body { background: var(--paper) }
 h2 { font-family: var(--font-heading) }
 .shell > header { padding-inline: 1rem }
 
@@ -21,9 +19,9 @@ h2 { font-family: var(--font-heading) }
 .apart { margin-inline-end: auto }
 .chips { display: flex; flex-wrap: wrap; gap: .25rem; margin: 0; padding: 0; list-style: none }
 .chip { padding: .05rem .5rem; border: 1px solid transparent; border-radius: 1rem; background: var(--muted); font-size: .85rem }
-.chip.missing { background: var(--missing-tint); color: var(--missing); font-weight: 550 }
-.chip.unconfirmed { border: 1px dashed color-mix(in srgb, currentColor 55%, transparent) }
-.chip.unconfirmed:not(.missing) { background: none; color: var(--muted-foreground) }
+.chip.missing { border-color: currentColor; background: var(--missing-tint); color: var(--missing); font-weight: 550 }
+.chip.unconfirmed { border: 1px dashed color-mix(in srgb, currentColor 55%, transparent); background: none; font-weight: 400 }
+.chip.unconfirmed:not(.missing) { color: var(--muted-foreground) }
 .chip.outsider { background: none; color: var(--muted-foreground); text-decoration: line-through }
 .count { padding-inline: .35rem; border-radius: .3rem; background: var(--covered-tint); color: var(--covered); font-size: .75rem; font-weight: 600; white-space: nowrap }
 .count.missing { background: var(--missing-tint); color: var(--missing) }

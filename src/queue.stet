@@ -22,8 +22,7 @@ pub fn of(photos: [Photo], guesses: Guesses, counts: Map<Text, Int>) -> List<Pro
 
 fn prospect(photo: Photo, guesses: Guesses, counts: Map<Text, Int>) -> Prospect {
   var clear = photo.students(), unclear = Set<Text>()
-  for mention in photo.mentions {
-    (some(typed), none) = (mention.typed, mention.matched) else continue
+  for typed in photo.unmatched_names() {
     best = (guesses.get(typed) else []).filter(guess => guess.is_best)
     for guess in best {
       _ = if best.size == 1 { clear.add(guess.student_id) } else { unclear.add(guess.student_id) }

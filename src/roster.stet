@@ -4,9 +4,9 @@ import server/backend { Staff, Tx }
 import server/private_rows { Private }
 import ./access
 import ./class_list
-import ./counting
 import ./rows { Grade, NamePart, Nickname, Student }
 import ./state { State, yearbook_staff }
+import ./survey { Survey }
 
 pub data Details { first: NamePart, last: NamePart, grade: Grade, goes_by: Nickname }
 pub data Enrolled { key id: Text, student: Details }
@@ -16,14 +16,21 @@ pub fn Details.new(student: Student) -> Details {
   Details { first, last, grade, goes_by }
 }
 
-pub data Listed { entry: Enrolled, count: Int }
+// `pages` has the spreads that they're on. `offers` counts the waiting photos that would or might
+// bring them in, so it's 0 unless they're missing. `is_unconfirmed` says that they may be in a
+// placed photo whose name nobody has confirmed.
+pub data Listed { entry: Enrolled, count: Int, pages: List<Int>, offers: Int, is_unconfirmed: Bool }
 
 export query list(staff: Staff, db: State) -> List<Listed> {
-  book = access.book(db, staff)
-  counts = counting.appearances(book.photos)
-  book.students.map((id, student) => Listed {
+  survey = Survey(access.book(db, staff))
+  (pages, offers) = (survey.pages_by_student(), survey.offers_by_student())
+  unconfirmed = survey.awaiting_confirmation()
+  survey.book.students.map((id, student) => Listed {
     entry: Enrolled { id, student: Details(student) },
-    count: counts.get(id) else 0,
+    count: survey.count(id),
+    pages: pages.get(id)?.keys().sorted() else [],
+    offers: offers.get(id) else 0,
+    is_unconfirmed: unconfirmed.has(id),
   })
 }
 

@@ -2,7 +2,10 @@ import test_tabs { css }
 import server/scenarios { TestClient }
 import ./account { as_adviser }
 import ./main { play }
+import ./families { offered }
 import ./people { invited }
+import ./removing { small_book }
+import ./placing
 
 pub fn enrolled(staff: TestClient, first: Str) -> Enrolled {
   everyone = staff.send(Server.roster.list()).map(it => it.entry)
@@ -46,5 +49,64 @@ test "an editor reads the roster, but can't change it" with scenarios, test_tabs
     expect editor.send(Server.roster.add("Bo, Li, 6")) fails e and e.kind is :forbidden
     expect editor.send(Server.roster.update(ada.id, change)) fails e and e.kind is :forbidden
     expect editor.send(Server.roster.remove(Seen.of(ada))) fails e and e.kind is :forbidden
+  })
+}
+
+// Di, Eve and Fay are missing. One offer names Di, and another might be of her or of Eve.
+fn book_with_offers() {
+  _ = (small_book(), as_adviser().send(Server.roster.add("Eve, Moss, 6, Di\nFay, Zed, 8")))
+  _ = (offered("Band", "Di Wu"), offered("Picnic", "Di, Ada"))
+}
+
+test "the roster shows each student's count, pages and offers" with scenarios, test_tabs {
+  play(() => {
+    book_with_offers()
+    tab = as_adviser().open_tab("/roster")
+    expect tab.is_visible("3 of 6 students missing")
+    expect tab.texts(css(".wall header p"))
+      == ["1 of 3 missing", "0 of 1 missing", "2 of 2 missing"]
+    expect tab.texts(css(".tiles .missing")) == ["EM", "DW", "FZ"]
+      and tab.texts(css(".tiles .once")) == ["BL"]
+    expect tab.texts(css("tbody td:nth-child(3)"))
+      == ["1", "2", "missing", "2", "missing", "missing"]
+    expect tab.texts(css("tbody td:nth-child(4)")) == ["2–3", "2–3, 4–5", "", "2–3", "", ""]
+    expect tab.texts(css("tbody td:nth-child(5)"))
+      == ["", "", "1 offer", "", "2 offers", "none yet"]
+
+    tab.type("Search", "moss")
+    tab.click("Download")
+    expect tab.downloads()[0].text().lines()[1..] == ["Moss,Cy,6,2,\"2–3, 4–5\"", "Moss,Eve,6,0,"]
+  })
+}
+
+test "the desk's roster shows who is missing, and narrows the table to one of them"
+    with scenarios, test_tabs {
+  play(() => {
+    book_with_offers()
+    tab = as_adviser().open_tab("/review")
+    expect tab.is_visible("3 of 6 still missing")
+    expect tab.texts(css(".segmented button")) == ["Missing 3", "Just once 1", "All 6"]
+    expect tab.texts(css(".student")) == ["Eve Moss 1 offer", "Di Wu 2 offers", "Fay Zed no offers"]
+    expect tab.texts(css(".in-photo .name")) == ["Di Wu"]
+
+    tab.click("Eve Moss 1 offer")
+    expect tab.texts(css(".occasion")) == ["Picnic"] and tab.texts(css(".panel h2")) == ["Picnic"]
+    tab.click("Show everyone's photos")
+    expect tab.texts(css(".occasion")) == ["Band", "Picnic"]
+    tab.click("Just once 1")
+    expect tab.texts(css(".student")) == ["Bo Li in 1"]
+  })
+}
+
+test "a missing student whose photo is placed but unconfirmed is pointed out"
+    with scenarios, test_tabs {
+  play(() => {
+    (book, adviser) = (small_book(), as_adviser())
+    adviser.send(Server.placing.place(offered("Band", "Di Wu"), none, book.sports))
+    tab = adviser.open_tab("/roster")
+    tab.click("placed, to confirm")
+    expect tab.texts(css(".student")) == ["Di Wu placed, to confirm"]
+    tab.press("y")
+    expect tab.is_visible("Nobody is missing. Every student is in the book.")
   })
 }

@@ -14,13 +14,48 @@ pub fn Survey.new(take book: Book) -> Survey {
 
 pub fn Survey.count(self, student_id: Str) -> Int { @counts.get(student_id) else 0 }
 
+pub fn Survey.pages_by_student(self) -> Map<Text, Set<Int>> {
+  var pages = Map<Text, Set<Int>>()
+  for photo in @book.photos {
+    :spread(spread_id) = photo.review.place else continue
+    for id in photo.students() {
+      _ = pages.get_or_insert(id, Set()).add(@book.spreads[spread_id].page)
+    }
+  }
+
+  pages
+}
+
+pub fn Survey.offers_by_student(self) -> Map<Text, Int> {
+  var offers = Map<Text, Int>()
+  for prospect in @queue {
+    for id in prospect.brings_in + prospect.might_bring_in { offers.get_or_insert(id, 0) += 1 }
+  }
+
+  offers
+}
+
+// Returns the students whom an unconfirmed name in a placed photo may mean.
+pub fn Survey.awaiting_confirmation(self) -> Set<Text> {
+  var found = Set<Text>()
+  for photo in @book.photos {
+    if not photo.is_placed() { continue }
+    for typed in photo.unmatched_names() {
+      for guess in @guesses[typed] {
+        if guess.is_best { _ = found.add(guess.student_id) }
+      }
+    }
+  }
+
+  found
+}
+
 // Dropped photos are skipped, so that junk stops costing time once it has been dropped.
 fn guess_all(book: Book) -> Guesses {
   var guesser = Guesser(book), guesses: Guesses = Map()
   for photo in book.photos {
     if photo.review.place is :dropped { continue }
-    for mention in photo.mentions {
-      (some(typed), none) = (mention.typed, mention.matched) else continue
+    for typed in photo.unmatched_names() {
       if not guesses.has(typed) { guesses[typed] = guesser.guesses(typed) }
     }
   }

@@ -11,6 +11,10 @@ pub fn students_for(name: Name) -> List<StudentTag> {
   }
 }
 
+pub fn student_ids(names: [Name]) -> Set<Text> {
+  Set.of(names.flat_map(students_for).map(student => student.id))
+}
+
 pub view NameChips(names: [Name]) {
   <ul class="chips">
     for name in names {

@@ -1,4 +1,4 @@
-.offer-table { flex: 0 1 auto; min-height: 0; margin: 0; padding: 0; border: 1px solid var(--border); border-radius: var(--radius); background: var(--card); --background: var(--card); font-size: .875rem }
+.offer-table { flex: 0 1 auto; min-height: 0; margin: 0; padding: 0; border: 1px solid var(--border); border-radius: var(--radius); font-size: .875rem }
 .offer-table :global(td) { height: auto; padding-block: .3rem; cursor: pointer }
 .offer-table :global(tr[aria-current]) { --row-background: var(--cursor) }
 .offer-table :global(tr[aria-current] td:first-child) { box-shadow: inset 3px 0 var(--primary) }

@@ -38,16 +38,18 @@ pub fn columns_for(pile: Pile) -> List<data_table.Column> {
   columns
 }
 
-table when_empty(pile: Pile) -> Str {
-  :queue   => "No offers are waiting. They come here from the public form."
-  :placed  => "No photo has been placed yet."
-  :dropped => "No photo has been dropped."
+table when_empty(pile: Pile, is_narrowed: Bool) -> Str {
+  _        | true  => "None of these photos seems to have that student."
+  :queue   | false => "No offers are waiting. They come here from the public form."
+  :placed  | false => "No photo has been placed yet."
+  :dropped | false => "No photo has been dropped."
 }
 
 pub view OfferTable(
   table: data_table.table<Line>,
   photos: [OfferedPhoto],
   pile: Pile,
+  is_narrowed: Bool,
   cursor: desk.desk,
 ) {
   live by_code = Map.of(photos, photo => (photo.code, copy photo))
@@ -55,7 +57,7 @@ pub view OfferTable(
   <data_table.Table
     table={table}
     label="Offers"
-    empty={when_empty(pile)}
+    empty={when_empty(pile, is_narrowed)}
     id="offers"
     class="offer-table"
   >

@@ -68,7 +68,7 @@ view HandedIn(photo: OfferedPhoto) {
       checked={@pending?.is_handed_in else photo.is_handed_in}
       on.change={Server.placing.set_handed_in(photo.code, checked)}
     />
-    "Picture handed in" <Key letter="i"/>
+    <span>"Picture handed in " <Key letter="i"/></span>
   </label>
 }
 

@@ -2,6 +2,7 @@
 import ../../../src/photos { OfferedPhoto }
 import ../../../src/roster { Listed }
 import ../../../src/spreads { Planned }
+import ../coverage
 import ../warning_dialog { WarningDialog }
 import ./desk
 import ./spread_picker { SpreadPicker }
@@ -49,7 +50,7 @@ pub view Questions(cursor: desk.desk, students: [Listed], spreads: [Planned]) {
 // A photo in the queue is nobody's appearance yet, but it may be their only hope of one.
 view DropDialog(photo: OfferedPhoto, students: [Listed], cursor: desk.desk) {
   live ids = photo.prospect?.only_chance_for else []
-  live hopeful = students.map(it => it.entry).filter(entry => @ids.has(entry.id))
+  live hopeful = students.filter(student => @ids.has(student.entry.id))
 
   <WarningDialog
     removal={:drop(photo.code)}
@@ -59,7 +60,7 @@ view DropDialog(photo: OfferedPhoto, students: [Listed], cursor: desk.desk) {
     on.close={cursor.ask(none)}
   >
     if not @hopeful.is_empty() {
-      names = @hopeful.map(entry => "{entry.student.first} {entry.student.last}").join(", ")
+      names = @hopeful.map(coverage.name).join(", ")
       <p class="alert warning">"It's the only waiting photo that would bring in {names}."</p>
     }
   </WarningDialog>

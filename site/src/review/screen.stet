@@ -1,4 +1,6 @@
-// The review desk: a table of offers, with the chosen one's names below it.
+// The review desk: a table of offers, with the chosen one's names below it and the roster beside
+// it.
+import icons { Icon }
 import extra/data_table
 import widgets/shortcuts
 import widgets/tabs
@@ -6,25 +8,37 @@ import ../../../src/account
 import ../../../src/photos { OfferedPhoto, Pile }
 import ../../../src/roster { Listed }
 import ../../../src/spreads
+import ../coverage
+import ../name_chips
 import ../shell { Shell }
 import ./desk
 import ./keys { Action, KeysHelp }
 import ./offer_table { OfferTable }
 import ./photo_panel { PhotoPanel }
 import ./questions { Questions }
+import ./roster_pane { RosterPane }
 import ./welcome { Welcome }
 
-view ReviewScreen(edit pile: Pile = :queue, photo: Text? = none) at "/review" in Shell {
+// `student` is the id of one whose photos are wanted, and `photo` the code of one to start on.
+view ReviewScreen(
+  edit pile: Pile = :queue,
+  edit student: Text = "",
+  photo: Text? = none,
+) at "/review" in Shell {
   live me = await Server.account.me()
   live photos = await Server.photos.list()
   live students = await Server.roster.list()
   live spreads = await Server.spreads.list()
 
-  live lines = @photos.filter(it => it.pile == @pile).map(offer_table.line_for)
+  live wanted = @students.first_where(it => it.entry.id == @student)
+  live narrowed =
+    @photos.filter(it => @wanted is none or name_chips.student_ids(it.names).has(@student))
+  live lines = @narrowed.filter(it => it.pile == @pile).map(offer_table.line_for)
   live columns = offer_table.columns_for(@pile)
   live table = data_table.table(@lines, line => line.code, @columns, is_paged: false)
   live listed = @table.matching_rows().map(line => line.code)
-  live cursor = desk.desk(@photos, @listed, "{@pile.name} {@table.shown_query.search}", photo)
+  live cursor =
+    desk.desk(@photos, @listed, "{@pile.name} {@student} {@table.shown_query.search}", photo)
 
   live commands = keys.commands(@cursor.photo, @cursor.name)
   var listener = shortcuts.Listener()
@@ -56,16 +70,34 @@ view ReviewScreen(edit pile: Pile = :queue, photo: Text? = none) at "/review" in
     <div class="workbench">
       if @students.is_empty() { <Welcome is_adviser={@me.is_adviser}/> }
       <div class="toolbar">
-        <PileTabs photos={@photos} pile={edit @pile}/>
+        <PileTabs photos={@narrowed} pile={edit @pile}/>
+        if @wanted is some(chosen) {
+          <button class="small" aria-label="Show everyone's photos" on.click={@student = ""}>
+            "With {coverage.name(chosen)}"<Icon name={icons.x}/>
+          </button>
+        }
         <data_table.Search table={@table} label="Search offers"/>
       </div>
       <tabs.Panel id="piles" class="offers">
-        <OfferTable table={@table} photos={@photos} pile={@pile} cursor={@cursor}/>
+        <OfferTable
+          table={@table}
+          photos={@photos}
+          pile={@pile}
+          is_narrowed={@wanted is not none}
+          cursor={@cursor}
+        />
       </tabs.Panel>
       if @cursor.photo is some(chosen) {
         <PhotoPanel photo={chosen} cursor={@cursor} on.help={run(:help)}/>
       }
     </div>
+    if not @students.is_empty() {
+      <RosterPane
+        students={@students}
+        in_photo={name_chips.student_ids(@cursor.photo?.names else [])}
+        chosen_id={edit @student}
+      />
+    }
     <Questions cursor={@cursor} students={@students} spreads={@spreads}/>
     if @opened is some(:help) {
       <KeysHelp commands={@commands} on.close={@opened = none}/>

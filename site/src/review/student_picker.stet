@@ -4,6 +4,7 @@ import widgets/combobox
 import widgets/dialog
 import ../../../src/photos { StudentTag }
 import ../../../src/roster { Listed }
+import ../coverage
 import ../name_chips { StudentLabel }
 
 const max_listed = 50
@@ -13,7 +14,7 @@ fn search(students: [Listed], typed: Str) -> List<StudentTag> {
   var found = List<StudentTag>()
   for listed in students {
     student = listed.entry.student
-    name = "{student.first} {student.last}"
+    name = coverage.name(listed)
     if typed.split(' ').all(word => text_search.contains("{name} {student.goes_by}", word)) {
       found.push(StudentTag {
         id: listed.entry.id,
