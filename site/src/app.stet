@@ -9,6 +9,7 @@ import ./reset_screens
 import ./review/screen
 import ./roster_screen
 import ./settings_screen
+import ./spreads_screen
 import ./staff_screen
 import ./sign_in { SignInForm }
 

@@ -11,6 +11,11 @@ pub fn students_for(name: Name) -> List<StudentTag> {
   }
 }
 
+// Two names may be the same student, who is then listed once.
+pub fn confirmed_students(names: [Name]) -> List<StudentTag> {
+  Set.of(names.filter(name => name.identity is :student(_)).flat_map(students_for)).keys()
+}
+
 pub fn student_ids(names: [Name]) -> Set<Text> {
   Set.of(names.flat_map(students_for).map(student => student.id))
 }

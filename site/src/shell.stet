@@ -18,6 +18,9 @@ pub view Shell(children: view()) in Layout {
       <a class="brand" href="/review"><Icon name={icons.book_open}/>"Who's Missing"</a>
       <nav>
         <a href="/review" aria-current={current("review")}><Icon name={icons.inbox}/>"Review"</a>
+        <a href="/spreads" aria-current={current("spreads")}>
+          <Icon name={icons.layout_grid}/>"Spreads"
+        </a>
         <a href="/roster" aria-current={current("roster")}><Icon name={icons.users}/>"Roster"</a>
         if @me.is_adviser {
           <a href="/staff" aria-current={current("staff")}><Icon name={icons.id_card}/>"Staff"</a>
