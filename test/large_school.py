@@ -1,0 +1,99 @@
+#!/usr/bin/env python3
+"""Fills a real server with a large school, and checks its counts against ones worked out here."""
+import http.client, json, os, random, socket, subprocess, sys, tempfile, time, uuid
+
+STUDENTS, OFFERS, SPREADS, SLOTS = 2500, 1500, 40, 6
+random.seed(1)
+
+
+class Client:
+    def __init__(self, port):
+        self.connection = http.client.HTTPConnection("127.0.0.1", port, timeout=60)
+        self.cookie = ""
+
+    def call(self, export, address="10.0.0.1", **arguments):
+        headers = {"Content-Type": "application/json", "Idempotency-Key": str(uuid.uuid4()),
+                   "Cookie": self.cookie, "X-Forwarded-For": address}
+        self.connection.request("POST", "/_calls/" + export, json.dumps(arguments), headers)
+        reply = self.connection.getresponse()
+        body = reply.read()
+        assert reply.status == 200, (export, reply.status, body[:300])
+        self.cookie = reply.getheader("Set-Cookie", self.cookie).split(";")[0]
+        return json.loads(body)
+
+    def timed(self, export):
+        start = time.monotonic()
+        result = self.call(export)
+        print(f"{export}: {len(result)} rows in {(time.monotonic() - start) * 1000:.0f} ms")
+        return result
+
+
+def invented_word():
+    syllables = [random.choice("bdfghjklmnprstvz") + random.choice("aeiou") for _ in range(3)]
+    return "".join(syllables).title()
+
+
+def offer_photos(family, names):
+    """Returns who is in each photo, by its code. Every name is typed with its last letter wrong."""
+    photos = {}
+    for number in range(OFFERS):
+        pictured = random.sample(names, 4)
+        typed = ", ".join(f"{first} {last[:-1]}y" for first, last in pictured)
+        offer = {"occasion": f"Photo {number}", "names": typed, "sender": "Pat", "contact": ""}
+        photos[family.call("families/offer_photo", f"10.1.0.{number % 50}", offer=offer)] = pictured
+    return photos
+
+
+def place_photos(adviser, photos, ids):
+    """Confirms and places enough photos to fill the book, and returns each student's count."""
+    counts, codes = dict.fromkeys(ids.values(), 0), iter(photos)
+    for number in range(1, SPREADS + 1):
+        plan = {"title": f"Spread {number}", "page": 2 * number, "slots": SLOTS}
+        spread = adviser.call("spreads/add", plan=plan)
+        for code in (next(codes) for _ in range(SLOTS)):
+            for position, name in enumerate(photos[code]):
+                adviser.call("matching/confirm", code=code, position=position, student_id=ids[name])
+                counts[ids[name]] += 1
+            adviser.call("placing/place", code=code, to=spread)
+    return counts
+
+
+def check(port):
+    adviser = Client(port)
+    adviser.call("account/sign_in", email="admin@example.com", password="a-long-password")
+    names = sorted({(invented_word(), invented_word()) for _ in range(STUDENTS)})
+    adviser.call("roster/add", lines="\n".join(f"{first},{last},9" for first, last in names))
+    entries = [row["entry"] for row in adviser.call("roster/list")]
+    ids = {(it["student"]["first"], it["student"]["last"]): it["id"] for it in entries}
+
+    photos = offer_photos(Client(port), names)
+    counts = place_photos(adviser, photos, ids)
+    assert {row["entry"]["id"]: row["count"] for row in adviser.timed("roster/list")} == counts
+
+    queue = [photo for photo in adviser.timed("photos/list") if photo["pile"] == "queue"]
+    gains = [sum(counts[ids[name]] == 0 for name in photos[photo["code"]]) for photo in queue]
+    assert len(queue) == OFFERS - SPREADS * SLOTS
+    assert gains == [len(photo["prospect"]["brings_in"]) for photo in queue]
+    assert gains == sorted(gains, reverse=True)
+
+
+def wait_until_listening(port):
+    for _ in range(200):
+        with socket.socket() as probe:
+            if probe.connect_ex(("127.0.0.1", port)) == 0:
+                return
+        time.sleep(0.1)
+    sys.exit("the server didn't start")
+
+
+with tempfile.TemporaryDirectory() as folder:
+    port = int(os.environ["PORT"])
+    settings = {"HOSTS": "localhost", "DATA": folder + "/data", "STET_BEHIND_PROXY": "http",
+                "ADMIN_EMAIL": "admin@example.com", "ADMIN_PASSWORD": "a-long-password"}
+    server = subprocess.Popen([os.environ["PROGRAM"]], env=os.environ | settings, stderr=subprocess.DEVNULL)
+    try:
+        wait_until_listening(port)
+        check(port)
+    finally:
+        server.terminate()
+        server.wait()
