@@ -15,6 +15,7 @@
 h2 { font-family: var(--font-heading) }
 .shell > header { padding-inline: 1rem }
 
+.flow.narrow > form.card { max-width: none }
 .pair { display: grid; grid-template-columns: repeat(auto-fit, minmax(11rem, 1fr)); gap: 1rem }
 .apart { margin-inline-end: auto }
 .chips { display: flex; flex-wrap: wrap; gap: .25rem; margin: 0; padding: 0; list-style: none }
@@ -33,6 +34,12 @@ dialog.picker { width: 28rem; margin-top: 12dvh }
 dialog.picker[open] { display: grid; gap: .75rem }
 dialog.picker > * { margin: 0 }
 dialog.picker [role=listbox] { max-height: 20rem; overflow-y: auto }
+
+dialog.keys-help { width: 46rem; max-width: calc(100vw - 2rem) }
+dialog.keys-help[open] { display: grid; gap: .75rem }
+dialog.keys-help > * { margin-block: 0 }
+dialog.keys-help dl { display: block; columns: 18rem; column-gap: 2.5rem }
+dialog.keys-help dl > * { break-inside: avoid }
 
 .sign-in { width: 100%; max-width: 24rem; margin-inline: auto }
 .signed-out { visibility: hidden }

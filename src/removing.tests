@@ -157,6 +157,12 @@ test "dropping a waiting photo says whose only chance it is" with scenarios, tes
     tab = as_adviser().open_tab("/review")
     tab.click("Drop")
     expect tab.is_visible("It's the only waiting photo that would bring in Di Wu.")
-    expect tab.is_visible("Nobody would lose their only appearance.")
+    expect tab.is_focused("Keep it")
+    tab.press("escape")
+
+    _ = offered("Picnic", "Di")
+    expect becomes_true(5s, () => tab.count(css(".occasion")) == 2)
+    tab.press("d")
+    expect tab.is_visible("Nobody would lose their only appearance.") and tab.is_focused("Drop it")
   })
 }

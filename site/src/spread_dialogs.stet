@@ -9,6 +9,7 @@ pub view NewSpread(page: Int, on.close) {
   <dialog.Dialog aria-label="Add a spread" on.close={on.close()}>
     <form
       on.submit={
+        // allow(unchecked-edit): The page number is only a suggestion, and nothing is replaced.
         _ = await Server.spreads.add(form)
         on.close()
       }

@@ -18,7 +18,7 @@ view StaffScreen() at "/staff" in Shell {
       </hgroup>
     </header>
     <div class="columns">
-      <ul class="list wide">
+      <ul class="list wide card">
         for person in @everyone { <PersonRow person={person}/> }
       </ul>
       <InviteForm/>

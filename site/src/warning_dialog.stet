@@ -6,10 +6,12 @@ import widgets/dialog
 import ../../share/words
 import ../../src/removing { Removal, Warning }
 
+// `has_other_cost` says that `children` has a warning of its own.
 pub view WarningDialog(
   removal: Removal,
   title: Str,
   accept: Str,
+  has_other_cost: Bool = false,
   children: view(),
   on.done,
   on.close,
@@ -24,6 +26,7 @@ pub view WarningDialog(
         removal={removal}
         warning={effect}
         accept={accept}
+        has_other_cost={has_other_cost}
         on.done={on.done()}
         on.close={on.close()}
       />
@@ -35,13 +38,20 @@ pub view WarningDialog(
 }
 
 // Enter goes ahead only if nobody loses anything.
-view Decision(removal: Removal, warning: Warning, accept: Str, on.done, on.close) {
+view Decision(
+  removal: Removal,
+  warning: Warning,
+  accept: Str,
+  has_other_cost: Bool,
+  on.done,
+  on.close,
+) {
   live decision = calls.deciding_on(warning)
-  live is_harmless = warning.lost.is_empty()
+  live is_harmless = warning.lost.is_empty() and not has_other_cost
 
   if @is_harmless {
     <p class="harmless"><Icon name={icons.check}/>"Nobody would lose their only appearance."</p>
-  } else {
+  } else if not warning.lost.is_empty() {
     <div class="losses" role="alert">
       <strong>
         "{warning.lost.size.with_noun("student", "students")} would lose their only appearance"

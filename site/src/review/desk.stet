@@ -79,8 +79,8 @@ pub helper desk(photos: List<OfferedPhoto>, listed: List<Text>, filters: Text, f
 
   // The cursor moves on at once, so that a quick reviewer's next key is for the next name.
   pub fn confirm(photo_code: Str, position: Int, student_id: Text?) {
-    next = @names.first_where(it => it.position > position and it.identity is :open(_))
-    select_name(next?.position else position)
+    next = @names.first_where(it => it.position > position and it.identity is :open(_))?.position
+    select_name(next else position)
     @question = none
     Server.matching.confirm(photo_code, position, student_id)
   }
@@ -127,6 +127,7 @@ pub helper desk(photos: List<OfferedPhoto>, listed: List<Text>, filters: Text, f
       return false
     }
 
+    // allow(unchecked-edit): Nobody has to read an empty warning. The server checks that it still is.
     await Server.removing.remove(removal, Seen.of(warning))
     true
   }

@@ -110,13 +110,13 @@ pub fn act_on_photo(cursor: desk.desk, chosen: Action) {
 }
 
 pub view KeysHelp(commands: [Command<Action>], on.close) {
-  <dialog.Dialog class="picker" aria-label="Keys" on.close={on.close()}>
+  <dialog.Dialog class="keys-help" aria-label="Keys" on.close={on.close()}>
     <h2>"Keys for this photo"</h2>
     <shortcuts.Sheet commands={commands}/>
     <p class="muted">
       "The arrows move too: up and down for photos, and left and right for names."
     </p>
-    <button on.click={on.close()}>"Close"</button>
+    <button class="apart" on.click={on.close()}>"Close"</button>
   </dialog.Dialog>
 }
 

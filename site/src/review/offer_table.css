@@ -8,3 +8,7 @@
 .gain b { min-width: 1.9rem; border-radius: .3rem; background: var(--missing); color: var(--card); text-align: center }
 .only-chance { display: inline-flex; gap: .2rem; align-items: center; color: var(--missing) }
 .only-chance :global(svg) { width: .8rem; height: .8rem; fill: currentColor }
+
+@media (max-width: 40rem) {
+  .offer-table :global(tr) { padding: .25rem .6rem .25rem 0 }
+}

@@ -26,12 +26,16 @@ pub fn columns_for(pile: Pile) -> List<data_table.Column> {
     data_table.column("occasion", "Photo", sortable: false, width: 240, also_shows: [
       "code", "sender",
     ]),
-    data_table.column("names", "Who's in it", sortable: false, cell_class: "wrap"),
+    data_table.column("names", "Who's in it", sortable: false, cell_class: "wrap wide-only"),
   ]
 
   match pile {
-    :queue => columns.push(data_table.column("gain", "Brings in", width: 150, has_data: false))
-    :placed => columns.push(data_table.column("spread", "Spread", width: 150, has_data: false))
+    :queue => columns.push(
+      data_table.column("gain", "Brings in", width: 150, cell_class: "card-top", has_data: false)
+    )
+    :placed => columns.push(
+      data_table.column("spread", "Spread", width: 150, cell_class: "card-top", has_data: false)
+    )
     :dropped => {}
   }
 
@@ -54,6 +58,7 @@ pub view OfferTable(
 ) {
   live by_code = Map.of(photos, photo => (photo.code, copy photo))
 
+  // allow(a11y): The desk's J and K keys and its arrows choose a row too.
   <data_table.Table
     table={table}
     label="Offers"

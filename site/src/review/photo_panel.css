@@ -14,6 +14,7 @@ h2 { margin: 0; font-size: 1.3rem }
 .names li[aria-current] { background: var(--cursor); box-shadow: inset 3px 0 var(--primary) }
 /* A hidden hint keeps its room, so that a button doesn't move as it's pressed. */
 .names li:not([aria-current]) :global(.key) { visibility: hidden }
+.names li:not([aria-current]) .suggestion :global(.key) { visibility: visible; opacity: .3 }
 .typed { flex: 0 0 9.5rem; overflow-wrap: anywhere }
 .choices { display: flex; flex: 1; flex-wrap: wrap; gap: .3rem }
 .suggestion { font-weight: 400 }
@@ -23,6 +24,7 @@ h2 { margin: 0; font-size: 1.3rem }
 
 @media (max-width: 56rem) {
   .panel { height: auto }
+  header > div { flex-basis: 100% }
   .names li { flex-wrap: wrap; border-bottom: 1px solid var(--border) }
   .typed { flex: 1 }
   .choices { flex-basis: 100%; order: 1; padding-bottom: .3rem }

@@ -99,7 +99,7 @@ view NameRow(code: Text, name: Name, cursor: desk.desk) {
               on.click={cursor.confirm(code, name.position, suggestion.student.id)}
             />
           }
-          if suggestions.is_empty() { <span class="muted">"Nobody on the roster is close."</span> }
+          if suggestions.is_empty() { <span class="muted">"No suggestions"</span> }
         }
       }
     </div>

@@ -56,6 +56,7 @@ view DropDialog(photo: OfferedPhoto, students: [Listed], cursor: desk.desk) {
     removal={:drop(photo.code)}
     title="Drop “{photo.occasion}”?"
     accept="Drop it"
+    has_other_cost={not @hopeful.is_empty()}
     on.done={cursor.move_on("“{photo.occasion}” has been dropped.")}
     on.close={cursor.ask(none)}
   >

@@ -43,7 +43,7 @@ pub view RosterPane(students: [Listed], in_photo: Set<Text>, edit chosen_id: Tex
       for group in @classes {
         <h3>{words.grade(group.grade)}</h3>
         <ul>
-          for student in group.students key student.entry.id {
+          for student in group.students key student.entry.id row_height 24 {
             id = student.entry.id
             <li>
               <StudentButton

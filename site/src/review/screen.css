@@ -7,5 +7,6 @@
 @media (max-width: 56rem) {
   .desk { flex-direction: column; height: auto }
   .offers { flex: none; max-height: 40dvh }
+  .toolbar > :global(:last-child) { flex: 1 1 12rem; max-width: none }
   .workbench { padding-inline: .6rem }
 }
