@@ -45,3 +45,5 @@ Placing:
 - In the queue, a tie goes to a photo that's some student's only chance, then to one with a doubtful
   name that may be a missing student's, and then to the older offer.
 - A class list with one bad line is refused whole. A line that repeats a student exactly is skipped.
+- The form refuses offers once 3,000 are saved, until the adviser deletes some. Only the oldest
+  10,000 different unmatched names get suggestions.

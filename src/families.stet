@@ -41,10 +41,7 @@ export mutation offer_photo(
 
 NewOffer is backend.Change {
   fn save(self, _user: User?, edit db: State, edit tx: Tx) -> Text {
-    if not db.school.is_open {
-      fail calls.forbidden("The yearbook has stopped taking photos, so this one wasn't sent.")
-    }
-
+    check_taking_offers(db)
     offer = Offer {
       occasion: @occasion,
       names: typed_names.split(@names),
@@ -54,6 +51,17 @@ NewOffer is backend.Change {
     }
 
     add_offer(edit db.offers, offer)
+  }
+}
+
+// The limit keeps a flood of junk from using up the codes, or swamping the desk.
+fn check_taking_offers(db: State, max_offers: Int = 3_000) {
+  if not db.school.is_open {
+    fail calls.forbidden("The yearbook has stopped taking photos, so this one wasn't sent.")
+  }
+
+  if db.offers.size() >= max_offers {
+    fail calls.forbidden("The yearbook has more offers than it can hold. Please tell its adviser.")
   }
 }
 

@@ -1,6 +1,8 @@
 import test_tabs { css, open_tab }
-import server/scenarios { anonymous }
+import server/scenarios { anonymous, kill, start, wait }
+import ./account { as_adviser }
 import ./main { play }
+import ./photos
 
 pub fn new_offer(occasion: Occasion, names: TypedNames) -> NewOffer {
   NewOffer { occasion, names, sender: "Pat Lee", contact: "555-0100" }
@@ -46,7 +48,39 @@ test "one address can send 100 offers in an hour" with scenarios {
     offering = Server.families.offer_photo(new_offer("Field day", "Bo"))
     for _ in 0..100 { _ = anonymous().send(offering) }
     expect anonymous().send(offering) fails e and e.message.contains("try again in an hour")
-    scenarios.wait(70m)
+    wait(70m)
     _ = anonymous().send(offering)
+  })
+}
+
+test "a full book takes no more offers" {
+  var db = State {}
+  offer = Offer {
+    occasion: "Relay",
+    names: ["Bo"],
+    sender: "Pat",
+    contact: "",
+    sent_at: Moment.epoch(),
+  }
+
+  db.offers.insert("A", Private(yearbook_staff, offer))
+  check_taking_offers(db, max_offers: 2)
+  expect check_taking_offers(db, max_offers: 1) fails e and e.message.contains("more offers than")
+}
+
+test "an offer is saved once whatever the network does, and outlasts a restart"
+    with scenarios, test_tabs {
+  play(() => {
+    tab = open_tab("/")
+    tab.type("What was the occasion?", "Field day")
+    tab.type("Who is in it?", "Bo")
+    tab.type("Your name", "Pat Lee")
+    tab.set_network(each(:lost_request(1), :lost_reply(1), :repeat(5s)))
+    tab.click("Offer this photo")
+    wait(45s)
+    kill()
+    start([])
+    saved = as_adviser().send(Server.photos.list())
+    expect saved.map(photo => photo.code) == tab.texts(css(".receipt-code")) and saved.size == 1
   })
 }

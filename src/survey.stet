@@ -41,7 +41,7 @@ pub fn Survey.awaiting_confirmation(self) -> Set<Text> {
   for photo in @book.photos {
     if not photo.is_placed() { continue }
     for typed in photo.unmatched_names() {
-      for guess in @guesses[typed] {
+      for guess in @guesses.get(typed) else [] {
         if guess.is_best { _ = found.add(guess.student_id) }
       }
     }
@@ -50,12 +50,14 @@ pub fn Survey.awaiting_confirmation(self) -> Set<Text> {
   found
 }
 
-// Dropped photos are skipped, so that junk stops costing time once it has been dropped.
-fn guess_all(book: Book) -> Guesses {
+// Anyone can send names, so the work is limited, and the oldest offers get their guesses first.
+// Dropped photos are skipped, so that junk stops taking up the limit once it has been dropped.
+fn guess_all(book: Book, max_names: Int = 10_000) -> Guesses {
   var guesser = Guesser(book), guesses: Guesses = Map()
-  for photo in book.photos {
+  for photo in book.photos.sorted_by(it => it.offer.sent_at) {
     if photo.review.place is :dropped { continue }
     for typed in photo.unmatched_names() {
+      if guesses.size >= max_names { return guesses }
       if not guesses.has(typed) { guesses[typed] = guesser.guesses(typed) }
     }
   }
