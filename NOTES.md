@@ -47,3 +47,5 @@ Placing:
 - A class list with one bad line is refused whole. A line that repeats a student exactly is skipped.
 - The form refuses offers once 3,000 are saved, until the adviser deletes some. Only the oldest
   10,000 different unmatched names get suggestions.
+- The sample loads only while there are no students or spreads. It words the public form only if
+  the adviser hasn't, and starting over clears that wording.

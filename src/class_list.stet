@@ -13,7 +13,7 @@ pub fn read(text: Str) -> List<Student> {
     cells = cells_of(line)
     if students.is_empty() and is_heading(cells) { continue }
     student = student_from(cells) else fail calls.invalid(
-      "Line {index + 1} should have a first name, a last name and a grade from K to 12, as in “Ada, Okafor, 7”.",
+      "Line {index + 1} should have a first name, a last name and a grade from K to 12, as in “Jane, Doe, 7”.",
       field: "lines",
     )
 

@@ -18,7 +18,10 @@ export mutation load(staff: Staff, edit db: State, edit tx: Tx) {
     fail calls.invalid("The sample can only be loaded while there are no students or spreads.")
   }
 
-  db.school = School { name: sample_data.school_name, how_to_hand_in: sample_data.how_to_hand_in }
+  if db.school == School {} {
+    db.school = School { name: sample_data.school_name, how_to_hand_in: sample_data.how_to_hand_in }
+  }
+
   for student in class_list.read(sample_data.roster) {
     db.students.insert(tx.new_id(), Private(yearbook_staff, student))
   }

@@ -1,8 +1,12 @@
+import calls { Edit, Seen }
+import test_tabs { css, open_tab }
 import server/scenarios { TestClient }
 import ./account { as_adviser }
+import ./families { Notice }
 import ./main { play }
 import ./photos { occasions_in }
 import ./roster
+import ./school
 
 // Returns the adviser, who has loaded the sample.
 pub fn with_sample() -> TestClient {
@@ -18,5 +22,40 @@ test "the sample is loaded once, and leaves work to do" with scenarios {
     expect everyone.size == 60 and everyone.count(student => student.count == 0) == 30
     expect occasions_in(adviser, :placed).size == 14 and occasions_in(adviser, :queue).size == 24
     expect with_sample() fails e and e.kind is :invalid
+  })
+}
+
+test "the sample's public form goes with it, and never replaces the school's own" with scenarios {
+  play(() => {
+    adviser = with_sample()
+    expect adviser.send(Server.families.notice()).name == "Alder Creek Middle School"
+    adviser.send(Server.school.start_over(Seen.of(adviser.send(Server.school.contents()))))
+    blank = adviser.send(Server.families.notice())
+    expect blank.name == ""
+
+    _ = adviser.send(Server.school.update(Edit.of(blank, Notice { ..blank, name: "Elm Street" })))
+    expect with_sample().send(Server.families.notice()).name == "Elm Street"
+  })
+}
+
+test "a visitor is sent no student's name, whatever they type or open" with scenarios, test_tabs {
+  play(() => {
+    adviser = as_adviser().open_tab("/review")
+    adviser.click("Load the sample school")
+    expect adviser.is_visible("30 of 60 still missing")
+
+    visitor = open_tab("/", browser: "phone")
+    visitor.type("Who is in it?", "Eliz")
+    expect visitor.texts(css(".chip")) == ["Eliz"]
+    for path in ["/review", "/spreads", "/roster", "/staff", "/settings"] {
+      visitor.visit(path)
+      expect visitor.is_visible("Sign in")
+    }
+
+    received = visitor.received_text()
+    expect received.contains("Alder Creek")
+    for student in class_list.read(sample_data.roster) {
+      expect not received.contains(student.name())
+    }
   })
 }

@@ -4,6 +4,7 @@ import server/backend { Staff }
 import ./access
 import ./families { Notice }
 import ./rows { School }
+import ./sample_data
 import ./state { State }
 
 export mutation update(staff: Staff, edit db: State, change: Edit<Notice>) -> Notice {
@@ -43,6 +44,7 @@ export mutation delete_dropped(staff: Staff, edit db: State, seen: Seen<List<Tex
 export mutation start_over(staff: Staff, edit db: State, seen: Seen<Contents>) {
   access.check_adviser(staff)
   seen.check_unchanged(contents_of(db))
+  if db.school.name == sample_data.school_name { db.school = School {} }
   for code in db.offers.all().keys() { delete_offer(edit db, code) }
   for id in db.students.all().keys() { db.students.remove(id) }
   for id in db.spreads.all().keys() {

@@ -24,7 +24,7 @@ pub view AddStudents(on.close) {
           name="lines"
           aria-label="Students"
           rows="8"
-          placeholder="Ada, Okafor, 7\nWei, Zhang, 8, Vivian"
+          placeholder="Jane, Doe, 7\nJohn, Roe, 8, Buddy"
           autofocus
         ></textarea>
       </div>
