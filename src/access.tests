@@ -5,19 +5,22 @@ import server/two_worlds
 import ./account { as_adviser }
 import ./families { new_offer, offered }
 import ./main { play }
+import ./matching { confirm_as }
 import ./people { invited }
-import ./roster
-import ./spreads { added_spread }
-import ./reset
-import ./matching
 import ./placing
 import ./removing
+import ./reset
+import ./roster { enrolled }
+import ./spreads { added_spread }
 
 // The staff all work on the same book, so this is about roles. It finds each export by itself, and
 // the lists below say what a role may use, so a new export is expected to refuse them.
 test "each route refuses those who may not use it" with scenarios {
   set_time_limit(5m)
-  access_test.run(play, set_up_users, [:shared("/*")])
+
+  // The notice is the adviser's own words for the public. The tests below check that it has no
+  // more.
+  access_test.run(play, set_up_users, [:shared("/*"), :shared_reply("/_calls/families/notice")])
 }
 
 const closed_to_outsiders = """
@@ -35,11 +38,7 @@ fn set_up_users(name: Str) -> Customer {
   adviser = as_adviser()
   ((editor, _), (leaver, leaver_id)) = (invited(name), invited("left-{name}"))
   adviser.send(Server.people.set_disabled(leaver_id, true))
-  _ = adviser.send(Server.roster.add("{name}, Okafor, 7"))
-  spread = added_spread(name, if name == "avocet" { 2 } else { 4 }, slots: 3)
-  code = offered("The fall play", "{name}, Coach")
-  adviser.send(Server.matching.confirm(code, 1, none))
-  adviser.send(Server.placing.place(code, none, spread))
+  give_each_route_work(adviser, name)
   Customer {
     people: [adviser, copy editor],
     refused: [
@@ -48,6 +47,22 @@ fn set_up_users(name: Str) -> Customer {
       (editor, closed_to_editors),
     ],
   }
+}
+
+fn give_each_route_work(adviser: TestClient, name: Str) {
+  _ = adviser.send(Server.roster.add("{name}, Okafor, 7"))
+  page = if name == access_test.names[0] { 2 } else { 6 }
+  (first, second) = (added_spread(name, page, slots: 3), added_spread(name, page + 2, slots: 3))
+  code = offered("The fall play", "{name}, Coach")
+  confirm_as(adviser, code, 0, name)
+  adviser.send(Server.placing.place(code, none, first))
+  adviser.send(Server.placing.place(code, first, second))
+  unmatching: removing.Removal = :unmatch(code, 0, enrolled(adviser, name).id)
+  for removal in [unmatching, :drop(code), :take_back(code), :cut(second)] {
+    _ = adviser.send(Server.removing.warning(removal))
+  }
+
+  _ = offered("The bake sale", name)
 }
 
 // This plays a scene twice, changing only a secret, and fails if any route then sends an outsider

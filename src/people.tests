@@ -1,4 +1,4 @@
-import test_tabs { open_tab }
+import test_tabs { css }
 import server/scenarios { TestClient, anonymous, checkpoint }
 import ./account { as_adviser, mailed_code, signed_in }
 import ./main { play }
@@ -55,5 +55,18 @@ test "an adviser can disable another, even the first, but not themselves" with s
     ann.send(Server.people.set_disabled(id_of(ann, "admin"), true))
     expect first.send(Server.people.list()) fails e and e.kind is :signed_out
     expect ann.send(Server.people.set_disabled(ann_id, true)) fails e and e.kind is :forbidden
+  })
+}
+
+test "an editor isn't offered the adviser's screens, and is told why at their addresses"
+    with scenarios, test_tabs {
+  play(() => {
+    tab = invited("ed").0.open_tab("/review")
+    expect tab.texts(css("nav a")) == ["Review", "Spreads", "Roster"]
+    expect not tab.is_visible("Load the sample school")
+    for path in ["/staff", "/settings"] {
+      tab.visit(path)
+      expect tab.is_visible("Only the adviser can do that.")
+    }
   })
 }

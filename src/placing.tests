@@ -71,7 +71,7 @@ test "the editor who loses the last slot is told, and can choose another spread"
     _ = (added_spread("Field day", 2, slots: 1), added_spread("Clubs", 4, slots: 2))
     _ = (offered("Relay", "Bo"), offered("Tug of war", "Cy"))
     (ed, flo) = (invited("ed").0.open_tab("/review"), invited("flo").0.open_tab("/review"))
-    flo.click(css("td", text: "Tug of war"))
+    flo.click(css(".occasion", text: "Tug of war"))
     for tab in [ed, flo] { tab.click("Place") }
     expect flo.texts(css("[role=option]"))
       == ["Field day pp. 2–3 1 slot left", "Clubs pp. 4–5 2 slots left"]

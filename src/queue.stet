@@ -16,25 +16,41 @@ pub data Prospect {
 
 // Returns the photos that are waiting, with the most useful first.
 pub fn of(photos: [Photo], guesses: Guesses, counts: Map<Text, Int>) -> List<Prospect> {
+  claim every i in 1..result.size { result[i - 1].brings_in.size >= result[i].brings_in.size }
+
+  // No family's offer is lost from the queue.
+  claim result.size == photos.count(photo => photo.review.place is :queue)
+
   waiting = photos.filter(photo => photo.review.place is :queue)
   ranked(with_only_chances(waiting.map(photo => prospect(photo, guesses, counts))))
 }
 
 fn prospect(photo: Photo, guesses: Guesses, counts: Map<Text, Int>) -> Prospect {
-  var clear = photo.students(), unclear = Set<Text>()
-  for typed in photo.unmatched_names() {
-    best = (guesses.get(typed) else []).filter(guess => guess.is_best)
-    for guess in best {
-      _ = if best.size == 1 { clear.add(guess.student_id) } else { unclear.add(guess.student_id) }
-    }
-  }
+  claim every id in result.brings_in { not counts.has(id) }
+  claim every id in photo.students() { counts.has(id) or result.brings_in.has(id) }
 
+  (likely, unclear) = guessed_students(photo, guesses)
+  confirmed = photo.students()
+  clear = confirmed.keys() + likely.keys().filter(id => not confirmed.has(id))
   Prospect {
     code: photo.code,
     sent_at: photo.offer.sent_at,
-    brings_in: clear.keys().filter(id => not counts.has(id)),
+    brings_in: clear.filter(id => not counts.has(id)),
     might_bring_in: unclear.keys().filter(id => not counts.has(id) and not clear.has(id)),
   }
+}
+
+// Returns the students whom a name clearly points to, and those who tie with someone for a name.
+fn guessed_students(photo: Photo, guesses: Guesses) -> (Set<Text>, Set<Text>) {
+  var likely = Set<Text>(), unclear = Set<Text>()
+  for typed in photo.unmatched_names() {
+    best = (guesses.get(typed) else []).filter(guess => guess.is_best)
+    for guess in best {
+      _ = if best.size == 1 { likely.add(guess.student_id) } else { unclear.add(guess.student_id) }
+    }
+  }
+
+  (likely, unclear)
 }
 
 fn with_only_chances(prospects: [Prospect]) -> List<Prospect> {

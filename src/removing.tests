@@ -141,9 +141,9 @@ test "undoing a match or taking a photo back only asks if someone would lose"
     tab.click("Keep it")
     expect counts(adviser) == [("Ada", 2), ("Bo", 1), ("Cy", 1), ("Di", 0)]
 
-    tab.click(css("td", text: "Choir"))
+    tab.click(css(".occasion", text: "Choir"))
     tab.click("Back to queue")
-    tab.click(css("td", text: "Chess"))
+    tab.click(css(".occasion", text: "Chess"))
     tab.click("Back to queue")
     expect tab.texts(css(".losses b")) == ["Ada Okafor", "Bo Li"]
     tab.click("Send it back")

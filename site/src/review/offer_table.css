@@ -3,7 +3,7 @@
 .offer-table :global(tr[aria-current]) { --row-background: var(--cursor) }
 .offer-table :global(tr[aria-current] td:first-child) { box-shadow: inset 3px 0 var(--primary) }
 .offer-table :global(:is(td, th):first-child) { padding-inline-start: .9rem }
-.occasion { font-weight: 550 }
+.occasion { display: block; max-width: 100%; overflow: clip; outline: 0; font-weight: 550; text-overflow: ellipsis; white-space: nowrap }
 .gain { display: inline-flex; gap: .5rem; align-items: center; color: var(--muted-foreground) }
 .gain b { min-width: 1.9rem; border-radius: .3rem; background: var(--missing); color: var(--card); text-align: center }
 .only-chance { display: inline-flex; gap: .2rem; align-items: center; color: var(--missing) }

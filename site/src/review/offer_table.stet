@@ -58,7 +58,6 @@ pub view OfferTable(
 ) {
   live by_code = Map.of(photos, photo => (photo.code, copy photo))
 
-  // allow(a11y): The desk's J and K keys and its arrows choose a row too.
   <data_table.Table
     table={table}
     label="Offers"
@@ -72,19 +71,23 @@ pub view OfferTable(
         index={index}
         row={row}
         aria-current={if cursor.photo?.code == row.id { "true" }}
-        on.click={cursor.select(row.id)}
       >
         view cell(line, field) {
-          if @by_code.get(line.code) is some(photo) { <Cell photo={photo} field={field}/> }
+          if @by_code.get(line.code) is some(photo) {
+            <Cell photo={photo} field={field} on.select={cursor.select(row.id)}/>
+          }
         }
       </data_table.TableRow>
     }
   </data_table.Table>
 }
 
-view Cell(photo: OfferedPhoto, field: Str) {
+view Cell(photo: OfferedPhoto, field: Str, on.select) {
   match field {
-    "occasion" => <span class="occasion">{photo.occasion}</span>
+    // Tab skips the rows, since the desk's own keys move among them.
+    "occasion" => <button class="plain row-link occasion" tabindex="-1" on.click={on.select()}>
+      {photo.occasion}
+    </button>
     "names" => <NameChips names={photo.names}/>
     "spread" => <span class="spread">{photo.spread?.title else ""}</span>
     else => <Gain photo={photo}/>

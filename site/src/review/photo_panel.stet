@@ -12,7 +12,7 @@ pub view PhotoPanel(photo: OfferedPhoto, cursor: desk.desk, on.help) {
   <section class="panel" aria-label="The chosen photo" tabindex="-1">
     <header>
       <div>
-        <h2>{photo.occasion}</h2>
+        <h2 aria-live="polite">{photo.occasion}</h2>
         <p class="origin">
           <code>{photo.code}</code>
           " from {photo.sender}"
