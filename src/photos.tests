@@ -5,6 +5,7 @@ import ./families { offered }
 import ./main { play }
 import ./matching { confirm_as, counts }
 import ./placing
+import ./removing { small_book }
 import ./roster
 import ./spreads { added_spread }
 
@@ -102,5 +103,38 @@ test "a search finds a photo by a guessed name, and its letters aren't commands"
     expect tab.texts(css(".occasion")) == ["Chess", "Relay"] and chosen(tab) == "Chess"
     press_each(tab, "enter j ?")
     expect chosen(tab) == "Relay" and tab.has_text(css("dialog"), "Confirm Elizabeth Park")
+  })
+}
+
+test "the table marks who is missing, and says what each photo would do for them"
+    with scenarios, test_tabs {
+  play(() => {
+    _ = (small_book(), as_adviser().send(Server.roster.add("Eve, Moss, 6, Di")))
+    _ = (offered("Band", "Ada, Bo"), offered("Picnic", "Di, Cy"), offered("Hike", "Eve, Bo"))
+    tab = as_adviser().open_tab("/review")
+    expect tab.texts(css(".occasion")) == ["Hike", "Picnic", "Band"]
+    expect tab.texts(css(".gain > :first-child")) == ["+1", "maybe", "nobody new"]
+    expect tab.texts(css(".chip.missing")) == ["Eve?", "Di?"]
+    expect tab.texts(css(".suggestion .count")) == ["missing", "in 1"]
+    expect tab.attribute(css("progress"), "value") == "3"
+      and tab.attribute(css("progress"), "max") == "5"
+  })
+}
+
+test "the keys work on arrival by a link, and the palette moves a placed photo"
+    with scenarios, test_tabs {
+  play(() => {
+    (_, tab) = (small_book(), as_adviser().open_tab("/roster"))
+    tab.click("Review")
+    press_each(tab, "g p j ctrl+k")
+    tab.type(css("dialog input"), "place the photo")
+    tab.press("enter")
+    expect tab.texts(css("[role=option] b")) == ["Sports"]
+    wait(1s)
+    tab.press("enter")
+    expect tab.texts(css(".occasion")) == ["Chess", "Choir", "Relay"]
+    expect tab.texts(css(".spread")) == ["Clubs", "Sports", "Sports"]
+    tab.press("k")
+    expect chosen(tab) == "Chess"
   })
 }
