@@ -15,17 +15,20 @@ pub type Question =
   | take_back(OfferedPhoto)
   | unmatch(Removal)
 
+// The photo that the cursor was put on, and the filters that the table had then.
+data Held { filters: Text, code: Text? }
+
 // `listed` has the codes in the table, and `filters` changes whenever the person asks for others.
 pub helper desk(photos: List<OfferedPhoto>, listed: List<Text>, filters: Text, first_code: Text?) {
-  var held: (Text, Text?) = (filters, first_code)
+  var held = Held { filters, code: first_code }
   var last_row = 0
   var name_position: Int? = none
   pub var question: Question? = none
 
   // The cursor holds on to its photo as the queue reorders, and even if someone else takes the
   // photo out of it. Otherwise a key could land on a photo that the reviewer hasn't looked at.
-  live held_code = if @held.0 == filters { @held.1 } else { none }
-  live row_to_take = if @held.0 == filters { @last_row } else { 0 }
+  live held_code = if @held.filters == filters { @held.code } else { none }
+  live row_to_take = if @held.filters == filters { @last_row } else { 0 }
   live nearest_code = listed.get(min(@row_to_take, listed.size - 1))
 
   pub live photo = photos.first_where(it => it.code == @held_code)
@@ -44,8 +47,8 @@ pub helper desk(photos: List<OfferedPhoto>, listed: List<Text>, filters: Text, f
   task hold_photo {
     restart on @code, @held_code, @row
 
-    if @held.0 != filters { @last_row = 0 }
-    @held = (filters, @code)
+    if @held.filters != filters { @last_row = 0 }
+    @held = Held { filters, code: @code }
     @last_row = @row else @last_row
     if @code is some(shown) and @row is not none { Window.reveal_row("offers", shown) }
   }
@@ -56,7 +59,7 @@ pub helper desk(photos: List<OfferedPhoto>, listed: List<Text>, filters: Text, f
     @name_position = none
   }
 
-  pub fn select(chosen: Str) { @held = (filters, chosen) }
+  pub fn select(chosen: Str) { @held = Held { filters, code: chosen } }
 
   pub fn select_name(position: Int) {
     @name_position = position
@@ -93,7 +96,7 @@ pub helper desk(photos: List<OfferedPhoto>, listed: List<Text>, filters: Text, f
   // Once a photo has been dealt with, the cursor takes whichever one is in its row next.
   pub fn move_on(done: Str) {
     @question = none
-    @held = (filters, none)
+    @held = Held { filters, code: none }
     toasts.show(done, kind: :success, duration: 3s)
   }
 
