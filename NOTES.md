@@ -39,6 +39,7 @@ Placing:
 ## Other rules that a user would notice
 
 - One network address can send 100 offers an hour, which everyone at that address shares.
+- Taking a student off the roster unmatches their names, and has no other effect on a photo.
 - A cut spread's photos go back to the queue. A photo keeps its matches wherever it goes.
 - A match is never replaced. It's undone first, which brings the warning above.
 - A spread can't be given fewer slots than it has photos, and no two spreads share their pages.
