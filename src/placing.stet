@@ -5,8 +5,28 @@ import ./access
 import ./rows { Review }
 import ./state { State }
 
+spec fn free_slots(db: State, spread_id: Str) -> Int {
+  spread = db.spreads.row(spread_id) else return 0
+  spread.slots - db.photos_on(spread_id)
+}
+
+spec fn has_come(db: State, code: Str) -> Bool { db.reviews.row(code)?.is_handed_in else false }
+
+// Every other photo is as it was, and so are the matches, the spreads and all the rest.
+spec fn changes_only(code: Str, before: State, after: State) -> Bool {
+  after.reviews.differs_only_at(before.reviews, code)
+    and identical(after, State { ..before, reviews: after.reviews })
+}
+
 // `from` is the spread that the editor saw the photo on, or none if they saw it in the queue.
 export mutation place(staff: Staff, edit db: State, code: Text, from: Text?, to: Text) {
+  spec is_as_seen = old db.place_of(code) == if from is some(id) { :spread(id) } else { :queue }
+  claim succeeds == (old db.offers.has(code) and is_as_seen and free_slots(old db, to) > 0)
+  claim if fails { identical(db, old db) } else { changes_only(code, old db, db) }
+  claim if succeeds {
+    db.place_of(code) == :spread(to) and has_come(db, code) == has_come(old db, code)
+  }
+
   review = access.review(db, staff, code)
   seen: rows.Place = if from is some(id) { :spread(id) } else { :queue }
   if review.place != seen {
@@ -16,7 +36,27 @@ export mutation place(staff: Staff, edit db: State, code: Text, from: Text?, to:
   take_slot(edit db, code, review, to)
 }
 
-// Changes are made one at a time, so the second of two editors finds that the last slot has gone.
+// Changes are made one at a time, so when two editors reach for a last slot, one of them is first.
+// They get it, and the other's photo stays in the queue. Nothing calls this, which is only proved.
+pub fn last_slot_goes_to_one(
+  edit db: State,
+  editors: (Staff, Staff),
+  codes: (Text, Text),
+  to: Text,
+) -> ProofOnly<Bool> fails nothing {
+  proved require free_slots(db, to) == 1 and codes.0 != codes.1
+  proved require db.offers.has(codes.0) and db.place_of(codes.0) == :queue
+  proved require db.offers.has(codes.1) and db.place_of(codes.1) == :queue
+  claim result
+
+  place(editors.0, edit db, codes.0, none, to) catch _ { return proof_only(false) }
+  place(editors.1, edit db, codes.1, none, to) catch _ {
+    return proof_only(db.place_of(codes.0) == :spread(to) and db.place_of(codes.1) == :queue)
+  }
+
+  proof_only(false)
+}
+
 fn take_slot(edit db: State, code: Str, review: Review, spread_id: Str) {
   claim succeeds
     == (old db.spreads.row(spread_id) is some(wanted)
@@ -44,6 +84,13 @@ fn whereabouts(db: State, review: Review) -> Text {
 
 // Puts a dropped photo back in the queue.
 export mutation restore(staff: Staff, edit db: State, code: Text) {
+  claim succeeds == (old db.offers.has(code) and old db.place_of(code) is not :spread(_))
+  claim if succeeds {
+    db.place_of(code) == :queue and changes_only(code, old db, db)
+  }
+
+  claim has_come(db, code) == has_come(old db, code)
+
   review = access.review(db, staff, code)
   if review.place is :spread(_) {
     fail calls.invalid("Someone else has just placed that photo. It's {whereabouts(db, review)}.")
@@ -53,5 +100,12 @@ export mutation restore(staff: Staff, edit db: State, code: Text) {
 }
 
 export mutation set_handed_in(staff: Staff, edit db: State, code: Text, is_handed_in: Bool) {
+  claim succeeds == old db.offers.has(code)
+  claim if succeeds {
+    has_come(db, code) == is_handed_in and changes_only(code, old db, db)
+  }
+
+  claim db.place_of(code) == old db.place_of(code)
+
   db.reviews.put(code, Review { ..access.review(db, staff, code), is_handed_in })
 }

@@ -35,6 +35,20 @@ test "of four editors who reach for the last slot at once, exactly one gets it" 
   })
 }
 
+// This has less to set up, so it's run in more orders.
+test "the loser of a race for the last slot is left in the queue" with scenarios {
+  play(() => {
+    (adviser, spread) = (as_adviser(), added_spread("Field day", 2, slots: 1))
+    occasions: List<Text> = ["Relay", "Tug of war"]
+    calls = occasions.map(occasion => Server.placing.place(offered(occasion, "Bo"), none, spread))
+    replies = simulate(only: [], () => tasks.map(calls, call => adviser.post_call(call)))
+    winner = replies.find_where(reply => reply.status() == 200) else panic("nobody got the slot")
+    expect replies[1 - winner].contains("this photo stays in the queue")
+    expect occasions_in(adviser, :placed) == [occasions[winner]]
+    expect occasions_in(adviser, :queue) == [occasions[1 - winner]]
+  })
+}
+
 test "a photo moves between spreads, but not from a screen that's out of date" with scenarios {
   play(() => {
     (adviser, code) = (as_adviser(), offered("Relay", "Bo"))

@@ -4,7 +4,7 @@ import server/private_rows { Private }
 import server/saved_state
 import server/store
 import ./roles { Role }
-import ./rows { Match, Offer, PersonName, Review, School, Spread, Student }
+import ./rows { Match, Offer, PersonName, Place, Review, School, Spread, Student }
 
 // The owner of every private row.
 pub const yearbook_staff = "staff"
@@ -47,7 +47,15 @@ pub type State {
   pub matches: Matches = store.Table(),
 }
 
+// This is for claims, which can't call `get`.
+pub spec fn State.place_of(self, code: Str) -> Place { @reviews.row(code)?.place else :queue }
+
 pub fn State.photos_on(self, spread_id: Str) -> Int {
+  // The index has just the photos that are on this spread. The store counts no higher than 2^50.
+  spec indexed = @reviews.rows_with(it => it.spread, spread_id)
+  claim every code: Text { indexed.has(code) == (@place_of(code) == :spread(spread_id)) }
+  claim result == min(indexed.size(), 1 << 50)
+
   @reviews.count_by(it => it.spread, spread_id)
 }
 
