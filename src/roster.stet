@@ -4,6 +4,7 @@ import server/backend { Staff, Tx }
 import server/private_rows { Private }
 import ./access
 import ./class_list
+import ./roles { Role }
 import ./rows { Grade, NamePart, Nickname, Student }
 import ./state { State, yearbook_staff }
 import ./survey { Survey }
@@ -22,6 +23,21 @@ pub fn Details.new(student: Student) -> Details {
 pub data Listed { entry: Enrolled, count: Int, pages: List<Int>, offers: Int, is_unconfirmed: Bool }
 
 export query list(staff: Staff, db: State) -> List<Listed> {
+  // Nobody is left off the roster, where they'd never be seen to be missing.
+  claim if succeeds {
+    result.all_distinct(it => it.entry.id) and every id: Text {
+      result.any(it => it.entry.id == id) == (db.students.row(id) is not none)
+    }
+  }
+
+  claim if succeeds {
+    every it in result {
+      it.count == db.count_for(it.entry.id) and (it.count > 0) == db.is_in_book(it.entry.id)
+    }
+  }
+
+  claim succeeds or staff.role < Role.editor.rank()
+
   survey = Survey(access.book(db, staff))
   (pages, offers) = (survey.pages_by_student(), survey.offers_by_student())
   unconfirmed = survey.awaiting_confirmation()

@@ -50,6 +50,28 @@ pub type State {
 // This is for claims, which can't call `get`.
 pub spec fn State.place_of(self, code: Str) -> Place { @reviews.row(code)?.place else :queue }
 
+pub spec fn State.is_confirmed(self, code: Text, student_id: Text) -> Bool {
+  any position: Int { @matches.row((code, position)) == some(:student(student_id)) }
+}
+
+// This is the spec's rule for an appearance, in terms of the saved rows alone.
+pub spec fn State.shows(self, code: Text, student_id: Text) -> Bool {
+  @offers.row(code) is not none
+    and @place_of(code) is :spread(_)
+    and @is_confirmed(code, student_id)
+}
+
+pub spec fn State.is_in_book(self, student_id: Text) -> Bool {
+  any code: Text { @shows(code, student_id) }
+}
+
+// Returns each offer's code, once.
+pub spec fn State.codes(self) -> [Text] { @offers.entries().map(row => row.0) }
+
+pub spec fn State.count_for(self, student_id: Text) -> Int {
+  @codes().count(code => @shows(code, student_id))
+}
+
 pub fn State.photos_on(self, spread_id: Str) -> Int {
   // The index has just the photos that are on this spread. The store counts no higher than 2^50.
   spec indexed = @reviews.rows_with(it => it.spread, spread_id)
