@@ -31,7 +31,9 @@ pub fn students(db: State, staff: Staff) -> Map<Text, Student> {
   }
 
   claim if succeeds {
-    every id, found in result { db.students.row(id) is some(stored) and found == open(staff, stored) }
+    every id, found in result {
+      db.students.row(id) is some(stored) and found == open(staff, stored)
+    }
   }
 
   var found = Map<Text, Student>()
@@ -79,7 +81,9 @@ pub spec fn is_saved(found: Photo, db: State) -> Bool {
 
 pub fn photo(db: State, staff: Staff, code: Str) -> Photo {
   claim if succeeds { result.code == code and is_saved(result, db) }
-  claim if succeeds { db.offers.row(code) is some(saved) and result.offer == open(staff, saved) }
+  claim if succeeds {
+    db.offers.row(code) is some(saved) and result.offer == open(staff, saved)
+  }
 
   stored = db.offers.get(code) else fail calls.not_found("That offer has been deleted.")
   offer = open(staff, stored)
@@ -93,7 +97,9 @@ fn mentions(db: State, code: Str, offer: Offer) -> List<Mention> {
   var found = List<Mention>()
   for position, typed in offer.names {
     invariant found.size == position
-    invariant every i, it in found { it.position == i and is_saved_mention(it, db, code, offer.names) }
+    invariant every i, it in found {
+      it.position == i and is_saved_mention(it, db, code, offer.names)
+    }
 
     found.push(Mention { position, typed, matched: db.matches.get((code, position)) })
   }
@@ -127,7 +133,10 @@ pub fn book(db: State, staff: Staff) -> Book {
   // Every saved offer is in the book once.
   claim if succeeds { result.photos.map(it => it.code) == db.codes() }
   claim if succeeds { result.photos.all_distinct(it => it.code) }
-  claim if succeeds { every it in result.photos { is_saved(it, db) } }
+  claim if succeeds {
+    every it in result.photos { is_saved(it, db) }
+  }
+
   claim if succeeds {
     every id: Text {
       result.students.has(id) == (db.students.row(id) is not none)
@@ -149,7 +158,9 @@ pub fn book(db: State, staff: Staff) -> Book {
   prove every id: Text {
     photos.count(it => appears_in(it, id)) == db.count_for(id)
       and photos.any(it => appears_in(it, id)) == db.is_in_book(id)
-  } by { counts_agree(photos, db, id) }
+  } by {
+    counts_agree(photos, db, id)
+  }
 
   Book { students: students(db, staff), spreads: db.spreads.all().to_map(), photos }
 }
@@ -157,7 +168,8 @@ pub fn book(db: State, staff: Staff) -> Book {
 pub proof fn matches_agree(found: Photo, db: State, id: Text) {
   require is_saved(found, db)
 
-  claim found.mentions.any(it => it.matched == some(:student(id))) == db.is_confirmed(found.code, id)
+  claim found.mentions.any(it => it.matched == some(:student(id)))
+    == db.is_confirmed(found.code, id)
   claim appears_in(found, id) == db.shows(found.code, id)
 }
 

@@ -1,12 +1,22 @@
 // All that's worked out from the book, for the screens to share.
 import ./book { Book }
-import ./counting
+import ./counting { appears_in }
 import ./guessing { Guesser }
 import ./queue { Guesses, Prospect }
 
 pub data Survey { book: Book, counts: Map<Text, Int>, guesses: Guesses, queue: List<Prospect> }
 
 pub fn Survey.new(take book: Book) -> Survey {
+  claim identical(result.book, old book)
+
+  // The queue is worked out from the same photos and counts that are shown beside it.
+  claim every id: Text {
+    result.count(id) == result.book.photos.count(photo => appears_in(photo, id))
+      and result.counts.has(id) == result.book.photos.any(photo => appears_in(photo, id))
+  }
+
+  claim identical(result.queue, queue.of(result.book.photos, result.guesses, result.counts))
+
   (counts, guesses) = (counting.appearances(book.photos), guess_all(book))
   ranked = queue.of(book.photos, guesses, counts)
   Survey { book, counts, guesses, queue: ranked }
