@@ -27,6 +27,7 @@ pub fn appearances(photos: [Photo]) -> Map<Text, Int> {
 
 // Returns the ids of the students who are in the book `before` some change, and not `after` it.
 pub fn who_is_lost(before: [Photo], after: [Photo]) -> List<Text> {
+  claim result.all_distinct(id => id)
   claim every id: Text {
     result.has(id)
       == (before.any(photo => appears_in(photo, id))

@@ -3,7 +3,8 @@ import calls { Seen }
 import server/backend { Staff }
 import ./access
 import ./counting
-import ./rows { Match, Review }
+import ./roles { Role }
+import ./rows { Match, Review, Student }
 import ./state { State }
 
 // A photo is given by its code, and a spread by its id. `student_id` is who the name was seen to be
@@ -19,8 +20,50 @@ pub data LostStudent { key id: Text, name: Text, grade: Int }
 // `unplaced` has the codes of the photos that would come off a spread.
 pub data Warning { lost: List<LostStudent>, unplaced: List<Text> }
 
+// Whether the student would still appear in this photo. It shares no code with what it checks.
+spec fn survives(db: State, removal: Removal, code: Text, student_id: Text) -> Bool {
+  db.shows(code, student_id) and match removal {
+    :drop(removed) | :take_back(removed) => code != removed
+    :cut(spread_id) => db.place_of(code) != :spread(spread_id)
+    :unmatch(removed, position, _) => any at: Int {
+      db.matches.row((code, at)) == some(:student(student_id))
+        and (code != removed or at != position)
+    }
+  }
+}
+
+spec fn would_lose(db: State, removal: Removal, student_id: Text) -> Bool {
+  db.is_in_book(student_id) and not any code: Text { survives(db, removal, code, student_id) }
+}
+
+// It takes away the appearances that it's meant to, and no others.
+spec fn is_done(removal: Removal, before: State, after: State) -> Bool {
+  every code: Text, id: Text { after.shows(code, id) == survives(before, removal, code, id) }
+}
+
+spec fn Warning.names(self, student_id: Text) -> Bool { @lost.any(it => it.id == student_id) }
+
+// The warning has each student who'd lose their only appearance, once, and nobody else.
+spec fn Warning.is_right(self, db: State, removal: Removal) -> Bool {
+  @lost.all_distinct(it => it.id) and every id: Text { @names(id) == would_lose(db, removal, id) }
+}
+
+// Whether there's something to remove, and this person may remove it.
+spec fn is_possible(db: State, staff: Staff, removal: Removal) -> Bool {
+  staff.role >= Role.editor.rank() and match removal {
+    :drop(code) => db.offers.has(code)
+    :take_back(code) => db.offers.has(code) and db.place_of(code) is :spread(_)
+    :unmatch(code, position, student_id) =>
+      db.matches.row((code, position)) == some(Match.of(student_id))
+    :cut(spread_id) => staff.role >= Role.adviser.rank() and db.spreads.has(spread_id)
+  }
+}
+
 // This makes the very change that `remove` would, on a copy, so the two can't disagree.
 export query warning(staff: Staff, db: State, removal: Removal) -> Warning {
+  claim succeeds or not is_possible(db, staff, removal)
+  claim if succeeds { result.is_right(db, removal) }
+
   var trial = copy db
 
   // allow(lost-edit): This is a dry run.
@@ -29,6 +72,18 @@ export query warning(staff: Staff, db: State, removal: Removal) -> Warning {
 
 // A refusal undoes the change, so it's only saved if its effect is the one that the person saw.
 export mutation remove(staff: Staff, edit db: State, removal: Removal, seen: Seen<Warning>) {
+  claim if warning(staff, old db, removal) returns shown and seen.value == shown { succeeds }
+  claim if succeeds {
+    seen.value.is_right(old db, removal) and is_done(removal, old db, db)
+  }
+
+  // However the removal is done, nobody leaves the book whom the person wasn't shown.
+  claim if succeeds {
+    every id: Text {
+      db.is_in_book(id) or seen.value.names(id) or not old db.is_in_book(id)
+    }
+  }
+
   effect = carry_out(edit db, staff, removal)
   seen.check_unchanged(
     effect,
@@ -37,24 +92,44 @@ export mutation remove(staff: Staff, edit db: State, removal: Removal, seen: See
 }
 
 fn carry_out(edit db: State, staff: Staff, removal: Removal) -> Warning {
+  claim succeeds or not is_possible(old db, staff, removal)
+  claim if succeeds {
+    result.is_right(old db, removal) and is_done(removal, old db, db)
+  }
+
   before = access.book(db, staff)
+  change(edit db, staff, removal)
+  after = access.book(db, staff)
+  ids = counting.who_is_lost(before.photos, after.photos)
+  prove every id: Text { ids.has(id) == would_lose(old db, removal, id) }
+  still_placed = Set.of(after.placed_codes())
+  Warning {
+    lost: by_name(ids, before.students),
+    unplaced: before.placed_codes().filter(code => not still_placed.has(code)),
+  }
+}
+
+fn by_name(ids: [Text], students: Map<Text, Student>) -> List<LostStudent> {
+  claim every id: Text { result.any(it => it.id == id) == ids.has(id) }
+  claim if ids.all_distinct(id => id) { result.all_distinct(it => it.id) }
+  claim every it in result {
+    students.get(it.id) is some(student) and it.name == student.name() and it.grade == student.grade
+  }
+
+  lost = ids.map(id => LostStudent { id, name: students[id].name(), grade: students[id].grade })
+  lost.sorted_by(student => (student.name[..], student.id[..]))
+}
+
+fn change(edit db: State, staff: Staff, removal: Removal) {
+  claim succeeds or not is_possible(old db, staff, removal)
+  claim if succeeds { is_done(removal, old db, db) }
+
   match removal {
     :drop(code) =>
       db.reviews.put(code, Review { ..access.review(db, staff, code), place: :dropped })
     :take_back(code) => take_back(edit db, staff, code)
     :unmatch(code, position, student_id) => unmatch(edit db, code, position, student_id)
     :cut(spread_id) => cut(edit db, staff, spread_id)
-  }
-
-  after = access.book(db, staff)
-  lost = counting.who_is_lost(before.photos, after.photos).map(id => {
-    LostStudent { id, name: before.students[id].name(), grade: before.students[id].grade }
-  })
-
-  still_placed = Set.of(after.placed_codes())
-  Warning {
-    lost: lost.sorted_by(student => (student.name[..], student.id[..])),
-    unplaced: before.placed_codes().filter(code => not still_placed.has(code)),
   }
 }
 
@@ -74,9 +149,21 @@ fn unmatch(edit db: State, code: Str, position: Int, student_id: Text?) {
 
 // The spread's photos go back to the queue, with their matches.
 fn cut(edit db: State, staff: Staff, spread_id: Str) {
+  claim if succeeds {
+    every code: Text {
+      was = old db.place_of(code)
+      db.place_of(code) == if was == :spread(spread_id) { :queue } else { was }
+    }
+  }
+
   access.check_adviser(staff)
   _ = access.spread(db, staff, spread_id)
-  for code in db.reviews.all_with_key(it => it.spread, spread_id).keys() {
+  codes = db.reviews.all_with_key(it => it.spread, spread_id).keys()
+  for done, code in codes {
+    invariant every other: Text {
+      db.place_of(other) == if codes[..done].has(other) { :queue } else { old db.place_of(other) }
+    }
+
     _ = db.reviews.update(code, review => { review.place = :queue })
   }
 
