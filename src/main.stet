@@ -1,6 +1,7 @@
 // Starts the server, which embeds the built page. Its settings are HOST, PORT, HOSTS, DATA,
 // STET_BEHIND_PROXY, ADMIN_EMAIL, ADMIN_PASSWORD and those in mail_settings.stet.
 
+import calls
 import cores
 import settings
 import system
@@ -13,12 +14,18 @@ import server/http
 import server/private_rows
 import server/saved_state
 import ./access
+import ./heeded
 import ./people
+import ./removing
 import ./routes
 import ./state { database }
 
 // Only access.open can look inside an offer or a student, and it takes a member of staff.
 claim never uses private_rows.read_as except [access.open]
+
+// The warning on record is one that a page sent back, and not one that a route made for itself.
+claim never uses heeded.Heeded.record except [removing.remove]
+claim never uses calls.Seen.of
 
 fn main() {
   system.private_file_modes()  // so that this machine's other users can't read what it saves

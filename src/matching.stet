@@ -5,6 +5,14 @@ import ./access
 import ./rows { Match }
 import ./state { State }
 
+// The one match has been saved, and all else is as it was.
+spec fn adds_only(key: (Text, Int), matched: Match, before: State, after: State) -> Bool {
+  (before.matches.row(key) else matched) == matched
+    and after.matches.row(key) == some(matched)
+    and after.matches.differs_only_at(before.matches, key)
+    and identical(after, State { ..before, matches: after.matches })
+}
+
 // Says who the name at `position` is, or with none, that it isn't a student's. This never replaces
 // a match, since that could cost a student their only appearance with no warning.
 export mutation confirm(
@@ -14,6 +22,8 @@ export mutation confirm(
   position: Int,
   student_id: Text?,
 ) {
+  claim if succeeds { adds_only((code, position), Match.of(student_id), old db, db) }
+
   photo = access.photo(db, staff, code)
   if not (0 <= position < photo.offer.names.size) { fail calls.not_found("There's no such name.") }
 
@@ -29,11 +39,15 @@ export mutation confirm(
 
 // Adds a student who is in the picture, but whom the family didn't name.
 export mutation add_student(staff: Staff, edit db: State, code: Text, student_id: Text) {
+  claim if succeeds { any at: Int { adds_only((code, at), :student(student_id), old db, db) } }
+
   (photo, student) = (access.photo(db, staff, code), access.student(db, staff, student_id))
   if photo.students().has(student_id) {
     fail calls.invalid("{student.name()} is already in this photo.")
   }
 
-  position = (photo.mentions.last()?.position else 0) + 1
+  position = (photo.mentions.map(it => it.position).max() else 0) + 1
+  prove db.matches.row((code, position)) is none
   db.matches.put((code, position), :student(student_id))
+  prove adds_only((code, position), :student(student_id), old db, db)
 }

@@ -77,6 +77,13 @@ export mutation remove(staff: Staff, edit db: State, removal: Removal, seen: See
     seen.value.is_right(old db, removal) and is_done(removal, old db, db)
   }
 
+  // The store's rule goes by this record.
+  claim if succeeds {
+    every id: Text {
+      db.heeded.has_just_named(id, since: old db.heeded) == seen.value.names(id)
+    }
+  }
+
   // However the removal is done, nobody leaves the book whom the person wasn't shown.
   claim if succeeds {
     every id: Text {
@@ -89,6 +96,8 @@ export mutation remove(staff: Staff, edit db: State, removal: Removal, seen: See
     effect,
     message: "The book has changed since you looked. Check who would be left out, and try again.",
   )
+
+  db.heeded.record(seen.value.lost.map(student => student.id))
 }
 
 fn carry_out(edit db: State, staff: Staff, removal: Removal) -> Warning {

@@ -6,7 +6,7 @@ import ./access
 import ./class_list
 import ./roles { Role }
 import ./rows { Grade, NamePart, Nickname, Student }
-import ./state { State, yearbook_staff }
+import ./state { Matches, State, yearbook_staff }
 import ./survey { Survey }
 
 pub data Details { first: NamePart, last: NamePart, grade: Grade, goes_by: Nickname }
@@ -80,9 +80,30 @@ export mutation update(staff: Staff, edit db: State, id: Text, change: Edit<Deta
 
 // For a student who has left the school.
 export mutation remove(staff: Staff, edit db: State, seen: Seen<Enrolled>) {
+  // Nobody else's count changes.
+  claim every code: Text, other: Text {
+    other == seen.value.id or db.shows(code, other) == old db.shows(code, other)
+  }
+
   access.check_adviser(staff)
   id = seen.value.id
   seen.check_unchanged(Enrolled { id, student: Details(access.student(db, staff, id)) })
-  for key in db.matches.all_with_key(it => it.student, id).keys() { db.matches.remove(key) }
+  unmatch_everywhere(edit db.matches, id)
   db.students.remove(id)
+}
+
+fn unmatch_everywhere(edit matches: Matches, student_id: Text) {
+  claim every key: (Text, Int) {
+    was = (old matches).row(key)
+    matches.row(key) == if was == some(:student(student_id)) { none } else { was }
+  }
+
+  keys = matches.all_with_key(it => it.student, student_id).keys()
+  for done, key in keys {
+    invariant every other: (Text, Int) {
+      matches.row(other) == if keys[..done].has(other) { none } else { (old matches).row(other) }
+    }
+
+    matches.remove(key)
+  }
 }

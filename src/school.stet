@@ -34,27 +34,57 @@ fn contents_of(db: State) -> Contents {
 
 // Deletes the dropped offers for good, as when they're junk or a family has asked.
 export mutation delete_dropped(staff: Staff, edit db: State, seen: Seen<List<Text>>) {
+  claim every code: Text, id: Text { db.shows(code, id) == old db.shows(code, id) }
+
   access.check_adviser(staff)
   dropped = contents_of(db).dropped
   seen.check_unchanged(dropped)
-  for code in dropped { delete_offer(edit db, code) }
+  prove every code in dropped { db.place_of(code) is :dropped }
+  for gone in dropped {
+    invariant every code: Text, id: Text { db.shows(code, id) == old db.shows(code, id) }
+
+    delete_offer(edit db, gone)
+  }
 }
 
 // Empties the book, to be rid of the sample or to begin a new year. The staff's accounts stay.
 export mutation start_over(staff: Staff, edit db: State, seen: Seen<Contents>) {
+  claim if succeeds {
+    every id: Text { not db.students.has(id) }
+  }
+
   access.check_adviser(staff)
   seen.check_unchanged(contents_of(db))
   if db.school.name == sample_data.school_name { db.school = School {} }
   for code in db.offers.all().keys() { delete_offer(edit db, code) }
-  for id in db.students.all().keys() { db.students.remove(id) }
+  ids = db.students.all().keys()
+  for done, id in ids {
+    invariant every other: Text { not db.students.has(other) or ids[done..].has(other) }
+
+    db.students.remove(id)
+  }
+
   for id in db.spreads.all().keys() {
     if db.photos_on(id) != 0 { panic("every photo has just been deleted") }
     db.spreads.remove(id)
   }
 }
 
-fn delete_offer(edit db: State, code: Str) {
-  for key in db.matches.all().under(code).keys() { db.matches.remove(key) }
+fn delete_offer(edit db: State, code: Text) {
+  claim every other: Text, id: Text {
+    db.shows(other, id) == (other != code and old db.shows(other, id))
+  }
+
+  keys = db.matches.all().under(code).keys()
+  for done, key in keys {
+    invariant every other: (Text, Int) {
+      db.matches.row(other)
+        == if keys[..done].has(other) { none } else { old db.matches.row(other) }
+    }
+
+    db.matches.remove(key)
+  }
+
   db.reviews.remove(code)
   db.offers.remove(code)
 }

@@ -3,6 +3,7 @@ import server/members
 import server/private_rows { Private }
 import server/saved_state
 import server/store
+import ./heeded { Heeded }
 import ./roles { Role }
 import ./rows { Match, Offer, PersonName, Place, Review, School, Spread, Student }
 
@@ -45,6 +46,7 @@ pub type State {
 
   // The key is the photo's code and the name's position. A suggestion is never saved.
   pub matches: Matches = store.Table(),
+  pub heeded: Heeded = Heeded(),
 }
 
 // This is for claims, which can't call `get`.
@@ -81,6 +83,33 @@ pub fn State.photos_on(self, spread_id: Str) -> Int {
   @reviews.count_by(it => it.spread, spread_id)
 }
 
+fn State.has_appearance(self, student_id: Text) -> Bool {
+  claim result == @is_in_book(student_id)
+
+  keys = @matches.all_with_key(it => it.student, student_id).keys()
+  keys.any(key => @offers.has(key.0) and @reviews.get(key.0)?.place is some(:spread(_)))
+}
+
+// A student who stays on the roster stays in the book, unless this change's warning named them.
+pub spec fn loses_nobody_unwarned(before: State, after: State) -> Bool {
+  every id: Text {
+    if before.students.has(id) and after.students.has(id) and before.is_in_book(id) {
+      after.is_in_book(id) or after.heeded.has_just_named(id, since: before.heeded)
+    }
+  }
+}
+
+fn has_warned_of_each_loss(before: State, after: State) -> Bool {
+  claim result == loses_nobody_unwarned(before, after)
+
+  before.students.all().keys().all(id => {
+    not after.students.has(id)
+      or not before.has_appearance(id)
+      or after.has_appearance(id)
+      or after.heeded.has_just_named(id, since: before.heeded)
+  })
+}
+
 pub State is store.Tables
 
 pub const database = saved_state.Database<State>.new()
@@ -101,7 +130,7 @@ pub State is saved_state.Stored {
 
   // This runs after every change. If a rule is broken, nothing is saved.
   fn rules(before: State, after: State, edit tx: saved_state.Tx) {
-    State { school, names, offers, students, spreads, reviews, matches } = after
+    State { school, names, offers, students, spreads, reviews, matches, heeded: _ } = after
     is_staff = tx.role >= Role.editor.rank()
     is_adviser = tx.role >= Role.adviser.rank()
 
@@ -135,6 +164,22 @@ pub State is saved_state.Stored {
     kept_reviews =
       tx.keeps_rule("only staff match names and place photos", is_staff or same_reviews)
     proved require kept_reviews
+
+    // Most changes take nothing away, and then there's no need to go through the roster.
+    takes_nothing = offers.all_old_rows(before.offers, _ => false)
+      and matches.all_old_rows(before.matches, _ => false)
+      and reviews.all_changes(before.reviews, (_, old_review, new_review) => {
+        old_review?.place is not some(:spread(_)) or new_review?.place is some(:spread(_))
+      })
+
+    kept_warned = tx.keeps_rule(
+      "nobody loses their only appearance unwarned",
+      takes_nothing or has_warned_of_each_loss(before, after),
+    )
+    proved require kept_warned
+
+    // This says that the shortcut misses no loss.
+    proved require tx.skips_proof or loses_nobody_unwarned(before, after)
   }
 
   // These are true of all the rows. They run after every change, and when a new release starts.

@@ -1,5 +1,6 @@
 // These tests break each rule in `State.rules` on purpose. The mutations never do, so nothing else
 // would notice if a rule were weakened or removed.
+import ./rows { NamePart }
 
 fn offer_of(name: Str) -> Private<Offer> {
   offer = Offer {
@@ -13,27 +14,34 @@ fn offer_of(name: Str) -> Private<Offer> {
   Private(yearbook_staff, offer)
 }
 
-// Returns whether the rules let `user_id` make this edit, starting from a State with a matched
-// offer and a full spread.
-fn is_allowed(user_id: Str, role: Int = 0, make_edit: fn(edit State)) -> Bool {
-  var before = State {}
-  before.offers.insert("A", offer_of("Liz"))
-  before.students.insert("liz", Private(yearbook_staff, Student {
-    first: "Liz",
-    last: "Ng",
-    grade: 6,
-  }))
+fn student_named(first: NamePart) -> Private<Student> {
+  Private(yearbook_staff, Student { first, last: "Ng", grade: 6 })
+}
 
-  before.matches.insert(("A", 0), :student("liz"))
+// Returns the name of the rule that stops `user_id` from making this edit. Liz is matched in A,
+// which is waiting. Clubs is full with X and Y. Cy is in both of those, and Ada is only in X.
+fn broken_rule(user_id: Str, role: Int, make_edit: fn(edit State)) -> Text? {
+  var before = State {}
+  for code in ["A", "X", "Y"] { before.offers.insert(code, offer_of("Liz")) }
+  for id in ["liz", "ada", "cy"] { before.students.insert(id, student_named(id)) }
+  for (code, position, id) in [("A", 0, "liz"), ("X", 0, "ada"), ("X", 1, "cy"), ("Y", 0, "cy")] {
+    before.matches.insert((code, position), :student(id))
+  }
+
   before.spreads.insert("clubs", Spread { title: "Clubs", page: 2, slots: 2 })
   for code in ["X", "Y"] {
     before.reviews.insert(code, Review { place: :spread("clubs") })
   }
 
+  before.heeded.record(["ada", "cy"])  // This is from some earlier change.
   var after = copy before, tx = saved_state.fake_tx(user_id, Moment.epoch(), role)
   make_edit(edit after)
   saved_state.run_rules(before, after, edit tx)
-  tx.broken_rule is none  // It's an Error, whose text() is the rule's message, or else its name.
+  tx.broken_rule.map(error => "{error.text()}")
+}
+
+fn is_allowed(user_id: Str, role: Int = 0, make_edit: fn(edit State)) -> Bool {
+  broken_rule(user_id, role, make_edit) is none
 }
 
 test "only an adviser can set someone else's name" {
@@ -85,4 +93,38 @@ test "a spread never holds more photos than it has slots" {
 test "a match is to a student on the roster" {
   expect not is_allowed("ann", 5, current => current.matches.put(("A", 0), :student("nobody")))
   expect not is_allowed("ann", 5, current => current.students.remove("liz"))
+}
+
+type Loss = drop | take_back | forget_review | unmatch | delete_offer
+
+// Each of these takes Ada out of the book.
+fn lose_ada(edit current: State, loss: Loss) {
+  match loss {
+    :drop => current.reviews.put("X", Review { place: :dropped })
+    :take_back => current.reviews.put("X", Review { place: :queue })
+    :forget_review => current.reviews.remove("X")
+    :unmatch => current.matches.remove(("X", 0))
+    :delete_offer => current.offers.remove("X")
+  }
+}
+
+test "nobody loses their only appearance unwarned" {
+  (loss, unwarned) = (each(Loss.all), some("nobody loses their only appearance unwarned"))
+  expect broken_rule("ann", 5, current => lose_ada(edit current, loss)) == unwarned
+  for named in ["ada", "cy"] {
+    broken = broken_rule("ann", 5, current => {
+      lose_ada(edit current, loss)
+      current.heeded.record([named])
+    })
+
+    expect (broken == unwarned) == (named != "ada")
+  }
+}
+
+test "it takes no warning if the student has another photo, or has left" {
+  expect is_allowed("ed", 1, current => current.reviews.put("Y", Review { place: :dropped }))
+  expect is_allowed("ann", 5, current => {
+    current.matches.remove(("X", 0))
+    current.students.remove("ada")
+  })
 }
