@@ -22,7 +22,9 @@ export mutation confirm(
   position: Int,
   student_id: Text?,
 ) {
-  claim if succeeds { adds_only((code, position), Match.of(student_id), old db, db) }
+  claim if succeeds {
+    adds_only((code, position), Match.of(student_id), old db, db)
+  }
 
   photo = access.photo(db, staff, code)
   if not (0 <= position < photo.offer.names.size) { fail calls.not_found("There's no such name.") }
@@ -39,7 +41,9 @@ export mutation confirm(
 
 // Adds a student who is in the picture, but whom the family didn't name.
 export mutation add_student(staff: Staff, edit db: State, code: Text, student_id: Text) {
-  claim if succeeds { any at: Int { adds_only((code, at), :student(student_id), old db, db) } }
+  claim if succeeds {
+    any at: Int { adds_only((code, at), :student(student_id), old db, db) }
+  }
 
   (photo, student) = (access.photo(db, staff, code), access.student(db, staff, student_id))
   if photo.students().has(student_id) {

@@ -53,12 +53,22 @@ fn add_offers(edit offers: Offers, now: Moment) -> List<(Text, Int?)> {
   added
 }
 
+spec fn only_adds(before: Matches, after: Matches) -> Bool {
+  every key: (Text, Int) { before.row(key) is none or after.row(key) == before.row(key) }
+}
+
 fn confirm_placed_names(edit matches: Matches, book: Book, offers: [(Text, Int?)]) {
+  claim only_adds(old matches, matches)
+
   var guesser = Guesser(book)
   for photo in book.photos {
+    invariant only_adds(old matches, matches)
+
     if not offers.any(((code, page)) => code == photo.code and page is not none) { continue }
     for position, name in photo.offer.names {
-      matches.put((photo.code, position), :student(guesser.guesses(name)[0].student_id))
+      invariant only_adds(old matches, matches)
+
+      matches.insert((photo.code, position), :student(guesser.guesses(name)[0].student_id))
     }
   }
 }

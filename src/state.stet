@@ -75,12 +75,20 @@ pub spec fn State.count_for(self, student_id: Text) -> Int {
 }
 
 pub fn State.photos_on(self, spread_id: Str) -> Int {
-  // The index has just the photos that are on this spread. The store counts no higher than 2^50.
-  spec indexed = @reviews.rows_with(it => it.spread, spread_id)
-  claim every code: Text { indexed.has(code) == (@place_of(code) == :spread(spread_id)) }
-  claim result == min(indexed.size(), 1 << 50)
-
   @reviews.count_by(it => it.spread, spread_id)
+}
+
+// The index has just the photos that are on the spread. The store counts no higher than 2^50.
+// Nothing calls this, which is only proved.
+pub fn counts_its_photos(db: State, spread_id: Text) -> Int {
+  spec indexed = db.reviews.rows_with(it => it.spread, spread_id)
+  claim every code: Text {
+    indexed.has(code) == (db.place_of(code) == :spread(spread_id))
+  }
+
+  claim result == min(indexed.size(), 1 << 50) and result == db.photos_on(spread_id)
+
+  db.reviews.count_by(it => it.spread, spread_id)
 }
 
 fn State.has_appearance(self, student_id: Text) -> Bool {
@@ -165,6 +173,13 @@ pub State is saved_state.Stored {
       tx.keeps_rule("only staff match names and place photos", is_staff or same_reviews)
     proved require kept_reviews
 
+    matches_stand = matches.all_changes(before.matches, (_, old_match, new_match) => {
+      old_match is none or new_match is none
+    })
+
+    kept_matches = tx.keeps_rule("a match is never replaced", matches_stand)
+    proved require kept_matches
+
     // Most changes take nothing away, and then there's no need to go through the roster.
     takes_nothing = offers.all_old_rows(before.offers, _ => false)
       and matches.all_old_rows(before.matches, _ => false)
@@ -184,7 +199,7 @@ pub State is saved_state.Stored {
 
   // These are true of all the rows. They run after every change, and when a new release starts.
   fn invariants(before: State, after: State, edit checks: saved_state.Checks) {
-    State { students, spreads, reviews, matches, .. } = after
+    State { offers, students, spreads, reviews, matches, .. } = after
 
     // A spread could overflow by gaining a photo or by losing a slot, so this takes two rules.
     has_slot = reviews.all_new_values(
@@ -220,5 +235,21 @@ pub State is saved_state.Stored {
     })
 
     checks.guard_rule("a match is to a student on the roster", is_enrolled and none_left)
+
+    // A leftover row would hold a slot for ever, or be inherited by the next offer with its code.
+    has_offer = reviews.all_changes(
+      before.reviews,
+      (code, _, review) => review is none or offers.has(code),
+    )
+      and matches.all_changes(
+        before.matches,
+        (key, _, matched) => matched is none or offers.has(key.0),
+      )
+
+    leaves_nothing = offers.all_changes(before.offers, (code, _, offer) => {
+      offer is not none or (not reviews.has(code) and matches.count_under(code) == 0)
+    })
+
+    checks.guard_rule("a place or a match belongs to an offer", has_offer and leaves_nothing)
   }
 }

@@ -19,10 +19,11 @@ fn student_named(first: NamePart) -> Private<Student> {
 }
 
 // Returns the name of the rule that stops `user_id` from making this edit. Liz is matched in A,
-// which is waiting. Clubs is full with X and Y. Cy is in both of those, and Ada is only in X.
+// which is waiting, and nobody has touched N. Clubs is full with X and Y. Cy is in both of those,
+// and Ada is only in X.
 fn broken_rule(user_id: Str, role: Int, make_edit: fn(edit State)) -> Text? {
   var before = State {}
-  for code in ["A", "X", "Y"] { before.offers.insert(code, offer_of("Liz")) }
+  for code in ["A", "N", "X", "Y"] { before.offers.insert(code, offer_of("Liz")) }
   for id in ["liz", "ada", "cy"] { before.students.insert(id, student_named(id)) }
   for (code, position, id) in [("A", 0, "liz"), ("X", 0, "ada"), ("X", 1, "cy"), ("Y", 0, "cy")] {
     before.matches.insert((code, position), :student(id))
@@ -56,8 +57,8 @@ test "only an adviser changes the public form" {
 }
 
 test "nobody rewrites an offer, and only an adviser deletes one" {
-  expect is_allowed("ann", 5, current => current.offers.remove("A"))
-  expect not is_allowed("ed", each(0, 1), current => current.offers.remove("A"))
+  expect is_allowed("ann", 5, current => current.offers.remove("N"))
+  expect not is_allowed("ed", each(0, 1), current => current.offers.remove("N"))
   expect is_allowed("", current => current.offers.put("B", offer_of("Bo")))
   expect not is_allowed("ann", each(0, 1, 5), current => current.offers.put("A", offer_of("Bo")))
 }
@@ -78,8 +79,8 @@ test "only staff match names and place photos" {
   dropped = Review { place: :dropped }
   expect is_allowed("ed", 1, current => current.reviews.put("A", dropped))
   expect not is_allowed("", current => current.reviews.put("A", dropped))
-  expect is_allowed("ed", 1, current => current.matches.put(("A", 0), :not_a_student))
-  expect not is_allowed("", current => current.matches.put(("A", 0), :not_a_student))
+  expect is_allowed("ed", 1, current => current.matches.put(("N", 0), :not_a_student))
+  expect not is_allowed("", current => current.matches.put(("N", 0), :not_a_student))
 }
 
 test "a spread never holds more photos than it has slots" {
@@ -91,8 +92,25 @@ test "a spread never holds more photos than it has slots" {
 }
 
 test "a match is to a student on the roster" {
-  expect not is_allowed("ann", 5, current => current.matches.put(("A", 0), :student("nobody")))
+  expect not is_allowed("ann", 5, current => current.matches.put(("N", 0), :student("nobody")))
   expect not is_allowed("ann", 5, current => current.students.remove("liz"))
+}
+
+test "a match is never replaced" {
+  other = each(Match.not_a_student, Match.student("ada"))
+  expect broken_rule("ann", 5, current => current.matches.put(("A", 0), other))
+    == some("a match is never replaced")
+}
+
+test "a place or a match belongs to an offer" {
+  rule = some("a place or a match belongs to an offer")
+  expect broken_rule("ann", 5, current => current.reviews.put("gone", Review {})) == rule
+  expect broken_rule("ann", 5, current => current.matches.put(("gone", 0), :not_a_student)) == rule
+  expect broken_rule("ann", 5, current => current.offers.remove("A")) == rule
+  expect rule == broken_rule("ann", 5, current => {
+    current.matches.remove(("Y", 0))
+    current.offers.remove("Y")
+  })
 }
 
 type Loss = drop | take_back | forget_review | unmatch | delete_offer
