@@ -1,14 +1,15 @@
 import calls { Edit, Seen }
 import server/access_test { Customer }
+import server/request_search
 import server/scenarios { TestClient, anonymous }
 import server/two_worlds
 import ./account { as_adviser }
 import ./families { new_offer, offered }
 import ./main { play }
-import ./matching { confirm_as }
+import ./matching { confirm_as, counts }
 import ./people { invited }
 import ./placing
-import ./removing
+import ./removing { remove_as_warned, small_book }
 import ./reset
 import ./roster { enrolled }
 import ./spreads { added_spread }
@@ -24,8 +25,8 @@ test "each route refuses those who may not use it" with scenarios {
 }
 
 const closed_to_outsiders = """
-  /_calls/* except /_calls/families/* /_calls/reset/* /_calls/account/sign_in /_calls/session
-  /_calls/sign_out
+  /_calls/* except /_calls/families/notice /_calls/families/offer_photo /_calls/reset/send_link
+  /_calls/reset/set_password /_calls/account/sign_in /_calls/session /_calls/sign_out
   """
 
 const closed_to_editors = """
@@ -58,11 +59,52 @@ fn give_each_route_work(adviser: TestClient, name: Str) {
   adviser.send(Server.placing.place(code, none, first))
   adviser.send(Server.placing.place(code, first, second))
   unmatching: removing.Removal = :unmatch(code, 0, enrolled(adviser, name).id)
+
+  // Each removal is undone, so that the same request works when the test sends it again.
+  remove_as_warned(adviser, unmatching)
+  confirm_as(adviser, code, 0, name)
+  remove_as_warned(adviser, :take_back(code))
+  adviser.send(Server.placing.place(code, none, second))
+  remove_as_warned(adviser, :drop(code))
+  adviser.send(Server.placing.restore(code))
+  adviser.send(Server.placing.place(code, none, second))
   for removal in [unmatching, :drop(code), :take_back(code), :cut(second)] {
     _ = adviser.send(Server.removing.warning(removal))
   }
 
   _ = offered("The bake sale", name)
+}
+
+// The test above can't make every removal work, since each needs a warning of its own.
+test "each removal refuses those who may not make it, though they have its warning" with scenarios {
+  play(() => {
+    (book, adviser) = (small_book(), as_adviser())
+    ((editor, _), (leaver, leaver_id)) = (invited("ed"), invited("left"))
+    adviser.send(Server.people.set_disabled(leaver_id, true))
+    unmatching: removing.Removal = :unmatch(book.chess, 1, enrolled(adviser, "Bo").id)
+    removal = each(unmatching, :drop(book.chess), :take_back(book.chess), :cut(book.clubs))
+    warning = Server.removing.warning(removal)
+    remove = Server.removing.remove(removal, Seen.of(adviser.send(warning)))
+    for reply in [anonymous(), leaver].flat_map(it => [
+      it.post_call(warning),
+      it.post_call(remove),
+    ]) {
+      expect reply.status() == 401 and not reply.contains("Bo Li")
+    }
+
+    if removal is :cut(_) {
+      expect editor.post_call(warning).status() == 403 and editor.post_call(remove).status() == 403
+    }
+
+    expect counts(adviser) == [("Ada", 2), ("Bo", 1), ("Cy", 2), ("Di", 0)]
+    if removal is :cut(_) { adviser.send(remove) } else { editor.send(remove) }
+    expect counts(adviser).has(("Bo", 0))
+  })
+}
+
+test "no request breaks a rule or gets a 500" (seed: request_search.Seed) with scenarios {
+  set_time_limit(5m)
+  request_search.run(play, seed, set_up_users)
 }
 
 // This plays a scene twice, changing only a secret, and fails if any route then sends an outsider
@@ -93,7 +135,7 @@ test "a family can't tell whether a name is on the roster" with scenarios {
     )
 
     _ = offered("Field day", "Elizabeth Park, Liz, Elizabeth Prak")
-    try_the_other_forms(anonymous())
+    try_as_a_visitor()
   })
 }
 
@@ -109,8 +151,45 @@ test "a family can't tell that another has offered a photo" with scenarios {
     // The scene's families share an address, and so they share its hourly limit on offers too.
     scenarios.wait(70m)
     _ = offered("Field day", "Liz")
-    try_the_other_forms(anonymous())
+    try_as_a_visitor()
   })
+}
+
+type Decision = confirmed | added | placed | dropped
+
+test "a family can't tell what the staff have done with their photo" with scenarios {
+  set_time_limit(5m)
+  decision = each(Decision.all)
+  two_worlds.run(play, worlds => {
+    (adviser, spread) = (as_adviser(), added_spread("Field day", 2, slots: 1))
+    _ = adviser.send(Server.roster.add("Elizabeth, Park, 7\nBo, Li, 6\nCy, Moss, 6"))
+    (liz, cy) = (enrolled(adviser, "Elizabeth").id, enrolled(adviser, "Cy").id)
+    code = offered("Field day", "Liz, Bo Li")
+    confirm_as(adviser, code, 1, "Bo")
+    seen = Seen.of(adviser.send(Server.removing.warning(:drop(code))))
+    _ = worlds.secretly(owner: adviser, outsiders: [anonymous()], () => match decision {
+      :confirmed => adviser.post_call(Server.matching.confirm(code, 0, liz))
+      :added => adviser.post_call(Server.matching.add_student(code, cy))
+      :placed => adviser.post_call(Server.placing.place(code, none, spread))
+      :dropped => adviser.post_call(Server.removing.remove(:drop(code), seen))
+    })
+
+    _ = anonymous().post_call(
+      Server.families.offer_photo(new_offer("Field day", "Liz, Elizabeth Park, Bo Li, Cy Moss"))
+    )
+
+    unmatching: removing.Removal = :unmatch(code, 0, liz)
+    for removal in [unmatching, :drop(code), :take_back(code), :cut(spread)] {
+      _ = anonymous().post_call(Server.removing.warning(removal))
+    }
+
+    try_as_a_visitor()
+  })
+}
+
+fn try_as_a_visitor() {
+  _ = invited("ed")  // A visitor then sets a password by a link that works.
+  try_the_other_forms(anonymous())
 }
 
 // two_worlds can't make up arguments for these by itself.

@@ -3,6 +3,7 @@ import calls
 import server/backend { After, Request, Tx, User }
 import server/private_rows { Private }
 import server/rate
+import server/saved_state
 import ../share/typed_names
 import ./rows { Contact, Directions, Occasion, Offer, PersonName, School, SchoolName }
 import ./state { Offers, State, yearbook_staff }
@@ -13,7 +14,11 @@ pub fn Notice.new(school: School) -> Notice {
   Notice { name: school.name, how_to_hand_in: school.how_to_hand_in, is_open: school.is_open }
 }
 
-export query notice(db: State) -> Notice by anyone { Notice(db.school) }
+export query notice(db: State) -> Notice by anyone {
+  claim succeeds and result == Notice(db.school)
+
+  Notice(db.school)
+}
 
 pub type TypedNames = Text
   where typed_names.are_acceptable(it),
@@ -30,6 +35,9 @@ export mutation offer_photo(
   request: Request,
   offer: NewOffer,
 ) -> After<NewOffer, Text> by anyone {
+  // So this can't answer from the store, which only `save` is given.
+  claim never uses saved_state.Store
+
   if not rate.spend(offers_per_address, "{request.source()}", 1) {
     fail calls.forbidden(
       "A lot of photos have come from your network. Please try again in an hour."
@@ -41,26 +49,43 @@ export mutation offer_photo(
 
 NewOffer is backend.Change {
   fn save(self, _user: User?, edit db: State, edit tx: Tx) -> Text {
-    check_taking_offers(db)
-    offer = Offer {
-      occasion: @occasion,
-      names: typed_names.split(@names),
-      sender: @sender,
-      contact: @contact,
-      sent_at: tx.now,
+    // A refusal depends only on the adviser's settings and the number of offers.
+    claim if check_taking_offers(old db.school, old db.offers.size()) fails refusal {
+      fails calls.CallError(sent) and sent == refusal
+    } else {
+      succeeds
     }
 
-    add_offer(edit db.offers, offer)
+    // A code is drawn at random, so it says nothing of who attends or what was typed.
+    claim if succeeds { last random_code() returned code and code == result }
+
+    // The offer is saved in the family's words, and nothing else changes.
+    claim identical(db, State { ..old db, offers: db.offers })
+    claim if succeeds {
+      old db.offers.row(result) is none
+        and db.offers.differs_only_at(old db.offers, result)
+        and identical(db.offers.row(result), some(Private(yearbook_staff, @sent(tx.now))))
+    }
+
+    check_taking_offers(db.school, db.offers.size())
+    add_offer(edit db.offers, @sent(tx.now))
   }
 }
 
+fn NewOffer.sent(self, now: Moment) -> Offer {
+  names = typed_names.split(@names)
+  Offer { occasion: @occasion, names, sender: @sender, contact: @contact, sent_at: now }
+}
+
 // The limit keeps a flood of junk from using up the codes, or swamping the desk.
-fn check_taking_offers(db: State, max_offers: Int = 3_000) {
-  if not db.school.is_open {
+const max_offers = 3_000
+
+fn check_taking_offers(school: School, offers_saved: Int) {
+  if not school.is_open {
     fail calls.forbidden("The yearbook has stopped taking photos, so this one wasn't sent.")
   }
 
-  if db.offers.size() >= max_offers {
+  if offers_saved >= max_offers {
     fail calls.forbidden("The yearbook has more offers than it can hold. Please tell its adviser.")
   }
 }

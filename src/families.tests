@@ -54,18 +54,8 @@ test "one address can send 100 offers in an hour" with scenarios {
 }
 
 test "a full book takes no more offers" {
-  var db = State {}
-  offer = Offer {
-    occasion: "Relay",
-    names: ["Bo"],
-    sender: "Pat",
-    contact: "",
-    sent_at: Moment.epoch(),
-  }
-
-  db.offers.insert("A", Private(yearbook_staff, offer))
-  check_taking_offers(db, max_offers: 2)
-  expect check_taking_offers(db, max_offers: 1) fails e and e.message.contains("more offers than")
+  check_taking_offers(School {}, 2_999)
+  expect check_taking_offers(School {}, 3_000) fails e and e.message.contains("more offers than")
 }
 
 test "an offer is saved once whatever the network does, and outlasts a restart"
