@@ -1,6 +1,6 @@
 import tasks
 import test_tabs { css }
-import server/scenarios { TestClient, becomes_true, wait }
+import server/scenarios { TestClient, becomes_true, kill, start, wait }
 import ./account { as_adviser }
 import ./families { offered }
 import ./main { play }
@@ -82,6 +82,31 @@ test "two editors who each drop one of a student's two photos can't both go unwa
       expect replies.count(reply => reply.contains("The book has changed since you looked")) == 1
       expect counts(editors[0]).has(("Cy", 1))
     })
+  })
+}
+
+test "a photo that was seen in the queue isn't dropped once someone has placed it" with scenarios {
+  play(() => {
+    (book, adviser, band) = (small_book(), as_adviser(), offered("Band", "Coach"))
+    seen = Seen.of(adviser.send(Server.removing.warning(:drop(band))))
+    adviser.send(Server.placing.place(band, none, book.sports))
+    expect adviser.send(Server.removing.remove(:drop(band), seen)) fails e
+      and e.code == "changed_elsewhere"
+    expect occasions_in(adviser, :placed).has("Band")
+  })
+}
+
+test "a removal is made once, even if the call is sent again after a crash" with scenarios {
+  play(() => {
+    (book, same_call) = (small_book(), as_adviser().with_header("idempotency-key", "k1"))
+    seen = Seen.of(as_adviser().send(Server.removing.warning(:cut(book.clubs))))
+    cutting = Server.removing.remove(:cut(book.clubs), seen)
+    _ = simulate(() => same_call.post_call(cutting))
+    kill()
+    start([])
+    same_call.send(cutting)
+    expect counts(as_adviser()) == [("Ada", 0), ("Bo", 0), ("Cy", 1), ("Di", 0)]
+    expect occasions_in(as_adviser(), :queue) == ["Chess", "Choir"]
   })
 }
 

@@ -1,10 +1,22 @@
 // Shows who would lose their only appearance, and asks whether to go ahead. The list follows other
 // people's changes, and the server refuses if it's no longer the one that was shown.
-import calls
+import calls { Seen }
 import icons { Icon }
 import widgets/dialog
 import ../../share/words
 import ../../src/removing { Removal, Warning }
+
+// Returns false, and does nothing, if there's a warning that the person has to read.
+pub fn remove_if_harmless(removal: Removal) -> Bool {
+  claim before Server.removing.remove(_, seen) { seen.value.lost.is_empty() }
+
+  warning = await Server.removing.warning(removal)
+  if not warning.lost.is_empty() { return false }
+
+  // allow(unchecked-edit): Nobody has to read an empty warning. The server checks that it still is.
+  await Server.removing.remove(removal, Seen.of(warning))
+  true
+}
 
 // `has_other_cost` says that `children` has a warning of its own.
 pub view WarningDialog(

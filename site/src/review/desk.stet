@@ -1,10 +1,10 @@
 // Which photo and which of its names the reviewer is on, and what they can do to them.
-import calls { Seen }
 import widgets/toasts
 import ../../../src/matching
 import ../../../src/photos { Name, OfferedPhoto }
 import ../../../src/placing
 import ../../../src/removing { Removal }
+import ../warning_dialog
 
 // What's being asked in a dialog. It keeps the photo as it was seen, so it can't drift to another.
 pub type Question =
@@ -124,14 +124,8 @@ pub helper desk(photos: List<OfferedPhoto>, listed: List<Text>, filters: Text, f
 
   // Returns false if someone would lose their only appearance, and so a dialog has to ask first.
   fn remove_or_ask(removal: Removal, otherwise: Question) -> Bool {
-    warning = await Server.removing.warning(removal)
-    if not warning.lost.is_empty() {
-      @question = otherwise
-      return false
-    }
-
-    // allow(unchecked-edit): Nobody has to read an empty warning. The server checks that it still is.
-    await Server.removing.remove(removal, Seen.of(warning))
-    true
+    is_done = await warning_dialog.remove_if_harmless(removal)
+    if not is_done { @question = otherwise }
+    is_done
   }
 }
