@@ -30,9 +30,12 @@ const closed_to_outsiders = """
   """
 
 const closed_to_editors = """
-  /_calls/* except /_calls/families/* /_calls/reset/* /_calls/account/* /_calls/session
-  /_calls/sign_out /_calls/roster/list /_calls/spreads/list /_calls/placing/* /_calls/matching/*
-  /_calls/photos/* /_calls/removing/*
+  /_calls/* except /_calls/families/notice /_calls/families/offer_photo /_calls/reset/send_link
+  /_calls/reset/set_password /_calls/account/sign_in /_calls/session /_calls/sign_out
+  /_calls/account/me /_calls/account/change_password /_calls/roster/list /_calls/spreads/list
+  /_calls/photos/list /_calls/placing/place /_calls/placing/restore /_calls/placing/set_handed_in
+  /_calls/matching/confirm /_calls/matching/add_student /_calls/removing/warning
+  /_calls/removing/remove
   """
 
 fn set_up_users(name: Str) -> Customer {
