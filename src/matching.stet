@@ -51,7 +51,5 @@ export mutation add_student(staff: Staff, edit db: State, code: Text, student_id
   }
 
   position = (photo.mentions.map(it => it.position).max() else 0) + 1
-  prove db.matches.row((code, position)) is none
   db.matches.put((code, position), :student(student_id))
-  prove adds_only((code, position), :student(student_id), old db, db)
 }

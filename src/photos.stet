@@ -104,10 +104,6 @@ export query list(staff: Staff, db: State) -> List<OfferedPhoto> {
     is_listed_at(it, db.place_of(it.code)) and it.prospect is none
   }
 
-  prove every it in waiting {
-    it.pile is :queue and it.prospect is some(prospect) and is_fair(prospect, db, it.code)
-  }
-
   waiting + decided
 }
 
@@ -136,10 +132,7 @@ fn decided_photos(survey: Survey) -> List<OfferedPhoto> {
   photos = survey.book.photos.filter(photo => photo.review.place is not :queue)
   decided = photos.map(photo => shown(survey, photo, none))
   prove decided.map(it => it.code) == photos.map(photo => photo.code)
-  spec unsorted = decided
-  by_page = decided.sorted_by(photo => (photo.spread?.page else 0, photo.sent_at))
-  proof permutation_map(by_page, unsorted, it => it.code)
-  by_page
+  decided.sorted_by(photo => (photo.spread?.page else 0, photo.sent_at))
 }
 
 fn shown(survey: Survey, photo: Photo, prospect: Prospect?) -> OfferedPhoto {

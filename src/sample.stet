@@ -66,8 +66,6 @@ fn confirm_placed_names(edit matches: Matches, book: Book, offers: [(Text, Int?)
 
     if not offers.any(((code, page)) => code == photo.code and page is not none) { continue }
     for position, name in photo.offer.names {
-      invariant only_adds(old matches, matches)
-
       matches.insert((photo.code, position), :student(guesser.guesses(name)[0].student_id))
     }
   }

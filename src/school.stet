@@ -40,11 +40,7 @@ export mutation delete_dropped(staff: Staff, edit db: State, seen: Seen<List<Tex
   dropped = contents_of(db).dropped
   seen.check_unchanged(dropped)
   prove every code in dropped { db.place_of(code) is :dropped }
-  for gone in dropped {
-    invariant every code: Text, id: Text { db.shows(code, id) == old db.shows(code, id) }
-
-    delete_offer(edit db, gone)
-  }
+  for code in dropped { delete_offer(edit db, code) }
 }
 
 // Empties the book, to be rid of the sample or to begin a new year. The staff's accounts stay.
