@@ -2,7 +2,7 @@
 // so that `State.rules` can tell a loss that they were shown from one that they weren't.
 import server/store
 
-// `lost` has students' ids. `number` counts the warnings, so that an old one excuses nothing.
+// `lost` has students' ids. `number` counts the warnings, to tell a new one from an old one.
 pub type Heeded { number: Int = 0, lost: List<Text> = [] }
 
 pub Heeded is store.Row
@@ -17,5 +17,8 @@ pub fn Heeded.record(edit self, take lost: List<Text>) {
 }
 
 pub fn Heeded.has_just_named(self, student_id: Str, since: Heeded) -> Bool {
+  // An earlier change's warning excuses nothing.
+  claim if identical(self, since) { not result }
+
   @number > since.number and @lost.has(student_id)
 }

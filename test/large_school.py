@@ -1,5 +1,5 @@
 #!/usr/bin/env python3
-"""Fills a real server with a large school, and checks its counts against ones worked out here."""
+"""Fills a real server with a large school, and checks its counts, its queue and a warning."""
 import http.client, json, os, random, socket, subprocess, sys, tempfile, time, uuid
 
 STUDENTS, OFFERS, SPREADS, SLOTS = 2500, 1500, 40, 6
@@ -58,6 +58,18 @@ def place_photos(adviser, photos, ids):
     return counts
 
 
+def cut_a_spread(adviser, counts):
+    """Those whom the warning names have to be just those whose counts then fall to 0."""
+    removal = {"cut": adviser.call("spreads/list")[0]["id"]}
+    warning = adviser.call("removing/warning", removal=removal)
+    start = time.monotonic()
+    adviser.call("removing/remove", removal=removal, seen=warning)
+    print(f"removing/remove: {(time.monotonic() - start) * 1000:.0f} ms")
+    missing = [row["entry"]["id"] for row in adviser.call("roster/list") if row["count"] == 0]
+    lost = sorted(student["id"] for student in warning["lost"])
+    assert lost and lost == sorted(id for id in missing if counts[id] > 0)
+
+
 def check(port):
     adviser = Client(port)
     adviser.call("account/sign_in", email="admin@example.com", password="a-long-password")
@@ -75,6 +87,7 @@ def check(port):
     assert len(queue) == OFFERS - SPREADS * SLOTS
     assert gains == [len(photo["prospect"]["brings_in"]) for photo in queue]
     assert gains == sorted(gains, reverse=True)
+    cut_a_spread(adviser, counts)
 
 
 def wait_until_listening(port):
