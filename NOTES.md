@@ -25,6 +25,7 @@ Counting:
 
 - A student's count includes only confirmed matches in placed photos, once per photo.
 - A suggestion is never a match until someone on the staff confirms it.
+- A match is to a student on the roster, and every match and place belongs to a saved offer.
 - A student is missing if their count is 0.
 - A photo that would bring in more missing students is ahead of one that would bring in fewer.
 
@@ -35,6 +36,7 @@ Placing:
   queue.
 - Before a photo is dropped or taken back, a match is undone or a spread is cut, the person sees who
   would lose their only appearance. If that list has changed since they saw it, nothing is done.
+- No other change takes a student out of the book while they stay on the roster.
 
 ## Other rules that a user would notice
 

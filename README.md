@@ -14,28 +14,40 @@ At the desk, J and K move among photos, Y confirms a name, P places the photo an
 
 ## What's proved, and what's tested
 
-NOTES.md has the rules. These are proved of the server:
+NOTES.md has the rules. The proofs take the word of Stet's store for what it saves and finds, and of its sign-in for who is calling. They stop at what a query or a mutation returns, and say nothing of a call that panics.
 
-- No change leaves a spread with more photos than slots, or a photo on a spread that's gone. Taking a slot works exactly when the spread has one free, and otherwise the photo stays where it was. The index that counts a spread's photos is only tested.
-- Only staff change matches or places. Only an adviser changes the roster, the spreads or the public form, or deletes an offer. Nobody rewrites one.
-- Code can only look inside an offer or a student on behalf of a signed-in member of staff.
-- Given the book's photos, a student's count is the number of placed ones in which they're confirmed.
-- Given the photos before and after a change, the students found for its warning are exactly those who were in the book and no longer are.
-- Given the counts, the queue has as many entries as there are waiting photos, in order of how many students each would bring in. Those are all missing, and include every missing student who is confirmed in the photo.
+These are proved of every change, including any that's added later:
 
-That a match is to a student on the roster is checked on every change. These are only tested:
+- No student who stays on the roster loses their only appearance, unless the same change records a warning that names them. Only `removing.remove` can record one, and it records the one that the page sent back.
+- No spread is left with more photos than slots, and no photo on a spread that's gone.
+- Only staff change matches or places, and a match is never replaced. Only an adviser changes the roster, the spreads or the public form, or deletes an offer. Nobody rewrites one.
 
-- Reading the book from the store, and all that the page shows.
-- That a removal is refused if its warning has changed, and what happens when editors act at once, a reply is lost or the server restarts.
-- That no reply to a visitor depends on the roster or on other offers, apart from the limits in NOTES.md. How long a reply takes isn't compared.
-- The guesses at names, and how the queue settles ties. The nicknames are mostly English and Spanish, so give any other in a student's "Goes by".
+These are proved of today's queries and mutations, from the saved rows:
 
-With 2,500 students and 1,500 offers in which every name is misspelled, each of the desk's two large queries took about a third of a second (test/large_school.py). The page hasn't been timed at that size.
+- **Counts.** The roster lists every student once, with the number of placed photos in which they're confirmed.
+- **The queue.** The desk lists every offer once, in the pile that it's saved in. Given the guesses at names, a waiting photo brings in just the missing students who are confirmed in it or whom a name clearly means, once each. Those that bring in more come first, and ties are settled as NOTES.md says.
+- **Warnings.** A warning has just the students who would lose their only appearance, once each. A removal works if its warning is still the same, is refused if that list of students has changed, and takes away no other appearances. That's proved of the students' ids, and that the names beside them come from the saved roster is only tested.
+- **Placing.** It works exactly when the photo is where the editor saw it and the spread has a free slot, and it changes nothing else. Of two editors who reach for a last slot, the first gets it and the other's photo stays in the queue. That the store takes them one at a time is only tested.
+- **Matching.** Confirming a name or adding a student saves that one match, and changes nothing else. That a fair one is accepted is only tested.
+- **The public form.** Its notice comes from the adviser's settings alone. Apart from the limit for each address, whether an offer is refused, and in what words, depends only on those settings and on how many offers there are. Its code is a random draw that no other offer has.
+
+Code can only look inside an offer or a student on behalf of a signed-in member of staff. That doesn't cover the matches, the places or the number of students, which any route could read. On the page, the one function that skips a warning's dialog is proved to do so only if the warning names nobody.
+
+Two rules are checked on every change, and aren't proved: a match is to a student on the roster, and a place or a match belongs to an offer. These are only tested:
+
+- All that the page shows, including the list in the warning's dialog.
+- The rest of each reply, such as the names and counts on a photo's chips, and the pages beside a student.
+- What happens when editors act at once, a reply is lost or the server restarts.
+- That each route refuses those who may not use it, and that only an adviser changes the staff. The access test can't make every kind of removal work, and prints a note to say so. A scene in src/access.tests tries all four in its place.
+- That no other reply to a visitor depends on the roster, another offer, a match or a photo's place, apart from the limits in NOTES.md. How long a reply takes isn't compared.
+- The guesses at names. The nicknames are mostly English and Spanish, so give any other in a student's "Goes by".
+
+With 2,500 students and 1,500 offers in which every name is misspelled, each of the desk's two large queries took about a fifth of a second (test/large_school.py). The page hasn't been timed at that size.
 
 ## Finding your way
 
 - src/state.stet has the tables and their rules, and src/access.stet says who may read them. src/families.stet is all that a visitor can do, apart from signing in or resetting a password.
-- src/counting.stet, src/queue.stet and src/guessing.stet are plain functions of the book. src/removing.stet has the warnings.
+- src/counting.stet, src/queue.stet and src/guessing.stet are plain functions of the book. src/removing.stet has the warnings, and src/heeded.stet the record of the last one.
 - site/src/ is the page, with the review desk in site/src/review/.
 
 The page uses Stet's data table, dialogs, comboboxes, tabs, menus, toasts and shortcuts. It leaves out three parts that might have fit. The data table's grid edits cells, but the desk's cursor is on a photo and its names. extra/sortable puts rows in order by hand, but the queue orders itself, and a spread's slots have no order. extra/panes would let the roster be resized, but it has no more to show when it's wider.
