@@ -1,5 +1,6 @@
 #!/usr/bin/env python3
-"""Fills a real server with a large school, and checks its counts, its queue and a warning."""
+"""Fills a real server with a large school, and checks its counts, its queue and a warning.
+Then a stranger floods its form."""
 import http.client, json, os, random, socket, subprocess, sys, tempfile, time, uuid
 
 STUDENTS, OFFERS, SPREADS, SLOTS = 2500, 1500, 40, 6
@@ -90,6 +91,17 @@ def check(port):
     cut_a_spread(adviser, counts)
 
 
+def check_floods(port):
+    adviser, stranger = Client(port), Client(port)
+    adviser.call("account/sign_in", email="admin@example.com", password="a-long-password")
+    adviser.call("school/start_over", seen=adviser.call("school/contents"))
+    adviser.call("roster/add", lines="\n".join(f"Maria,{invented_word()},9" for _ in range(120)))
+    offer = {"occasion": "Junk", "names": "Mar," * 40, "sender": "Pat", "contact": ""}
+    for number in range(300):
+        stranger.call("families/offer_photo", f"10.2.0.{number // 100}", offer=offer)
+    assert len(adviser.timed("photos/list")) == 300
+
+
 def wait_until_listening(port):
     for _ in range(200):
         with socket.socket() as probe:
@@ -107,6 +119,7 @@ with tempfile.TemporaryDirectory() as folder:
     try:
         wait_until_listening(port)
         check(port)
+        check_floods(port)
     finally:
         server.terminate()
         server.wait()
