@@ -4,6 +4,7 @@ Then a stranger floods its form."""
 import http.client, json, os, random, socket, subprocess, sys, tempfile, time, uuid
 
 STUDENTS, OFFERS, SPREADS, SLOTS = 2500, 1500, 40, 6
+MAX_OFFERS, MAX_NAMES = 3000, 40
 random.seed(1)
 
 
@@ -91,15 +92,43 @@ def check(port):
     cut_a_spread(adviser, counts)
 
 
+# Each of these gives a name for a position in an offer. All of the students share 25 first names.
+FIRST_NAMES = [invented_word() for _ in range(25)]
+FLOODS = {
+    "one tie": lambda position: FIRST_NAMES[0][:3],
+    "every tie": lambda position: FIRST_NAMES[position % 25],
+    "ties that all differ": lambda position: FIRST_NAMES[0] + "".join(random.choices(".!?-", k=54)),
+    "new words": lambda position: " ".join(invented_word() for _ in range(8)),
+    "the most bytes": lambda position: f"{FIRST_NAMES[position % 25]} " + "\U0001F600" * 53,
+    "the most escapes": lambda position: "Solo " + "\x01" * 55,
+}
+
+
 def check_floods(port):
+    """Whatever fills the form, the desk opens, an older offer keeps its guesses, and junk can go."""
     adviser, stranger = Client(port), Client(port)
     adviser.call("account/sign_in", email="admin@example.com", password="a-long-password")
-    adviser.call("school/start_over", seen=adviser.call("school/contents"))
-    adviser.call("roster/add", lines="\n".join(f"Maria,{invented_word()},9" for _ in range(120)))
-    offer = {"occasion": "Junk", "names": "Mar," * 40, "sender": "Pat", "contact": ""}
-    for number in range(300):
-        stranger.call("families/offer_photo", f"10.2.0.{number // 100}", offer=offer)
-    assert len(adviser.timed("photos/list")) == 300
+    roster = [f"{FIRST_NAMES[number % 25]},Name{number},9" for number in range(STUDENTS)]
+
+    def offer(address, names):
+        sent = {"occasion": "x" * 200, "names": ",".join(names), "sender": "x" * 100, "contact": ""}
+        return stranger.call("families/offer_photo", address, offer=sent)
+
+    for network, (title, name_at) in enumerate(FLOODS.items(), 2):
+        print(f"A flood of {title}")
+        adviser.call("school/start_over", seen=adviser.call("school/contents"))
+        adviser.call("roster/add", lines="\n".join(roster + ["Solo,Okafor,9"]))
+        real = offer("10.0.0.2", [FIRST_NAMES[0]])
+        for number in range(MAX_OFFERS - 1):
+            junk = offer(f"10.{network}.0.{number // 100}", map(name_at, range(MAX_NAMES)))
+
+        photos = {photo["code"]: photo for photo in adviser.timed("photos/list")}
+        assert len(photos) == MAX_OFFERS
+        assert len(photos[real]["names"][0]["identity"]["open"]) == STUDENTS // 25
+        assert len(adviser.timed("roster/list")) == STUDENTS + 1
+        warning = adviser.call("removing/warning", removal={"drop": junk})
+        adviser.call("removing/remove", removal={"drop": junk}, seen=warning)
+        adviser.call("school/delete_dropped", seen=[junk])
 
 
 def wait_until_listening(port):
