@@ -49,6 +49,7 @@ Placing:
   name that may be a missing student's, and then to the older offer.
 - A class list with one bad line is refused whole. A line that repeats a student exactly is skipped.
 - The form refuses offers once 3,000 are saved, until the adviser deletes some. Only the oldest
-  10,000 different unmatched names get suggestions.
+  10,000 different unmatched names get suggestions. Names with several suggestions share 100,000 of
+  them, oldest first, and after that get none.
 - The sample loads only while there are no students or spreads. It words the public form only if
   the adviser hasn't, and starting over clears that wording.

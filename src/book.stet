@@ -25,10 +25,6 @@ pub fn Photo.students(self) -> Set<Text> {
   found
 }
 
-pub fn Photo.unmatched_names(self) -> List<Text> {
-  @mentions.filter(mention => mention.matched is none).filter_map(mention => mention.typed)
-}
-
 pub fn Book.placed_codes(self) -> List<Text> {
   @photos.filter(photo => photo.is_placed()).map(photo => photo.code)
 }

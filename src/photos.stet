@@ -157,22 +157,22 @@ fn shown(survey: Survey, photo: Photo, prospect: Prospect?) -> OfferedPhoto {
     names: photo.mentions.map(it => Name {
       position: it.position,
       typed: it.typed,
-      identity: identity(survey, it),
+      identity: identity(survey, photo.code, it),
     }),
     prospect,
   }
 }
 
-fn identity(survey: Survey, mention: Mention) -> Identity {
+fn identity(survey: Survey, code: Str, mention: Mention) -> Identity {
   match mention.matched {
     some(:student(id)) => :student(student_tag(survey, id))
     some(:not_a_student) => :not_a_student
-    none => :open(suggestions(survey, mention.typed else ""))
+    none => :open(suggestions(survey, code, mention.position))
   }
 }
 
-fn suggestions(survey: Survey, typed: Str) -> List<Suggestion> {
-  (survey.guesses.get(typed) else []).map(guess => Suggestion {
+fn suggestions(survey: Survey, code: Str, position: Int) -> List<Suggestion> {
+  (survey.guesses.get((code, position)) else []).map(guess => Suggestion {
     student: student_tag(survey, guess.student_id),
     reason: guess.reason,
     is_best: guess.is_best,

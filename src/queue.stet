@@ -2,8 +2,8 @@
 import ./book { Mention, Photo }
 import ./guessing { Guess }
 
-// The guesses for each name that's still unmatched, by its text.
-pub type Guesses = Map<Text, List<Guess>>
+// The guesses for each name that's still unmatched, by its photo's code and its position.
+pub type Guesses = Map<(Text, Int), List<Guess>>
 
 // What placing a photo could do for the book. The lists have the ids of missing students.
 pub data Prospect {
@@ -15,25 +15,25 @@ pub data Prospect {
 }
 
 // A name that has been matched needs no guess.
-spec fn best_guesses(mention: Mention, guesses: Guesses) -> [Guess] {
-  (some(typed), none) = (mention.typed, mention.matched) else return []
-  found = guesses.get(typed) else return []
+spec fn best_guesses(code: Text, mention: Mention, guesses: Guesses) -> [Guess] {
+  if mention.matched is not none { return [] }
+  found = guesses.get((code, mention.position)) else return []
   found.filter(guess => guess.is_best)
 }
 
-spec fn clearly_means(mention: Mention, guesses: Guesses, student_id: Str) -> Bool {
-  best = best_guesses(mention, guesses)
+spec fn clearly_means(code: Text, mention: Mention, guesses: Guesses, student_id: Str) -> Bool {
+  best = best_guesses(code, mention, guesses)
   best.size == 1 and best[0].student_id == student_id
 }
 
-spec fn doubtfully_means(mention: Mention, guesses: Guesses, student_id: Str) -> Bool {
-  best = best_guesses(mention, guesses)
+spec fn doubtfully_means(code: Text, mention: Mention, guesses: Guesses, student_id: Str) -> Bool {
+  best = best_guesses(code, mention, guesses)
   best.size > 1 and best.any(guess => guess.student_id == student_id)
 }
 
 pub spec fn seems_to_show(photo: Photo, guesses: Guesses, student_id: Str) -> Bool {
   photo.mentions.any(it => it.matched == some(:student(student_id)))
-    or photo.mentions.any(it => clearly_means(it, guesses, student_id))
+    or photo.mentions.any(it => clearly_means(photo.code, it, guesses, student_id))
 }
 
 // The prospect is this photo's, and lists each missing student in it once, and nobody else.
@@ -49,7 +49,8 @@ pub spec fn describes(
     and it.might_bring_in.all_distinct(id => id)
     and every id: Text {
       (is_missing, is_clear) = (not counts.has(id), seems_to_show(photo, guesses, id))
-      is_doubtful = photo.mentions.any(mention => doubtfully_means(mention, guesses, id))
+      is_doubtful =
+        photo.mentions.any(mention => doubtfully_means(photo.code, mention, guesses, id))
       it.brings_in.has(id) == (is_missing and is_clear)
         and it.might_bring_in.has(id) == (is_missing and is_doubtful and not is_clear)
     }
@@ -130,22 +131,24 @@ fn prospect(photo: Photo, guesses: Guesses, counts: Map<Text, Int>) -> Prospect 
 // Returns the students whom a name clearly points to, and those who tie with someone for a name.
 fn guessed_students(photo: Photo, guesses: Guesses) -> (Set<Text>, Set<Text>) {
   claim every id: Text {
-    result.0.has(id) == photo.mentions.any(it => clearly_means(it, guesses, id))
-      and result.1.has(id) == photo.mentions.any(it => doubtfully_means(it, guesses, id))
+    result.0.has(id) == photo.mentions.any(it => clearly_means(photo.code, it, guesses, id))
+      and result.1.has(id)
+        == photo.mentions.any(it => doubtfully_means(photo.code, it, guesses, id))
   }
 
   var likely = Set<Text>(), unclear = Set<Text>()
   for done, mention in photo.mentions {
     invariant every id: Text {
-      likely.has(id) == photo.mentions[..done].any(it => clearly_means(it, guesses, id))
+      likely.has(id) == photo.mentions[..done].any(it => clearly_means(photo.code, it, guesses, id))
     }
 
     invariant every id: Text {
-      unclear.has(id) == photo.mentions[..done].any(it => doubtfully_means(it, guesses, id))
+      unclear.has(id)
+        == photo.mentions[..done].any(it => doubtfully_means(photo.code, it, guesses, id))
     }
 
-    (some(typed), none) = (mention.typed, mention.matched) else continue
-    found = guesses.get(typed) else continue
+    if mention.matched is not none { continue }
+    found = guesses.get((photo.code, mention.position)) else continue
     best = found.filter(guess => guess.is_best)
     if best.size == 1 {
       _ = likely.add(best[0].student_id)

@@ -1,7 +1,7 @@
 // All that's worked out from the book, for the screens to share.
 import ./book { Book }
 import ./counting { appears_in }
-import ./guessing { Guesser }
+import ./guessing { Guess, Guesser }
 import ./queue { Guesses, Prospect }
 
 pub data Survey { book: Book, counts: Map<Text, Int>, guesses: Guesses, queue: List<Prospect> }
@@ -50,8 +50,8 @@ pub fn Survey.awaiting_confirmation(self) -> Set<Text> {
   var found = Set<Text>()
   for photo in @book.photos {
     if not photo.is_placed() { continue }
-    for typed in photo.unmatched_names() {
-      for guess in @guesses.get(typed) else [] {
+    for mention in photo.mentions {
+      for guess in @guesses.get((photo.code, mention.position)) else [] {
         if guess.is_best { _ = found.add(guess.student_id) }
       }
     }
@@ -60,15 +60,27 @@ pub fn Survey.awaiting_confirmation(self) -> Set<Text> {
   found
 }
 
-// Anyone can send names, so the work is limited, and the oldest offers get their guesses first.
-// Dropped photos are skipped, so that junk stops taking up the limit once it has been dropped.
-fn guess_all(book: Book, max_names: Int = 10_000) -> Guesses {
+// Anyone can send names, so both the work and the size of the answer are limited, and the oldest
+// offers get their guesses first. `max_names` limits the different names that are looked up, and
+// `max_choices` the guesses in all for names that have several.
+// Dropped photos are skipped, so that junk stops taking up the limits once it has been dropped.
+fn guess_all(book: Book, max_names: Int = 10_000, max_choices: Int = 100_000) -> Guesses {
   var guesser = Guesser(book), guesses: Guesses = Map()
+  var by_name = Map<Text, List<Guess>>(), choices_left = max_choices
   for photo in book.photos.sorted_by(it => it.offer.sent_at) {
     if photo.review.place is :dropped { continue }
-    for typed in photo.unmatched_names() {
-      if guesses.size >= max_names { return guesses }
-      if not guesses.has(typed) { guesses[typed] = guesser.guesses(typed) }
+    for mention in photo.mentions {
+      (some(typed), none) = (mention.typed, mention.matched) else continue
+      if not by_name.has(typed) {
+        if by_name.size >= max_names { continue }
+        by_name[typed] = guesser.guesses(typed)
+      }
+
+      // A tie is left out whole, since a part of it could pass for a clear guess.
+      edit found = by_name[typed]
+      if found.size > max(choices_left, 1) { found = [] }
+      if found.size > 1 { choices_left -= found.size }
+      if not found.is_empty() { guesses[(photo.code, mention.position)] = found }
     }
   }
 
