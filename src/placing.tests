@@ -116,3 +116,18 @@ test "the cursor stays on its photo when someone else places it" with scenarios,
     expect tab.texts(css(".panel h2")) == ["Relay"] and tab.is_visible("On Field day")
   })
 }
+
+test "the loser's photo stays in the queue, though their page has heard that the slot is gone"
+    with scenarios, test_tabs {
+  play(() => {
+    (wanted, _) = (added_spread("Field day", 2, slots: 1), added_spread("Clubs", 4, slots: 2))
+    (_, tug) = (offered("Relay", "Bo"), offered("Tug of war", "Cy"))
+    tab = invited("flo").0.open_tab("/review")
+    tab.press("p")
+    as_adviser().send(Server.placing.place(tug, none, wanted))
+    expect becomes_true(5s, () => tab.texts(css("[role=option]"))[0] == "Field day pp. 2–3 Full")
+    tab.press("enter")
+    expect occasions_in(as_adviser(), :queue) == ["Relay"]
+    expect tab.has_text(css("dialog"), "so this photo stays in the queue")
+  })
+}
