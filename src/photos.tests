@@ -1,12 +1,12 @@
 import test_tabs { BrowserTab, css }
-import server/scenarios { TestClient, wait }
+import server/scenarios { TestClient, becomes_true, wait }
 import ./account { as_adviser }
 import ./families { offered }
 import ./main { play }
 import ./matching { confirm_as, counts }
 import ./placing
-import ./removing { small_book }
-import ./roster
+import ./removing { remove_as_warned, small_book }
+import ./roster { enrolled }
 import ./spreads { added_spread }
 
 pub fn occasions_in(staff: TestClient, pile: Pile) -> List<Text> {
@@ -136,5 +136,80 @@ test "the keys work on arrival by a link, and the palette moves a placed photo"
     expect tab.texts(css(".spread")) == ["Clubs", "Sports", "Sports"]
     tab.press("k")
     expect chosen(tab) == "Chess"
+  })
+}
+
+// ## With someone else at work
+
+type Meddling = nothing | matches_the_name | fills_a_spread | frees_a_slot | brings_in_maya
+
+// Art is full, and Clubs has one slot. The cursor is on Chess, whose first name is Mimi.
+data SharedDesk { tab: BrowserTab, chess: Text, mural: Text, spare: Text, clubs: Text }
+
+fn shared_desk() -> SharedDesk {
+  _ = as_adviser().send(Server.roster.add("Bo,Li,6\nMaya,Chen,6\nMaya,Ruiz,8"))
+  (art, clubs) = (added_spread("Art", 2, slots: 1), added_spread("Clubs", 4, slots: 1))
+  _ = added_spread("Sports", 6, slots: 2)
+  (chess, mural) = (offered("Chess", "Mimi, Bo Li"), offered("Mural", "Grandma"))
+  spare = offered("Spare", "Bo Li")
+  as_adviser().send(Server.placing.place(mural, none, art))
+  SharedDesk { tab: as_adviser().open_tab("/review"), chess, mural, spare, clubs }
+}
+
+// Makes another editor's change, and waits until the page has heard of it.
+fn SharedDesk.meddle(self, meddling: Meddling) {
+  other = as_adviser()
+  match meddling {
+    :nothing => {}
+    :matches_the_name => other.send(Server.matching.confirm(@chess, 0, none))
+    :fills_a_spread => other.send(Server.placing.place(@spare, none, @clubs))
+    :frees_a_slot => remove_as_warned(other, :take_back(@mural))
+    :brings_in_maya => other.send(Server.matching.add_student(@mural, enrolled(other, "Maya").id))
+  }
+
+  _ = other.send(Server.roster.add("Zed,Last,12"))
+  expect becomes_true(5s, () => @tab.texts(css(".student .name")).has("Zed Last"))
+}
+
+test "whatever someone else has just done, a key matches only the name and student it was aimed at"
+    with scenarios, test_tabs {
+  play(() => {
+    (desk, meddling) = (shared_desk(), each(Meddling.all))
+    is_finding = each(true, false)
+    if is_finding {
+      desk.tab.press("f")
+      desk.tab.type("Search the roster", "maya")
+    }
+
+    desk.meddle(meddling)
+    desk.tab.press(if is_finding { "enter" } else { "n" })
+    mimi = if is_finding and meddling != :matches_the_name { "Maya Chen" } else { "Mimi" }
+    expect desk.tab.texts(css("tr[aria-current] .chip")) == [mimi, "Bo Li?"]
+  })
+}
+
+test "whatever someone else has just done, Enter places a photo only where it was aimed"
+    with scenarios, test_tabs {
+  play(() => {
+    (desk, meddling) = (shared_desk(), each(Meddling.all))
+    desk.tab.press("p")
+    desk.meddle(meddling)
+    desk.tab.press("enter")
+    chess = as_adviser().send(Server.photos.list()).filter(it => it.code == desk.chess)[0]
+    expect (chess.spread?.title else "") == if meddling == :fills_a_spread { "" } else { "Clubs" }
+  })
+}
+
+test "a slow answer doesn't move the cursor off the photo that it has gone on to"
+    with scenarios, test_tabs {
+  play(() => {
+    tab = desk_with_four_offers()
+    tab.press("p")
+    tab.set_network(:late_request(2s))
+    press_each(tab, "enter escape j a")
+    expect chosen(tab) == "Relay"
+    wait(10s)
+    expect occasions_in(as_adviser(), :placed) == ["Chess"]
+    expect chosen(tab) == "Relay" and tab.is_focused("Search the roster")
   })
 }
