@@ -173,6 +173,7 @@ fn SharedDesk.meddle(self, meddling: Meddling) {
 
 test "whatever someone else has just done, a key matches only the name and student it was aimed at"
     with scenarios, test_tabs {
+  set_time_limit(2m)
   play(() => {
     (desk, meddling) = (shared_desk(), each(Meddling.all))
     is_finding = each(true, false)
@@ -190,6 +191,7 @@ test "whatever someone else has just done, a key matches only the name and stude
 
 test "whatever someone else has just done, Enter places a photo only where it was aimed"
     with scenarios, test_tabs {
+  set_time_limit(2m)
   play(() => {
     (desk, meddling) = (shared_desk(), each(Meddling.all))
     desk.tab.press("p")

@@ -36,9 +36,9 @@ pub helper desk(photos: List<OfferedPhoto>, listed: List<Text>, filters: Text, f
 
   live names = @photo?.names else []
 
-  pub live name = @names.first_where(it => it.position == @name_position)
-    else @names.first_where(it => it.identity is :open(_))
-    else @names.first()
+  live first_name = @names.first_where(it => it.identity is :open(_)) else @names.first()
+
+  pub live name = @names.first_where(it => it.position == @name_position) else @first_name
 
   live code = @photo?.code
 
@@ -53,10 +53,11 @@ pub helper desk(photos: List<OfferedPhoto>, listed: List<Text>, filters: Text, f
     if @code is some(shown) and @row is not none { Window.reveal_row("offers", shown) }
   }
 
+  // The cursor holds on to its name too, even if someone else matches it.
   task start_at_first_name {
     restart on @code
 
-    @name_position = none
+    @name_position = @first_name?.position
   }
 
   pub fn select(chosen: Str) { @held = Held { filters, code: chosen } }
@@ -93,11 +94,13 @@ pub helper desk(photos: List<OfferedPhoto>, listed: List<Text>, filters: Text, f
     Server.matching.add_student(photo_code, student_id)
   }
 
-  // Once a photo has been dealt with, the cursor takes whichever one is in its row next.
-  pub fn move_on(done: Str) {
+  // Once a photo has been dealt with, the cursor takes whichever one is in its row next, unless
+  // the reviewer has gone on without waiting for the answer.
+  pub fn move_on(photo_code: Str, done: Str) {
+    toasts.show(done, kind: :success, duration: 3s)
+    if @code != photo_code { return }
     @question = none
     @held = Held { filters, code: none }
-    toasts.show(done, kind: :success, duration: 3s)
   }
 
   pub action unmatch(photo_code: Text, matched: Name) {
@@ -119,7 +122,7 @@ pub helper desk(photos: List<OfferedPhoto>, listed: List<Text>, filters: Text, f
       return
     }
 
-    move_on("“{sent.occasion}” is back in the queue.")
+    move_on(sent.code, "“{sent.occasion}” is back in the queue.")
   }
 
   // Returns false if someone would lose their only appearance, and so a dialog has to ask first.

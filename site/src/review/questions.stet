@@ -24,9 +24,10 @@ pub view Questions(cursor: desk.desk, students: [Listed], spreads: [Planned]) {
       on.close={cursor.ask(none)}
     />
     some(:which_spread(photo)) => <SpreadPicker
+      key={photo.code}
       photo={photo}
       spreads={spreads}
-      on.placed={cursor.move_on("“{photo.occasion}” is on {value.plan.title}.")}
+      on.placed={cursor.move_on(photo.code, "“{photo.occasion}” is on {value.plan.title}.")}
       on.close={cursor.ask(none)}
     />
     some(:drop(photo)) => <DropDialog photo={photo} students={students} cursor={cursor}/>
@@ -34,7 +35,7 @@ pub view Questions(cursor: desk.desk, students: [Listed], spreads: [Planned]) {
       removal={:take_back(photo.code)}
       title="Send “{photo.occasion}” back to the queue?"
       accept="Send it back"
-      on.done={cursor.move_on("“{photo.occasion}” is back in the queue.")}
+      on.done={cursor.move_on(photo.code, "“{photo.occasion}” is back in the queue.")}
       on.close={cursor.ask(none)}
     />
     some(:unmatch(removal)) => <WarningDialog
@@ -57,7 +58,7 @@ view DropDialog(photo: OfferedPhoto, students: [Listed], cursor: desk.desk) {
     title="Drop “{photo.occasion}”?"
     accept="Drop it"
     has_other_cost={not @hopeful.is_empty()}
-    on.done={cursor.move_on("“{photo.occasion}” has been dropped.")}
+    on.done={cursor.move_on(photo.code, "“{photo.occasion}” has been dropped.")}
     on.close={cursor.ask(none)}
   >
     if not @hopeful.is_empty() {

@@ -7,18 +7,37 @@ import ../../../src/photos { OfferedPhoto }
 import ../../../src/placing
 import ../../../src/spreads { Planned }
 
+fn search(spreads: [Planned], photo: OfferedPhoto, typed: Str) -> List<Planned> {
+  others = spreads.filter(spread => spread.id != photo.spread?.id)
+  others.filter(it => text_search.contains("{it.plan.title} {it.plan.page}", typed))
+}
+
+// A spread that has been cut has none.
+fn free_slots(spreads: [Planned], id: Str) -> Int {
+  spread = spreads.first_where(it => it.id == id) else return 0
+  spread.plan.slots - spread.filled
+}
+
 pub view SpreadPicker(photo: OfferedPhoto, spreads: [Planned], on.placed: Planned, on.close) {
   var typed = ""
   var refusal: Text? = none
-  live others = spreads.filter(spread => spread.id != photo.spread?.id)
-  live found = @others.filter(it => text_search.contains("{it.plan.title} {it.plan.page}", @typed))
   live unconfirmed = photo.names.count(name => name.identity is :open(_))
+
+  // Only typing or a refusal changes the choices. If they followed the other editors, Enter would
+  // pass over a spread that has just filled, and put the photo on the next one.
+  var found = search(spreads, photo, "")
+  var refused = Set<Text>()
+
+  live full = @found.filter(it => {
+    it.filled >= it.plan.slots or (@refused.has(it.id) and free_slots(spreads, it.id) == 0)
+  })
 
   action place(spread: Planned) {
     skip if running
 
     await Server.placing.place(photo.code, photo.spread?.id, spread.id) catch error {
       @refusal = error.message
+      _ = @refused.add(spread.id)
       return
     }
 
@@ -41,15 +60,18 @@ pub view SpreadPicker(photo: OfferedPhoto, spreads: [Planned], on.placed: Planne
       autofocus
       text={@typed}
       options={@found}
-      disabled={@found.filter(spread => spread.filled >= spread.plan.slots)}
+      disabled={@full}
       mode={:always_open}
-      on.input={@typed = value}
+      on.input={
+        @typed = value
+        @found = search(spreads, photo, value)
+      }
       on.pick={place(value)}
     >
       view row(spread) {
         <b>{spread.plan.title}</b>
         <span class="muted apart">" {words.pages(spread.plan.page)} "</span>
-        <span>{words.room(spread.plan.slots - spread.filled)}</span>
+        <span>{words.room(free_slots(spreads, spread.id))}</span>
       }
     </combobox.Combobox>
   </dialog.Dialog>

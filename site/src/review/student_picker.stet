@@ -32,7 +32,9 @@ fn search(students: [Listed], typed: Str) -> List<StudentTag> {
 
 pub view StudentPicker(title: Str, students: [Listed], on.pick: Text, on.close) {
   var typed = ""
-  live found = search(students, @typed)
+
+  // Only typing changes the list, so that another editor's work can't change whom Enter picks.
+  var found = search(students, "")
 
   <dialog.Dialog class="picker" aria-label={title} on.close={on.close()}>
     <h2>{title}</h2>
@@ -43,7 +45,10 @@ pub view StudentPicker(title: Str, students: [Listed], on.pick: Text, on.close) 
       text={@typed}
       options={@found}
       mode={:always_open}
-      on.input={@typed = value}
+      on.input={
+        @typed = value
+        @found = search(students, value)
+      }
       on.pick={on.pick(value.id)}
     >
       view row(student) { <StudentLabel student={student}/> }
