@@ -54,3 +54,7 @@ test "a bad line is refused by its number" {
   bad = each("Bo Li 7", "Bo, Li, 13", "Bo, , 7", "Bo, Li, 7, B, extra", "Bo, \"Li, 7")
   expect read("Ada, Okafor, 7\n\n{bad}") fails e and e.message.starts_with("Line 3 ")
 }
+
+test "a student whose grade is spelled out isn't taken for a heading" {
+  expect read("Ada, Okafor, Grade 7\nBo, Li, K") fails e and e.message.starts_with("Line 1 ")
+}
