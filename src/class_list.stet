@@ -58,3 +58,31 @@ test "a bad line is refused by its number" {
 test "a student whose grade is spelled out isn't taken for a heading" {
   expect read("Ada, Okafor, Grade 7\nBo, Li, K") fails e and e.message.starts_with("Line 1 ")
 }
+
+test "a list is refused, or else has every line's student" (lines: List<(u8, u8)>) {
+  names = ["Ada,Okafor", "Given,Lastra", "First,Li", "Bo,Last"]
+  grades = ["7", "K", "12", "Grade 7", "grade K", "Grade seven"]
+  listed = lines.map(line => Text(names[Int(line.0) % names.size]))
+  var text = ""
+  for i, line in lines {
+    text.add("{listed[i]},{grades[Int(line.1) % grades.size]}\n")
+  }
+
+  students = read(text) catch _ {
+    expect text.lower_ascii().contains("grade")
+    return
+  }
+
+  expect students.map(it => "{it.first},{it.last}") == listed
+}
+
+test "a list with a heading is read only if its columns are in the order that's expected" {
+  columns = [("First name", "Ada"), ("LAST_NAME", "Okafor"), ("Homeroom", "B12")]
+  (left, right) = (columns[each(0..3)], columns[each(0..3)])
+  text = "{left.0},{right.0},Grade level\n{left.1},{right.1},7"
+  if left.1 == "Ada" and right.1 == "Okafor" {
+    expect read(text) == [Student { first: "Ada", last: "Okafor", grade: 7 }]
+  } else {
+    expect read(text) fails e and e.message.starts_with("Line 1 ")
+  }
+}
