@@ -50,6 +50,7 @@ Placing:
 - Another editor's change never moves the desk's cursor or a picker's highlight. So a slot that's
   freed while the picker is open can only be chosen after typing in it or opening it again.
 - A class list with one bad line is refused whole. A line that repeats a student exactly is skipped.
+  A heading is a bad line unless it says first name, last name and grade, in that order.
 - The form refuses offers once 3,000 are saved, until the adviser deletes some. Only the oldest
   10,000 different unmatched names get suggestions. Names with several suggestions share 100,000 of
   them, oldest first, and after that get none.

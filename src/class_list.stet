@@ -28,8 +28,19 @@ fn cells_of(line: Str) -> List<Text> {
   rows.flat_map(row => row.map(cell => Text(unicode.trim(cell))))
 }
 
+// A heading has to name the columns in their order, so that no student's line can pass for one.
 fn is_heading(cells: [Text]) -> Bool {
-  cells.get(2) is some(cell) and cell.lower_ascii().starts_with("grade")
+  [first, last, grade, ..] = cells.map(cell => column_title(cell)) else return false
+  first is "first" | "given" | "fore"
+    and last is "last" | "family" | "sur"
+    and grade.starts_with("grade")
+}
+
+// Returns "first" for "Student First Name" or "first_name".
+fn column_title(cell: Str) -> Text {
+  var title = cell.lower_ascii()
+  for padding in ["student", "name", " ", "_"] { title = title.replace(padding, "") }
+  title
 }
 
 fn student_from(cells: [Text]) -> Student? {
