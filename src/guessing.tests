@@ -49,3 +49,9 @@ test "a shared last name is offered, but is never the best guess" {
 test "no text that a family can type breaks the guessing" (typed: Text) {
   expect guessed(typed).size <= 10
 }
+
+test "a student called Son isn't taken for another student" {
+  var guesser = Guesser(book_of("Son, Tran, 7\nTran, Le, 7", []))
+  expect guesser.guesses("Son Tran").filter(it => it.is_best).map(it => it.student_id)
+    == ["Son Tran"]
+}
