@@ -55,3 +55,19 @@ test "a student called Son isn't taken for another student" {
   expect guesser.guesses("Son Tran").filter(it => it.is_best).map(it => it.student_id)
     == ["Son Tran"]
 }
+
+test "a full name from the roster points only to students who have all of its words" (
+  drawn: List<(u8, u8)>,
+) {
+  firsts = filler.keys() + ["Tran", "Mai", "In-ho", "Maria de los Angeles"]
+  lasts = ["Tran", "Her", "Son", "Vang", "Lopez", "de la Cruz", "de la Rosa", "King, Jr."]
+  names =
+    drawn.map(it => (Text(firsts[Int(it.0) % firsts.size]), Text(lasts[Int(it.1) % lasts.size])))
+  var guesser = Guesser(book_of(names.map(it => "{it.0}\t{it.1}\t7").join("\n"), []))
+  for (first, last) in names {
+    typed = "{first} {last}"
+    found = guesser.guesses(typed).filter(it => it.is_best).map(it => it.student_id)
+    expect found.has(typed)
+    for id in found { expect words_of(typed).all(word => words_of(id).has(word)) }
+  }
+}
