@@ -13,8 +13,9 @@ pub data Guess { student_id: Text, reason: Reason, is_best: Bool }
 const max_guesses = 3
 
 // These are the words that people put around a name.
-const filler =
-  Set.of(words_of("my our the her his son daughter friend left right middle front back on in"))
+const owners = words_of("my our her his")
+const relations = words_of("son daughter friend")
+const filler = Set.of(owners + relations + words_of("the left right middle front back on in"))
 
 // The students, by position, who have a word in their first name or nickname, or their last name.
 data Entry { word: Word, given: List<Int> = [], family: List<Int> = [] }
@@ -83,14 +84,23 @@ pub fn Guesser.guesses(edit self, typed: Str) -> List<Guess> {
 
 fn Guesser.fits(edit self, typed: Str) -> List<Fit> {
   all_words = words_of(typed)
-  var words = all_words.filter(word => not filler.has(word))
-  if words.is_empty() { words = copy all_words }
-  words.truncate(4)
+  var words = all_words.filter(word => not filler.has(word)), said = without_relations(all_words)
+  if words.is_empty() { (words, said) = (copy all_words, copy all_words) }
+
+  // This limits the work. A long name's ends say the most.
+  if words.size > 4 { words.remove_range(2, words.size - 2) }
+  said.retain(word => words.has(word) or @entries.has(word))
+  for word in said { @look_up(word) }
 
   var fits = Map<Int, Fit>()
-  for word in words { @look_up(word) }
   for word in words {
-    for student, _ in @hits[word] { fits[student] = @fit(student, words) }
+    for student, _ in @hits[word] {
+      if fits.has(student) { continue }
+
+      // A word that was left out still counts for a student who has it, as Son Tran and Mai Her do.
+      theirs = said.filter(it => words.has(it) or @hits[it].get(student)?.likeness == some(:same))
+      fits[student] = @fit(student, theirs)
+    }
   }
 
   // An earlier match is worth a nickname. So it teaches "Bubba", but doesn't settle "Maya".
@@ -104,6 +114,20 @@ fn Guesser.fits(edit self, typed: Str) -> List<Fit> {
   }
 
   fits.values()
+}
+
+// Leaves out a pair such as "my son", in which neither word is a name.
+fn without_relations(words: [Text]) -> List<Text> {
+  var kept = List<Text>()
+  for word in words {
+    if relations.has(word) and owners.has(kept.last() else "") {
+      _ = kept.pop()
+    } else {
+      kept.push(word)
+    }
+  }
+
+  kept
 }
 
 fn Guesser.look_up(edit self, typed: Str) {

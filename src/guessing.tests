@@ -52,8 +52,12 @@ test "no text that a family can type breaks the guessing" (typed: Text) {
 
 test "a student called Son isn't taken for another student" {
   var guesser = Guesser(book_of("Son, Tran, 7\nTran, Le, 7", []))
-  expect guesser.guesses("Son Tran").filter(it => it.is_best).map(it => it.student_id)
-    == ["Son Tran"]
+  (typed, meant) = each(
+    ("Son Tran", "Son Tran"),
+    ("Son Trann on the left", "Son Tran"),
+    ("my son Tran", "Tran Le"),
+  )
+  expect guesser.guesses(typed).filter(it => it.is_best).map(it => it.student_id) == [meant]
 }
 
 test "a full name from the roster points only to students who have all of its words" (

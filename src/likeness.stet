@@ -26,7 +26,7 @@ pub fn words_of(name: Str) -> List<Text> {
   for character in text_search.fold(name).chars {
     match character {
       '\'' | '’' => {}
-      '-' | '.' | '(' | ')' | '"' | '“' | '”' | '?' | '!' | '/' | '\t' => plain.add(" ")
+      '-' | '.' | ',' | '(' | ')' | '"' | '“' | '”' | '?' | '!' | '/' | '\t' => plain.add(" ")
       else => plain.push_char(character)
     }
   }
@@ -70,6 +70,7 @@ fn count_slips(first: [u8], second: [u8]) -> Int {
 }
 
 expect words_of(" José  O'Neil-Díaz (Jr.)") == ["jose", "oneil", "diaz", "jr"]
+expect words_of("King, Jr.") == ["king", "jr"]
 expect count_slips("kitten", "sitting") == 3 and count_slips("", "bo") == 2
 expect count_slips("micheal", "michael") == 1 and count_slips("kaitlyn", "caitlin") == 2
 
