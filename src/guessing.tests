@@ -75,3 +75,8 @@ test "a full name from the roster points only to students who have all of its wo
     for id in found { expect words_of(typed).all(word => words_of(id).has(word)) }
   }
 }
+
+test "one family's son isn't taken for another's" {
+  var guesser = Guesser(book_of(roster, [photo_of("A", :queue, ["my son=Daniel Park"])]))
+  expect guesser.guesses("My son").is_empty()
+}
