@@ -80,3 +80,15 @@ test "one family's son isn't taken for another's" {
   var guesser = Guesser(book_of(roster, [photo_of("A", :queue, ["my son=Daniel Park"])]))
   expect guesser.guesses("My son").is_empty()
 }
+
+test "a match teaches nothing if no name was typed" (drawn: List<u8>) {
+  words = filler.keys() + ["?", "...", "me", "unknown", "girl", "cousin", "Grandson"]
+  typed = drawn.map(it => words[Int(it) % words.size]).join(" ")
+  var taught = Guesser(book_of(roster, [photo_of("A", :queue, ["{typed}=Daniel Park"])]))
+  var untaught = Guesser(book_of(roster, []))
+  expect taught.guesses(typed) == untaught.guesses(typed)
+}
+
+test "someone who is described by a student's name isn't that student" {
+  expect best("{each("Daniel's", "Tess Jordan’s")} {each(relations)}").is_empty()
+}
