@@ -47,6 +47,8 @@ Placing:
 - A spread can't be given fewer slots than it has photos, and no two spreads share their pages.
 - In the queue, a tie goes to a photo that's some student's only chance, then to one with a doubtful
   name that may be a missing student's, and then to the older offer.
+- A confirmed match teaches that name for other photos, unless it's only a description, such as
+  "my son" or "?". Descriptions are known by a short list of English words.
 - Another editor's change never moves the desk's cursor or a picker's highlight. So a slot that's
   freed while the picker is open can only be chosen after typing in it or opening it again.
 - A class list with one bad line is refused whole. A line that repeats a student exactly is skipped.

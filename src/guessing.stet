@@ -17,6 +17,16 @@ const owners = words_of("my our her his")
 const relations = words_of("son daughter friend")
 const filler = Set.of(owners + relations + words_of("the left right middle front back on in"))
 
+// These mean someone different in each photo.
+const descriptions = Set.of(
+  words_of(
+    """
+      a an me unknown someone somebody other another boy girl kid child student classmate
+      brother sister cousin niece nephew grandson granddaughter
+      """.replace("\n", " ")
+  )
+)
+
 // The students, by position, who have a word in their first name or nickname, or their last name.
 data Entry { word: Word, given: List<Int> = [], family: List<Int> = [] }
 
@@ -44,7 +54,9 @@ pub fn Guesser.new(book: Book) -> Guesser {
   for photo in book.photos {
     for mention in photo.mentions {
       (some(typed), some(:student(id))) = (mention.typed, mention.matched) else continue
-      _ = guesser.confirmed.get_or_insert(words_of(typed), Set()).add(positions[id])
+      words = words_of(typed)
+      if words.all(word => filler.has(word) or descriptions.has(word)) { continue }
+      _ = guesser.confirmed.get_or_insert(words, Set()).add(positions[id])
     }
   }
 
@@ -85,7 +97,10 @@ pub fn Guesser.guesses(edit self, typed: Str) -> List<Guess> {
 fn Guesser.fits(edit self, typed: Str) -> List<Fit> {
   all_words = words_of(typed)
   var words = all_words.filter(word => not filler.has(word)), said = without_relations(all_words)
-  if words.is_empty() { (words, said) = (copy all_words, copy all_words) }
+
+  // Without its filler, "Dan's friend" would be Dan.
+  is_possessive = typed.contains("'s ") or typed.contains("’s ")
+  if words.is_empty() or is_possessive { (words, said) = (copy all_words, copy all_words) }
 
   // This limits the work. A long name's ends say the most.
   if words.size > 4 { words.remove_range(2, words.size - 2) }
