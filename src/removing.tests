@@ -191,3 +191,17 @@ test "dropping a waiting photo says whose only chance it is" with scenarios, tes
     expect tab.is_visible("Nobody would lose their only appearance.") and tab.is_focused("Drop it")
   })
 }
+
+test "the warning hears that a waiting photo has become someone's only chance"
+    with scenarios, test_tabs {
+  play(() => {
+    (_, _, picnic) = (small_book(), offered("Band", "Di Wu"), offered("Picnic", "Di Wu"))
+    tab = invited("ed").0.open_tab("/review")
+    tab.press("d")
+    remove_as_warned(as_adviser(), :drop(picnic))
+    expect becomes_true(5s, () => tab.count(css(".occasion")) == 1)
+    expect tab.is_visible("It's the only waiting photo that would bring in Di Wu.")
+    tab.press("enter")
+    expect occasions_in(as_adviser(), :queue) == ["Band"]
+  })
+}
