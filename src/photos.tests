@@ -215,3 +215,17 @@ test "a slow answer doesn't move the cursor off the photo that it has gone on to
     expect chosen(tab) == "Relay" and tab.is_focused("Search the roster")
   })
 }
+
+test "a dialog that has been left open warns of just what a new one would"
+    with scenarios, test_tabs {
+  set_time_limit(2m)
+  play(() => {
+    (desk, key) = (shared_desk(), each("p", "d"))
+    desk.tab.press(key)
+    desk.meddle(each(Meddling.all))
+    warnings = css("dialog .alert, dialog .harmless, dialog .losses")
+    left_open = desk.tab.texts(warnings)
+    press_each(desk.tab, "escape {key}")
+    expect left_open == desk.tab.texts(warnings) and not left_open.is_empty()
+  })
+}
