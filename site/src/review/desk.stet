@@ -81,6 +81,11 @@ pub helper desk(photos: List<OfferedPhoto>, listed: List<Text>, filters: Text, f
 
   pub fn ask(asked: Question?) { @question = asked }
 
+  // A dialog acts on the photo as it was seen, but warns of it as it is now.
+  pub fn latest(seen: OfferedPhoto) -> OfferedPhoto {
+    photos.first_where(it => it.code == seen.code) else seen
+  }
+
   // The cursor moves on at once, so that a quick reviewer's next key is for the next name.
   pub fn confirm(photo_code: Str, position: Int, student_id: Text?) {
     next = @names.first_where(it => it.position > position and it.identity is :open(_))?.position

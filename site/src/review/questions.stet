@@ -26,11 +26,12 @@ pub view Questions(cursor: desk.desk, students: [Listed], spreads: [Planned]) {
     some(:which_spread(photo)) => <SpreadPicker
       key={photo.code}
       photo={photo}
+      unconfirmed={cursor.latest(photo).names.count(name => name.identity is :open(_))}
       spreads={spreads}
       on.placed={cursor.move_on(photo.code, "“{photo.occasion}” is on {value.plan.title}.")}
       on.close={cursor.ask(none)}
     />
-    some(:drop(photo)) => <DropDialog photo={photo} students={students} cursor={cursor}/>
+    some(:drop(photo)) => <DropDialog photo={cursor.latest(photo)} students={students} cursor={cursor}/>
     some(:take_back(photo)) => <WarningDialog
       removal={:take_back(photo.code)}
       title="Send “{photo.occasion}” back to the queue?"

@@ -18,10 +18,9 @@ fn free_slots(spreads: [Planned], id: Str) -> Int {
   spread.plan.slots - spread.filled
 }
 
-pub view SpreadPicker(photo: OfferedPhoto, spreads: [Planned], on.placed: Planned, on.close) {
+pub view SpreadPicker(photo: OfferedPhoto, unconfirmed: Int, spreads: [Planned], on.placed: Planned, on.close) {
   var typed = ""
   var refusal: Text? = none
-  live unconfirmed = photo.names.count(name => name.identity is :open(_))
 
   // Only typing or a refusal changes the choices. If they followed the other editors, Enter would
   // pass over a spread that has just filled, and put the photo on the next one.
@@ -48,9 +47,9 @@ pub view SpreadPicker(photo: OfferedPhoto, spreads: [Planned], on.placed: Planne
     <h2>"Where does “{photo.occasion}” go?"</h2>
     if @refusal is some(reason) {
       <p class="alert danger" role="alert">{reason}</p>
-    } else if @unconfirmed > 0 {
+    } else if unconfirmed > 0 {
       <p class="alert warning">
-        "{@unconfirmed.with_noun("name", "names")} won't count until confirmed."
+        "{unconfirmed.with_noun("name", "names")} won't count until confirmed."
       </p>
     }
     if spreads.is_empty() { <p>"The adviser hasn't added any spreads yet."</p> }
