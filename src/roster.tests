@@ -4,7 +4,7 @@ import ./account { as_adviser }
 import ./main { play }
 import ./families { offered }
 import ./people { invited }
-import ./removing { small_book }
+import ./removing { remove_as_warned, small_book }
 import ./placing
 
 pub fn enrolled(staff: TestClient, first: Str) -> Enrolled {
@@ -108,5 +108,15 @@ test "a missing student whose photo is placed but unconfirmed is pointed out"
     expect tab.texts(css(".student")) == ["Di Wu placed, to confirm"]
     tab.press("y")
     expect tab.is_visible("Nobody is missing. Every student is in the book.")
+  })
+}
+
+test "a missing student's dropped photo can be found by choosing them" with scenarios, test_tabs {
+  play(() => {
+    (_, adviser) = (small_book(), as_adviser())
+    remove_as_warned(adviser, :drop(offered("Band", "Di Wu")))
+    tab = adviser.open_tab("/review?pile=dropped")
+    tab.click("Di Wu no offers")
+    expect tab.texts(css(".occasion")) == ["Band"]
   })
 }
