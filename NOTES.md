@@ -55,6 +55,6 @@ Placing:
   A heading is a bad line unless it says first name, last name and grade, in that order.
 - The form refuses offers once 3,000 are saved, until the adviser deletes some. Only the oldest
   10,000 different unmatched names get suggestions. Names with several suggestions share 100,000 of
-  them, oldest first, and after that get none.
+  them, oldest first, and after that get none. For both limits, dropped photos come last.
 - The sample loads only while there are no students or spreads. It words the public form only if
   the adviser hasn't, and starting over clears that wording.

@@ -63,12 +63,11 @@ pub fn Survey.awaiting_confirmation(self) -> Set<Text> {
 // Anyone can send names, so both the work and the size of the answer are limited, and the oldest
 // offers get their guesses first. `max_names` limits the different names that are looked up, and
 // `max_choices` the guesses in all for names that have several.
-// Dropped photos are skipped, so that junk stops taking up the limits once it has been dropped.
+// Dropped photos come last, so that junk stops taking up the limits once it has been dropped.
 fn guess_all(book: Book, max_names: Int = 10_000, max_choices: Int = 100_000) -> Guesses {
   var guesser = Guesser(book), guesses: Guesses = Map()
   var by_name = Map<Text, List<Guess>>(), choices_left = max_choices
-  for photo in book.photos.sorted_by(it => it.offer.sent_at) {
-    if photo.review.place is :dropped { continue }
+  for photo in book.photos.sorted_by(it => (it.review.place is :dropped, it.offer.sent_at)) {
     for mention in photo.mentions {
       (some(typed), none) = (mention.typed, mention.matched) else continue
       if not by_name.has(typed) {
