@@ -59,3 +59,13 @@ test "a visitor is sent no student's name, whatever they type or open" with scen
     }
   })
 }
+
+test "starting over doesn't reopen a form that the adviser has closed" with scenarios {
+  play(() => {
+    adviser = with_sample()
+    notice = adviser.send(Server.families.notice())
+    _ = adviser.send(Server.school.update(Edit.of(notice, Notice { ..notice, is_open: false })))
+    adviser.send(Server.school.start_over(Seen.of(adviser.send(Server.school.contents()))))
+    expect not adviser.send(Server.families.notice()).is_open
+  })
+}
