@@ -49,6 +49,14 @@ export mutation start_over(staff: Staff, edit db: State, seen: Seen<Contents>) {
     every id: Text { not db.students.has(id) }
   }
 
+  // The sample's words leave the public form, and all that the adviser has set stays.
+  claim db.school.is_open == old db.school.is_open
+  claim if succeeds {
+    (db.school.name != old db.school.name) == (old db.school.name == sample_data.school_name)
+      and (db.school.how_to_hand_in != old db.school.how_to_hand_in)
+        == (old db.school.how_to_hand_in == sample_data.how_to_hand_in)
+  }
+
   access.check_adviser(staff)
   seen.check_unchanged(contents_of(db))
   if db.school.name == sample_data.school_name { db.school = School {} }
