@@ -57,4 +57,4 @@ Placing:
   10,000 different unmatched names get suggestions. Names with several suggestions share 100,000 of
   them, oldest first, and after that get none. For both limits, dropped photos come last.
 - The sample loads only while there are no students or spreads. It words the public form only if
-  the adviser hasn't, and starting over clears that wording.
+  the adviser hasn't, and starting over clears that wording but keeps all that the adviser has set.

@@ -59,7 +59,7 @@ export mutation start_over(staff: Staff, edit db: State, seen: Seen<Contents>) {
 
   access.check_adviser(staff)
   seen.check_unchanged(contents_of(db))
-  if db.school.name == sample_data.school_name { db.school = School {} }
+  clear_sample_words(edit db.school)
   for code in db.offers.all().keys() { delete_offer(edit db, code) }
   ids = db.students.all().keys()
   for done, id in ids {
@@ -71,6 +71,14 @@ export mutation start_over(staff: Staff, edit db: State, seen: Seen<Contents>) {
   for id in db.spreads.all().keys() {
     if db.photos_on(id) != 0 { panic("every photo has just been deleted") }
     db.spreads.remove(id)
+  }
+}
+
+fn clear_sample_words(edit school: School) {
+  usual = School {}
+  if school.name == sample_data.school_name { school.name = usual.name }
+  if school.how_to_hand_in == sample_data.how_to_hand_in {
+    school.how_to_hand_in = usual.how_to_hand_in
   }
 }
 
