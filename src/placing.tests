@@ -131,3 +131,16 @@ test "the loser's photo stays in the queue, though their page has heard that the
     expect tab.has_text(css("dialog"), "so this photo stays in the queue")
   })
 }
+
+test "a spread is found by either of its pages" with scenarios, test_tabs {
+  play(() => {
+    _ = (added_spread("Art", 2, slots: 1), added_spread("Clubs", 34, slots: 1))
+    _ = offered("Relay", "Bo")
+    tab = as_adviser().open_tab("/review")
+    tab.press("p")
+    for (page, title) in [("2", "Art"), ("3", "Art"), ("34", "Clubs"), ("35", "Clubs")] {
+      tab.type("Search the spreads", page)
+      expect tab.texts(css("[role=option][aria-selected=true] b")) == [title]
+    }
+  })
+}
