@@ -9,7 +9,7 @@ import ../../../src/spreads { Planned }
 
 fn search(spreads: [Planned], photo: OfferedPhoto, typed: Str) -> List<Planned> {
   others = spreads.filter(spread => spread.id != photo.spread?.id)
-  others.filter(it => text_search.contains("{it.plan.title} {it.plan.page}", typed))
+  others.filter(it => text_search.contains("{it.plan.title} {it.plan.page} {it.plan.page + 1}", typed))
 }
 
 // A spread that has been cut has none.
