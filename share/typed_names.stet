@@ -24,3 +24,8 @@ expect split("Ana, Bo, and Cy") == ["Ana", "Bo", "Cy"]
 expect not are_acceptable(" , \n")
 expect are_acceptable("Bo,".repeat(40)) and not are_acceptable("Bo,".repeat(41))
 expect are_acceptable("é".repeat(60)) and not are_acceptable("é".repeat(61))
+
+test "an “and” after any separator isn't part of the next name" {
+  expect split("Ana{each(",", ", ", ";", "\n", ",\r\n")}{each("and", "And", "AND")} Cy")
+    == ["Ana", "Cy"]
+}
