@@ -7,7 +7,12 @@ pub const max_name_length = 60
 // Names may be on separate lines, or have commas, semicolons, "and" or "&" between them.
 pub fn split(typed: Str) -> List<Text> {
   var lines = Text(typed)
-  for separator in [",", ";", "&", " and "] { lines = lines.replace(separator, "\n") }
+
+  // Each line starts with a space, so that an "and" is found there too.
+  for separator in ["\n", ",", ";", "&", " and ", " And ", " AND "] {
+    lines = lines.replace(separator, "\n ")
+  }
+
   lines.lines().map(line => Text(unicode.trim(line))).filter(name => not name.is_empty())
 }
 
