@@ -110,11 +110,7 @@ fn Guesser.fits(edit self, typed: Str) -> List<Fit> {
   var fits = Map<Int, Fit>()
   for word in words {
     for student, _ in @hits[word] {
-      if fits.has(student) { continue }
-
-      // A word that was left out still counts for a student who has it, as Son Tran and Mai Her do.
-      theirs = said.filter(it => words.has(it) or @hits[it].get(student)?.likeness == some(:same))
-      fits[student] = @fit(student, theirs)
+      if not fits.has(student) { fits[student] = @fit(student, said, words) }
     }
   }
 
@@ -168,19 +164,24 @@ fn keep_closer(edit hits: Map<Int, Hit>, student: Int, hit: Hit) {
   if hit.likeness.points > (hits.get(student)?.likeness.points else 0) { hits[student] = hit }
 }
 
-fn Guesser.fit(self, student: Int, words: [Text]) -> Fit {
-  var points = 0, reason = Reason.same
+// A word that isn't `needed` counts only for a student who has it, as Son Tran and Mai Her do.
+fn Guesser.fit(self, student: Int, words: [Text], needed: [Text]) -> Fit {
+  var points = 0, reason = Reason.same, is_first = true
   (first, last) = @initials[student]
-  for position, word in words {
-    if @hits[word].get(student) is some(hit) {
+  for word in words {
+    found = @hits[word].get(student)
+    if found?.likeness != some(:same) and not needed.has(word) { continue }
+    if found is some(hit) {
       // A name usually starts with the first name, so "Jordan" is likelier that than a last name.
-      points += hit.likeness.points + (if hit.is_given == (position == 0) { 1 } else { 0 })
+      points += hit.likeness.points + (if hit.is_given == is_first { 1 } else { 0 })
       reason = weaker(reason, reason_for(hit.likeness))
-    } else if (if position == 0 { first } else { last }).starts_with(word) {
+    } else if (if is_first { first } else { last }).starts_with(word) {
       points += 6  // This is an initial, or the start of a last name.
     } else {
       reason = :partial
     }
+
+    is_first = false
   }
 
   Fit { student, points, reason }
