@@ -8,6 +8,20 @@
   Here editors review and place photos, and the adviser also keeps the roster, spreads and staff.
 - **Does a name that nobody has confirmed move a photo up the queue?** Yes, if it clearly points to
   one missing student. Otherwise a new offer would start at the bottom. It never adds to a count.
+- **Is a repeated line in a class list the same student?** Here it is, if it's exactly the same. So
+  of two Jose Garcias in grade 7, one is skipped and never shows as missing, unless one is given a
+  "Goes by". And pasting a list again after editing a student adds them twice. A column for the
+  school's student number would settle both.
+- **Should the form ask for something that only families know?** It's open, as the spec says. So one
+  address can use up the suggestions' limits within hours, and fill the form in 30. The desk still
+  opens, but takes seconds over each change, and junk is dropped one photo at a time.
+- **Should a family's code outlast a reload?** It doesn't, so the next person at a shared computer
+  can't see it. A family that loses it has to ask the staff, who can search by sender.
+- **Should disabling an adviser end the invitations that they sent?** It doesn't, even one to be an
+  adviser. Each is listed under Staff, where it can be withdrawn.
+- **Does a waiting photo's "only chance" need the same care as an only appearance?** The page warns
+  of it, but the server doesn't check. Two editors who drop a student's last two waiting photos
+  within a moment of each other aren't warned. Either photo can be restored.
 
 ## Rules that must always hold
 
@@ -57,4 +71,4 @@ Placing:
   10,000 different unmatched names get suggestions. Names with several suggestions share 100,000 of
   them, oldest first, and after that get none. For both limits, dropped photos come last.
 - The sample loads only while there are no students or spreads. It words the public form only if
-  the adviser hasn't, and starting over clears that wording but keeps all that the adviser has set.
+  the adviser hasn't. Starting over clears that wording, and keeps all that the adviser has set.

@@ -27,9 +27,9 @@ These are proved of today's queries and mutations, from the saved rows:
 - **Counts.** The roster lists every student once, with the number of placed photos in which they're confirmed.
 - **The queue.** The desk lists every offer once, in the pile that it's saved in. Given the guesses at names, a waiting photo brings in just the missing students who are confirmed in it or whom a name clearly means, once each. Those that bring in more come first, and ties are settled as NOTES.md says.
 - **Warnings.** A warning has just the students who would lose their only appearance, once each. A removal works if its warning is still the same, is refused if that list of students has changed, and takes away no other appearances. That's proved of the students' ids, and that the names beside them come from the saved roster is only tested.
-- **Placing.** It works exactly when the photo is where the editor saw it and the spread has a free slot, and it changes nothing else. Of two editors who reach for a last slot, the first gets it and the other's photo stays in the queue. That the store takes them one at a time is only tested.
+- **Placing.** It works exactly when the photo is where the editor saw it and the spread has a free slot, and it changes nothing else. Of two editors who reach for a last slot, the first gets it and the other's photo stays in the queue. That the store takes them one at a time, and that the page asks for the spread that the editor chose, are only tested.
 - **Matching.** Confirming a name or adding a student saves that one match, and changes nothing else. That a fair one is accepted is only tested.
-- **The public form.** Its notice comes from the adviser's settings alone. Apart from the limit for each address, whether an offer is refused, and in what words, depends only on those settings and on how many offers there are. Its code is a random draw that no other offer has.
+- **The public form.** Its notice comes from the adviser's settings alone. Apart from the limit for each address, whether an offer is refused, and in what words, depends only on those settings and on how many offers there are. No two offers get the same code. Each comes from `random_code`, which isn't itself proved to be random. Starting over never opens or closes the form, or changes the adviser's own words on it.
 
 Code can only look inside an offer or a student on behalf of a signed-in member of staff. That doesn't cover the matches, the places or the number of students, which any route could read. On the page, the one function that skips a warning's dialog is proved to do so only if the warning names nobody.
 
@@ -40,9 +40,10 @@ Two rules are checked on every change, and aren't proved: a match is to a studen
 - What happens when editors act at once, a reply is lost or the server restarts.
 - That each route refuses those who may not use it, and that only an adviser changes the staff. The access test can't make every kind of removal work, and prints a note to say so. A scene in src/access.tests tries all four in its place.
 - That no other reply to a visitor depends on the roster, another offer, a match or a photo's place, apart from the limits in NOTES.md. How long a reply takes isn't compared.
-- The guesses at names. The nicknames are mostly English and Spanish, so give any other in a student's "Goes by".
+- That the desk still opens when a stranger has filled the form with junk.
+- The guesses at names, which stop at the limits in NOTES.md. The nicknames are mostly English and Spanish, so give any other in a student's "Goes by".
 
-With 2,500 students and 1,500 offers in which every name is misspelled, each of the desk's two large queries took about a fifth of a second (test/large_school.py). The page hasn't been timed at that size.
+With 2,500 students and 1,500 offers in which every name is misspelled, each of the desk's two large queries took about a third of a second (test/large_school.py), and the desk, the spreads and the roster each opened in under a second in Chromium. With the form full of junk, a query took up to three seconds.
 
 ## Finding your way
 
