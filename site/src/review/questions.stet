@@ -31,7 +31,11 @@ pub view Questions(cursor: desk.desk, students: [Listed], spreads: [Planned]) {
       on.placed={cursor.move_on(photo.code, "“{photo.occasion}” is on {value.plan.title}.")}
       on.close={cursor.ask(none)}
     />
-    some(:drop(photo)) => <DropDialog photo={cursor.latest(photo)} students={students} cursor={cursor}/>
+    some(:drop(photo)) => <DropDialog
+      photo={cursor.latest(photo)}
+      students={students}
+      cursor={cursor}
+    />
     some(:take_back(photo)) => <WarningDialog
       removal={:take_back(photo.code)}
       title="Send “{photo.occasion}” back to the queue?"

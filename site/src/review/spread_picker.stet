@@ -9,7 +9,9 @@ import ../../../src/spreads { Planned }
 
 fn search(spreads: [Planned], photo: OfferedPhoto, typed: Str) -> List<Planned> {
   others = spreads.filter(spread => spread.id != photo.spread?.id)
-  others.filter(it => text_search.contains("{it.plan.title} {it.plan.page} {it.plan.page + 1}", typed))
+  others.filter(
+    it => text_search.contains("{it.plan.title} {it.plan.page} {it.plan.page + 1}", typed)
+  )
 }
 
 // A spread that has been cut has none.
@@ -18,7 +20,13 @@ fn free_slots(spreads: [Planned], id: Str) -> Int {
   spread.plan.slots - spread.filled
 }
 
-pub view SpreadPicker(photo: OfferedPhoto, unconfirmed: Int, spreads: [Planned], on.placed: Planned, on.close) {
+pub view SpreadPicker(
+  photo: OfferedPhoto,
+  unconfirmed: Int,
+  spreads: [Planned],
+  on.placed: Planned,
+  on.close,
+) {
   var typed = ""
   var refusal: Text? = none
 
