@@ -1,5 +1,5 @@
 import test_tabs { css }
-import server/scenarios { TestClient, anonymous, checkpoint }
+import server/scenarios { TestClient, anonymous, checkpoint, kill, start }
 import ./account { as_adviser, mailed_code, signed_in }
 import ./main { play }
 import ./people
@@ -8,10 +8,29 @@ import ./roles { Role }
 
 // Returns someone whom the adviser has invited, and their account's id.
 pub fn invited(name: Str, role: Role = :editor) -> (TestClient, Text) {
-  (adviser, since) = (as_adviser(), checkpoint())
-  adviser.send(Server.people.invite(name, "{name}@example.com", role))
-  anonymous().send(Server.reset.set_password(mailed_code(name, since), "a-password"))
+  adviser = as_adviser()
+  expect link_works(link_from(adviser, name, role))
   (signed_in(name), id_of(adviser, name))
+}
+
+// Invites someone, and returns the code that they're mailed.
+fn link_from(adviser: TestClient, name: Str, role: Role = :editor) -> Text {
+  since = checkpoint()
+  adviser.send(Server.people.invite(name, "{name}@example.com", role))
+  mailed_code(name, since)
+}
+
+fn link_works(code: Str) -> Bool {
+  anonymous().send(Server.reset.set_password(code, "a-password")) catch refusal {
+    expect refusal.code == "bad-link"
+    return false
+  }
+
+  true
+}
+
+fn staff_names(adviser: TestClient) -> List<Text> {
+  adviser.send(Server.people.list()).map(person => person.name)
 }
 
 fn id_of(staff: TestClient, name: Str) -> Text {
@@ -68,5 +87,48 @@ test "an editor isn't offered the adviser's screens, and is told why at their ad
       tab.visit(path)
       expect tab.is_visible("Only the adviser can do that.")
     }
+  })
+}
+
+// ## Invitations from an adviser who has gone
+
+type Ousting = disable | demote
+
+// Takes away an adviser's powers, and then gives them back.
+fn oust_for_a_moment(adviser: TestClient, id: Str, ousting: Ousting) {
+  for is_out in [true, false] {
+    match ousting {
+      :disable => adviser.send(Server.people.set_disabled(id, is_out))
+      :demote => adviser.send(Server.people.set_role(id, if is_out { :editor } else { :adviser }))
+    }
+  }
+}
+
+test "a removed adviser's unaccepted invitations end for good" with scenarios {
+  play(() => {
+    (ann, (bo, bo_id)) = (as_adviser(), invited("bo", :adviser))
+    (cy, di, ed) = (link_from(bo, "cy", :adviser), link_from(bo, "di"), link_from(ann, "ed"))
+    expect link_works(di)
+    if each(false, true) {
+      kill()
+      start([])
+    }
+
+    oust_for_a_moment(ann, bo_id, each(Ousting.all))
+    expect not link_works(cy)
+    expect staff_names(ann) == ["Adviser", "bo", "di", "ed"]
+    expect signed_in("di").send(Server.account.me()).name == "di" and link_works(ed)
+
+    afresh = link_from(ann, "cy")
+    expect not link_works(cy) and link_works(afresh)
+  })
+}
+
+test "an invitation belongs to whoever sent it last" with scenarios {
+  play(() => {
+    (ann, (bo, bo_id), role) = (as_adviser(), invited("bo", :adviser), each(Role.all))
+    (first, second) = (link_from(bo, "cy", role), link_from(ann, "cy", role))
+    ann.send(Server.people.set_disabled(bo_id, true))
+    expect not link_works(first) and link_works(second)
   })
 }
