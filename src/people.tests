@@ -1,3 +1,4 @@
+import tasks
 import test_tabs { css }
 import server/scenarios { TestClient, anonymous, checkpoint, kill, start }
 import ./account { as_adviser, mailed_code, signed_in }
@@ -130,5 +131,73 @@ test "an invitation belongs to whoever sent it last" with scenarios {
     (first, second) = (link_from(bo, "cy", role), link_from(ann, "cy", role))
     ann.send(Server.people.set_disabled(bo_id, true))
     expect not link_works(first) and link_works(second)
+  })
+}
+
+type Sender = admin | bo | cy
+type Guest = di | ed
+
+type StaffStep =
+  | invite(Sender, Guest, Role)
+  | accept(Guest)
+  | set_role(Sender, Role)
+  | set_disabled(Sender, Bool)
+
+type Invitee = waiting(Sender) | ended | joined
+
+test "a link works just while its last sender has stayed an adviser" (steps: List<StaffStep>)
+    with scenarios {
+  set_time_limit(5m)
+  play(() => {
+    admin = as_adviser()
+    ids = [id_of(admin, "admin"), invited("bo", :adviser).1, invited("cy", :adviser).1]
+    var demoted = Set<Sender>(), disabled = Set<Sender>()
+    var guests = Map<Guest, Invitee>(), links = Map<Guest, Text>()
+    opening: List<StaffStep> = [:invite(:bo, :di, :adviser), :invite(:cy, :ed, :editor)]
+    closing: List<StaffStep> = [:accept(:di), :accept(:ed)]
+    for step in opening + steps + closing {
+      match step {
+        :invite(sender, guest, role) => {
+          if demoted.has(sender) or disabled.has(sender) { continue }
+          if guests.get(guest) is some(:joined) { continue }
+          links[guest] = link_from(signed_in(sender.name), guest.name, role)
+          guests[guest] = :waiting(sender)
+        }
+        :accept(guest) => {
+          expect link_works(links[guest]) == (guests[guest] is :waiting(_))
+          if guests[guest] is :waiting(_) { guests[guest] = :joined }
+        }
+        :set_role(:admin, _) | :set_disabled(:admin, _) => {}
+        :set_role(sender, role) => {
+          admin.send(Server.people.set_role(ids[Int(sender)], role))
+          _ = if role is :editor { demoted.add(sender) } else { demoted.swap_remove(sender) }
+        }
+        :set_disabled(sender, is_out) => {
+          admin.send(Server.people.set_disabled(ids[Int(sender)], is_out))
+          _ = if is_out { disabled.add(sender) } else { disabled.swap_remove(sender) }
+        }
+      }
+
+      for guest in guests.keys() {
+        :waiting(sender) = guests[guest] else continue
+        if demoted.has(sender) or disabled.has(sender) { guests[guest] = :ended }
+      }
+
+      listed = guests.keys().filter(guest => guests[guest] is not :ended).map(it => Text(it.name))
+      expect staff_names(admin)[3..].sorted() == listed
+    }
+  })
+}
+
+test "an invitation that's sent as its sender is removed doesn't outlast them" with scenarios {
+  play(() => {
+    (ann, (bo, bo_id), ousting) = (as_adviser(), invited("bo", :adviser), each(Ousting.all))
+    replies = simulate(only: [], () => tasks.map_index(2, i => match (i, ousting) {
+      (0, _) => bo.post_call(Server.people.invite("cy", "cy@example.com", :adviser))
+      (_, :disable) => ann.post_call(Server.people.set_disabled(bo_id, true))
+      (_, :demote) => ann.post_call(Server.people.set_role(bo_id, :editor))
+    }))
+
+    expect replies[1].status() == 200 and staff_names(ann) == ["Adviser", "bo"]
   })
 }
