@@ -17,8 +17,9 @@
   opens, but takes seconds over each change, and junk is dropped one photo at a time.
 - **Should a family's code outlast a reload?** It doesn't, so the next person at a shared computer
   can't see it. A family that loses it has to ask the staff, who can search by sender.
-- **Should disabling an adviser end the invitations that they sent?** It doesn't, even one to be an
-  adviser. Each is listed under Staff, where it can be withdrawn.
+- **Should an old invitation end if an adviser was removed before senders were recorded?** It
+  doesn't, since the rule below waits for the next removal, and nothing shows who was demoted. So
+  after upgrading, withdraw any invitation under Staff that you don't know. Each expires in a week.
 - **Does a waiting photo's "only chance" need the same care as an only appearance?** The page warns
   of it, but the server doesn't check. Two editors who drop a student's last two waiting photos
   within a moment of each other aren't warned. Either photo can be restored.
@@ -31,6 +32,7 @@ Who may see and do what:
   offer a photo. They can't read or change any offer afterward, even their own.
 - The public form never suggests a name, and nothing that it answers depends on who attends.
 - Only yearbook staff can read offers or the roster. Nobody joins the staff without an invitation.
+- Nobody joins the staff by an invitation whose sender has since been disabled or demoted.
 - An editor can match names, and can place, move, take back and drop photos.
 - Only an adviser can change the roster, the spreads, the public form or the staff, or delete offers.
 - Nobody can rewrite what a family typed.
@@ -54,6 +56,9 @@ Placing:
 
 ## Other rules that a user would notice
 
+- Disabling or demoting an adviser withdraws, for good, the unaccepted invitations that they were
+  the last to send, and any whose sender is unknown. Someone who is only invited to be an adviser
+  isn't one yet, so disabling or demoting them withdraws none.
 - One network address can send 100 offers an hour, which everyone at that address shares.
 - Taking a student off the roster unmatches their names, and has no other effect on a photo.
 - A cut spread's photos go back to the queue. A photo keeps its matches wherever it goes.

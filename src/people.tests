@@ -134,6 +134,31 @@ test "an invitation belongs to whoever sent it last" with scenarios {
   })
 }
 
+test "an invitation whose sender is unknown ends when any adviser is removed, and not before"
+    with scenarios {
+  play(() => {
+    (ann, (_, bo_id), (_, cy_id)) = (as_adviser(), invited("bo", :adviser), invited("cy"))
+    (di, ed, _) = (link_from(ann, "di"), link_from(ann, "ed"), link_from(ann, "flo", :adviser))
+    _ = link_from(ann, "gus")
+    kill()
+    start(["FORGET_SENDERS=1"])
+
+    // None of these removes an adviser who could have sent one.
+    oust_for_a_moment(ann, cy_id, :disable)
+    oust_for_a_moment(ann, cy_id, :demote)
+    ann.send(Server.people.set_role(bo_id, :adviser))
+    ann.send(Server.people.set_disabled(bo_id, false))
+    ann.send(Server.people.set_disabled(id_of(ann, "flo"), true))
+    expect ann.send(Server.people.set_disabled(id_of(ann, "admin"), true)) fails _
+    expect link_works(di)
+
+    sent_again = link_from(ann, "gus")
+    oust_for_a_moment(ann, bo_id, each(Ousting.all))
+    expect staff_names(ann) == ["Adviser", "bo", "cy", "di", "gus"]
+    expect not link_works(ed) and link_works(sent_again)
+  })
+}
+
 type Sender = admin | bo | cy
 type Guest = di | ed
 

@@ -47,6 +47,9 @@ pub type State {
   // The key is the photo's code and the name's position. A suggestion is never saved.
   pub matches: Matches = store.Table(),
   pub heeded: Heeded = Heeded(),
+
+  // Who last invited each member, by their ids. An old invitation may have no sender on record.
+  pub invited_by: store.Table<Text, Text> = store.Table(),
 }
 
 // This is for claims, which can't call `get`.
@@ -118,6 +121,11 @@ fn has_warned_of_each_loss(before: State, after: State) -> Bool {
   })
 }
 
+fn is_acting_adviser(everyone: members.Members, id: Text?) -> Bool {
+  member = everyone.get(id else return false) else return false
+  member.role >= Role.adviser.rank() and not member.disabled
+}
+
 pub State is store.Tables
 
 pub const database = saved_state.Database<State>.new()
@@ -138,12 +146,19 @@ pub State is saved_state.Stored {
 
   // This runs after every change. If a rule is broken, nothing is saved.
   fn rules(before: State, after: State, edit tx: saved_state.Tx) {
-    State { school, names, offers, students, spreads, reviews, matches, heeded: _ } = after
+    State { school, names, offers, students, spreads, reviews, matches, heeded: _, invited_by } =
+      after
     is_staff = tx.role >= Role.editor.rank()
     is_adviser = tx.role >= Role.adviser.rank()
 
     only_own_name = names.all_changes(before.names, (member_id, _, _) => member_id == tx.user_id)
     tx.guard_rule("only an adviser can set someone else's name", only_own_name or is_adviser)
+
+    is_vouched_for = invited_by.all().keys().all(id => {
+      tx.members.get(id)?.invited != true or is_acting_adviser(tx.members, invited_by.get(id))
+    })
+
+    tx.guard_rule("an open invitation's sender is still an adviser", is_vouched_for)
 
     offers_stand = offers.all_changes(before.offers, (_, old_offer, new_offer) => {
       old_offer is none or (new_offer is none and is_adviser)

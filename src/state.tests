@@ -1,5 +1,6 @@
 // These tests break each rule in `State.rules` on purpose. The mutations never do, so nothing else
 // would notice if a rule were weakened or removed.
+import server/password_reset
 import ./rows { NamePart }
 
 fn offer_of(name: Str) -> Private<Offer> {
@@ -49,6 +50,19 @@ test "only an adviser can set someone else's name" {
   expect is_allowed("ann", current => current.names.put("ann", "Ann"))
   expect not is_allowed("bo", Role.editor.rank(), current => current.names.put("ann", "Ann"))
   expect is_allowed("bo", Role.adviser.rank(), current => current.names.put("ann", "Ann"))
+}
+
+test "an open invitation's sender is still an adviser" {
+  (role, is_disabled) = (each(Role.all), each(false, true))
+  var after = State {}, tx = saved_state.fake_tx("ann", Moment.epoch(), Role.adviser.rank())
+  allowed = members.allowed_by_app()
+  bo = members.add_account(edit tx, "bo", members.no_password(), database)
+  cy = password_reset.invite(edit tx, "cy", allowed, database)
+  after.invited_by.put(cy.id, bo.id)
+  members.set_role(edit tx, bo.id, role.rank(), allowed, database)
+  if is_disabled { members.disable(edit tx, bo.id, allowed, database) }
+  saved_state.run_rules(State {}, after, edit tx)
+  expect (tx.broken_rule is none) == (role is :adviser and not is_disabled)
 }
 
 test "only an adviser changes the public form" {
