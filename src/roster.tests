@@ -3,6 +3,7 @@ import server/scenarios { TestClient }
 import ./account { as_adviser }
 import ./main { play }
 import ./families { offered }
+import ./matching { counts }
 import ./people { invited }
 import ./removing { remove_as_warned, small_book }
 import ./placing
@@ -118,5 +119,30 @@ test "a missing student's dropped photo can be found by choosing them" with scen
     tab = adviser.open_tab("/review?pile=dropped")
     tab.click("Di Wu no offers")
     expect tab.texts(css(".occasion")) == ["Band"]
+  })
+}
+
+// ## Students who are alike
+
+// Returns each student as a class list would have them, in the order that they were added.
+fn roster_lines(staff: TestClient) -> List<Text> {
+  students = staff.send(Server.roster.list()).map(it => it.entry.student)
+  students.map(it => "{it.first},{it.last},{it.grade},{it.goes_by}")
+}
+
+test "a class list keeps both of two namesakes, and doesn't double a student who was edited"
+    with scenarios {
+  play(() => {
+    adviser = as_adviser()
+    _ = adviser.send(Server.roster.add("Jose,Garcia,7\nJose,Garcia,7\nElizabeth,Park,7"))
+    expect counts(adviser) == [("Jose", 0), ("Jose", 0), ("Elizabeth", 0)]
+
+    liz = enrolled(adviser, "Elizabeth")
+    change = Edit.of(liz.student, Details { ..liz.student, goes_by: "Liz" })
+    _ = adviser.send(Server.roster.update(liz.id, change))
+    again = "JOSE,GARCIA,7\njose,garcia,7\nElizabeth,Park,7\nJosé,Garcia,7"
+    _ = adviser.send(Server.roster.add(again))
+    expect roster_lines(adviser)
+      == ["Jose,Garcia,7,", "Jose,Garcia,7,", "Elizabeth,Park,7,Liz", "José,Garcia,7,"]
   })
 }
