@@ -146,3 +146,66 @@ test "a class list keeps both of two namesakes, and doesn't double a student who
       == ["Jose,Garcia,7,", "Jose,Garcia,7,", "Elizabeth,Park,7,Liz", "José,Garcia,7,"]
   })
 }
+
+type DrawnLine { spelling: u8, is_older: Bool, nickname: u8 }
+
+// Spellings with the same number are one name. The last has its accent as a second character.
+const spellings: List<(Text, Int)> = [
+  ("Jose", 0),
+  ("JOSE", 0),
+  ("José", 1),
+  ("JOSÉ", 1),
+  ("jose\u{301}", 1),
+]
+
+fn DrawnLine.text(self) -> Text {
+  goes_by = ["", "Joe", "JOE", "Pepe"][@nickname % 4]
+  "{spellings[Int(@spelling) % spellings.size].0},Garcia,{7 + Int(@is_older)},{goes_by}"
+}
+
+fn DrawnLine.is_like(self, other: DrawnLine) -> Bool {
+  names = [self, other].map(line => spellings[Int(line.spelling) % spellings.size].1)
+  names[0] == names[1] and @is_older == other.is_older
+}
+
+// This is the ticket's rule, with each student crossed off as they're paired.
+fn lines_to_add(roster: [DrawnLine], pasted: [DrawnLine]) -> List<DrawnLine> {
+  var students = roster.list(), lines = pasted.list()
+  nicknames = [0, 1, 1, 2]
+  for needs_nickname in [true, false] {
+    var unpaired = List<DrawnLine>()
+    for line in lines {
+      at = students.find_where(it => {
+        is_same = nicknames[it.nickname % 4] == nicknames[line.nickname % 4]
+        it.is_like(line) and (is_same or not needs_nickname)
+      })
+
+      if at is some(found) { _ = students.remove(found) } else { unpaired.push(line) }
+    }
+
+    lines = unpaired
+  }
+
+  lines
+}
+
+test "each line ends up with a student of its own, and a second paste adds nobody" (
+  lists: List<List<DrawnLine>>,
+) with scenarios {
+  set_time_limit(2m)
+  play(() => {
+    adviser = as_adviser()
+    var roster = List<DrawnLine>()
+    for pasted in lists.filter(lines => not lines.is_empty()) {
+      roster += lines_to_add(roster, pasted)
+      for _ in 0..2 {
+        _ = adviser.send(Server.roster.add(pasted.map(line => line.text()).join("\n")))
+        expect roster_lines(adviser) == roster.map(line => line.text())
+      }
+
+      for line in pasted {
+        expect roster.count(it => it.is_like(line)) >= pasted.count(it => it.is_like(line))
+      }
+    }
+  })
+}
