@@ -8,10 +8,6 @@
   Here editors review and place photos, and the adviser also keeps the roster, spreads and staff.
 - **Does a name that nobody has confirmed move a photo up the queue?** Yes, if it clearly points to
   one missing student. Otherwise a new offer would start at the bottom. It never adds to a count.
-- **Is a repeated line in a class list the same student?** Here it is, if it's exactly the same. So
-  of two Jose Garcias in grade 7, one is skipped and never shows as missing, unless one is given a
-  "Goes by". And pasting a list again after editing a student adds them twice. A column for the
-  school's student number would settle both.
 - **Should the form ask for something that only families know?** It's open, as the spec says. So one
   address can use up the suggestions' limits within hours, and fill the form in 30. The desk still
   opens, but takes seconds over each change, and junk is dropped one photo at a time.
@@ -36,6 +32,11 @@ Who may see and do what:
 - An editor can match names, and can place, move, take back and drop photos.
 - Only an adviser can change the roster, the spreads, the public form or the staff, or delete offers.
 - Nobody can rewrite what a family typed.
+
+The roster:
+
+- After a class list is accepted, each of its lines has a student of its own, and pasting it again
+  adds nobody. A paste never changes or removes a student.
 
 Counting:
 
@@ -70,8 +71,13 @@ Placing:
   "my son" or "?". Descriptions are known by a short list of English words.
 - Another editor's change never moves the desk's cursor or a picker's highlight. So a slot that's
   freed while the picker is open can only be chosen after typing in it or opening it again.
-- A class list with one bad line is refused whole. A line that repeats a student exactly is skipped.
-  A heading is a bad line unless it says first name, last name and grade, in that order.
+- A class list with one bad line is refused whole. A heading is a bad line unless it says first
+  name, last name and grade, in that order.
+- A line and a student are alike if first name, last name and grade agree, ignoring capitals but not
+  accents. Each student on the roster accounts for one such line at most, which is skipped. Lines
+  whose "Goes by" agrees in the same way are paired first, and then the earliest. The rest are added.
+- Who was added and who was skipped stays on that tab's roster screen until the adviser dismisses
+  it, signs out or closes the tab.
 - The form refuses offers once 3,000 are saved, until the adviser deletes some. Only the oldest
   10,000 different unmatched names get suggestions. Names with several suggestions share 100,000 of
   them, oldest first, and after that get none. For both limits, dropped photos come last.

@@ -8,6 +8,10 @@ pub fn grade_number(number: Int) -> Text {
   if number == 0 { "K" } else { "{number}" }
 }
 
+pub fn with_nickname(name: Str, goes_by: Str) -> Text {
+  if goes_by.is_blank() { name } else { "{name} “{goes_by}”" }
+}
+
 pub fn pages(left_page: Int) -> Text { "pp. {left_page}–{left_page + 1}" }
 
 pub fn room(free_slots: Int) -> Text {

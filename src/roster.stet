@@ -4,6 +4,7 @@ import server/backend { Staff, Tx }
 import server/private_rows { Private }
 import ./access
 import ./class_list
+import ./namesakes
 import ./roles { Role }
 import ./rows { Grade, NamePart, Nickname, Student }
 import ./state { Matches, State, yearbook_staff }
@@ -50,24 +51,27 @@ export query list(staff: Staff, db: State) -> List<Listed> {
   })
 }
 
-// `repeated` counts the lines that were skipped, since that student was on the roster already.
-pub data Added { added: Int, repeated: Int }
+// A line is skipped if its student was on the roster already.
+pub data Added { added: List<Details>, skipped: List<Details> }
 
 export mutation add(staff: Staff, edit db: State, edit tx: Tx, lines: Text) -> Added {
+  // A paste never changes or removes a student.
+  claim every id: Text {
+    old db.students.row(id) is none or identical(db.students.row(id), old db.students.row(id))
+  }
+
   access.check_adviser(staff)
   listed = class_list.read(lines)
   if listed.is_empty() {
     fail calls.invalid("Enter at least one student.", field: "lines")
   }
 
-  var known = Set.of(access.students(db, staff).values()), added = 0
-  for student in listed {
-    if not known.add(student) { continue }
+  pairing = namesakes.pair(access.students(db, staff).values(), listed)
+  for student in pairing.added {
     db.students.insert(tx.new_id(), Private(yearbook_staff, student))
-    added += 1
   }
 
-  Added { added, repeated: listed.size - added }
+  Added { added: pairing.added.map(Details.new), skipped: pairing.skipped.map(Details.new) }
 }
 
 export mutation update(staff: Staff, edit db: State, id: Text, change: Edit<Details>) -> Details {

@@ -1,5 +1,5 @@
-import test_tabs { css }
-import server/scenarios { TestClient }
+import test_tabs { BrowserTab, css }
+import server/scenarios { TestClient, wait }
 import ./account { as_adviser }
 import ./main { play }
 import ./families { offered }
@@ -22,9 +22,9 @@ test "the adviser pastes a class list, corrects one student and removes another"
     tab.type(css("textarea"), "Wei, Zhang, 8, Vivian\nAda, Okafor, 7\nBo, Li")
     tab.click("Add to the roster")
     expect tab.has_text(css("dialog"), "Line 3 should have")
-    tab.type(css("textarea"), "Wei, Zhang, 8, Vivian\nAda, Okafor, 7\nBo, Li, 6\nAda, Okafor, 7")
+    tab.type(css("textarea"), "Wei, Zhang, 8, Vivian\nAda, Okafor, 7\nBo, Li, 6")
     tab.click("Add to the roster")
-    expect tab.is_visible("Added 3 students. Skipped 1 already on the roster.")
+    expect tab.is_visible("Added 3 students")
     expect tab.texts(css("td b")) == ["Bo Li", "Ada Okafor", "Wei Zhang"]
 
     tab.click("Edit Bo Li")
@@ -141,9 +141,44 @@ test "a class list keeps both of two namesakes, and doesn't double a student who
     change = Edit.of(liz.student, Details { ..liz.student, goes_by: "Liz" })
     _ = adviser.send(Server.roster.update(liz.id, change))
     again = "JOSE,GARCIA,7\njose,garcia,7\nElizabeth,Park,7\nJosé,Garcia,7"
-    _ = adviser.send(Server.roster.add(again))
+    skipped = adviser.send(Server.roster.add(again)).skipped
+    expect skipped.map(it => "{it.first} {it.last}")
+      == ["JOSE GARCIA", "jose garcia", "Elizabeth Park"]
     expect roster_lines(adviser)
       == ["Jose,Garcia,7,", "Jose,Garcia,7,", "Elizabeth,Park,7,Liz", "José,Garcia,7,"]
+  })
+}
+
+fn paste(tab: BrowserTab, lines: Str) {
+  wait(1s)
+  tab.click("Add students")
+  tab.type(css("textarea"), lines)
+  tab.click("Add to the roster")
+}
+
+test "the adviser reads who was added and who was skipped, until she dismisses it"
+    with scenarios, test_tabs {
+  play(() => {
+    _ = as_adviser().send(Server.roster.add("Jose,Garcia,7,Joe"))
+    tab = as_adviser().open_tab("/roster")
+    paste(tab, "Jose,Garcia,7,Pepe")
+    expect tab.texts(css(".report h2")) == ["Added 0 students", "Skipped 1 already on the roster"]
+    expect tab.texts(css(".skipped li")) == ["Jose Garcia “Pepe” Grade 7"]
+    expect roster_lines(as_adviser()) == ["Jose,Garcia,7,Joe"]
+    tab.click("Dismiss")
+
+    paste(tab, "Jose,Garcia,7,Pepe\nJose,Garcia,7,Joe")
+    paste(tab, "Bo,Li,K")
+    wait(10m)
+    tab.click("Review")
+    tab.click("Roster")
+    tab.reload()
+    expect tab.texts(css(".added li")) == ["Bo Li Kindergarten", "Jose Garcia “Pepe” Grade 7"]
+    expect tab.texts(css(".skipped li")) == ["Jose Garcia “Joe” Grade 7"]
+
+    tab.click(css(".report:has(.skipped) button"))
+    tab.reload()
+    expect tab.texts(css(".report li")) == ["Bo Li Kindergarten"]
   })
 }
 

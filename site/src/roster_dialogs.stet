@@ -2,16 +2,16 @@
 import calls
 import editing { Draft }
 import widgets/dialog
-import widgets/toasts
-import ../../src/roster { Added, Enrolled }
+import ../../src/roster { Enrolled }
 import ./layout { Field }
+import ./paste_reports
 
 pub view AddStudents(on.close) {
   <dialog.Dialog aria-label="Add students" on.close={on.close()}>
     <form
       data-never-store=""
       on.submit={
-        toasts.show(summary(await Server.roster.add(form)), kind: :success)
+        paste_reports.keep(await Server.roster.add(form))
         on.close()
       }
     >
@@ -34,15 +34,6 @@ pub view AddStudents(on.close) {
       </footer>
     </form>
   </dialog.Dialog>
-}
-
-fn summary(outcome: Added) -> Text {
-  added = "Added {outcome.added.with_noun("student", "students")}."
-  if outcome.repeated == 0 {
-    added
-  } else {
-    "{added} Skipped {outcome.repeated} already on the roster."
-  }
 }
 
 pub view EditStudent(entry: Enrolled, on.close) {

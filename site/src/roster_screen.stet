@@ -9,6 +9,7 @@ import ../../src/account
 import ../../src/roster { Listed }
 import ./class_wall { ClassWall }
 import ./coverage
+import ./paste_reports { PasteReports }
 import ./roster_dialogs { AddStudents, EditStudent }
 import ./shell { Shell }
 
@@ -64,6 +65,7 @@ view RosterScreen() at "/roster" in Shell {
         </button>
       }
     </header>
+    <PasteReports/>
     if not @students.is_empty() { <div><ClassWall students={@students}/></div> }
     <RosterTable students={@students} may_edit={@me.is_adviser} on.edit={@edited_id = value}/>
     if @is_adding { <AddStudents on.close={@is_adding = false}/> }

@@ -1,0 +1,55 @@
+// Students who are alike, and so can only be told apart by the name that they go by.
+import unicode
+import ./rows { Student }
+
+// Students are alike if this is the same for both. Capitals don't matter, and accents do.
+type Key = (Text, Text, Int)
+
+fn key_of(student: Student) -> Key {
+  (unicode.name_key(student.first), unicode.name_key(student.last), student.grade)
+}
+
+spec fn count_like(students: [Student], wanted: Key) -> Int {
+  students.count(student => key_of(student) == wanted)
+}
+
+// A class list's lines, in their order.
+pub data Pairing { added: List<Student> = [], skipped: List<Student> = [] }
+
+// Each student on the roster accounts for one line that's like them, which is skipped. A line whose
+// "Goes by" agrees too has the first claim on a student, and then the earliest does.
+pub fn pair(roster: [Student], lines: [Student]) -> Pairing {
+  // With those who are added, each line has a student of its own, and no more are added than that
+  // takes. So the same list would add nobody a second time.
+  claim every wanted: Key {
+    count_like(roster, wanted) + count_like(result.added, wanted)
+      == max(count_like(roster, wanted), count_like(lines, wanted))
+  }
+
+  claim is_permutation(result.added + result.skipped, lines)
+
+  // This has the "Goes by" of each student who isn't paired yet.
+  var unpaired = Map<Key, List<Text>>()
+  for student in roster {
+    unpaired.get_or_insert(key_of(student), []).push(unicode.name_key(student.goes_by))
+  }
+
+  var marked = List<(Student, Bool)>()
+  for line in lines {
+    edit nicknames = unpaired.get_or_insert(key_of(line), [])
+    found = nicknames.find(unicode.name_key(line.goes_by))
+    if found is some(at) { _ = nicknames.swap_remove(at) }
+    marked.push((line, found is not none))
+  }
+
+  var pairing = Pairing {}
+  for (line, is_paired) in marked {
+    if is_paired or unpaired.get_or_insert(key_of(line), []).pop() is not none {
+      pairing.skipped.push(line)
+    } else {
+      pairing.added.push(line)
+    }
+  }
+
+  pairing
+}
