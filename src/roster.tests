@@ -7,6 +7,7 @@ import ./matching { counts }
 import ./people { invited }
 import ./removing { remove_as_warned, small_book }
 import ./placing
+import ./spreads { added_spread }
 
 pub fn enrolled(staff: TestClient, first: Str) -> Enrolled {
   everyone = staff.send(Server.roster.list()).map(it => it.entry)
@@ -242,5 +243,52 @@ test "each line ends up with a student of its own, and a second paste adds nobod
         expect roster.count(it => it.is_like(line)) >= pasted.count(it => it.is_like(line))
       }
     }
+  })
+}
+
+// Every place that names a student to be chosen or lost is in this scene.
+test "namesakes are told apart wherever staff choose one or are warned about one"
+    with scenarios, test_tabs {
+  play(() => {
+    (adviser, joe, pepe) = (as_adviser(), "Jose Garcia “Joe”", "Jose Garcia “Pepe”")
+    _ = adviser.send(Server.roster.add("Jose,Garcia,7,Joe\nJose,Garcia,8,Chepe"))
+    _ = adviser.send(Server.roster.add("Jose,Garcia,7,Pepe\nJose,Garcia,7,Joe"))
+    (_, code) = (added_spread("Clubs", 2, slots: 1), offered("Chess", "Jose Garcia"))
+
+    // The one in grade 8 has no namesake in his grade.
+    everyone: List<Text> = [joe, "Jose Garcia", pepe]
+    tab = adviser.open_tab("/review")
+    expect tab.texts(css(".suggestion b")) == everyone
+    expect tab.texts(css(".student .name")) == [joe, pepe, "Jose Garcia"]
+    tab.press("?")
+    expect tab.has_text(css("dialog"), "Confirm {pepe}")
+    tab.press("escape")
+    tab.press("f")
+    expect tab.texts(css("[role=option] b")) == everyone.sorted()
+    tab.press("escape")
+
+    tab.click("Jose Garcia is {pepe}")
+    tab.click("{pepe} 1 offer")
+    expect tab.texts(css(".toolbar > button")) == ["With {pepe}"]
+    tab.press("d")
+    expect tab.is_visible("It's the only waiting photo that would bring in {pepe}.")
+    tab.press("escape")
+    tab.press("p")
+    wait(1s)
+    tab.press("enter")
+
+    tab.visit("/review?pile=placed")
+    tab.press("d")
+    expect tab.texts(css(".losses li")) == ["{pepe} Grade 7"]
+    pepe_id = copy adviser.send(Server.roster.list())[2].entry.id
+    expect adviser.send(Server.matching.add_student(code, pepe_id)) fails e
+      and e.message == "{pepe} is already in this photo."
+
+    tab.visit("/spreads")
+    expect tab.texts(css(".sole")) == [pepe]
+    tab.visit("/roster")
+    tab.click("Edit {pepe}")
+    tab.click("Left the school")
+    expect tab.is_visible("Take {pepe} off the roster?")
   })
 }
