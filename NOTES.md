@@ -76,6 +76,8 @@ Placing:
 - A line and a student are alike if first name, last name and grade agree, ignoring capitals but not
   accents. Each student on the roster accounts for one such line at most, which is skipped. Lines
   whose "Goes by" agrees in the same way are paired first, and then the earliest. The rest are added.
+- Where students are alike, each one's "Goes by" follows their name wherever staff choose one or are
+  warned about one.
 - Who was added and who was skipped stays on that tab's roster screen until the adviser dismisses
   it, signs out or closes the tab.
 - The form refuses offers once 3,000 are saved, until the adviser deletes some. Only the oldest

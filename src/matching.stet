@@ -2,6 +2,7 @@
 import calls
 import server/backend { Staff }
 import ./access
+import ./namesakes
 import ./rows { Match }
 import ./state { State }
 
@@ -45,9 +46,10 @@ export mutation add_student(staff: Staff, edit db: State, code: Text, student_id
     any at: Int { adds_only((code, at), :student(student_id), old db, db) }
   }
 
-  (photo, student) = (access.photo(db, staff, code), access.student(db, staff, student_id))
+  (photo, _) = (access.photo(db, staff, code), access.student(db, staff, student_id))
   if photo.students().has(student_id) {
-    fail calls.invalid("{student.name()} is already in this photo.")
+    names = namesakes.shown_names(access.students(db, staff))
+    fail calls.invalid("{names[student_id]} is already in this photo.")
   }
 
   position = (photo.mentions.map(it => it.position).max() else 0) + 1

@@ -1,5 +1,6 @@
 // Students who are alike, and so can only be told apart by the name that they go by.
 import unicode
+import ../share/words
 import ./rows { Student }
 
 // Students are alike if this is the same for both. Capitals don't matter, and accents do.
@@ -11,6 +12,31 @@ fn key_of(student: Student) -> Key {
 
 spec fn count_like(students: [Student], wanted: Key) -> Int {
   students.count(student => key_of(student) == wanted)
+}
+
+// A student's "Goes by" is shown beside their name if anyone else is like them.
+pub spec fn shown_name(student: Student, roster: [Student]) -> Str {
+  if count_like(roster, key_of(student)) > 1 {
+    words.with_nickname(student.name(), student.goes_by)
+  } else {
+    student.name()
+  }
+}
+
+// Returns the name that staff are shown for each student, by id.
+pub fn shown_names(students: Map<Text, Student>) -> Map<Text, Text> {
+  claim every id, student in students { result.get(id) == shown_name(student, students.values()) }
+
+  var counts = Map<Key, Int>()
+  for student in students.values() { counts.get_or_insert(key_of(student), 0) += 1 }
+
+  var names = Map<Text, Text>()
+  for id, student in students {
+    goes_by = if counts[key_of(student)] > 1 { student.goes_by } else { "" }
+    names[id] = words.with_nickname(student.name(), goes_by)
+  }
+
+  names
 }
 
 // A class list's lines, in their order.

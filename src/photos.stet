@@ -181,7 +181,7 @@ fn suggestions(survey: Survey, code: Str, position: Int) -> List<Suggestion> {
 
 fn student_tag(survey: Survey, id: Str) -> StudentTag {
   student = survey.book.students[id]
-  StudentTag { id, name: student.name(), grade: student.grade, count: survey.count(id) }
+  StudentTag { id, name: survey.names[id], grade: student.grade, count: survey.count(id) }
 }
 
 fn spread_tag(survey: Survey, id: Str) -> SpreadTag {

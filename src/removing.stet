@@ -3,6 +3,7 @@ import calls { Seen }
 import server/backend { Staff }
 import ./access
 import ./counting
+import ./namesakes
 import ./roles { Role }
 import ./rows { Match, Review, Student }
 import ./state { State }
@@ -122,10 +123,13 @@ fn by_name(ids: [Text], students: Map<Text, Student>) -> List<LostStudent> {
   claim every id: Text { result.any(it => it.id == id) == ids.has(id) }
   claim if ids.all_distinct(id => id) { result.all_distinct(it => it.id) }
   claim every it in result {
-    students.get(it.id) is some(student) and it.name == student.name() and it.grade == student.grade
+    students.get(it.id) is some(student)
+      and it.name == namesakes.shown_name(student, students.values())
+      and it.grade == student.grade
   }
 
-  lost = ids.map(id => LostStudent { id, name: students[id].name(), grade: students[id].grade })
+  names = namesakes.shown_names(students)
+  lost = ids.map(id => LostStudent { id, name: names[id], grade: students[id].grade })
   lost.sorted_by(student => (student.name[..], student.id[..]))
 }
 

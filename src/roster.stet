@@ -18,10 +18,17 @@ pub fn Details.new(student: Student) -> Details {
   Details { first, last, grade, goes_by }
 }
 
-// `pages` has the spreads that they're on. `offers` counts the waiting photos that would or might
-// bring them in, so it's 0 unless they're missing. `is_unconfirmed` says that they may be in a
-// placed photo whose name nobody has confirmed.
-pub data Listed { entry: Enrolled, count: Int, pages: List<Int>, offers: Int, is_unconfirmed: Bool }
+// `name` tells them from any namesake. `pages` has the spreads that they're on. `offers` counts the
+// waiting photos that would or might bring them in, so it's 0 unless they're missing.
+// `is_unconfirmed` says that they may be in a placed photo whose name nobody has confirmed.
+pub data Listed {
+  entry: Enrolled,
+  name: Text,
+  count: Int,
+  pages: List<Int>,
+  offers: Int,
+  is_unconfirmed: Bool,
+}
 
 export query list(staff: Staff, db: State) -> List<Listed> {
   // Nobody is left off the roster, where they'd never be seen to be missing.
@@ -44,6 +51,7 @@ export query list(staff: Staff, db: State) -> List<Listed> {
   unconfirmed = survey.awaiting_confirmation()
   survey.book.students.map((id, student) => Listed {
     entry: Enrolled { id, student: Details(student) },
+    name: survey.names[id],
     count: survey.count(id),
     pages: pages.get(id)?.keys().sorted() else [],
     offers: offers.get(id) else 0,

@@ -2,9 +2,17 @@
 import ./book { Book }
 import ./counting { appears_in }
 import ./guessing { Guess, Guesser }
+import ./namesakes
 import ./queue { Guesses, Prospect }
 
-pub data Survey { book: Book, counts: Map<Text, Int>, guesses: Guesses, queue: List<Prospect> }
+// `names` has what each student is called on the staff's screens, by id.
+pub data Survey {
+  book: Book,
+  names: Map<Text, Text>,
+  counts: Map<Text, Int>,
+  guesses: Guesses,
+  queue: List<Prospect>,
+}
 
 pub fn Survey.new(take book: Book) -> Survey {
   claim identical(result.book, old book)
@@ -19,7 +27,8 @@ pub fn Survey.new(take book: Book) -> Survey {
 
   (counts, guesses) = (counting.appearances(book.photos), guess_all(book))
   ranked = queue.of(book.photos, guesses, counts)
-  Survey { book, counts, guesses, queue: ranked }
+  names = namesakes.shown_names(book.students)
+  Survey { book, names, counts, guesses, queue: ranked }
 }
 
 pub fn Survey.count(self, student_id: Str) -> Int { @counts.get(student_id) else 0 }

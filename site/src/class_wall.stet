@@ -17,7 +17,7 @@ pub view ClassWall(students: [Listed]) {
         // The table says all of this too, so a screen reader can skip it.
         <div class="tiles" aria-hidden="true">
           for student in group.students key student.entry.id {
-            <span class="tile {coverage.standing(student).name}" title={coverage.name(student)}>
+            <span class="tile {coverage.standing(student).name}" title={student.name}>
               {initials(student)}
             </span>
           }

@@ -13,10 +13,6 @@ pub fn standing(student: Listed) -> Standing {
 
 pub fn count_missing(students: [Listed]) -> Int { students.count(student => student.count == 0) }
 
-pub fn name(student: Listed) -> Text {
-  "{student.entry.student.first} {student.entry.student.last}"
-}
-
 pub data Class { key grade: Int, students: List<Listed> }
 
 // Returns the grades that have any of these students, youngest first, and each by last name.

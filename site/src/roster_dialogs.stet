@@ -36,12 +36,12 @@ pub view AddStudents(on.close) {
   </dialog.Dialog>
 }
 
-pub view EditStudent(entry: Enrolled, on.close) {
+pub view EditStudent(entry: Enrolled, name: Text, on.close) {
   var draft = Draft.of(entry.student)
   live decision = calls.deciding_on(entry)
 
   fn remove() {
-    question = "Take {entry.student.first} {entry.student.last} off the roster?"
+    question = "Take {name} off the roster?"
     detail = "Any names that were matched to them go back to being unmatched."
     if await dialog.confirm(
       question,

@@ -15,6 +15,7 @@ import ./shell { Shell }
 
 data Line {
   id: Text,
+  name: Text,
   first: Text,
   last: Text,
   goes_by: Text,
@@ -32,6 +33,7 @@ fn line_for(listed: Listed) -> Line {
   student = listed.entry.student
   Line {
     id: listed.entry.id,
+    name: listed.name,
     first: student.first,
     last: student.last,
     goes_by: student.goes_by,
@@ -69,8 +71,13 @@ view RosterScreen() at "/roster" in Shell {
     if not @students.is_empty() { <div><ClassWall students={@students}/></div> }
     <RosterTable students={@students} may_edit={@me.is_adviser} on.edit={@edited_id = value}/>
     if @is_adding { <AddStudents on.close={@is_adding = false}/> }
-    if @students.map(it => it.entry).first_where(entry => entry.id == @edited_id) is some(entry) {
-      <EditStudent entry={entry} key={entry.id} on.close={@edited_id = none}/>
+    if @students.first_where(it => it.entry.id == @edited_id) is some(edited) {
+      <EditStudent
+        entry={edited.entry}
+        name={edited.name}
+        key={edited.entry.id}
+        on.close={@edited_id = none}
+      />
     }
   </main>
 }
@@ -135,7 +142,7 @@ view RosterTable(students: [Listed], may_edit: Bool, on.edit: Text) {
         "actions" => if may_edit {
           <button
             class="ghost icon small"
-            aria-label="Edit {line.first} {line.last}"
+            aria-label="Edit {line.name}"
             on.click={on.edit(line.id)}
           >
             <Icon name={icons.pencil}/>

@@ -2,7 +2,6 @@
 import ../../../src/photos { OfferedPhoto }
 import ../../../src/roster { Listed }
 import ../../../src/spreads { Planned }
-import ../coverage
 import ../warning_dialog { WarningDialog }
 import ./desk
 import ./spread_picker { SpreadPicker }
@@ -67,7 +66,7 @@ view DropDialog(photo: OfferedPhoto, students: [Listed], cursor: desk.desk) {
     on.close={cursor.ask(none)}
   >
     if not @hopeful.is_empty() {
-      names = @hopeful.map(coverage.name).join(", ")
+      names = @hopeful.map(student => student.name).join(", ")
       <p class="alert warning">"It's the only waiting photo that would bring in {names}."</p>
     }
   </WarningDialog>

@@ -63,7 +63,7 @@ pub view RosterPane(students: [Listed], in_photo: Set<Text>, edit chosen_id: Tex
 
 view StudentButton(student: Listed, is_in_photo: Bool, ...button) {
   <button class="plain student {coverage.standing(student).name}" class.in-photo={is_in_photo} ...>
-    <span class="name">{coverage.name(student)}</span>
+    <span class="name">{student.name}</span>
     " "
     if student.count > 0 {
       <small>"in {student.count}"</small>

@@ -8,7 +8,6 @@ import ../../../src/account
 import ../../../src/photos { OfferedPhoto, Pile }
 import ../../../src/roster { Listed }
 import ../../../src/spreads
-import ../coverage
 import ../name_chips
 import ../shell { Shell }
 import ./desk
@@ -73,7 +72,7 @@ view ReviewScreen(
         <PileTabs photos={@narrowed} pile={edit @pile}/>
         if @wanted is some(chosen) {
           <button class="small" aria-label="Show everyone's photos" on.click={@student = ""}>
-            "With {coverage.name(chosen)}"<Icon name={icons.x}/>
+            "With {chosen.name}"<Icon name={icons.x}/>
           </button>
         }
         <data_table.Search table={@table} label="Search offers"/>

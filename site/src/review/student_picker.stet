@@ -4,7 +4,6 @@ import widgets/combobox
 import widgets/dialog
 import ../../../src/photos { StudentTag }
 import ../../../src/roster { Listed }
-import ../coverage
 import ../name_chips { StudentLabel }
 
 const max_listed = 50
@@ -14,7 +13,7 @@ fn search(students: [Listed], typed: Str) -> List<StudentTag> {
   var found = List<StudentTag>()
   for listed in students {
     student = listed.entry.student
-    name = coverage.name(listed)
+    name = listed.name
     if typed.split(' ').all(word => text_search.contains("{name} {student.goes_by}", word)) {
       found.push(StudentTag {
         id: listed.entry.id,
