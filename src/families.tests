@@ -1,8 +1,10 @@
-import test_tabs { css, open_tab }
+import calls { Edit }
+import test_tabs { BrowserTab, css, open_tab }
 import server/scenarios { anonymous, kill, start, wait }
 import ./account { as_adviser }
 import ./main { play }
 import ./photos
+import ./school
 
 pub fn new_offer(occasion: Occasion, names: TypedNames) -> NewOffer {
   NewOffer { occasion, names, sender: "Pat Lee", contact: "555-0100" }
@@ -72,5 +74,51 @@ test "an offer is saved once whatever the network does, and outlasts a restart"
     start([])
     saved = as_adviser().send(Server.photos.list())
     expect saved.map(photo => photo.code) == tab.texts(css(".receipt-code")) and saved.size == 1
+  })
+}
+
+// ## Receipts
+
+fn offer_by_form(tab: BrowserTab, occasion: Str) {
+  wait(1s)
+  tab.type("What was the occasion?", occasion)
+  tab.type("Who is in it?", "Bo Li")
+  tab.type("Your name", "Pat Lee")
+  tab.click("Offer this photo")
+}
+
+fn set_open(is_open: Bool) {
+  notice = anonymous().send(Server.families.notice())
+  _ = as_adviser().send(Server.school.update(Edit.of(notice, Notice { ..notice, is_open })))
+}
+
+// Returns each receipt's code and its line about the occasion, oldest first.
+fn receipts(tab: BrowserTab) -> List<Text> {
+  (codes, lines) = (tab.texts(css(".receipt-code")), tab.texts(css(".receipt h2 + p")))
+  List.filled_by(codes.size, i => "{codes[i]}: {lines[i]}").reversed()
+}
+
+// Returns the receipts that the saved offers should have.
+fn receipts_due() -> List<Text> {
+  saved = as_adviser().send(Server.photos.list())
+  saved.map(photo => "{photo.code}: Hand in “{photo.occasion}” with this code.")
+}
+
+test "a tab keeps its receipts through a reload, until they're cleared" with scenarios, test_tabs {
+  play(() => {
+    tab = open_tab("/")
+    for occasion in ["Field day", "The bake sale"] { offer_by_form(tab, occasion) }
+    tab.reload()
+    expect receipts(tab) == receipts_due() and receipts(tab).size == 2
+
+    set_open(false)
+    tab.reload()
+    expect receipts(tab) == receipts_due() and tab.is_visible("We've stopped taking photos")
+    expect receipts(open_tab("/", browser: each("tab", "phone"))).is_empty()
+
+    tab.click("Clear these codes")
+    expect receipts(tab).is_empty()
+    tab.reload()
+    expect receipts(tab).is_empty()
   })
 }
