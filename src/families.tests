@@ -1,7 +1,7 @@
 import calls { Edit }
 import test_tabs { BrowserTab, css, open_tab }
 import server/scenarios { anonymous, kill, start, wait }
-import ./account { as_adviser }
+import ./account { as_adviser, sign_in_by_form }
 import ./main { play }
 import ./photos
 import ./school
@@ -120,5 +120,43 @@ test "a tab keeps its receipts through a reload, until they're cleared" with sce
     expect receipts(tab).is_empty()
     tab.reload()
     expect receipts(tab).is_empty()
+  })
+}
+
+type Upset = reload | follow_a_link | sign_in_and_out | close_the_form | restart | fill_storage
+
+test "whatever happens to a tab, it shows the code of each offer that it sent"
+    with scenarios, test_tabs {
+  set_time_limit(2m)
+  play(() => {
+    (tab, upset) = (open_tab("/"), each(Upset.all))
+    offer_by_form(tab, "Field day")
+    match upset {
+      :reload => tab.reload()
+      :follow_a_link => {
+        tab.click("Yearbook staff")
+        tab.back()
+      }
+      :sign_in_and_out => {
+        tab.visit("/account")
+        sign_in_by_form(tab, "admin", "a-password")
+        tab.click("Account menu")
+        tab.click("Sign out")
+      }
+      :restart => {
+        kill()
+        start([])
+        tab.reload()
+      }
+      :fill_storage => tab.set_storage_full(true)
+      :close_the_form => tab.set_network(:lost_reply(1))
+    }
+
+    offer_by_form(tab, "The bake sale")
+
+    // The form closes after the offer is saved, and before the page has heard so.
+    if upset is :close_the_form { set_open(false) }
+    wait(45s)
+    expect receipts(tab) == receipts_due() and receipts(tab).size == 2
   })
 }
