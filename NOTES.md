@@ -11,8 +11,6 @@
 - **Should the form ask for something that only families know?** It's open, as the spec says. So one
   address can use up the suggestions' limits within hours, and fill the form in 30. The desk still
   opens, but takes seconds over each change, and junk is dropped one photo at a time.
-- **Should a family's code outlast a reload?** It doesn't, so the next person at a shared computer
-  can't see it. A family that loses it has to ask the staff, who can search by sender.
 - **Should an old invitation end if an adviser was removed before senders were recorded?** It
   doesn't, since the rule below waits for the next removal, and nothing shows who was demoted. So
   after upgrading, withdraw any invitation under Staff that you don't know. Each expires in a week.
@@ -61,6 +59,8 @@ Placing:
   the last to send, and any whose sender is unknown. Someone who is only invited to be an adviser
   isn't one yet, so disabling or demoting them withdraws none.
 - One network address can send 100 offers an hour, which everyone at that address shares.
+- A tab keeps its receipts, each a code and an occasion, through a reload and after the form has
+  closed, until the tab is closed or they're cleared. The server never repeats a code to a visitor.
 - Taking a student off the roster unmatches their names, and has no other effect on a photo.
 - A cut spread's photos go back to the queue. A photo keeps its matches wherever it goes.
 - A match is never replaced. It's undone first, which brings the warning above.

@@ -1,24 +1,30 @@
 // The public form. It shows families only what they have typed, so it can't suggest a name.
 import icons { Icon }
+import json { Json }
+import storage
 import ../../share/typed_names
 import ../../src/families { NewOffer, Notice }
 import ./layout { Field, Layout }
 
 data Receipt { code: Text, occasion: Text }
+Receipt is Json
+
+// The server never tells a visitor a code again, so their tab keeps it. The newest is first.
+live receipts = storage.slot("receipts", List<Receipt>(), area: :tab)
 
 view OfferScreen() at "/" in Layout {
   live notice = await Server.families.notice()
-  var receipts: List<Receipt> = []
 
   <title>"Offer a photo for the yearbook"</title>
   <main class="public">
     <Invitation notice={@notice}/>
     <div class="stack">
-      for receipt in @receipts key receipt.code {
+      for receipt in @receipts.value key receipt.code {
         <ReceiptCard receipt={receipt} directions={@notice.how_to_hand_in}/>
       }
+      if not @receipts.value.is_empty() { <ClearReceipts count={@receipts.value.size}/> }
       if @notice.is_open {
-        <OfferForm is_first={@receipts.is_empty()} on.sent={@receipts.insert(0, value)}/>
+        <OfferForm is_first={@receipts.value.is_empty()}/>
       } else {
         <div class="card stack">
           <h2>"We've stopped taking photos"</h2>
@@ -58,13 +64,13 @@ view Invitation(notice: Notice) {
   </div>
 }
 
-view OfferForm(is_first: Bool, on.sent: Receipt) {
+view OfferForm(is_first: Bool) {
   var typed = ""
   live names = typed_names.split(@typed)
 
   fn send(offer: NewOffer) {
     code = await Server.families.offer_photo(offer)
-    on.sent(Receipt { code, occasion: offer.occasion })
+    @receipts.change(all => all.insert(0, Receipt { code, occasion: offer.occasion }))
   }
 
   // With autocomplete off, a shared computer doesn't offer the names that the last family typed.
@@ -117,5 +123,14 @@ view ReceiptCard(receipt: Receipt, directions: Str) {
       <p class="muted">{directions}</p>
     </div>
     <strong class="receipt-code">{receipt.code}</strong>
+  </div>
+}
+
+view ClearReceipts(count: Int) {
+  <div class="row">
+    <button class="small" on.click={@receipts.set([])}>
+      if count == 1 { "Clear this code" } else { "Clear these codes" }
+    </button>
+    <small class="muted">"Codes stay here until you clear them or close this tab."</small>
   </div>
 }
