@@ -1,11 +1,13 @@
 import tasks
-import test_tabs { css }
-import server/scenarios { TestClient, becomes_true, kill, start }
+import test_tabs { BrowserTab, css }
+import server/scenarios { TestClient, anonymous, becomes_true, kill, start, wait }
 import ./account { as_adviser }
-import ./families { offered }
+import ./families { NewOffer, new_offer, offered }
 import ./main { play }
 import ./people { invited }
 import ./photos { occasions_in }
+import ./removing { placed }
+import ./roster
 import ./spreads { added_spread }
 
 fn filled(staff: TestClient) -> List<Int> {
@@ -142,5 +144,76 @@ test "a spread is found by either of its pages" with scenarios, test_tabs {
       tab.type("Search the spreads", page)
       expect tab.texts(css("[role=option][aria-selected=true] b")) == [title]
     }
+  })
+}
+
+// ## Dropping several photos
+
+// Omar and Ana are missing, and Bo is in the book. A and B are of Omar, and C and D of Ana.
+data FourPhotos { codes: Map<Text, Text>, spread: Text }
+
+fn four_photos() -> FourPhotos {
+  _ = as_adviser().send(Server.roster.add("Omar,Haddad,7\nAna,Tanaka,7\nBo,Li,6"))
+  spread = added_spread("Clubs", 2, slots: 3)
+  _ = placed("Chess", ["Bo"], spread)
+  var codes = Map<Text, Text>()
+  for occasion in ["A", "B"] { codes[occasion] = offered(occasion, "Omar Haddad, Bo Li") }
+  for occasion in ["C", "D"] { codes[occasion] = offered(occasion, "Ana Tanaka") }
+  FourPhotos { codes, spread }
+}
+
+fn FourPhotos.pick(self, tab: BrowserTab, occasions: [Str]) {
+  for occasion in occasions { tab.click("Pick {occasion}, {@codes[occasion]}") }
+}
+
+const none_dropped = "1 photo that you picked has left the queue, so none were dropped."
+
+test "picked photos are dropped together, or not at all if one has left the queue"
+    with scenarios, test_tabs {
+  play(() => {
+    (book, other) = (four_photos(), invited("flo").0)
+    tab = invited("ed").0.open_tab("/review")
+    book.pick(tab, ["A", "B", "C"])
+    tab.click("Drop 3 photos")
+    expect tab.texts(css("dialog h2")) == ["Drop 3 photos?"]
+    expect tab.texts(css("dialog li b")) == ["Omar Haddad"] and tab.is_focused("Keep them")
+
+    other.send(Server.placing.place(book.codes["C"], none, book.spread))
+    wait(each(0s, 5s))
+    tab.click("Drop them")
+    expect tab.is_visible(none_dropped) and occasions_in(other, :dropped).is_empty()
+
+    // A and B are still picked.
+    wait(1s)
+    tab.click("Drop 2 photos")
+    wait(1s)
+    tab.click("Drop them")
+    expect occasions_in(other, :dropped) == ["A", "B"] and not tab.is_visible(none_dropped)
+    expect occasions_in(other, :placed) == ["Chess", "C"] and occasions_in(other, :queue) == ["D"]
+    expect tab.texts(css(".panel h2")) == ["D"] and tab.count(css(".picks")) == 0
+
+    for key in ["g", "d", "b"] { tab.press(key) }
+    expect occasions_in(other, :dropped) == ["B"]
+  })
+}
+
+test "all that a search finds are dropped by the keys alone, apart from later offers"
+    with scenarios, test_tabs {
+  play(() => {
+    junk = Server.families.offer_photo(NewOffer { ..new_offer("Junk", "x"), sender: "zzjunk" })
+    _ = four_photos()
+    for _ in 0..60 { _ = anonymous().send(junk) }
+    tab = as_adviser().open_tab("/review")
+    tab.press("/")
+    tab.type("Search offers", "zzjunk")
+    for key in ["enter", "shift+x"] { tab.press(key) }
+
+    _ = anonymous().send(junk)
+    expect becomes_true(5s, () => tab.texts(css("[role=tab]"))[0] == "Queue 65")
+    tab.press("shift+d")
+    expect tab.texts(css("dialog h2")) == ["Drop 60 photos?"] and tab.is_focused("Drop them")
+    wait(1s)
+    tab.press("enter")
+    expect occasions_in(as_adviser(), :queue) == ["A", "B", "C", "D", "Junk"]
   })
 }
