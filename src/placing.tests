@@ -1,13 +1,16 @@
+import calls { Seen }
 import tasks
 import test_tabs { BrowserTab, css }
 import server/scenarios { TestClient, anonymous, becomes_true, kill, start, wait }
 import ./account { as_adviser }
 import ./families { NewOffer, new_offer, offered }
 import ./main { play }
+import ./matching { counts }
 import ./people { invited }
 import ./photos { occasions_in }
-import ./removing { placed }
+import ./removing { placed, remove_as_warned }
 import ./roster
+import ./school
 import ./spreads { added_spread }
 
 fn filled(staff: TestClient) -> List<Int> {
@@ -215,5 +218,57 @@ test "all that a search finds are dropped by the keys alone, apart from later of
     wait(1s)
     tab.press("enter")
     expect occasions_in(as_adviser(), :queue) == ["A", "B", "C", "D", "Junk"]
+  })
+}
+
+type Departure = stays | is_placed | is_dropped | is_deleted
+
+test "whatever is picked, and whatever becomes of C, just those are dropped or else none" (
+  picks: (Bool, Bool, Bool, Bool),
+  departure: Departure,
+  is_before_asking: Bool,
+) with scenarios, test_tabs {
+  set_time_limit(5m)
+  play(() => {
+    (book, other, (a, b, c, d)) = (four_photos(), as_adviser(), picks)
+    picked = [("A", a), ("B", b), ("C", c), ("D", d)].filter(it => it.1).map(it => it.0)
+    tab = as_adviser().open_tab("/review")
+    for is_picked in [a, b, c, d] {
+      if is_picked { tab.press("x") }
+      tab.press("j")
+    }
+
+    if not is_before_asking { tab.press("shift+d") }
+    match departure {
+      :stays => {}
+      :is_placed => other.send(Server.placing.place(book.codes["C"], none, book.spread))
+      :is_dropped | :is_deleted => remove_as_warned(other, :drop(book.codes["C"]))
+    }
+
+    if departure is :is_deleted {
+      other.send(Server.school.delete_dropped(Seen.of([book.codes["C"]])))
+    }
+
+    wait(5s)
+    if is_before_asking { tab.press("shift+d") }
+    expect tab.count(css("dialog")) == Int(not picked.is_empty())
+    if picked.is_empty() { return }
+
+    var named = List<Text>()
+    if d and (c or departure is not :stays) { named.push("Ana Tanaka") }
+    if a and b { named.push("Omar Haddad") }
+    expect tab.texts(css("dialog li b")) == named
+    expect tab.texts(css("dialog h2")) == ["Drop {picked.size.with_noun("photo", "photos")}?"]
+
+    (waiting, dropped) = (occasions_in(other, :queue), occasions_in(other, :dropped))
+    counted = counts(other)
+    wait(1s)
+    tab.click(css("dialog .answers button:last-child"))
+    is_refused = c and departure is not :stays
+    gone = picked.filter(_ => not is_refused).map(it => Text(it))
+    expect tab.is_visible(none_dropped) == is_refused
+    expect occasions_in(other, :dropped) == (dropped + gone).sorted()
+    expect occasions_in(other, :queue).sorted() == waiting.filter(it => not gone.has(it)).sorted()
+    expect counts(other) == counted
   })
 }
