@@ -35,7 +35,7 @@ const closed_to_editors = """
   /_calls/account/me /_calls/account/change_password /_calls/roster/list /_calls/spreads/list
   /_calls/photos/list /_calls/placing/place /_calls/placing/restore /_calls/placing/set_handed_in
   /_calls/matching/confirm /_calls/matching/add_student /_calls/removing/warning
-  /_calls/removing/remove
+  /_calls/removing/remove /_calls/placing/drop_waiting
   """
 
 fn set_up_users(name: Str) -> Customer {
@@ -75,7 +75,9 @@ fn give_each_route_work(adviser: TestClient, name: Str) {
     _ = adviser.send(Server.removing.warning(removal))
   }
 
-  _ = offered("The bake sale", name)
+  waiting = offered("The bake sale", name)
+  adviser.send(Server.placing.drop_waiting([waiting]))
+  adviser.send(Server.placing.restore(waiting))
 }
 
 // The test above can't make every removal work, since each needs a warning of its own.
@@ -202,6 +204,7 @@ fn try_the_other_forms(outsider: TestClient) {
   _ = outsider.post_call(Server.reset.set_password("a-code", "a-password"))
   nothing = Seen.of(removing.Warning { lost: [], unplaced: [] })
   _ = outsider.post_call(Server.removing.remove(:drop("XX-100"), nothing))
+  _ = outsider.post_call(Server.placing.drop_waiting([]))
   _ = outsider.post_call(Server.roster.add("Elizabeth, Park, 7"))
   _ = outsider.post_call(Server.roster.update("1", Edit.of(student, student)))
   _ = outsider.post_call(Server.spreads.add(plan))

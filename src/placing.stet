@@ -1,4 +1,4 @@
-// Putting photos on spreads.
+// Moving photos in the ways that cost nobody an appearance. The other ways are in removing.stet.
 import calls
 import server/backend { Staff }
 import ./access
@@ -79,6 +79,33 @@ fn whereabouts(db: State, review: Review) -> Text {
     :queue => "in the queue"
     :spread(id) => "on “{db.spreads.get(id)?.title else "a spread"}”"
     :dropped => "with the dropped photos"
+  }
+}
+
+// Drops these waiting photos, or none of them if any has left the queue.
+export mutation drop_waiting(_staff: Staff, edit db: State, codes: List<Text>) {
+  claim succeeds == codes.all(code => old db.offers.has(code) and old db.place_of(code) == :queue)
+  claim identical(db, State { ..old db, reviews: db.reviews })
+  claim every code: Text {
+    db.place_of(code)
+        == (if succeeds and codes.has(code) { :dropped } else { old db.place_of(code) })
+      and has_come(db, code) == has_come(old db, code)
+  }
+
+  // Nobody's count changes.
+  claim every id: Text { db.count_for(id) == old db.count_for(id) }
+
+  gone = codes.count(code => {
+    not db.offers.has(code) or (db.reviews.get(code)?.place else :queue) != :queue
+  })
+
+  if gone > 0 {
+    photos = gone.with_noun("photo that you picked has", "photos that you picked have")
+    fail calls.invalid("{photos} left the queue, so none were dropped.")
+  }
+
+  for code in codes {
+    db.reviews.put(code, Review { ..db.reviews.get(code) else Review {}, place: :dropped })
   }
 }
 

@@ -169,6 +169,35 @@ fn FourPhotos.pick(self, tab: BrowserTab, occasions: [Str]) {
   for occasion in occasions { tab.click("Pick {occasion}, {@codes[occasion]}") }
 }
 
+test "of a drop and a placing that reach for one photo at once, just one works" with scenarios {
+  play(() => {
+    (book, editors) = (four_photos(), [invited("ed").0, invited("flo").0])
+    (a, c) = (book.codes["A"], book.codes["C"])
+    replies = simulate(only: [], () => tasks.map_index(2, i => match i {
+      0 => editors[0].post_call(Server.placing.drop_waiting([a, c]))
+      else => editors[1].post_call(Server.placing.place(c, none, book.spread))
+    }))
+
+    is_dropped = replies[0].status() == 200
+    expect is_dropped != (replies[1].status() == 200)
+    expect occasions_in(editors[0], :dropped).join("") == if is_dropped { "AC" } else { "" }
+  })
+}
+
+test "several photos are dropped once, even if the call is sent again after a crash"
+    with scenarios {
+  play(() => {
+    (book, same_call) = (four_photos(), as_adviser().with_header("idempotency-key", "k1"))
+    dropping = Server.placing.drop_waiting([book.codes["A"], book.codes["C"]])
+    _ = simulate(() => same_call.post_call(dropping))
+    kill()
+    start([])
+    expect occasions_in(as_adviser(), :dropped).size is 0 | 2
+    same_call.send(dropping)
+    expect occasions_in(as_adviser(), :dropped) == ["A", "C"]
+  })
+}
+
 const none_dropped = "1 photo that you picked has left the queue, so none were dropped."
 
 test "picked photos are dropped together, or not at all if one has left the queue"
