@@ -10,7 +10,7 @@
   one missing student. Otherwise a new offer would start at the bottom. It never adds to a count.
 - **Should the form ask for something that only families know?** It's open, as the spec says. So one
   address can use up the suggestions' limits within hours, and fill the form in 30. The desk still
-  opens, but takes seconds over each change, and junk is dropped one photo at a time.
+  opens, but takes seconds over each change.
 - **Should an old invitation end if an adviser was removed before senders were recorded?** It
   doesn't, since the rule below waits for the next removal, and nothing shows who was demoted. So
   after upgrading, withdraw any invitation under Staff that you don't know. Each expires in a week.
@@ -51,6 +51,7 @@ Placing:
   queue.
 - Before a photo is dropped or taken back, a match is undone or a spread is cut, the person sees who
   would lose their only appearance. If that list has changed since they saw it, nothing is done.
+- Dropping several photos drops exactly those picked, or none, and never changes anyone's count.
 - No other change takes a student out of the book while they stay on the roster.
 
 ## Other rules that a user would notice
@@ -69,6 +70,10 @@ Placing:
   name that may be a missing student's, and then to the older offer.
 - A confirmed match teaches that name for other photos, unless it's only a description, such as
   "my son" or "?". Descriptions are known by a short list of English words.
+- Staff can pick waiting photos, or all that the table lists, and drop them in one step. That always
+  asks first, with their number and each missing student whom they bring in and no other waiting
+  photo would. If one has left the queue since it was picked, none are dropped, and those still
+  waiting stay picked. Picks last through other searches, and never include a later offer.
 - Another editor's change never moves the desk's cursor or a picker's highlight. So a slot that's
   freed while the picker is open can only be chosen after typing in it or opening it again.
 - A class list with one bad line is refused whole. A heading is a bad line unless it says first

@@ -287,6 +287,7 @@ test "whatever is picked, and whatever becomes of C, just those are dropped or e
     if d and (c or departure is not :stays) { named.push("Ana Tanaka") }
     if a and b { named.push("Omar Haddad") }
     expect tab.texts(css("dialog li b")) == named
+    expect tab.is_focused(css("dialog .answers button:first-child")) != named.is_empty()
     expect tab.texts(css("dialog h2")) == ["Drop {picked.size.with_noun("photo", "photos")}?"]
 
     (waiting, dropped) = (occasions_in(other, :queue), occasions_in(other, :dropped))
@@ -299,5 +300,22 @@ test "whatever is picked, and whatever becomes of C, just those are dropped or e
     expect occasions_in(other, :dropped) == (dropped + gone).sorted()
     expect occasions_in(other, :queue).sorted() == waiting.filter(it => not gone.has(it)).sorted()
     expect counts(other) == counted
+  })
+}
+
+test "picks last through a search, which says how many it hides, until they're unpicked"
+    with scenarios, test_tabs {
+  play(() => {
+    (book, tab) = (four_photos(), as_adviser().open_tab("/review"))
+    book.pick(tab, ["A", "B", "B"])
+    tab.type("Search offers", "tanaka")
+    tab.click("Pick all 2")
+    expect tab.texts(css(".picks [role=status]")) == ["3 picked, including 1 not in this list"]
+
+    // Only a waiting photo can be picked.
+    tab.type("Search offers", "")
+    for key in ["enter", "c", "g", "p", "x", "shift+x", "shift+d"] { tab.press(key) }
+    expect tab.count(css(".picks, dialog, td input")) == 0
+      and tab.texts(css(".occasion")) == ["Chess"]
   })
 }

@@ -269,9 +269,11 @@ test "namesakes are told apart wherever staff choose one or are warned about one
 
     tab.click("Jose Garcia is {pepe}")
     tab.click("{pepe} 1 offer")
-    expect tab.texts(css(".toolbar > button")) == ["With {pepe}"]
+    expect tab.texts("Show everyone's photos") == ["With {pepe}"]
     tab.press("d")
     expect tab.is_visible("It's the only waiting photo that would bring in {pepe}.")
+    for key in ["escape", "x", "shift+d"] { tab.press(key) }
+    expect tab.texts(css(".losses li")) == ["{pepe} Grade 7"]
     tab.press("escape")
     tab.press("p")
     wait(1s)

@@ -5,6 +5,7 @@ import icons { Icon }
 import widgets/dialog
 import ../../share/words
 import ../../src/removing { Removal, Warning }
+import ../../src/roster { Listed }
 
 // Returns false, and does nothing, if there's a warning that the person has to read.
 pub fn remove_if_harmless(removal: Removal) -> Bool {
@@ -88,4 +89,38 @@ view Decision(
       {accept}
     </button>
   </div>
+}
+
+// Waiting photos are nobody's appearance, but they're all that the `hopeful` students have.
+pub view DropWaitingDialog(count: Int, hopeful: [Listed], on.accept, on.close) {
+  live title = "Drop {count.with_noun("photo", "photos")}?"
+  live them = if count == 1 { "it" } else { "them" }
+
+  <dialog.AlertDialog class="warning-dialog" aria-label={@title} on.close={on.close()}>
+    <h2>{@title}</h2>
+    if hopeful.is_empty() {
+      <p class="harmless"><Icon name={icons.check}/>"Nobody would lose their only chance."</p>
+    } else {
+      <div class="losses" role="alert">
+        <strong>
+          "{hopeful.size.with_noun("missing student", "missing students")} would lose their only chance"
+        </strong>
+        <ul>
+          for it in hopeful key it.entry.id {
+            <li><b>{it.name}</b> " " <small>{words.grade(it.entry.student.grade)}</small></li>
+          }
+        </ul>
+      </div>
+    }
+    <div class="answers">
+      <button autofocus={not hopeful.is_empty()} on.click={on.close()}>"Keep {@them}"</button>
+      <button
+        class={if hopeful.is_empty() { "primary" } else { "danger" }}
+        autofocus={hopeful.is_empty()}
+        on.click={await on.accept()}
+      >
+        "Drop {@them}"
+      </button>
+    </div>
+  </dialog.AlertDialog>
 }

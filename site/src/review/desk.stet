@@ -12,6 +12,7 @@ pub type Question =
   | who_else(code: Text)
   | which_spread(OfferedPhoto)
   | drop(OfferedPhoto)
+  | drop_picked(codes: List<Text>)
   | take_back(OfferedPhoto)
   | unmatch(Removal)
 
@@ -99,11 +100,11 @@ pub helper desk(photos: List<OfferedPhoto>, listed: List<Text>, filters: Text, f
     Server.matching.add_student(photo_code, student_id)
   }
 
-  // Once a photo has been dealt with, the cursor takes whichever one is in its row next, unless
+  // Once its photo has been dealt with, the cursor takes whichever one is in its row next, unless
   // the reviewer has gone on without waiting for the answer.
-  pub fn move_on(photo_code: Str, done: Str) {
+  pub fn move_on(photo_codes: [Text], done: Str) {
     toasts.show(done, kind: :success, duration: 3s)
-    if @code != photo_code { return }
+    if not photo_codes.any(it => it == @code) { return }
     @question = none
     @held = Held { filters, code: none }
   }
@@ -127,7 +128,7 @@ pub helper desk(photos: List<OfferedPhoto>, listed: List<Text>, filters: Text, f
       return
     }
 
-    move_on(sent.code, "“{sent.occasion}” is back in the queue.")
+    move_on([sent.code], "“{sent.occasion}” is back in the queue.")
   }
 
   // Returns false if someone would lose their only appearance, and so a dialog has to ask first.

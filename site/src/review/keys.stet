@@ -16,6 +16,10 @@ pub type Action =
   | drop
   | send_back
   | toggle_handed_in
+  | toggle_picked
+  | pick_listed
+  | unpick_all
+  | drop_picked
   | show(Pile)
   | search
   | palette
@@ -42,6 +46,25 @@ pub fn commands(photo: OfferedPhoto?, name: Name?) -> List<Command<Action>> {
     command(:palette, "Find a command", "mod+k"),
     command(:help, "Show the keys", "?"),
   ]
+}
+
+// Returns the commands for picking photos, which only the queue's can be.
+pub fn pick_commands(photo: OfferedPhoto?, pile: Pile, has_picks: Bool) -> List<Command<Action>> {
+  var found = List<Command<Action>>()
+  if photo?.pile is some(:queue) {
+    found.push(command(:toggle_picked, "Pick or unpick the photo", "x"))
+  }
+
+  if pile is :queue {
+    found.push(command(:pick_listed, "Pick all in the list", "shift+x"))
+  }
+
+  if has_picks {
+    found.push(command(:drop_picked, "Drop the picked photos", "shift+d"))
+    found.push(command(:unpick_all, "Unpick all", "c"))
+  }
+
+  found
 }
 
 // The arrows work too, but aren't listed a second time.

@@ -5,6 +5,7 @@ import extra/data_table
 import ../../../src/photos { OfferedPhoto, Pile }
 import ../name_chips { NameChips }
 import ./desk
+import ./picking
 
 // This is what the table's search reads.
 pub data Line { code: Text, occasion: Text, sender: Text, names: Text }
@@ -55,6 +56,7 @@ pub view OfferTable(
   pile: Pile,
   is_narrowed: Bool,
   cursor: desk.desk,
+  picked: picking.picks,
 ) {
   live by_code = Map.of(photos, photo => (photo.code, copy photo))
 
@@ -74,7 +76,7 @@ pub view OfferTable(
       >
         view cell(line, field) {
           if @by_code.get(line.code) is some(photo) {
-            <Cell photo={photo} field={field} on.select={cursor.select(row.id)}/>
+            <Cell photo={photo} field={field} picked={picked} on.select={cursor.select(row.id)}/>
           }
         }
       </data_table.TableRow>
@@ -82,12 +84,23 @@ pub view OfferTable(
   </data_table.Table>
 }
 
-view Cell(photo: OfferedPhoto, field: Str, on.select) {
+view Cell(photo: OfferedPhoto, field: Str, picked: picking.picks, on.select) {
   match field {
     // Tab skips the rows, since the desk's own keys move among them.
-    "occasion" => <button class="plain row-link occasion" tabindex="-1" on.click={on.select()}>
-      {photo.occasion}
-    </button>
+    "occasion" => <div class="title">
+      if photo.pile is :queue {
+        <input
+          type="checkbox"
+          tabindex="-1"
+          aria-label="Pick {photo.occasion}, {photo.code}"
+          checked={picked.has(photo)}
+          on.change={picked.toggle(photo)}
+        />
+      }
+      <button class="plain row-link occasion" tabindex="-1" on.click={on.select()}>
+        {photo.occasion}
+      </button>
+    </div>
     "names" => <NameChips names={photo.names}/>
     "spread" => <span class="spread">{photo.spread?.title else ""}</span>
     else => <Gain photo={photo}/>

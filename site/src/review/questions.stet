@@ -4,10 +4,17 @@ import ../../../src/roster { Listed }
 import ../../../src/spreads { Planned }
 import ../warning_dialog { WarningDialog }
 import ./desk
+import ./picking { DropPicked }
 import ./spread_picker { SpreadPicker }
 import ./student_picker { StudentPicker }
 
-pub view Questions(cursor: desk.desk, students: [Listed], spreads: [Planned]) {
+pub view Questions(
+  cursor: desk.desk,
+  picked: picking.picks,
+  photos: [OfferedPhoto],
+  students: [Listed],
+  spreads: [Planned],
+) {
   match cursor.question {
     none => {}
     some(:who_is(code, name)) => <StudentPicker
@@ -27,7 +34,7 @@ pub view Questions(cursor: desk.desk, students: [Listed], spreads: [Planned]) {
       photo={photo}
       unconfirmed={cursor.latest(photo).names.count(name => name.identity is :open(_))}
       spreads={spreads}
-      on.placed={cursor.move_on(photo.code, "“{photo.occasion}” is on {value.plan.title}.")}
+      on.placed={cursor.move_on([photo.code], "“{photo.occasion}” is on {value.plan.title}.")}
       on.close={cursor.ask(none)}
     />
     some(:drop(photo)) => <DropDialog
@@ -35,11 +42,19 @@ pub view Questions(cursor: desk.desk, students: [Listed], spreads: [Planned]) {
       students={students}
       cursor={cursor}
     />
+    some(:drop_picked(codes)) => <DropPicked
+      codes={codes}
+      photos={photos}
+      students={students}
+      picked={picked}
+      cursor={cursor}
+      on.close={cursor.ask(none)}
+    />
     some(:take_back(photo)) => <WarningDialog
       removal={:take_back(photo.code)}
       title="Send “{photo.occasion}” back to the queue?"
       accept="Send it back"
-      on.done={cursor.move_on(photo.code, "“{photo.occasion}” is back in the queue.")}
+      on.done={cursor.move_on([photo.code], "“{photo.occasion}” is back in the queue.")}
       on.close={cursor.ask(none)}
     />
     some(:unmatch(removal)) => <WarningDialog
@@ -62,7 +77,7 @@ view DropDialog(photo: OfferedPhoto, students: [Listed], cursor: desk.desk) {
     title="Drop “{photo.occasion}”?"
     accept="Drop it"
     has_other_cost={not @hopeful.is_empty()}
-    on.done={cursor.move_on(photo.code, "“{photo.occasion}” has been dropped.")}
+    on.done={cursor.move_on([photo.code], "“{photo.occasion}” has been dropped.")}
     on.close={cursor.ask(none)}
   >
     if not @hopeful.is_empty() {

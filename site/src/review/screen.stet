@@ -11,9 +11,10 @@ import ../../../src/spreads
 import ../name_chips
 import ../shell { Shell }
 import ./desk
-import ./keys { Action, KeysHelp }
+import ./keys { Action, Key, KeysHelp }
 import ./offer_table { OfferTable }
 import ./photo_panel { PhotoPanel }
+import ./picking { PickBar }
 import ./questions { Questions }
 import ./roster_pane { RosterPane }
 import ./welcome { Welcome }
@@ -39,7 +40,9 @@ view ReviewScreen(
   live cursor =
     desk.desk(@photos, @listed, "{@pile.name} {@student} {@table.shown_query.search}", photo)
 
+  live picked = picking.picks(@photos, @listed)
   live commands = keys.commands(@cursor.photo, @cursor.name)
+    + keys.pick_commands(@cursor.photo, @pile, not @picked.codes.is_empty())
   var listener = shortcuts.Listener()
   var opened: Action? = none
 
@@ -48,6 +51,10 @@ view ReviewScreen(
       :show(wanted) => @pile = wanted
       :search => Window.focus_match(".toolbar input", 0)
       :palette | :help => @opened = chosen
+      :toggle_picked => if @cursor.photo is some(current) { @picked.toggle(current) }
+      :pick_listed => @picked.pick_listed()
+      :unpick_all => @picked.clear()
+      :drop_picked => @cursor.ask(:drop_picked(@picked.codes))
       else => keys.act_on_photo(@cursor, chosen)
     }
   }
@@ -75,6 +82,11 @@ view ReviewScreen(
             "With {chosen.name}"<Icon name={icons.x}/>
           </button>
         }
+        if @pile is :queue and not @listed.is_empty() {
+          <button class="ghost small" on.click={run(:pick_listed)}>
+            "Pick all {@listed.size.with_commas()}"<Key letter="⇧x"/>
+          </button>
+        }
         <data_table.Search table={@table} label="Search offers"/>
       </div>
       <tabs.Panel id="piles" class="offers">
@@ -84,8 +96,10 @@ view ReviewScreen(
           pile={@pile}
           is_narrowed={@wanted is not none}
           cursor={@cursor}
+          picked={@picked}
         />
       </tabs.Panel>
+      <PickBar picked={@picked} cursor={@cursor}/>
       if @cursor.photo is some(chosen) {
         <PhotoPanel photo={chosen} cursor={@cursor} on.help={run(:help)}/>
       }
@@ -97,7 +111,13 @@ view ReviewScreen(
         chosen_id={edit @student}
       />
     }
-    <Questions cursor={@cursor} students={@students} spreads={@spreads}/>
+    <Questions
+      cursor={@cursor}
+      picked={@picked}
+      photos={@photos}
+      students={@students}
+      spreads={@spreads}
+    />
     if @opened is some(:help) {
       <KeysHelp commands={@commands} on.close={@opened = none}/>
     }
