@@ -43,3 +43,26 @@ test "a name that's unconfirmed in a placed photo leaves its student missing" {
 }
 
 expect order_of([]).is_empty()
+
+test "a full name among other words brings its student in, and counts for nothing" {
+  missing = "Ben,Wright,7\nMaya,Chen,6\nMaya,Patel,6\nMary Jane,Watson,8\nJane,Watson,8"
+  (typed, brings_in, might_bring_in): (Str, Str, Str) = each(
+    ("Back row: Maya Chen", "Maya Chen", ""),
+    ("Maya Chen (6th grade)", "Maya Chen", ""),
+    ("1. Ben Wright", "Ben Wright", ""),
+    ("ben wright in the red hat", "Ben Wright", ""),
+    ("friend of Ben Wright", "Ben Wright", ""),
+    ("Ben Wright's mom", "", ""),
+    ("Ben Wright’s mom", "", ""),
+    ("Coach Wright", "", ""),
+    ("Maya Chen / Ben Wright", "", "Ben Wright, Maya Chen"),
+    ("Mary Jane Watson", "Mary Jane Watson", ""),
+    ("Back row: Mary Jane Watson", "", "Jane Watson, Mary Jane Watson"),
+  )
+
+  photos = [photo_of("A", :queue, [typed]), photo_of("B", :spread("clubs"), [typed])]
+  survey = Survey(book_of(missing, photos))
+  expect survey.queue[0].brings_in.join(", ") == brings_in
+  expect survey.queue[0].might_bring_in.sorted().join(", ") == might_bring_in
+  expect survey.counts.is_empty()
+}
