@@ -92,3 +92,45 @@ test "a match teaches nothing if no name was typed" (drawn: List<u8>) {
 test "someone who is described by a student's name isn't that student" {
   expect best("{each("Daniel's", "Tess Jordan’s")} {each(relations)}").is_empty()
 }
+
+// Each has a way to write a student's name, and who that is. The rest aren't anyone's full name.
+const pieces: List<(Text, Text?)> = [
+  ("Maya Chen", "Maya Chen"),
+  ("MAYA  RODRIGUEZ", "Maya Rodríguez"),
+  ("maya rodri\u{301}guez", "Maya Rodríguez"),
+  ("Caitlin O’Neil", "Caitlin O'Neil"),
+  ("Jordan Diaz-Reed", "Jordan Diaz-Reed"),
+  ("'Wéi Zhang'", "Wei Zhang"),
+  ("Sam Wus", "Sam Wus"),
+  ("Sam Wu's", none),
+  ("Maya Chen's", none),
+  ("DANIEL PARK’S", none),
+  ("Chen Maya", none),
+  ("Maya X Chen", none),
+  ("Amaya Chen", none),
+  ("Maya Cheng", none),
+  ("Liz Park", none),
+  ("Vivian Zhang", none),
+]
+
+test "among other words, a name fits just those whose exact first and last name it holds" (
+  drawn: List<(u8, u8)>,
+) {
+  gaps = [" ", ":", " / ", " (", ") ", " 2.", "—", "*", "\u{a0}", "😀", " in the hat "]
+  var typed = "Row", meant = Set<Text>()
+  for (gap, piece) in drawn {
+    (written, id) = pieces[Int(piece) % pieces.size]
+    typed += "{gaps[Int(gap) % gaps.size]}{written}{gaps[Int(piece) % gaps.size]}zzz"
+    if id is some(student_id) { _ = meant.add(student_id) }
+  }
+
+  var guesser = Guesser(book_of("{roster}\nSam, Wus, 7", []))
+  found = guesser.guesses(typed).filter(it => it.is_best).map(it => it.student_id)
+  expect found.sorted() == meant.keys().sorted()
+}
+
+test "a name that has been matched before isn't searched for other students" {
+  typed = "friend of Tess Jordan"
+  var guesser = Guesser(book_of(roster, [photo_of("A", :queue, ["{typed}=Daniel Park"])]))
+  expect guesser.guesses(typed).map(it => it.student_id) == ["Daniel Park"]
+}
