@@ -70,6 +70,9 @@ Placing:
   name that may be a missing student's, and then to the older offer.
 - A confirmed match teaches that name for other photos, unless it's only a description, such as
   "my son" or "?". Descriptions are known by a short list of English words.
+- Where no student fits a whole typed name, it suggests each whose exact first and last name are side
+  by side in it, in that order, with no "'s" straight after. Several tie. Capitals, accents and any
+  punctuation between words don't matter.
 - Staff can pick waiting photos, or all that the table lists, and drop them in one step. That always
   asks first, with their number and each missing student whom they bring in and no other waiting
   photo would. If one has left the queue since it was picked, none are dropped, and those still

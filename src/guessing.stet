@@ -1,13 +1,15 @@
 // Guesses which student a typed name means. Only staff see a guess, and it counts for nothing until
 // one of them confirms it.
 import ./book { Book }
+import ./full_names { FullNames }
 import ./likeness { Likeness, Word, words_of }
 import ./nicknames
 
-// `partial` is for a student who fits only some of the words that were typed.
-pub type Reason = same | nickname | spelling | matched_before | partial
+// `among_words` is for a student whose full name was typed along with other words, and `partial`
+// for one who just fits some of the words.
+pub type Reason = same | nickname | spelling | matched_before | among_words | partial
 
-// A guess is `best` if it fits the whole name, and no other fits better. Several can tie.
+// A guess is `best` if it isn't partial, and no other fits better. Several can tie.
 pub data Guess { student_id: Text, reason: Reason, is_best: Bool }
 
 const max_guesses = 3
@@ -37,6 +39,7 @@ data Hit { likeness: Likeness, is_given: Bool }
 data Fit { student: Int, points: Int, reason: Reason }
 
 pub type Guesser {
+  full_names: FullNames,
   ids: List<Text> = [],
   initials: List<(Text, Text)> = [],
   entries: Map<Text, Entry> = Map(),
@@ -45,7 +48,8 @@ pub type Guesser {
 }
 
 pub fn Guesser.new(book: Book) -> Guesser {
-  var guesser = Guesser {}, positions = Map<Text, Int>()
+  var guesser = Guesser { full_names: FullNames(book.students.values()) }
+  var positions = Map<Text, Int>()
   for id, student in book.students {
     positions[id] = guesser.ids.size
     guesser.enroll(id, words_of("{student.first} {student.goes_by}"), words_of(student.last))
@@ -121,6 +125,13 @@ fn Guesser.fits(edit self, typed: Str) -> List<Fit> {
       student,
       points: Likeness.nickname.points * words.size,
       reason: :matched_before,
+    }
+  }
+
+  // With no better fit, everyone whose full name is in it ties.
+  if fits.all((_, fit) => fit.reason is :partial) {
+    for student in @full_names.find_in(typed) {
+      fits[student] = Fit { student, points: 0, reason: :among_words }
     }
   }
 

@@ -104,3 +104,15 @@ test "an editor confirms a guess, finds one student, and adds another" with scen
     expect becomes_true(5s, () => tab.texts(css(".gain b")) == ["+3", "+1"])
   })
 }
+
+test "a name among other words is suggested, and one key confirms it" with scenarios, test_tabs {
+  play(() => {
+    _ = as_adviser().send(Server.roster.add("Maya, Chen, 6\nMaya, Patel, 6"))
+    _ = (offered("Picnic", "Grandma"), offered("Choir", "Back row: Maya Chen"))
+    tab = as_adviser().open_tab("/review")
+    expect tab.texts(css(".occasion")) == ["Choir", "Picnic"]
+    expect names_shown(tab) == ["Maya Chen gr. 6 missing among other words Y"]
+    tab.press("y")
+    expect tab.texts(css("td .chip")) == ["Maya Chen", "Grandma?"]
+  })
+}

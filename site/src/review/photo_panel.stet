@@ -138,6 +138,7 @@ table explain(reason: Reason) -> Str {
   :nickname       => "nickname"
   :spelling       => "spelling"
   :matched_before => "matched before"
+  :among_words    => "among other words"
   :partial        => "part of the name"
 }
 
