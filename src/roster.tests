@@ -159,6 +159,7 @@ fn paste(tab: BrowserTab, lines: Str) {
 
 test "the adviser reads who was added and who was skipped, until she dismisses it"
     with scenarios, test_tabs {
+  set_time_limit(2m)
   play(() => {
     _ = as_adviser().send(Server.roster.add("Jose,Garcia,7,Joe"))
     tab = as_adviser().open_tab("/roster")
@@ -170,7 +171,7 @@ test "the adviser reads who was added and who was skipped, until she dismisses i
 
     paste(tab, "Jose,Garcia,7,Pepe\nJose,Garcia,7,Joe")
     paste(tab, "Bo,Li,K")
-    wait(10m)
+    wait(30s)
     tab.click("Review")
     tab.click("Roster")
     tab.reload()

@@ -1,7 +1,7 @@
 import test_tabs { css, open_tab }
-import server/scenarios { becomes_true }
+import server/scenarios { anonymous, becomes_true, wait }
 import ./account { as_adviser }
-import ./families { offered }
+import ./families { NewOffer, new_offer, offered }
 import ./main { play }
 import ./photos { occasions_in }
 import ./removing { remove_as_warned, small_book }
@@ -56,5 +56,32 @@ test "starting over doesn't delete an offer that has come since the adviser look
     _ = offered("Field day", "Bo")
     expect as_adviser().send(Server.school.start_over(seen)) fails e
       and e.code == "changed_elsewhere"
+  })
+}
+
+test "a form that's full of junk is cleared with one question" with scenarios, test_tabs {
+  set_time_limit(5m)
+  play(() => {
+    junk = Server.families.offer_photo(NewOffer { ..new_offer("Junk", "x"), sender: "zzjunk" })
+    real = Server.families.offer_photo(new_offer("Field day", "Bo"))
+    for number in 0..3_000 {
+      _ = anonymous().send(if number % 300 == 0 { real } else { junk })
+      if number % 100 == 99 { wait(70m) }
+    }
+
+    expect anonymous().send(real) fails e and e.message.contains("more offers than")
+    tab = as_adviser().open_tab("/review")
+    tab.type("Search offers", "zzjunk")
+    tab.click("Pick all 2,990")
+    tab.click("Drop 2,990 photos")
+    expect tab.texts(css("dialog h2")) == ["Drop 2,990 photos?"]
+    wait(1s)
+    tab.click("Drop them")
+    expect occasions_in(as_adviser(), :queue) == List.filled(10, Text("Field day"))
+
+    tab.click("Settings")
+    tab.click("Delete 2,990 dropped offers")
+    tab.click("Delete")
+    _ = anonymous().send(real)
   })
 }

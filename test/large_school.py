@@ -13,13 +13,13 @@ class Client:
         self.connection = http.client.HTTPConnection("127.0.0.1", port, timeout=60)
         self.cookie = ""
 
-    def call(self, export, address="10.0.0.1", **arguments):
+    def call(self, export, address="10.0.0.1", status=200, **arguments):
         headers = {"Content-Type": "application/json", "Idempotency-Key": str(uuid.uuid4()),
                    "Cookie": self.cookie, "X-Forwarded-For": address}
         self.connection.request("POST", "/_calls/" + export, json.dumps(arguments), headers)
         reply = self.connection.getresponse()
         body = reply.read()
-        assert reply.status == 200, (export, reply.status, body[:300])
+        assert reply.status == status, (export, reply.status, body[:300])
         self.cookie = reply.getheader("Set-Cookie", self.cookie).split(";")[0]
         return json.loads(body)
 
@@ -76,7 +76,9 @@ def check(port):
     adviser = Client(port)
     adviser.call("account/sign_in", email="admin@example.com", password="a-long-password")
     names = sorted({(invented_word(), invented_word()) for _ in range(STUDENTS)})
-    adviser.call("roster/add", lines="\n".join(f"{first},{last},9" for first, last in names))
+    lines = "\n".join(f"{first},{last},9" for first, last in names)
+    assert len(adviser.call("roster/add", lines=lines)["added"]) == len(names)
+    assert adviser.call("roster/add", lines=lines.upper())["added"] == []
     entries = [row["entry"] for row in adviser.call("roster/list")]
     ids = {(it["student"]["first"], it["student"]["last"]): it["id"] for it in entries}
 
@@ -94,11 +96,19 @@ def check(port):
 
 # Each of these gives a name for a position in an offer. All of the students share 25 first names.
 FIRST_NAMES = [invented_word() for _ in range(25)]
+
+
+def enrolled_name():
+    number = random.randrange(STUDENTS)
+    return f"{FIRST_NAMES[number % 25]} Name{number}"
+
+
 FLOODS = {
     "one tie": lambda position: FIRST_NAMES[0][:3],
     "every tie": lambda position: FIRST_NAMES[position % 25],
     "ties that all differ": lambda position: FIRST_NAMES[0] + "".join(random.choices(".!?-", k=54)),
     "new words": lambda position: " ".join(invented_word() for _ in range(8)),
+    "full names among words": lambda position: "a b c d e f g h i j k l m n o p " + enrolled_name(),
     "the most bytes": lambda position: f"{FIRST_NAMES[position % 25]} " + "\U0001F600" * 53,
     "the most escapes": lambda position: "Solo " + "\x01" * 55,
 }
@@ -110,9 +120,9 @@ def check_floods(port):
     adviser.call("account/sign_in", email="admin@example.com", password="a-long-password")
     roster = [f"{FIRST_NAMES[number % 25]},Name{number},9" for number in range(STUDENTS)]
 
-    def offer(address, names):
+    def offer(address, names, status=200):
         sent = {"occasion": "x" * 200, "names": ",".join(names), "sender": "x" * 100, "contact": ""}
-        return stranger.call("families/offer_photo", address, offer=sent)
+        return stranger.call("families/offer_photo", address, status, offer=sent)
 
     for network, (title, name_at) in enumerate(FLOODS.items(), 2):
         print(f"A flood of {title}")
@@ -126,9 +136,18 @@ def check_floods(port):
         assert len(photos) == MAX_OFFERS
         assert len(photos[real]["names"][0]["identity"]["open"]) == STUDENTS // 25
         assert len(adviser.timed("roster/list")) == STUDENTS + 1
+        offer("10.0.0.2", ["Solo"], status=403)
         warning = adviser.call("removing/warning", removal={"drop": junk})
         adviser.call("removing/remove", removal={"drop": junk}, seen=warning)
         adviser.call("school/delete_dropped", seen=[junk])
+
+        rest = sorted(photos.keys() - {real, junk})
+        start = time.monotonic()
+        adviser.call("placing/drop_waiting", codes=rest)
+        print(f"placing/drop_waiting: {len(rest)} photos in {(time.monotonic() - start) * 1000:.0f} ms")
+        adviser.call("school/delete_dropped", seen=rest)
+        later = offer("10.0.0.2", ["Solo"])
+        assert {photo["code"] for photo in adviser.call("photos/list")} == {real, later}
 
 
 def wait_until_listening(port):
