@@ -27,9 +27,7 @@ pub spec fn shown_name(student: Student, roster: [Student]) -> Str {
 pub fn shown_names(students: Map<Text, Student>) -> Map<Text, Text> {
   claim every id, student in students { result.get(id) == shown_name(student, students.values()) }
 
-  var counts = Map<Key, Int>()
-  for student in students.values() { counts.get_or_insert(key_of(student), 0) += 1 }
-
+  counts = count_by_key(students.values())
   var names = Map<Text, Text>()
   for id, student in students {
     goes_by = if counts[key_of(student)] > 1 { student.goes_by } else { "" }
@@ -37,6 +35,14 @@ pub fn shown_names(students: Map<Text, Student>) -> Map<Text, Text> {
   }
 
   names
+}
+
+fn count_by_key(students: [Student]) -> Map<Key, Int> {
+  claim every wanted: Key { (result.get(wanted) else 0) == count_like(students, wanted) }
+
+  var counts = Map<Key, Int>()
+  for student in students { counts.get_or_insert(key_of(student), 0) += 1 }
+  counts
 }
 
 // A class list's lines, in their order.
@@ -56,12 +62,22 @@ pub fn pair(roster: [Student], lines: [Student]) -> Pairing {
 
   // This has the "Goes by" of each student who isn't paired yet.
   var unpaired = Map<Key, List<Text>>()
-  for student in roster {
+  for done, student in roster {
+    invariant every wanted: Key {
+      spare(unpaired, wanted) == count_like(roster[..done], wanted)
+    }
+
     unpaired.get_or_insert(key_of(student), []).push(unicode.name_key(student.goes_by))
   }
 
   var marked = List<(Student, Bool)>()
-  for line in lines {
+  for done, line in lines {
+    invariant marked.map(it => it.0) == lines[..done]
+    invariant every wanted: Key {
+      spare(unpaired, wanted) + count_like(lines[..done], wanted)
+        == count_like(roster, wanted) + count_unmarked(marked, wanted)
+    }
+
     edit nicknames = unpaired.get_or_insert(key_of(line), [])
     found = nicknames.find(unicode.name_key(line.goes_by))
     if found is some(at) { _ = nicknames.swap_remove(at) }
@@ -69,7 +85,15 @@ pub fn pair(roster: [Student], lines: [Student]) -> Pairing {
   }
 
   var pairing = Pairing {}
-  for (line, is_paired) in marked {
+  spec left = unpaired
+  for done, (line, is_paired) in marked {
+    invariant is_permutation(pairing.added + pairing.skipped, lines[..done])
+    invariant every wanted: Key {
+      excess = count_unmarked(marked[..done], wanted) - spare(left, wanted)
+      spare(unpaired, wanted) == max(0, -excess)
+        and count_like(pairing.added, wanted) == max(0, excess)
+    }
+
     if is_paired or unpaired.get_or_insert(key_of(line), []).pop() is not none {
       pairing.skipped.push(line)
     } else {
@@ -78,4 +102,12 @@ pub fn pair(roster: [Student], lines: [Student]) -> Pairing {
   }
 
   pairing
+}
+
+spec fn spare(unpaired: Map<Key, List<Text>>, wanted: Key) -> Int {
+  unpaired.get(wanted)?.size else 0
+}
+
+spec fn count_unmarked(marked: [(Student, Bool)], wanted: Key) -> Int {
+  marked.count(it => key_of(it.0) == wanted and not it.1)
 }

@@ -61,15 +61,28 @@ fn last_chances(photos: [OfferedPhoto], picked: Set<Text>) -> Set<Text> {
         and not photos.any(it => not picked.has(it.code) and brings_in(it, id)))
   }
 
-  var by_picked = Set<Text>(), by_others = Set<Text>()
-  for photo in photos {
-    prospect = photo.prospect else continue
-    for id in prospect.brings_in {
-      _ = if picked.has(photo.code) { by_picked.add(id) } else { by_others.add(id) }
-    }
+  by_others = brought_in(photos, picked, is_picked: false)
+  Set.of(brought_in(photos, picked, is_picked: true).keys().filter(id => not by_others.has(id)))
+}
+
+fn brought_in(photos: [OfferedPhoto], picked: Set<Text>, is_picked: Bool) -> Set<Text> {
+  claim every id: Text {
+    result.has(id) == photos.any(it => picked.has(it.code) == is_picked and brings_in(it, id))
   }
 
-  Set.of(by_picked.keys().filter(id => not by_others.has(id)))
+  var found = Set<Text>()
+  for done, photo in photos {
+    invariant every id: Text {
+      found.has(id)
+        == photos[..done].any(it => picked.has(it.code) == is_picked and brings_in(it, id))
+    }
+
+    if picked.has(photo.code) != is_picked { continue }
+    prospect = photo.prospect else continue
+    for id in prospect.brings_in { _ = found.add(id) }
+  }
+
+  found
 }
 
 pub view PickBar(picked: picks, cursor: desk.desk) {
