@@ -2,21 +2,9 @@
 
 ## Open questions about the spec
 
-- **Does a photo count before its picture is handed in?** The spec counts confirmed matches in
-  placed photos, so it does. A placed photo whose picture hasn't come is flagged, for staff to chase.
-- **What may an editor do?** The spec names an adviser and editors, and doesn't divide the work.
-  Here editors review and place photos, and the adviser also keeps the roster, spreads and staff.
-- **Does a name that nobody has confirmed move a photo up the queue?** Yes, if it clearly points to
-  one missing student. Otherwise a new offer would start at the bottom. It never adds to a count.
-- **Should the form ask for something that only families know?** It's open, as the spec says. So one
-  address can use up the suggestions' limits within hours, and fill the form in 30. The desk still
-  opens, but takes seconds over each change.
 - **Should an old invitation end if an adviser was removed before senders were recorded?** It
   doesn't, since the rule below waits for the next removal, and nothing shows who was demoted. So
   after upgrading, withdraw any invitation under Staff that you don't know. Each expires in a week.
-- **Does a waiting photo's "only chance" need the same care as an only appearance?** The page warns
-  of it, but the server doesn't check. Two editors who drop a student's last two waiting photos
-  within a moment of each other aren't warned. Either photo can be restored.
 
 ## Rules that must always hold
 
@@ -59,7 +47,12 @@ Placing:
 - Disabling or demoting an adviser withdraws, for good, the unaccepted invitations that they were
   the last to send, and any whose sender is unknown. Someone who is only invited to be an adviser
   isn't one yet, so disabling or demoting them withdraws none.
-- One network address can send 100 offers an hour, which everyone at that address shares.
+- The form is open to anyone, and asks for nothing that only families know. One network address can
+  send 100 offers an hour, which everyone at that address shares.
+- A placed photo counts before its picture is handed in, and is flagged for staff to chase.
+- An unconfirmed name moves its photo up the queue if it clearly points to one missing student.
+- "Only chance" is the page's warning, and the server doesn't check it, since a drop can be undone.
+  So two editors who drop a student's last waiting photos at the same moment aren't warned.
 - A tab keeps its receipts, each a code and an occasion, through a reload and after the form has
   closed, until the tab is closed or they're cleared. The server never repeats a code to a visitor.
 - Taking a student off the roster unmatches their names, and has no other effect on a photo.

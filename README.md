@@ -6,11 +6,17 @@ Families offer photos through a public form, and hand in each picture with the c
 
     ADMIN_EMAIL=you@example.com ADMIN_PASSWORD=a-long-password stet run --watch
 
-The public form is at http://127.0.0.1:8081. Follow "Yearbook staff", sign in, and press "Load the sample school". Invite editors under Staff, whose mail `stet run` prints. Any adviser can demote or disable another.
+The public form is at http://127.0.0.1:8081. Follow "Yearbook staff", sign in, and press "Load the sample school". Invite editors under Staff, whose mail `stet run` prints. Any adviser can demote or disable another, which also withdraws the invitations that they sent.
 
-At the desk, J and K move among photos, Y confirms a name, P places the photo and D drops it. Press ? for the rest.
+At the desk, J and K move among photos, Y confirms a name, P places the photo and D drops it. To clear junk, search with /, press Enter, pick all that's found with Shift+X, and drop them with Shift+D. X picks one photo. Press ? for the rest.
 
 `stet prove` proves the claims, and `stet test --scripts` runs the tests, which need Node 22.15, Chromium and Python 3.9. After changing a saved type, run `stet accept`.
+
+## Limits to know
+
+- **A class list knows a student by name and grade.** So a corrected spelling or grade looks like a new student: edit the student on the roster before you paste it. A late namesake needs both lines in one list, since one line alone is taken for the student who is already there. Give namesakes each a "Goes by", which is all that tells them apart.
+- **A full name among other words is suggested, whatever those words say.** So "friend of Ben Wright" suggests Ben, and moves the photo up the queue. It counts for nothing until someone confirms it.
+- **A family's codes are kept by their browser tab.** On a shared computer, the next person at that tab sees them until they're cleared. A family that has lost one has to ask the staff, who can search by sender.
 
 ## What's proved, and what's tested
 
@@ -28,14 +34,17 @@ These are proved of today's queries and mutations, from the saved rows:
 - **The queue.** The desk lists every offer once, in the pile that it's saved in. Given the guesses at names, a waiting photo brings in just the missing students who are confirmed in it or whom a name clearly means, once each. Those that bring in more come first, and ties are settled as NOTES.md says.
 - **Warnings.** A warning has just the students who would lose their only appearance, once each. A removal works if its warning is still the same, is refused if that list of students has changed, and takes away no other appearances. That's proved of the students' ids, and that the names beside them come from the saved roster is only tested.
 - **Placing.** It works exactly when the photo is where the editor saw it and the spread has a free slot, and it changes nothing else. Of two editors who reach for a last slot, the first gets it and the other's photo stays in the queue. That the store takes them one at a time, and that the page asks for the spread that the editor chose, are only tested.
+- **Dropping several.** It works exactly when every photo that's sent is still waiting. It then drops just those, and otherwise none, and never changes anyone's count. Given what each photo brings in, the function behind the question finds just the students whom the picked photos bring in and no other would. That the page sends the photos that were picked, and shows those students, is only tested.
+- **Class lists.** A paste never changes or removes a student. Pairing marks each line as added or skipped, and adds just enough for each line to have a like student of its own, so the same list would add nobody again. Reading the lines, what counts as alike, which of several like lines is skipped, and saving those that are added, are only tested.
 - **Matching.** Confirming a name or adding a student saves that one match, and changes nothing else. That a fair one is accepted is only tested.
 - **The public form.** Its notice comes from the adviser's settings alone. Apart from the limit for each address, whether an offer is refused, and in what words, depends only on those settings and on how many offers there are. No two offers get the same code. Each comes from `random_code`, which isn't itself proved to be random. Starting over never opens or closes the form, or changes the adviser's own words on it.
 
 Code can only look inside an offer or a student on behalf of a signed-in member of staff. That doesn't cover the matches, the places or the number of students, which any route could read. On the page, the one function that skips a warning's dialog is proved to do so only if the warning names nobody.
 
-Two rules are checked on every change, and aren't proved: a match is to a student on the roster, and a place or a match belongs to an offer. These are only tested:
+Three rules are checked on every change, and aren't proved: a match is to a student on the roster, a place or a match belongs to an offer, and an open invitation's sender, if one is on record, is still an adviser who isn't disabled. These are only tested:
 
-- All that the page shows, including the list in the warning's dialog.
+- All that the page shows, including the list in the warning's dialog, a namesake's "Goes by" and a family's receipts.
+- That an invitation records who sent it, and that one with no sender on record ends when any adviser is removed.
 - The rest of each reply, such as the names and counts on a photo's chips, and the pages beside a student.
 - What happens when editors act at once, a reply is lost or the server restarts.
 - That each route refuses those who may not use it, and that only an adviser changes the staff. The access test can't make every kind of removal work, and prints a note to say so. A scene in src/access.tests tries all four in its place.
@@ -48,10 +57,10 @@ With 2,500 students and 1,500 offers in which every name is misspelled, each of 
 ## Finding your way
 
 - src/state.stet has the tables and their rules, and src/access.stet says who may read them. src/families.stet is all that a visitor can do, apart from signing in or resetting a password.
-- src/counting.stet, src/queue.stet and src/guessing.stet are plain functions of the book. src/removing.stet has the warnings, and src/heeded.stet the record of the last one.
+- src/counting.stet, src/queue.stet, src/guessing.stet and src/namesakes.stet are plain functions of the book. src/removing.stet has the warnings, and src/heeded.stet the record of the last one.
 - site/src/ is the page, with the review desk in site/src/review/.
 
-The page uses Stet's data table, dialogs, comboboxes, tabs, menus, toasts and shortcuts. It leaves out three parts that might have fit. The data table's grid edits cells, but the desk's cursor is on a photo and its names. extra/sortable puts rows in order by hand, but the queue orders itself, and a spread's slots have no order. extra/panes would let the roster be resized, but it has no more to show when it's wider.
+The page uses Stet's data table, dialogs, comboboxes, tabs, menus, toasts and shortcuts. It leaves out four parts that might have fit. The data table's own checkboxes forget a row that leaves the table, but a picked photo that leaves the queue has to stop the drop, so the desk keeps an extra/data_table/selection of its own. The data table's grid edits cells, but the desk's cursor is on a photo and its names. extra/sortable puts rows in order by hand, but the queue orders itself, and a spread's slots have no order. extra/panes would let the roster be resized, but it has no more to show when it's wider.
 
 ## Putting it online
 Stet's pages are experimental.
