@@ -308,6 +308,8 @@ test "picks last through a search, which says how many it hides, until they're u
   play(() => {
     (book, tab) = (four_photos(), as_adviser().open_tab("/review"))
     book.pick(tab, ["A", "B", "B"])
+    tab.press("/")
+    expect tab.is_focused("Search offers")  // The keys still work from a checkbox.
     tab.type("Search offers", "tanaka")
     tab.click("Pick all 2")
     expect tab.texts(css(".picks [role=status]")) == ["3 picked, including 1 not in this list"]
