@@ -2,9 +2,7 @@
 
 ## Open questions about the spec
 
-- **Should an old invitation end if an adviser was removed before senders were recorded?** It
-  doesn't, since the rule below waits for the next removal, and nothing shows who was demoted. So
-  after upgrading, withdraw any invitation under Staff that you don't know. Each expires in a week.
+None.
 
 ## Rules that must always hold
 
@@ -15,7 +13,7 @@ Who may see and do what:
 - The public form never suggests a name, and nothing that it answers depends on who attends.
 - Only yearbook staff can read offers or the roster. Nobody joins the staff without an invitation.
 - Nobody joins the staff by an invitation whose sender has since been disabled or demoted.
-- An editor can match names, and can place, move, take back and drop photos.
+- An editor can match names, and can place, move, swap, trade, take back and drop photos.
 - Only an adviser can change the roster, the spreads, the public form or the staff, or delete offers.
 - Nobody can rewrite what a family typed.
 
@@ -37,8 +35,13 @@ Placing:
 - A spread never holds more photos than it has slots, and a photo is on one spread at most.
 - If two editors reach for a spread's last slot, one gets it, and the other's photo stays in the
   queue.
-- Before a photo is dropped or taken back, a match is undone or a spread is cut, the person sees who
-  would lose their only appearance. If that list has changed since they saw it, nothing is done.
+- Before a photo is dropped, taken back or swapped out, a match is undone or a spread is cut, the
+  person sees who would lose their only appearance. If that list has changed since they saw it,
+  nothing is done.
+- A swap or a trade moves both photos or neither, moves no other, and never changes how many photos
+  any spread holds.
+- A swap brings into the book exactly the gains that the person saw, and takes out exactly the
+  losses that they saw. A trade changes nobody's count.
 - Dropping several photos drops exactly those picked, or none, and never changes anyone's count.
 - No other change takes a student out of the book while they stay on the roster.
 
@@ -47,6 +50,8 @@ Placing:
 - Disabling or demoting an adviser withdraws, for good, the unaccepted invitations that they were
   the last to send, and any whose sender is unknown. Someone who is only invited to be an adviser
   isn't one yet, so disabling or demoting them withdraws none.
+- An invitation whose sender was removed before senders were recorded stays open until the next
+  adviser is disabled or demoted, someone withdraws it, or its week runs out.
 - The form is open to anyone, and asks for nothing that only families know. One network address can
   send 100 offers an hour, which everyone at that address shares.
 - A placed photo counts before its picture is handed in, and is flagged for staff to chase.
@@ -72,6 +77,27 @@ Placing:
   waiting stay picked. Picks last through other searches, and never include a later offer.
 - Another editor's change never moves the desk's cursor or a picker's highlight. So a slot that's
   freed while the picker is open can only be chosen after typing in it or opening it again.
+- In a swap, a waiting photo takes a placed photo's slot, and that one goes back to the queue. In a
+  trade, two photos on different spreads change places, even if both are full, with no question.
+  Each photo keeps its matches and its "Picture handed in" tick. Dropped photos take no part.
+- A swap's gains are the missing students who are confirmed in the incoming photo. Its losses are
+  those whose only appearance is the outgoing photo, unless they're confirmed in the incoming one.
+- A swap's balance is the incoming photo's worth less the outgoing one's, and any is allowed. A
+  photo's worth is the number of different students who are confirmed in it or whom one of its names
+  clearly means, leaving out anyone confirmed in a placed photo other than the outgoing one.
+- A photo's list has every photo that it could be swapped with: the highest balance first, then the
+  fewest losses, then a placed picture that isn't handed in or a waiting one that is, and then the
+  older offer. A placed photo's list ends with those on other spreads, by page and then older offer.
+- Typing narrows that list by occasion, code, spread title or page. One or two digits alone aren't
+  looked for in codes, so that a page can be found. Its rows follow other editors' changes, and say
+  if a photo has moved, but only typing or opening it again adds, removes or reorders any.
+- A swap always asks first, with both photos, the spread, the gains and the losses, and says if the
+  incoming picture isn't handed in. It also names as unconfirmed each student whom an unconfirmed
+  name in either photo clearly means and who would be missing afterward, even one who is a loss.
+- A swap or a trade is refused, with the reason, if either photo isn't where the person saw it, and
+  a swap if its gains or losses are no longer the same students. Nothing else stops one, not even a
+  correction to those students' names. Canceling or a refusal leads back to the list.
+- While a spread is full, the list of spreads to place a photo on says that it can be swapped in.
 - A class list with one bad line is refused whole. A heading is a bad line unless it says first
   name, last name and grade, in that order.
 - A line and a student are alike if first name, last name and grade agree, ignoring capitals but not
