@@ -78,6 +78,9 @@ fn give_each_route_work(adviser: TestClient, name: Str) {
   waiting = offered("The bake sale", name)
   adviser.send(Server.placing.drop_waiting([waiting]))
   adviser.send(Server.placing.restore(waiting))
+  swap = removing.Swap { incoming: waiting, outgoing: code, spread_id: second }
+  remove_as_warned(adviser, :swap(swap))
+  remove_as_warned(adviser, :swap(removing.Swap { ..swap, incoming: code, outgoing: waiting }))
 }
 
 // The test above can't make every removal work, since each needs a warning of its own.
@@ -87,7 +90,14 @@ test "each removal refuses those who may not make it, though they have its warni
     ((editor, _), (leaver, leaver_id)) = (invited("ed"), invited("left"))
     adviser.send(Server.people.set_disabled(leaver_id, true))
     unmatching: removing.Removal = :unmatch(book.chess, 1, enrolled(adviser, "Bo").id)
-    removal = each(unmatching, :drop(book.chess), :take_back(book.chess), :cut(book.clubs))
+    swap = removing.Swap {
+      incoming: offered("Band", "Di"),
+      outgoing: book.chess,
+      spread_id: book.clubs,
+    }
+
+    removal =
+      each(unmatching, :drop(book.chess), :take_back(book.chess), :cut(book.clubs), :swap(swap))
     warning = Server.removing.warning(removal)
     remove = Server.removing.remove(removal, Seen.of(adviser.send(warning)))
     for reply in [anonymous(), leaver].flat_map(it => [
@@ -184,7 +194,8 @@ test "a family can't tell what the staff have done with their photo" with scenar
     )
 
     unmatching: removing.Removal = :unmatch(code, 0, liz)
-    for removal in [unmatching, :drop(code), :take_back(code), :cut(spread)] {
+    swap = removing.Swap { incoming: code, outgoing: code, spread_id: spread }
+    for removal in [unmatching, :drop(code), :take_back(code), :cut(spread), :swap(swap)] {
       _ = anonymous().post_call(Server.removing.warning(removal))
     }
 

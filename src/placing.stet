@@ -2,7 +2,7 @@
 import calls
 import server/backend { Staff }
 import ./access
-import ./rows { Review }
+import ./rows { Place, Review }
 import ./state { State }
 
 spec fn free_slots(db: State, spread_id: Str) -> Int {
@@ -10,7 +10,7 @@ spec fn free_slots(db: State, spread_id: Str) -> Int {
   spread.slots - db.photos_on(spread_id)
 }
 
-spec fn has_come(db: State, code: Str) -> Bool { db.reviews.row(code)?.is_handed_in else false }
+pub spec fn has_come(db: State, code: Str) -> Bool { db.reviews.row(code)?.is_handed_in else false }
 
 // Every other photo is as it was, and so are the matches, the spreads and all the rest.
 spec fn changes_only(code: Str, before: State, after: State) -> Bool {
@@ -28,7 +28,7 @@ export mutation place(staff: Staff, edit db: State, code: Text, from: Text?, to:
   }
 
   review = access.review(db, staff, code)
-  seen: rows.Place = if from is some(id) { :spread(id) } else { :queue }
+  seen: Place = if from is some(id) { :spread(id) } else { :queue }
   if review.place != seen {
     fail calls.invalid("Someone else has just moved that photo. It's {whereabouts(db, review)}.")
   }
@@ -72,6 +72,17 @@ fn take_slot(edit db: State, code: Str, review: Review, spread_id: Str) {
   }
 
   db.reviews.put(code, Review { ..review, place: :spread(spread_id) })
+}
+
+// Returns a photo's review, or else says which photo isn't where it was seen.
+pub fn review_at(db: State, staff: Staff, code: Str, seen: Place) -> Review {
+  review = access.review(db, staff, code)
+  if review.place != seen {
+    occasion = access.photo(db, staff, code).offer.occasion
+    fail calls.invalid("Someone else has just moved “{occasion}”. It's {whereabouts(db, review)}.")
+  }
+
+  review
 }
 
 fn whereabouts(db: State, review: Review) -> Text {

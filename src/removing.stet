@@ -4,9 +4,13 @@ import server/backend { Staff }
 import ./access
 import ./counting
 import ./namesakes
+import ./placing
 import ./roles { Role }
 import ./rows { Match, Review, Student }
 import ./state { State }
+
+// The incoming photo was seen in the queue, and the outgoing one on the spread.
+pub data Swap { incoming: Text, outgoing: Text, spread_id: Text }
 
 // A photo is given by its code, and a spread by its id. `student_id` is who the name was seen to be
 // matched to, or none if it was marked as not a student's.
@@ -15,16 +19,19 @@ pub type Removal =
   | take_back(code: Text)
   | unmatch(code: Text, position: Int, student_id: Text?)
   | cut(spread_id: Text)
+  | swap(Swap)
 
-pub data LostStudent { key id: Text, name: Text, grade: Int }
+pub data NamedStudent { key id: Text, name: Text, grade: Int }
 
-// `unplaced` has the codes of the photos that would come off a spread.
-pub data Warning { lost: List<LostStudent>, unplaced: List<Text> }
+// `unplaced` has the codes of the photos that would come off a spread. Only a swap has gains.
+pub data Warning { lost: List<NamedStudent>, unplaced: List<Text>, gained: List<NamedStudent> = [] }
 
-// Whether the student would still appear in this photo. It shares no code with what it checks.
-spec fn survives(db: State, removal: Removal, code: Text, student_id: Text) -> Bool {
+// Whether the student would then appear in this photo. It shares no code with what it checks.
+spec fn would_show(db: State, removal: Removal, code: Text, student_id: Text) -> Bool {
+  if removal is :swap(swap) and code == swap.incoming { return db.is_confirmed(code, student_id) }
   db.shows(code, student_id) and match removal {
     :drop(removed) | :take_back(removed) => code != removed
+    :swap(swap) => code != swap.outgoing
     :cut(spread_id) => db.place_of(code) != :spread(spread_id)
     :unmatch(removed, position, _) => any at: Int {
       db.matches.row((code, at)) == some(:student(student_id))
@@ -34,12 +41,14 @@ spec fn survives(db: State, removal: Removal, code: Text, student_id: Text) -> B
 }
 
 spec fn would_lose(db: State, removal: Removal, student_id: Text) -> Bool {
-  db.is_in_book(student_id) and not any code: Text { survives(db, removal, code, student_id) }
+  db.is_in_book(student_id) and not any code: Text { would_show(db, removal, code, student_id) }
 }
 
 // It takes away the appearances that it's meant to, and no others.
 spec fn is_done(removal: Removal, before: State, after: State) -> Bool {
-  every code: Text, id: Text { after.shows(code, id) == survives(before, removal, code, id) }
+  every code: Text, id: Text {
+    after.shows(code, id) == would_show(before, removal, code, id)
+  }
 }
 
 spec fn Warning.names(self, student_id: Text) -> Bool { @lost.any(it => it.id == student_id) }
@@ -47,6 +56,13 @@ spec fn Warning.names(self, student_id: Text) -> Bool { @lost.any(it => it.id ==
 // The warning has each student who'd lose their only appearance, once, and nobody else.
 spec fn Warning.is_right(self, db: State, removal: Removal) -> Bool {
   @lost.all_distinct(it => it.id) and every id: Text { @names(id) == would_lose(db, removal, id) }
+}
+
+spec fn Swap.is_as_seen(self, db: State) -> Bool {
+  db.offers.has(@incoming)
+    and db.offers.has(@outgoing)
+    and db.place_of(@incoming) == :queue
+    and db.place_of(@outgoing) == :spread(@spread_id)
 }
 
 // Whether there's something to remove, and this person may remove it.
@@ -57,6 +73,7 @@ spec fn is_possible(db: State, staff: Staff, removal: Removal) -> Bool {
     :unmatch(code, position, student_id) =>
       db.matches.row((code, position)) == some(Match.of(student_id))
     :cut(spread_id) => staff.role >= Role.adviser.rank() and db.spreads.has(spread_id)
+    :swap(swap) => swap.is_as_seen(db)
   }
 }
 
@@ -93,12 +110,31 @@ export mutation remove(staff: Staff, edit db: State, removal: Removal, seen: See
   }
 
   effect = carry_out(edit db, staff, removal)
-  seen.check_unchanged(
-    effect,
-    message: "The book has changed since you looked. Check who would be left out, and try again.",
-  )
+  if removal is :swap(_) {
+    check_same_students(seen.value, effect)
+  } else {
+    seen.check_unchanged(
+      effect,
+      message: "The book has changed since you looked. Check who would be left out, and try again.",
+    )
+  }
 
   db.heeded.record(seen.value.lost.map(student => student.id))
+}
+
+// This goes by ids, so correcting a student's name or grade doesn't stop a swap.
+fn check_same_students(seen: Warning, effect: Warning) {
+  if not are_same(seen.lost, effect.lost) {
+    fail calls.invalid("Who this swap would leave out has changed, so nothing was done.")
+  }
+
+  if not are_same(seen.gained, effect.gained) {
+    fail calls.invalid("Who this swap would bring in has changed, so nothing was done.")
+  }
+}
+
+fn are_same(first: [NamedStudent], second: [NamedStudent]) -> Bool {
+  first.map(it => it.id).sorted() == second.map(it => it.id).sorted()
 }
 
 fn carry_out(edit db: State, staff: Staff, removal: Removal) -> Warning {
@@ -112,14 +148,16 @@ fn carry_out(edit db: State, staff: Staff, removal: Removal) -> Warning {
   after = access.book(db, staff)
   ids = counting.who_is_lost(before.photos, after.photos)
   prove every id: Text { ids.has(id) == would_lose(old db, removal, id) }
+  gained = counting.who_is_lost(after.photos, before.photos)  // Undoing it would lose these.
   still_placed = Set.of(after.placed_codes())
   Warning {
     lost: by_name(ids, before.students),
     unplaced: before.placed_codes().filter(code => not still_placed.has(code)),
+    gained: by_name(gained, before.students),
   }
 }
 
-fn by_name(ids: [Text], students: Map<Text, Student>) -> List<LostStudent> {
+fn by_name(ids: [Text], students: Map<Text, Student>) -> List<NamedStudent> {
   claim every id: Text { result.any(it => it.id == id) == ids.has(id) }
   claim if ids.all_distinct(id => id) { result.all_distinct(it => it.id) }
   claim every it in result {
@@ -129,7 +167,7 @@ fn by_name(ids: [Text], students: Map<Text, Student>) -> List<LostStudent> {
   }
 
   names = namesakes.shown_names(students)
-  lost = ids.map(id => LostStudent { id, name: names[id], grade: students[id].grade })
+  lost = ids.map(id => NamedStudent { id, name: names[id], grade: students[id].grade })
   lost.sorted_by(student => (student.name[..], student.id[..]))
 }
 
@@ -143,6 +181,7 @@ fn change(edit db: State, staff: Staff, removal: Removal) {
     :take_back(code) => take_back(edit db, staff, code)
     :unmatch(code, position, student_id) => unmatch(edit db, code, position, student_id)
     :cut(spread_id) => cut(edit db, staff, spread_id)
+    :swap(swap) => swap_photos(edit db, staff, swap)
   }
 }
 
@@ -150,6 +189,13 @@ fn take_back(edit db: State, staff: Staff, code: Str) {
   review = access.review(db, staff, code)
   if review.place is not :spread(_) { fail calls.invalid("That photo is no longer on a spread.") }
   db.reviews.put(code, Review { ..review, place: :queue })
+}
+
+fn swap_photos(edit db: State, staff: Staff, swap: Swap) {
+  incoming = placing.review_at(db, staff, swap.incoming, :queue)
+  outgoing = placing.review_at(db, staff, swap.outgoing, :spread(swap.spread_id))
+  db.reviews.put(swap.outgoing, Review { ..outgoing, place: :queue })
+  db.reviews.put(swap.incoming, Review { ..incoming, place: :spread(swap.spread_id) })
 }
 
 fn unmatch(edit db: State, code: Str, position: Int, student_id: Text?) {

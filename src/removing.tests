@@ -1,8 +1,10 @@
+import calls { Edit }
 import tasks
 import test_tabs { css }
 import server/scenarios { TestClient, becomes_true, kill, start, wait }
 import ./account { as_adviser }
 import ./families { offered }
+import ./full_book { full_book, layout, missing }
 import ./main { play }
 import ./matching { confirm_as, counts }
 import ./people { invited }
@@ -130,6 +132,127 @@ test "a match is only undone if it's still the one that was seen" with scenarios
     confirm_as(adviser, book.chess, 1, "Di")
     expect remove_as_warned(adviser, undoing) fails e and e.message.contains("changed that match")
     expect counts(adviser) == [("Ada", 2), ("Bo", 0), ("Cy", 2), ("Di", 1)]
+  })
+}
+
+// ## Swaps
+
+const losses_changed = "Who this swap would leave out has changed, so nothing was done."
+const gains_changed = "Who this swap would bring in has changed, so nothing was done."
+
+fn names_of(students: [NamedStudent]) -> List<Text> { students.map(student => student.name) }
+
+test "a swap moves its two photos, which keep their matches and their ticks" with scenarios {
+  play(() => {
+    (book, editor) = (full_book(), invited("ed").0)
+    unticked = each("W", "C")
+    editor.send(Server.placing.set_handed_in(book.codes[unticked], false))
+    shown = editor.send(Server.removing.warning(:swap(book.swap("W", "C"))))
+    expect names_of(shown.gained) == ["Omar Haddad"] and names_of(shown.lost) == ["Dara Okafor"]
+    expect layout() == "AB CD WXY"
+
+    editor.send(Server.removing.remove(:swap(book.swap("W", "C")), Seen.of(shown)))
+    expect layout() == "AB DW CXY" and counts(editor).map(it => it.1) == [2, 2, 1, 0, 1, 1, 0]
+    photos = editor.send(Server.photos.list())
+    expect photos.filter(it => not it.is_handed_in).map(it => Text(it.occasion)) == [unticked]
+    expect photos.all(
+      it => it.occasion == "Y" or it.names.all(name => name.identity is :student(_))
+    )
+  })
+}
+
+test "a swap is refused if its losses have changed" with scenarios {
+  play(() => {
+    (book, editor) = (full_book(), invited("ed").0)
+    removal: Removal = :swap(book.swap("W", "A"))
+    seen = Seen.of(editor.send(Server.removing.warning(removal)))
+    remove_as_warned(as_adviser(), :swap(book.swap("X", "B")))
+    expect editor.send(Server.removing.remove(removal, seen)) fails e
+      and e.message == losses_changed
+    expect layout() == "AX CD BWY"
+      and who_would_lose(editor, removal) == ["Ana Tanaka", "Ben Wright"]
+  })
+}
+
+test "a swap is refused if its gains have changed, though its losses haven't" with scenarios {
+  play(() => {
+    (book, editor) = (full_book(), invited("ed").0)
+    removal: Removal = :swap(book.swap("W", "C"))
+    seen = Seen.of(editor.send(Server.removing.warning(removal)))
+    book.confirm_y()
+    remove_as_warned(as_adviser(), :swap(book.swap("Y", "A")))
+    expect editor.send(Server.removing.remove(removal, seen)) fails e and e.message == gains_changed
+    expect layout() == "BY CD AWX" and who_would_lose(editor, removal) == ["Dara Okafor"]
+  })
+}
+
+test "a swap isn't stopped by another swap, a tick or a corrected name" with scenarios {
+  play(() => {
+    (book, editor, adviser) = (full_book(), invited("ed").0, as_adviser())
+    removal: Removal = :swap(book.swap("W", "C"))
+    seen = Seen.of(editor.send(Server.removing.warning(removal)))
+    remove_as_warned(adviser, :swap(book.swap("X", "A")))
+    adviser.send(Server.placing.set_handed_in(book.codes["W"], false))
+    for it in [enrolled(adviser, "Omar"), enrolled(adviser, "Dara")] {
+      corrected = roster.Details { ..it.student, last: "Li", grade: 8 }
+      _ = adviser.send(Server.roster.update(it.id, Edit.of(it.student, corrected)))
+    }
+
+    editor.send(Server.removing.remove(removal, seen))
+    expect layout() == "BX DW ACY" and missing() == ["Dara"]
+  })
+}
+
+test "a swap is refused if either photo has moved, and says which" with scenarios {
+  play(() => {
+    (book, adviser, band) = (full_book(), as_adviser(), added_spread("Band", 8, slots: 1))
+    removal: Removal = :swap(book.swap("W", "A"))
+    seen = Seen.of(adviser.send(Server.removing.warning(removal)))
+    (moved, is_dropped) = (each("W", "A"), each(false, true))
+    if is_dropped {
+      remove_as_warned(adviser, :drop(book.codes[moved]))
+    } else {
+      from: Text? = if moved == "A" { book.sports } else { none }
+      adviser.send(Server.placing.place(book.codes[moved], from, band))
+    }
+
+    (before, place) = (layout(), if is_dropped { "with the dropped photos" } else { "on “Band”" })
+    expect adviser.send(Server.removing.remove(removal, seen)) fails e
+      and e.message == "Someone else has just moved “{moved}”. It's {place}."
+    expect layout() == before
+  })
+}
+
+test "of two swaps for one photo and a placing on its spread, just one swap is made"
+    with scenarios {
+  play(() => {
+    (book, editors) = (full_book(), ["a", "b", "c"].map(name => invited(name).0))
+    removals: List<Removal> = [:swap(book.swap("W", "A")), :swap(book.swap("X", "A"))]
+    seen = removals.map(it => Seen.of(editors[0].send(Server.removing.warning(it))))
+    replies = simulate(only: [], () => tasks.map_index(3, i => match i {
+      2 => editors[i].post_call(Server.placing.place(book.codes["Y"], none, book.sports))
+      else => editors[i].post_call(Server.removing.remove(removals[i], seen[i]))
+    }))
+
+    winner = replies.find_where(reply => reply.status() == 200) else panic("neither was made")
+    expect replies[1 - winner].contains("just moved “A”")
+      and replies[2].contains("stays in the queue")
+    expect layout() == ["BW CD AXY", "BX CD AWY"][winner]
+  })
+}
+
+test "a crash leaves a swap whole or unmade, and sending it again makes it once" with scenarios {
+  play(() => {
+    (book, same_call) = (full_book(), as_adviser().with_header("idempotency-key", "k1"))
+    removal: Removal = :swap(book.swap("W", "C"))
+    swapping =
+      Server.removing.remove(removal, Seen.of(as_adviser().send(Server.removing.warning(removal))))
+    _ = simulate(() => same_call.post_call(swapping))
+    kill()
+    start([])
+    expect layout() is "AB CD WXY" | "AB DW CXY"
+    same_call.send(swapping)
+    expect layout() == "AB DW CXY"
   })
 }
 
