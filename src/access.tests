@@ -35,7 +35,7 @@ const closed_to_editors = """
   /_calls/account/me /_calls/account/change_password /_calls/roster/list /_calls/spreads/list
   /_calls/photos/list /_calls/placing/place /_calls/placing/restore /_calls/placing/set_handed_in
   /_calls/matching/confirm /_calls/matching/add_student /_calls/removing/warning
-  /_calls/removing/remove /_calls/placing/drop_waiting
+  /_calls/removing/remove /_calls/placing/drop_waiting /_calls/placing/trade
   """
 
 fn set_up_users(name: Str) -> Customer {
@@ -81,6 +81,16 @@ fn give_each_route_work(adviser: TestClient, name: Str) {
   swap = removing.Swap { incoming: waiting, outgoing: code, spread_id: second }
   remove_as_warned(adviser, :swap(swap))
   remove_as_warned(adviser, :swap(removing.Swap { ..swap, incoming: code, outgoing: waiting }))
+
+  other = removing.placed("The science fair", [name], first)
+  for (one, two) in [(code, other), (other, code)] {
+    adviser.send(
+      Server.placing.trade(
+        placing.Spot { code: one, spread_id: second },
+        placing.Spot { code: two, spread_id: first },
+      )
+    )
+  }
 }
 
 // The test above can't make every removal work, since each needs a warning of its own.
@@ -216,6 +226,8 @@ fn try_the_other_forms(outsider: TestClient) {
   nothing = Seen.of(removing.Warning { lost: [], unplaced: [] })
   _ = outsider.post_call(Server.removing.remove(:drop("XX-100"), nothing))
   _ = outsider.post_call(Server.placing.drop_waiting([]))
+  spot = placing.Spot { code: "XX-100", spread_id: "1" }
+  _ = outsider.post_call(Server.placing.trade(spot, spot))
   _ = outsider.post_call(Server.roster.add("Elizabeth, Park, 7"))
   _ = outsider.post_call(Server.roster.update("1", Edit.of(student, student)))
   _ = outsider.post_call(Server.spreads.add(plan))

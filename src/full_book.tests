@@ -4,7 +4,7 @@ import ./account { as_adviser }
 import ./families { offered }
 import ./matching { confirm_as }
 import ./photos
-import ./placing
+import ./placing { Spot }
 import ./removing { Removal, Swap }
 import ./spreads { added_spread }
 import ./roster
@@ -57,6 +57,10 @@ pub fn FullBook.spread_of(self, occasion: Str) -> Text {
 
 pub fn FullBook.swap(self, incoming: Str, outgoing: Str) -> Swap {
   Swap { incoming: @codes[incoming], outgoing: @codes[outgoing], spread_id: @spread_of(outgoing) }
+}
+
+pub fn FullBook.spot(self, occasion: Str) -> Spot {
+  Spot { code: @codes[occasion], spread_id: @spread_of(occasion) }
 }
 
 pub fn FullBook.confirm_y(self) {

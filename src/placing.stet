@@ -74,6 +74,18 @@ fn take_slot(edit db: State, code: Str, review: Review, spread_id: Str) {
   db.reviews.put(code, Review { ..review, place: :spread(spread_id) })
 }
 
+// A photo, and the spread that it was seen on.
+pub data Spot { code: Text, spread_id: Text }
+
+// The two photos trade spreads, which takes no free slot.
+export mutation trade(staff: Staff, edit db: State, first: Spot, second: Spot) {
+  if first.spread_id == second.spread_id { fail calls.invalid("They're on the same spread.") }
+  one = review_at(db, staff, first.code, :spread(first.spread_id))
+  other = review_at(db, staff, second.code, :spread(second.spread_id))
+  db.reviews.put(first.code, Review { ..one, place: other.place })
+  db.reviews.put(second.code, Review { ..other, place: one.place })
+}
+
 // Returns a photo's review, or else says which photo isn't where it was seen.
 pub fn review_at(db: State, staff: Staff, code: Str, seen: Place) -> Review {
   review = access.review(db, staff, code)

@@ -4,6 +4,7 @@ import test_tabs { BrowserTab, css }
 import server/scenarios { TestClient, anonymous, becomes_true, kill, start, wait }
 import ./account { as_adviser }
 import ./families { NewOffer, new_offer, offered }
+import ./full_book { full_book, layout }
 import ./main { play }
 import ./matching { counts }
 import ./people { invited }
@@ -147,6 +148,65 @@ test "a spread is found by either of its pages" with scenarios, test_tabs {
       tab.type("Search the spreads", page)
       expect tab.texts(css("[role=option][aria-selected=true] b")) == [title]
     }
+  })
+}
+
+// ## Trading places
+
+test "two photos trade full spreads, and keep their ticks and everyone's count" with scenarios {
+  play(() => {
+    (book, editor, unticked) = (full_book(), invited("ed").0, each("A", "D"))
+    editor.send(Server.placing.set_handed_in(book.codes[unticked], false))
+    counted = counts(editor)
+    editor.send(Server.placing.trade(book.spot("A"), book.spot("D")))
+    expect layout() == "BD AC WXY" and counts(editor) == counted
+    expect editor.send(Server.roster.list()).first_where(it => it.name == "Eli Petrov")?.pages
+      == some([4])
+    awaited = editor.send(Server.photos.list()).filter(it => not it.is_handed_in)
+    expect awaited.map(it => Text(it.occasion)) == [unticked]
+  })
+}
+
+test "a trade is refused within a spread, or if either photo has moved" with scenarios {
+  play(() => {
+    (book, adviser) = (full_book(), as_adviser())
+    expect adviser.send(Server.placing.trade(book.spot("A"), book.spot(each("A", "B")))) fails e
+      and e.message == "They're on the same spread."
+
+    adviser.send(Server.placing.trade(book.spot("A"), book.spot("D")))
+    (first, second) = each(("A", "C"), ("C", "A"))
+    expect adviser.send(Server.placing.trade(book.spot(first), book.spot(second))) fails e
+      and e.message == "Someone else has just moved “A”. It's on “Clubs”."
+    expect layout() == "BD AC WXY"
+  })
+}
+
+test "of a trade and a swap that reach for one photo at once, just one is made" with scenarios {
+  play(() => {
+    (book, editors) = (full_book(), [invited("ed").0, invited("flo").0])
+    removal: removing.Removal = :swap(book.swap("W", "A"))
+    seen = Seen.of(editors[0].send(Server.removing.warning(removal)))
+    replies = simulate(only: [], () => tasks.map_index(2, i => match i {
+      0 => editors[0].post_call(Server.placing.trade(book.spot("A"), book.spot("D")))
+      else => editors[1].post_call(Server.removing.remove(removal, seen))
+    }))
+
+    winner = replies.find_where(reply => reply.status() == 200) else panic("neither was made")
+    expect replies[1 - winner].contains("just moved “A”")
+    expect layout() == ["BD AC WXY", "BW CD AXY"][winner]
+  })
+}
+
+test "a crash leaves a trade whole or unmade, and sending it again makes it once" with scenarios {
+  play(() => {
+    (book, same_call) = (full_book(), as_adviser().with_header("idempotency-key", "k1"))
+    trading = Server.placing.trade(book.spot("A"), book.spot("D"))
+    _ = simulate(() => same_call.post_call(trading))
+    kill()
+    start([])
+    expect layout() is "AB CD WXY" | "BD AC WXY"
+    same_call.send(trading)
+    expect layout() == "BD AC WXY"
   })
 }
 
