@@ -129,7 +129,7 @@ fn prospect(photo: Photo, guesses: Guesses, counts: Map<Text, Int>) -> Prospect 
 }
 
 // Returns the students whom a name clearly points to, and those who tie with someone for a name.
-fn guessed_students(photo: Photo, guesses: Guesses) -> (Set<Text>, Set<Text>) {
+pub fn guessed_students(photo: Photo, guesses: Guesses) -> (Set<Text>, Set<Text>) {
   claim every id: Text {
     result.0.has(id) == photo.mentions.any(it => clearly_means(photo.code, it, guesses, id))
       and result.1.has(id)
