@@ -13,6 +13,7 @@ import ./removing { remove_as_warned, small_book }
 import ./reset
 import ./roster { enrolled }
 import ./spreads { added_spread }
+import ./swapping
 
 // The staff all work on the same book, so this is about roles. It finds each export by itself, and
 // the lists below say what a role may use, so a new export is expected to refuse them.
@@ -36,6 +37,7 @@ const closed_to_editors = """
   /_calls/photos/list /_calls/placing/place /_calls/placing/restore /_calls/placing/set_handed_in
   /_calls/matching/confirm /_calls/matching/add_student /_calls/removing/warning
   /_calls/removing/remove /_calls/placing/drop_waiting /_calls/placing/trade
+  /_calls/swapping/choices /_calls/swapping/question
   """
 
 fn set_up_users(name: Str) -> Customer {
@@ -79,6 +81,9 @@ fn give_each_route_work(adviser: TestClient, name: Str) {
   adviser.send(Server.placing.drop_waiting([waiting]))
   adviser.send(Server.placing.restore(waiting))
   swap = removing.Swap { incoming: waiting, outgoing: code, spread_id: second }
+  _ = adviser.send(Server.swapping.choices(waiting, none))
+  _ = adviser.send(Server.swapping.choices(code, second))
+  _ = adviser.send(Server.swapping.question(swap))
   remove_as_warned(adviser, :swap(swap))
   remove_as_warned(adviser, :swap(removing.Swap { ..swap, incoming: code, outgoing: waiting }))
 
@@ -228,6 +233,12 @@ fn try_the_other_forms(outsider: TestClient) {
   _ = outsider.post_call(Server.placing.drop_waiting([]))
   spot = placing.Spot { code: "XX-100", spread_id: "1" }
   _ = outsider.post_call(Server.placing.trade(spot, spot))
+  _ = outsider.post_call(Server.swapping.question(removing.Swap {
+    incoming: "XX-100",
+    outgoing: "XX-101",
+    spread_id: "1",
+  }))
+
   _ = outsider.post_call(Server.roster.add("Elizabeth, Park, 7"))
   _ = outsider.post_call(Server.roster.update("1", Edit.of(student, student)))
   _ = outsider.post_call(Server.spreads.add(plan))

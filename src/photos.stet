@@ -184,7 +184,7 @@ fn student_tag(survey: Survey, id: Str) -> StudentTag {
   StudentTag { id, name: survey.names[id], grade: student.grade, count: survey.count(id) }
 }
 
-fn spread_tag(survey: Survey, id: Str) -> SpreadTag {
+pub fn spread_tag(survey: Survey, id: Str) -> SpreadTag {
   spread = survey.book.spreads[id]
   SpreadTag { id, title: spread.title, page: spread.page }
 }

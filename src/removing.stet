@@ -157,7 +157,7 @@ fn carry_out(edit db: State, staff: Staff, removal: Removal) -> Warning {
   }
 }
 
-fn by_name(ids: [Text], students: Map<Text, Student>) -> List<NamedStudent> {
+pub fn by_name(ids: [Text], students: Map<Text, Student>) -> List<NamedStudent> {
   claim every id: Text { result.any(it => it.id == id) == ids.has(id) }
   claim if ids.all_distinct(id => id) { result.all_distinct(it => it.id) }
   claim every it in result {

@@ -15,6 +15,7 @@ import ./sample
 import ./school
 import ./spreads
 import ./state { database }
+import ./swapping
 
 // To keep one user from filling the server, add `calls_per_tenant` (`stet doc OVERLOAD`).
 pub fn config() -> http.Config {
@@ -37,6 +38,7 @@ pub fn add(edit router: backend.Router) {
   sample.add_routes(edit router)
   school.add_routes(edit router)
   spreads.add_routes(edit router)
+  swapping.add_routes(edit router)
   backend.add_sign_out(edit router, database)
   router.background(() => account_mail.send_links(database))
 }
