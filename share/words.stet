@@ -14,6 +14,10 @@ pub fn with_nickname(name: Str, goes_by: Str) -> Text {
 
 pub fn pages(left_page: Int) -> Text { "pp. {left_page}–{left_page + 1}" }
 
+pub fn signed(number: Int) -> Text {
+  if number > 0 { "+{number}" } else if number < 0 { "−{-number}" } else { "0" }
+}
+
 pub fn room(free_slots: Int) -> Text {
   if free_slots == 0 { "Full" } else { "{free_slots.with_noun("slot", "slots")} left" }
 }

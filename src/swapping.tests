@@ -1,14 +1,17 @@
 import calls { Seen }
-import server/scenarios { TestClient, anonymous }
+import test_tabs { BrowserTab, css }
+import server/scenarios { TestClient, anonymous, becomes_true, wait }
 import ./account { as_adviser }
 import ./full_book { FullBook, full_book, layout, missing }
 import ./main { play }
+import ./matching { counts }
 import ./people { invited }
 import ./photos { OfferedPhoto }
 import ./removing { remove_as_warned }
 import ./sample { with_sample }
-import ./matching
 import ./spreads
+import ./roster
+import ./families
 
 // Returns each choice in a few words, as in "C 0 Dara Okafor" or "A trade".
 fn FullBook.list_for(self, occasion: Str) -> List<Text> {
@@ -139,5 +142,259 @@ test "four swaps bring 4 of the 9 who are missing into the full sample" with sce
     expect not make_best_swap(adviser) and missing().size == 5
     spreads = adviser.send(Server.spreads.list())
     expect spreads.all(it => it.filled == it.plan.slots) and spreads.sum(it => it.filled) == 26
+  })
+}
+
+// ## Through the page
+
+// Opens this photo's list at an editor's desk.
+fn FullBook.open_list(self, occasion: Str) -> BrowserTab {
+  pile = if occasion is "W" | "X" | "Y" { "queue" } else { "placed" }
+  tab = invited("ed").0.open_tab("/review?pile={pile}&photo={@codes[occasion]}")
+  tab.press("s")
+  tab
+}
+
+fn listed(tab: BrowserTab) -> Text { tab.texts(css("[role=option] b")).join("") }
+fn highlighted(tab: BrowserTab) -> Text { tab.texts(css("[aria-selected=true] b")).join("") }
+
+fn named(tab: BrowserTab) -> List<Text> {
+  [css(".gains b"), css(".losses b"), css(".unconfirmed li b")].map(it => tab.texts(it).join(", "))
+}
+
+// Each key comes after a pause for reading.
+fn press_each(tab: BrowserTab, keys: Str) {
+  for key in keys.split(' ') {
+    wait(1s)
+    tab.press(key)
+  }
+}
+
+test "an editor finds a swap and makes it with the keys alone" with scenarios, test_tabs {
+  play(() => {
+    book = full_book()
+    tab = book.open_list("W")
+    expect tab.texts(css("[role=option]")) == [
+      "A {book.codes["A"]} Sports, pp. 4–5 · Handed in +1 Loses nobody",
+      "B {book.codes["B"]} Sports, pp. 4–5 · Handed in +1 Loses nobody",
+      "C {book.codes["C"]} Clubs, pp. 6–7 · Handed in 0 Loses Dara Okafor",
+      "D {book.codes["D"]} Clubs, pp. 6–7 · Handed in 0 Loses Eli Petrov",
+    ]
+
+    tab.press("enter")
+    expect tab.is_visible("Swap these photos on Sports, pp. 4–5?") and tab.is_focused("Swap them")
+    expect tab.texts(css(".swapped dd")) == ["W {book.codes["W"]}", "A {book.codes["A"]}"]
+    expect named(tab) == ["Omar Haddad", "", ""] and tab.count(css(".alert.warning")) == 0
+    expect layout() == "AB CD WXY"
+
+    press_each(tab, "enter")
+    expect layout() == "BW CD AXY" and counts(as_adviser()).map(it => it.1) == [1, 1, 2, 1, 1, 1, 0]
+    expect tab.count(css("dialog")) == 0 and tab.texts(css(".occasion")) == ["X", "A", "Y"]
+    expect tab.is_visible("“W” has taken the slot, and “A” is back in the queue.")
+
+    press_each(tab, "k s")
+    expect listed(tab) == "CDWB" and tab.texts(css(".effect")) == ["0", "0", "0", "−1"]
+    expect tab.texts(css(".cost")) == [
+      "Loses Dara Okafor",
+      "Loses Eli Petrov",
+      "Loses Omar Haddad",
+      "Loses Ana Tanaka, Ben Wright",
+    ]
+
+    press_each(tab, "escape j")
+    expect tab.texts(css("tr[aria-current] .chip")) == ["Ana Tanaka", "Ben Wright"]
+    expect tab.is_checked("Picture handed in")
+  })
+}
+
+test "typing narrows the list by occasion, code, spread or page" with scenarios, test_tabs {
+  play(() => {
+    book = full_book()
+    tab = book.open_list("W")
+    code = book.codes["B"].lower_ascii()
+    searches: List<(Text, Text)> = [
+      ("Clubs", "CD"),
+      ("4", "AB"),
+      ("7", "CD"),
+      ("6-7 ", "CD"),
+      ("a", "A"),
+      (code, "B"),
+      ("zz", ""),
+      ("", "ABCD"),
+    ]
+    for (typed, found) in searches {
+      tab.type("Search the photos", typed)
+      expect listed(tab) == found
+    }
+  })
+}
+
+test "a swap with a loss can be canceled, and then made" with scenarios, test_tabs {
+  play(() => {
+    tab = full_book().open_list("W")
+    press_each(tab, "down down enter")
+    expect named(tab) == ["Omar Haddad", "Dara Okafor", ""] and tab.is_focused("Cancel")
+    press_each(tab, each("enter", "escape"))
+    expect layout() == "AB CD WXY"
+      and highlighted(tab) == "C"
+      and tab.is_focused("Search the photos")
+
+    press_each(tab, "enter tab enter")
+    expect layout() == "AB DW CXY" and counts(as_adviser()).map(it => it.1) == [2, 2, 1, 0, 1, 1, 0]
+    queued = waiting(as_adviser()).first_where(it => it.occasion == "C")
+    expect queued?.prospect?.brings_in == some([roster.enrolled(as_adviser(), "Dara").id])
+  })
+}
+
+test "a placed photo's list has the waiting ones, and its question names the unconfirmed"
+    with scenarios, test_tabs {
+  play(() => {
+    tab = full_book().open_list("D")
+    expect listed(tab) == "YWXAB" and tab.texts(css(".effect")) == ["+1", "0", "0"]
+    expect tab.texts(css("[role=listbox] :is(h3, b)"))
+      == ["Y", "W", "X", "Trade places with", "A", "B"]
+    tab.press("enter")
+    expect named(tab) == ["", "Eli Petrov", "Eli Petrov, Omar Haddad"]
+    press_each(tab, "tab enter")
+    expect layout() == "AB CY DWX" and missing() == ["Eli", "Omar", "Pia"]
+  })
+}
+
+test "the list and the question say which pictures aren't handed in" with scenarios, test_tabs {
+  play(() => {
+    book = full_book()
+    for it in ["D", "W"] {
+      as_adviser().send(Server.placing.set_handed_in(book.codes[it], false))
+    }
+
+    tab = book.open_list("D")
+    expect tab.texts(css("[role=option]"))[2]
+      == "W {book.codes["W"]} Not handed in 0 Loses Eli Petrov"
+    press_each(tab, "enter")
+    expect tab.count(css(".alert.warning")) == 0
+    press_each(tab, "escape down down enter")
+    expect tab.is_visible("The picture for “W” isn't handed in.")
+  })
+}
+
+test "a swap whose losses have changed is refused, and asked about afresh"
+    with scenarios, test_tabs {
+  play(() => {
+    book = full_book()
+    tab = book.open_list("W")
+    tab.press("enter")
+    remove_as_warned(as_adviser(), :swap(book.swap("X", "B")))
+    press_each(tab, "enter")
+    expect tab.is_visible("Who this swap would leave out has changed, so nothing was done.")
+    expect layout() == "AX CD BWY" and highlighted(tab) == "A"
+
+    press_each(tab, "enter")
+    expect named(tab) == ["Omar Haddad", "Ana Tanaka, Ben Wright", ""]
+    press_each(tab, "tab enter")
+    expect layout() == "WX CD ABY"
+  })
+}
+
+test "another editor's swap stops an open question only if it changes the gains"
+    with scenarios, test_tabs {
+  play(() => {
+    (book, other) = (full_book(), each("X", "Y"))
+    tab = book.open_list("W")
+    press_each(tab, "down down enter")
+    book.confirm_y()
+    remove_as_warned(as_adviser(), :swap(book.swap(other, "A")))
+    press_each(tab, "tab enter")
+    expect tab.is_visible("Who this swap would bring in has changed, so nothing was done.")
+      == (other == "Y")
+    expect layout() == if other == "Y" { "BY CD AWX" } else { "BX DW ACY" }
+  })
+}
+
+test "the rows follow another editor's swap, but the highlight stays on its photo"
+    with scenarios, test_tabs {
+  play(() => {
+    (book, is_first) = (full_book(), each(true, false))
+    tab = book.open_list("W")
+    if not is_first { tab.press("down") }
+    remove_as_warned(as_adviser(), :swap(book.swap("X", "B")))
+    expect becomes_true(5s, () => tab.texts(css(".effect")) == ["−1", "Has moved", "0", "0"])
+    expect listed(tab) == "ABCD" and highlighted(tab) == if is_first { "A" } else { "B" }
+    tab.press("enter")
+    expect tab.is_visible("Someone else has just moved “B”. It's in the queue.") != is_first
+
+    if is_first { tab.press("escape") }
+    tab.type("Search the photos", " ")
+    expect listed(tab) == "CDXA"
+  })
+}
+
+test "a swap is refused if the list's own photo has moved" with scenarios, test_tabs {
+  play(() => {
+    book = full_book()
+    tab = book.open_list("W")
+    press_each(tab, "enter")
+    remove_as_warned(as_adviser(), :swap(book.swap("W", "D")))
+    press_each(tab, "enter")
+    expect tab.is_visible("Someone else has just moved “W”. It's on “Clubs”.")
+    expect layout() == "AB CW DXY" and tab.count(css(".warning-dialog")) == 0
+  })
+}
+
+test "a swap whose reply is lost is made once, and says so" with scenarios, test_tabs {
+  play(() => {
+    tab = full_book().open_list("W")
+    tab.press("enter")
+    tab.set_network(:lost_reply(1))
+    press_each(tab, "enter")
+    expect becomes_true(
+      20s,
+      () => tab.is_visible("“W” has taken the slot, and “A” is back in the queue."),
+    )
+    expect layout() == "BW CD AXY" and tab.count(css("dialog")) == 0
+  })
+}
+
+test "a trade asks nothing, and is only with a photo on another spread" with scenarios, test_tabs {
+  play(() => {
+    tab = full_book().open_list("A")
+    expect listed(tab) == "WXYCD"
+    tab.type("Search the photos", "clubs")
+    expect tab.texts(css("[role=listbox] :is(h3, b)")) == ["Trade places with", "C", "D"]
+    press_each(tab, "down enter")
+    expect layout() == "BD AC WXY" and tab.count(css("dialog")) == 0
+    expect tab.is_visible("“A” is on Clubs, and “D” is on Sports.")
+  })
+}
+
+test "a trade with a photo that has moved does nothing, and says why" with scenarios, test_tabs {
+  play(() => {
+    (book, is_taken_back) = (full_book(), each(true, false))
+    band = spreads.added_spread("Band", 8, slots: 1)
+    tab = book.open_list("A")
+    press_each(tab, "down down down down")
+    if is_taken_back {
+      remove_as_warned(as_adviser(), :take_back(book.codes["D"]))
+    } else {
+      as_adviser().send(Server.placing.place(book.codes["D"], book.clubs, band))
+    }
+
+    before = layout()
+    press_each(tab, "enter")
+    place = if is_taken_back { "in the queue" } else { "on “Band”" }
+    expect tab.is_visible("Someone else has just moved “D”. It's {place}.") and layout() == before
+  })
+}
+
+test "a dropped photo has no list, and a list may be empty" with scenarios, test_tabs {
+  play(() => {
+    remove_as_warned(as_adviser(), :drop(families.offered("Relay", "Bo")))
+    _ = families.offered("Chess", "Cy")
+    tab = as_adviser().open_tab("/review")
+    press_each(tab, "s enter")
+    expect tab.is_visible("There's no photo to swap it with.")
+    tab.press("escape")
+    for key in ["g", "d", "s"] { tab.press(key) }
+    expect tab.texts(css(".panel h2")) == ["Relay"] and tab.count(css("dialog")) == 0
+    expect not tab.is_visible("Swap")
   })
 }

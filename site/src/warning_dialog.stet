@@ -4,8 +4,9 @@ import calls { Seen }
 import icons { Icon }
 import widgets/dialog
 import ../../share/words
-import ../../src/removing { Removal, Warning }
+import ../../src/removing { NamedStudent, Removal, Warning }
 import ../../src/roster { Listed }
+import ../../src/swapping { PhotoTag, SwapQuestion }
 
 // Returns false, and does nothing, if there's a warning that the person has to read.
 pub fn remove_if_harmless(removal: Removal) -> Bool {
@@ -63,18 +64,9 @@ view Decision(
   live is_harmless = warning.lost.is_empty() and not has_other_cost
 
   if @is_harmless {
-    <p class="harmless"><Icon name={icons.check}/>"Nobody would lose their only appearance."</p>
+    <NoLosses/>
   } else if not warning.lost.is_empty() {
-    <div class="losses" role="alert">
-      <strong>
-        "{warning.lost.size.with_noun("student", "students")} would lose their only appearance"
-      </strong>
-      <ul>
-        for student in warning.lost {
-          <li><b>{student.name}</b> " " <small>{words.grade(student.grade)}</small></li>
-        }
-      </ul>
-    </div>
+    <Losses lost={warning.lost}/>
   }
   <div class="answers">
     <button autofocus={not @is_harmless} on.click={on.close()}>"Keep it"</button>
@@ -89,6 +81,74 @@ view Decision(
       {accept}
     </button>
   </div>
+}
+
+view NoLosses() {
+  <p class="harmless"><Icon name={icons.check}/>"Nobody would lose their only appearance."</p>
+}
+
+view Losses(lost: [NamedStudent]) {
+  <div class="losses" role="alert">
+    <strong>"{lost.size.with_noun("student", "students")} would lose their only appearance"</strong>
+    <Students students={lost}/>
+  </div>
+}
+
+view Students(students: [NamedStudent]) {
+  <ul>
+    for student in students {
+      <li><b>{student.name}</b> " " <small>{words.grade(student.grade)}</small></li>
+    }
+  </ul>
+}
+
+// The question stays as it was asked, and the server refuses if its gains or losses have changed.
+pub view SwapDialog(question: SwapQuestion, on.accept: Seen<Warning>, on.close) {
+  live decision = calls.deciding_on(question.warning)
+  live gained = question.warning.gained
+  live lost = question.warning.lost
+  live spread = question.outgoing.spread else panic("the outgoing photo is placed")
+  live title = "Swap these photos on {@spread.title}, {words.pages(@spread.page)}?"
+
+  <dialog.AlertDialog class="warning-dialog" aria-label={@title} on.close={on.close()}>
+    <h2>{@title}</h2>
+    <dl class="swapped">
+      <Swapped label="Goes in" photo={question.incoming}/>
+      <Swapped label="Back to the queue" photo={question.outgoing}/>
+    </dl>
+    if not question.incoming.is_handed_in {
+      <p class="alert warning">"The picture for “{question.incoming.occasion}” isn't handed in."</p>
+    }
+    if @gained.is_empty() {
+      <p class="muted">"No missing student would come into the book."</p>
+    } else {
+      <div class="gains">
+        <strong>"{@gained.size.with_noun("student", "students")} would come into the book"</strong>
+        <Students students={@gained}/>
+      </div>
+    }
+    if @lost.is_empty() { <NoLosses/> } else { <Losses lost={@lost}/> }
+    if not question.unconfirmed.is_empty() {
+      <div class="unconfirmed">
+        <strong>"Unconfirmed in these photos, and would be missing"</strong>
+        <Students students={question.unconfirmed}/>
+      </div>
+    }
+    <div class="answers">
+      <button autofocus={not @lost.is_empty()} on.click={on.close()}>"Cancel"</button>
+      <button
+        class={if @lost.is_empty() { "primary" } else { "danger" }}
+        autofocus={@lost.is_empty()}
+        on.click={await on.accept(@decision.seen)}
+      >
+        "Swap them"
+      </button>
+    </div>
+  </dialog.AlertDialog>
+}
+
+view Swapped(label: Str, photo: PhotoTag) {
+  <div><dt>{label}</dt><dd><b>{photo.occasion}</b> " " <code>{photo.code}</code></dd></div>
 }
 
 // Waiting photos are nobody's appearance, but they're all that the `hopeful` students have.

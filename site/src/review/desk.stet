@@ -11,6 +11,7 @@ pub type Question =
   | who_is(code: Text, name: Name)
   | who_else(code: Text)
   | which_spread(OfferedPhoto)
+  | which_photo(OfferedPhoto)
   | drop(OfferedPhoto)
   | drop_picked(codes: List<Text>)
   | take_back(OfferedPhoto)

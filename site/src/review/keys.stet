@@ -13,6 +13,7 @@ pub type Action =
   | unmatch
   | add_student
   | place
+  | swap
   | drop
   | send_back
   | toggle_handed_in
@@ -102,6 +103,7 @@ fn photo_commands(photo: OfferedPhoto) -> List<Command<Action>> {
   var found = List<Command<Action>>()
   if photo.pile is not :dropped {
     found.push(command(:place, "Place the photo on a spread", "p"))
+    found.push(command(:swap, "Swap it with another photo", "s"))
     found.push(command(:drop, "Drop the photo", "d"))
   }
 
@@ -123,6 +125,7 @@ pub fn act_on_photo(cursor: desk.desk, chosen: Action) {
     :unmatch => cursor.unmatch(photo.code, name)
     :add_student => cursor.ask(:who_else(photo.code))
     :place => cursor.ask(:which_spread(photo))
+    :swap => cursor.ask(:which_photo(photo))
     :drop => cursor.ask(:drop(photo))
     :send_back => cursor.send_back(photo)
     :toggle_handed_in => Server.placing.set_handed_in(photo.code, not photo.is_handed_in)

@@ -52,6 +52,7 @@ view PhotoButtons(photo: OfferedPhoto, cursor: desk.desk) {
       if photo.pile is :queue { "Place" } else { "Move" }
       <Key letter="p"/>
     </button>
+    <button on.click={cursor.ask(:which_photo(photo))}>"Swap"<Key letter="s"/></button>
     <button on.click={cursor.ask(:drop(photo))}>"Drop"<Key letter="d"/></button>
   }
   if photo.pile is not :queue {

@@ -2,6 +2,7 @@
 import ../../../src/photos { OfferedPhoto }
 import ../../../src/roster { Listed }
 import ../../../src/spreads { Planned }
+import ../swap_picker { SwapPicker }
 import ../warning_dialog { WarningDialog }
 import ./desk
 import ./picking { DropPicked }
@@ -35,6 +36,12 @@ pub view Questions(
       unconfirmed={cursor.latest(photo).names.count(name => name.identity is :open(_))}
       spreads={spreads}
       on.placed={cursor.move_on([photo.code], "“{photo.occasion}” is on {value.plan.title}.")}
+      on.close={cursor.ask(none)}
+    />
+    some(:which_photo(photo)) => <SwapPicker
+      key={photo.code}
+      photo={photo}
+      on.done={cursor.move_on([photo.code], value)}
       on.close={cursor.ask(none)}
     />
     some(:drop(photo)) => <DropDialog
