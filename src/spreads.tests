@@ -56,7 +56,7 @@ test "each spread shows its photos, its room, and who depends on it" with scenar
       == ["Ada Okafor", "Bo Li", "Cy Moss", "Ada Okafor", "Cy Moss"]
     expect tab.texts(css(".sole")) == ["Bo Li"] and tab.is_visible("2 to confirm")
     expect tab.texts(css(".only-here")) == ["The only spread for 2 students"]
-    expect tab.count(css("main button")) == 0
+    expect tab.texts(css("main button")) == ["Swap", "Swap", "Swap", "Swap"]
 
     tab.click(css(".slot b", text: "Relay"))
     expect tab.texts(css(".panel h2")) == ["Relay"]

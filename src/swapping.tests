@@ -398,3 +398,53 @@ test "a dropped photo has no list, and a list may be empty" with scenarios, test
     expect not tab.is_visible("Swap")
   })
 }
+
+test "the Spreads screen opens the same list, to swap or to trade" with scenarios, test_tabs {
+  play(() => {
+    book = full_book()
+    tab = invited("ed").0.open_tab("/spreads")
+    tab.press_in("Swap D, {book.codes["D"]}", "enter")
+    expect listed(tab) == "YWXAB" and tab.texts(css(".effect")) == ["+1", "0", "0"]
+    press_each(tab, "down down enter")
+    expect named(tab) == ["Pia Lindqvist", "Eli Petrov", ""]
+    press_each(tab, "tab enter")
+    expect tab.texts(css(".slot b")).join("") == "ABCX" and tab.count(css("dialog")) == 0
+
+    wait(1s)
+    tab.click("Swap A, {book.codes["A"]}")
+    tab.click(css("[role=option] b", text: "X"))
+    expect tab.texts(css(".slot b")).join("") == "BXAC" and tab.count(css("dialog")) == 0
+  })
+}
+
+const swap_hint = "You can swap it with a photo on a full spread."
+
+test "whoever finds a spread full while placing or moving is offered a swap"
+    with scenarios, test_tabs {
+  play(() => {
+    (book, (pile, occasion, list)) =
+      (full_book(), each(("queue", "W", "ABCD"), ("placed", "D", "YWXAB")))
+    tab = invited("ed").0.open_tab("/review?pile={pile}&photo={book.codes[occasion]}")
+    tab.press("p")
+    expect tab.is_visible(swap_hint)
+    press_each(tab, "tab enter")
+    expect listed(tab) == list and tab.is_focused("Search the photos")
+    press_each(tab, "escape s")
+    expect listed(tab) == list
+  })
+}
+
+test "whoever loses a last slot is offered a swap" with scenarios, test_tabs {
+  play(() => {
+    spread = spreads.added_spread("Field day", 2, slots: 1)
+    (_, tug) = (families.offered("Relay", "Bo"), families.offered("Tug of war", "Cy"))
+    tab = invited("ed").0.open_tab("/review")
+    tab.press("p")
+    expect not tab.is_visible(swap_hint)
+    tab.set_network(:late_request(2s))
+    tab.press("enter")
+    as_adviser().send(Server.placing.place(tug, none, spread))
+    expect becomes_true(10s, () => tab.has_text(css("dialog"), "so this photo stays in the queue"))
+    expect becomes_true(10s, () => tab.is_visible(swap_hint))
+  })
+}

@@ -19,7 +19,8 @@ article > header p { flex: 1; margin: 0; color: var(--muted-foreground); white-s
   box-shadow: 0 2px 0 var(--card), 0 3px 0 var(--border), 0 8px 16px #0001;
   list-style: none;
 }
-.pages li { display: grid; min-width: 0; margin: 0 }
+.pages li { display: grid; grid-template-rows: 1fr; min-width: 0; margin: 0 }
+.swap { justify-self: end }
 
 .slot { display: flex; flex-direction: column; gap: .25rem; padding: .55rem .65rem; border-radius: .2rem; background: var(--cursor); color: inherit; font-size: .85rem; line-height: 1.3; text-decoration: none; overflow-wrap: anywhere }
 .slot:hover { box-shadow: 0 0 0 2px var(--primary) }

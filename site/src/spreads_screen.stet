@@ -1,5 +1,6 @@
 // The book, with each spread drawn as two open pages.
 import icons { Icon }
+import widgets/toasts
 import ../../share/words
 import ../../src/account
 import ../../src/photos { OfferedPhoto }
@@ -8,6 +9,7 @@ import ../../src/spreads { Planned }
 import ./name_chips
 import ./shell { Shell }
 import ./spread_dialogs { CutSpread, NewSpread, SpreadEditor }
+import ./swap_picker { SwapPicker }
 
 view SpreadsScreen() at "/spreads" in Shell {
   live me = await Server.account.me()
@@ -16,6 +18,7 @@ view SpreadsScreen() at "/spreads" in Shell {
   live students = await Server.roster.list()
   live next_page = min((@planned.last()?.plan.page else 0) + 2, 998)
   var is_adding = false
+  var swapping: OfferedPhoto? = none
 
   <title>"Spreads"</title>
   <main class="flow">
@@ -40,11 +43,23 @@ view SpreadsScreen() at "/spreads" in Shell {
           photos={@photos.filter(photo => photo.spread?.id == spread.id)}
           only_here={@students.count(student => student.pages == [spread.plan.page])}
           may_change={@me.is_adviser}
+          on.swap={@swapping = value}
         />
       }
     </div>
     if @is_adding {
       <NewSpread page={@next_page} on.close={@is_adding = false}/>
+    }
+    if @swapping is some(photo) {
+      <SwapPicker
+        key={photo.code}
+        photo={photo}
+        on.done={
+          toasts.show(value, kind: :success, duration: 3s)
+          if @swapping?.code == photo.code { @swapping = none }
+        }
+        on.close={@swapping = none}
+      />
     }
   </main>
 }
@@ -61,7 +76,7 @@ fn summary(planned: [Planned], photos: [OfferedPhoto]) -> Text {
 }
 
 // `only_here` counts the students who are on no other spread.
-view SpreadCard(spread: Planned, photos: [OfferedPhoto], only_here: Int, may_change: Bool) {
+view SpreadCard(spread: Planned, photos: [OfferedPhoto], only_here: Int, may_change: Bool, on.swap: OfferedPhoto) {
   live title = spread.plan.title
   var is_editing = false
   var is_cutting = false
@@ -79,8 +94,15 @@ view SpreadCard(spread: Planned, photos: [OfferedPhoto], only_here: Int, may_cha
         </button>
       }
     </header>
-    <ul class="pages">
-      for photo in photos { <li><FilledSlot photo={photo}/></li> }
+    <ul class="pages" tabindex="-1">
+      for photo in photos {
+        <li>
+          <FilledSlot photo={photo}/>
+          <button class="ghost small swap" aria-label="Swap {photo.occasion}, {photo.code}" on.click={on.swap(photo)}>
+            <Icon name={icons.arrow_left_right}/>"Swap"
+          </button>
+        </li>
+      }
       for _ in photos.size..spread.plan.slots {
         <li><a class="slot free" href="/review">"Free slot"</a></li>
       }

@@ -36,6 +36,7 @@ pub view Questions(
       unconfirmed={cursor.latest(photo).names.count(name => name.identity is :open(_))}
       spreads={spreads}
       on.placed={cursor.move_on([photo.code], "“{photo.occasion}” is on {value.plan.title}.")}
+      on.swap={cursor.ask(:which_photo(photo))}
       on.close={cursor.ask(none)}
     />
     some(:which_photo(photo)) => <SwapPicker

@@ -25,6 +25,7 @@ pub view SpreadPicker(
   unconfirmed: Int,
   spreads: [Planned],
   on.placed: Planned,
+  on.swap,
   on.close,
 ) {
   var typed = ""
@@ -38,6 +39,8 @@ pub view SpreadPicker(
   live full = @found.filter(it => {
     it.filled >= it.plan.slots or (@refused.has(it.id) and free_slots(spreads, it.id) == 0)
   })
+
+  live has_full = search(spreads, photo, "").any(it => it.filled >= it.plan.slots)
 
   action place(spread: Planned) {
     skip if running
@@ -81,5 +84,11 @@ pub view SpreadPicker(
         <span>{words.room(free_slots(spreads, spread.id))}</span>
       }
     </combobox.Combobox>
+    if @has_full {
+      <p class="row">
+        <span class="muted apart">"You can swap it with a photo on a full spread."</span>
+        <button class="small" on.click={on.swap()}>"Swap instead"</button>
+      </p>
+    }
   </dialog.Dialog>
 }
