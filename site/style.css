@@ -33,6 +33,7 @@ kbd.key { display: inline-block; min-width: 1.15rem; margin-inline: .08rem; padd
 dialog.picker { width: 28rem; margin-top: 12dvh }
 dialog.picker.swaps { width: 36rem; margin-top: 8dvh }
 dialog.picker.swaps [role=listbox] { max-height: 56dvh }
+dialog.picker.swaps [role=option] { min-height: auto }
 dialog.picker[open] { display: grid; gap: .75rem }
 dialog.picker > * { margin: 0 }
 dialog.picker [role=listbox] { max-height: 20rem; overflow-y: auto }

@@ -448,3 +448,14 @@ test "whoever loses a last slot is offered a swap" with scenarios, test_tabs {
     expect becomes_true(10s, () => tab.is_visible(swap_hint))
   })
 }
+
+test "a list that has to scroll gives each row its room" with scenarios, test_tabs {
+  play(() => {
+    tab = with_sample().open_tab("/review")
+    tab.resize(each(390, 1280), 700)
+    tab.press("s")
+    rows = tab.bounding_boxes(css(".choice"))
+    expect rows.size == 14 and not tab.overflows_horizontally(css("[role=listbox]"))
+    for i in 1..rows.size { expect not rows[i].overlaps(rows[i - 1]) }
+  })
+}

@@ -12,4 +12,5 @@ ul { display: grid; grid-template-columns: 1fr 1fr; gap: .25rem 1rem; max-height
 .swapped { display: grid; grid-template-columns: 1fr 1fr; gap: 1rem }
 .swapped dt { color: var(--muted-foreground); font-size: .85rem }
 .swapped dd { margin: 0 }
+.swapped code { white-space: nowrap }
 .answers { display: flex; gap: .5rem; justify-content: end }

@@ -130,7 +130,7 @@ pub view SwapDialog(question: SwapQuestion, on.accept: Seen<Warning>, on.close) 
     if @lost.is_empty() { <NoLosses/> } else { <Losses lost={@lost}/> }
     if not question.unconfirmed.is_empty() {
       <div class="unconfirmed">
-        <strong>"Unconfirmed in these photos, and would be missing"</strong>
+        <strong>"Unconfirmed in these photos, and would be missing afterward"</strong>
         <Students students={question.unconfirmed}/>
       </div>
     }
