@@ -1,5 +1,5 @@
 #!/usr/bin/env python3
-"""Fills a real server with a large school, and checks its counts, its queue and a warning.
+"""Fills a real server with a large school, and checks its counts, its queue, a swap and a warning.
 Then a stranger floods its form."""
 import http.client, json, os, random, socket, subprocess, sys, tempfile, time, uuid
 
@@ -23,10 +23,11 @@ class Client:
         self.cookie = reply.getheader("Set-Cookie", self.cookie).split(";")[0]
         return json.loads(body)
 
-    def timed(self, export):
+    def timed(self, export, **arguments):
         start = time.monotonic()
-        result = self.call(export)
-        print(f"{export}: {len(result)} rows in {(time.monotonic() - start) * 1000:.0f} ms")
+        result = self.call(export, **arguments)
+        rows = f"{len(result)} rows in " if isinstance(result, list) else ""
+        print(f"{export}: {rows}{(time.monotonic() - start) * 1000:.0f} ms")
         return result
 
 
@@ -60,13 +61,42 @@ def place_photos(adviser, photos, ids):
     return counts
 
 
+def swap_and_trade(adviser, photos, ids, counts):
+    """Checks every balance in a placed photo's list, and makes its last trade and its best swap."""
+    placed = next(photo for photo in adviser.call("photos/list") if photo["pile"] == "placed")
+    code, spread = placed["code"], placed["spread"]["id"]
+    choices = adviser.timed("swapping/choices", code=code, **{"from": spread})
+    swaps = [it for it in choices if it["effect"] != "trade"]
+    assert len(swaps) == OFFERS - SPREADS * SLOTS and len(choices) == OFFERS - SLOTS
+
+    def worth(of):
+        return sum(counts[ids[name]] == (name in photos[code]) for name in photos[of])
+
+    balances = [worth(it["photo"]["code"]) - worth(code) for it in swaps]
+    assert balances == [it["effect"]["swap"][0] for it in swaps] == sorted(balances, reverse=True)
+
+    other = {"code": choices[-1]["photo"]["code"], "spread_id": choices[-1]["photo"]["spread"]["id"]}
+    adviser.timed("placing/trade", first={"code": code, "spread_id": spread}, second=other)
+    incoming = swaps[0]["photo"]["code"]
+    assert len(adviser.timed("swapping/choices", code=incoming)) == SPREADS * SLOTS
+    for position, name in enumerate(photos[incoming]):
+        adviser.call("matching/confirm", code=incoming, position=position, student_id=ids[name])
+        counts[ids[name]] += 1
+    for name in photos[code]:
+        counts[ids[name]] -= 1
+
+    swap = {"incoming": incoming, "outgoing": code, "spread_id": other["spread_id"]}
+    warning = adviser.timed("swapping/question", swap=swap)["warning"]
+    assert len(warning["gained"]) - len(warning["lost"]) == balances[0]
+    adviser.timed("removing/remove", removal={"swap": swap}, seen=warning)
+    assert {row["entry"]["id"]: row["count"] for row in adviser.call("roster/list")} == counts
+
+
 def cut_a_spread(adviser, counts):
     """Those whom the warning names have to be just those whose counts then fall to 0."""
     removal = {"cut": adviser.call("spreads/list")[0]["id"]}
     warning = adviser.call("removing/warning", removal=removal)
-    start = time.monotonic()
-    adviser.call("removing/remove", removal=removal, seen=warning)
-    print(f"removing/remove: {(time.monotonic() - start) * 1000:.0f} ms")
+    adviser.timed("removing/remove", removal=removal, seen=warning)
     missing = [row["entry"]["id"] for row in adviser.call("roster/list") if row["count"] == 0]
     lost = sorted(student["id"] for student in warning["lost"])
     assert lost and lost == sorted(id for id in missing if counts[id] > 0)
@@ -91,6 +121,7 @@ def check(port):
     assert len(queue) == OFFERS - SPREADS * SLOTS
     assert gains == [len(photo["prospect"]["brings_in"]) for photo in queue]
     assert gains == sorted(gains, reverse=True)
+    swap_and_trade(adviser, photos, ids, counts)
     cut_a_spread(adviser, counts)
 
 
@@ -137,6 +168,9 @@ def check_floods(port):
         assert len(photos[real]["names"][0]["identity"]["open"]) == STUDENTS // 25
         assert len(adviser.timed("roster/list")) == STUDENTS + 1
         offer("10.0.0.2", ["Solo"], status=403)
+        spread = adviser.call("spreads/add", plan={"title": "Clubs", "page": 2, "slots": 1})
+        adviser.call("placing/place", code=junk, to=spread)
+        assert len(adviser.timed("swapping/choices", code=junk, **{"from": spread})) == MAX_OFFERS - 1
         warning = adviser.call("removing/warning", removal={"drop": junk})
         adviser.call("removing/remove", removal={"drop": junk}, seen=warning)
         adviser.call("school/delete_dropped", seen=[junk])
