@@ -10,12 +10,21 @@ spec fn free_slots(db: State, spread_id: Str) -> Int {
   spread.slots - db.photos_on(spread_id)
 }
 
-pub spec fn has_come(db: State, code: Str) -> Bool { db.reviews.row(code)?.is_handed_in else false }
+spec fn has_come(db: State, code: Str) -> Bool { db.reviews.row(code)?.is_handed_in else false }
 
 // Every other photo is as it was, and so are the matches, the spreads and all the rest.
 spec fn changes_only(code: Str, before: State, after: State) -> Bool {
   after.reviews.differs_only_at(before.reviews, code)
     and identical(after, State { ..before, reviews: after.reviews })
+}
+
+// The two photos have each other's places, and all that `reviews` says is otherwise as it was.
+pub spec fn are_exchanged(first: Text, second: Text, before: State, after: State) -> Bool {
+  every code: Text {
+    source = if code == first { second } else if code == second { first } else { code }
+    after.place_of(code) == before.place_of(source)
+      and has_come(after, code) == has_come(before, code)
+  }
 }
 
 // `from` is the spread that the editor saw the photo on, or none if they saw it in the queue.
@@ -77,24 +86,63 @@ fn take_slot(edit db: State, code: Str, review: Review, spread_id: Str) {
 // A photo, and the spread that it was seen on.
 pub data Spot { code: Text, spread_id: Text }
 
-// The two photos trade spreads, which takes no free slot.
-export mutation trade(staff: Staff, edit db: State, first: Spot, second: Spot) {
-  if first.spread_id == second.spread_id { fail calls.invalid("They're on the same spread.") }
-  one = review_at(db, staff, first.code, :spread(first.spread_id))
-  other = review_at(db, staff, second.code, :spread(second.spread_id))
-  db.reviews.put(first.code, Review { ..one, place: other.place })
-  db.reviews.put(second.code, Review { ..other, place: one.place })
+spec fn Spot.is_as_seen(self, db: State) -> Bool {
+  db.offers.has(@code) and db.place_of(@code) == :spread(@spread_id)
 }
 
-// Returns a photo's review, or else says which photo isn't where it was seen.
-pub fn review_at(db: State, staff: Staff, code: Str, seen: Place) -> Review {
+// The two photos trade spreads, which takes no free slot.
+export mutation trade(staff: Staff, edit db: State, first: Spot, second: Spot) {
+  claim succeeds
+    == (first.is_as_seen(old db)
+      and second.is_as_seen(old db)
+      and first.spread_id != second.spread_id)
+  claim if fails {
+    identical(db, old db)
+  } else {
+    are_exchanged(first.code, second.code, old db, db)
+  }
+
+  claim identical(db, State { ..old db, reviews: db.reviews })
+
+  // No spread gains or loses a photo, and nobody's count changes.
+  claim every id: Text { db.photos_on(id) == old db.photos_on(id) }
+  claim every id: Text { db.count_for(id) == old db.count_for(id) }
+
+  if first.spread_id == second.spread_id { fail calls.invalid("They're on the same spread.") }
+  check_place(db, staff, first.code, :spread(first.spread_id))
+  check_place(db, staff, second.code, :spread(second.spread_id))
+  exchange(edit db, first.code, second.code)
+}
+
+// Gives each photo the other's place. If one is waiting, that's a swap, and needs its warning.
+pub fn exchange(edit db: State, first: Text, second: Text) {
+  claim are_exchanged(first, second, old db, db)
+  claim identical(db, State { ..old db, reviews: db.reviews })
+  claim every id: Text { db.photos_on(id) == old db.photos_on(id) }
+
+  (one, other) = (db.reviews.get(first) else Review {}, db.reviews.get(second) else Review {})
+  if not has_slot(db, one.place) or not has_slot(db, other.place) {
+    panic("every placed photo has a slot")
+  }
+
+  db.reviews.put(first, Review { ..one, place: other.place })
+  db.reviews.put(second, Review { ..other, place: one.place })
+}
+
+fn has_slot(db: State, place: Place) -> Bool {
+  :spread(id) = place else return true
+  db.spreads.get(id) is some(spread) and db.photos_on(id) <= spread.slots
+}
+
+// Refuses the call if the photo isn't where it was seen, and says which photo that is.
+pub fn check_place(db: State, staff: Staff, code: Str, seen: Place) {
+  claim succeeds == (db.offers.has(code) and db.place_of(code) == seen)
+
   review = access.review(db, staff, code)
   if review.place != seen {
     occasion = access.photo(db, staff, code).offer.occasion
     fail calls.invalid("Someone else has just moved “{occasion}”. It's {whereabouts(db, review)}.")
   }
-
-  review
 }
 
 fn whereabouts(db: State, review: Review) -> Text {

@@ -44,7 +44,13 @@ spec fn would_lose(db: State, removal: Removal, student_id: Text) -> Bool {
   db.is_in_book(student_id) and not any code: Text { would_show(db, removal, code, student_id) }
 }
 
-// It takes away the appearances that it's meant to, and no others.
+spec fn would_gain(db: State, removal: Removal, student_id: Text) -> Bool {
+  removal is :swap(swap)
+    and db.is_confirmed(swap.incoming, student_id)
+    and not db.is_in_book(student_id)
+}
+
+// It changes the appearances that it's meant to, and no others.
 spec fn is_done(removal: Removal, before: State, after: State) -> Bool {
   every code: Text, id: Text {
     after.shows(code, id) == would_show(before, removal, code, id)
@@ -53,9 +59,13 @@ spec fn is_done(removal: Removal, before: State, after: State) -> Bool {
 
 spec fn Warning.names(self, student_id: Text) -> Bool { @lost.any(it => it.id == student_id) }
 
-// The warning has each student who'd lose their only appearance, once, and nobody else.
-spec fn Warning.is_right(self, db: State, removal: Removal) -> Bool {
-  @lost.all_distinct(it => it.id) and every id: Text { @names(id) == would_lose(db, removal, id) }
+spec fn Warning.gains(self, student_id: Text) -> Bool { @gained.any(it => it.id == student_id) }
+
+// The warning has each student who'd leave the book or come into it, once, and nobody else.
+pub spec fn Warning.is_right(self, db: State, removal: Removal) -> Bool {
+  @lost.all_distinct(it => it.id) and @gained.all_distinct(it => it.id) and every id: Text {
+    @names(id) == would_lose(db, removal, id) and @gains(id) == would_gain(db, removal, id)
+  }
 }
 
 spec fn Swap.is_as_seen(self, db: State) -> Bool {
@@ -63,6 +73,12 @@ spec fn Swap.is_as_seen(self, db: State) -> Bool {
     and db.offers.has(@outgoing)
     and db.place_of(@incoming) == :queue
     and db.place_of(@outgoing) == :spread(@spread_id)
+}
+
+// Those two photos have moved, and nothing else has changed but the record of the warning.
+spec fn Swap.is_made(self, before: State, after: State) -> Bool {
+  placing.are_exchanged(@incoming, @outgoing, before, after)
+    and identical(after, State { ..before, reviews: after.reviews, heeded: after.heeded })
 }
 
 // Whether there's something to remove, and this person may remove it.
@@ -109,8 +125,32 @@ export mutation remove(staff: Staff, edit db: State, removal: Removal, seen: See
     }
   }
 
+  // Nothing stops a swap but a photo that has moved, or a change in its gains or losses.
+  claim if removal is :swap(swap) and staff.role >= Role.editor.rank() {
+    succeeds == (swap.is_as_seen(old db) and seen.value.is_right(old db, removal))
+  }
+
+  claim if succeeds and removal is :swap(swap) { swap.is_made(old db, db) }
+  claim if succeeds and removal is :swap(_) {
+    every id: Text { db.photos_on(id) == old db.photos_on(id) }
+  }
+
+  // Just those whom the person was shown come into the book, or leave it.
+  claim if succeeds {
+    every id: Text {
+      seen.value.gains(id) == (db.is_in_book(id) and not old db.is_in_book(id))
+        and seen.value.names(id) == (old db.is_in_book(id) and not db.is_in_book(id))
+    }
+  }
+
   effect = carry_out(edit db, staff, removal)
   if removal is :swap(_) {
+    prove if seen.value.is_right(old db, removal) {
+      every id: Text {
+        seen.value.names(id) == effect.names(id) and seen.value.gains(id) == effect.gains(id)
+      }
+    }
+
     check_same_students(seen.value, effect)
   } else {
     seen.check_unchanged(
@@ -133,14 +173,36 @@ fn check_same_students(seen: Warning, effect: Warning) {
   }
 }
 
-fn are_same(first: [NamedStudent], second: [NamedStudent]) -> Bool {
-  first.map(it => it.id).sorted() == second.map(it => it.id).sorted()
+fn are_same(seen: [NamedStudent], current: [NamedStudent]) -> Bool {
+  claim result
+    == (seen.all_distinct(it => it.id) and every id: Text {
+      seen.any(it => it.id == id) == current.any(it => it.id == id)
+    })
+
+  var unseen = Set.of(current.map(it => it.id))
+  for done, student in seen {
+    invariant seen[..done].all_distinct(it => it.id)
+    invariant every id: Text {
+      Int(unseen.has(id)) + Int(seen[..done].any(it => it.id == id))
+        == Int(current.any(it => it.id == id))
+    }
+
+    if not unseen.swap_remove(student.id) { return false }
+  }
+
+  unseen.is_empty()
 }
 
 fn carry_out(edit db: State, staff: Staff, removal: Removal) -> Warning {
   claim succeeds or not is_possible(old db, staff, removal)
   claim if succeeds {
     result.is_right(old db, removal) and is_done(removal, old db, db)
+  }
+
+  claim if succeeds and removal is :swap(swap) {
+    swap.is_as_seen(old db)
+      and swap.is_made(old db, db)
+      and every id: Text { db.photos_on(id) == old db.photos_on(id) }
   }
 
   before = access.book(db, staff)
@@ -174,6 +236,11 @@ pub fn by_name(ids: [Text], students: Map<Text, Student>) -> List<NamedStudent> 
 fn change(edit db: State, staff: Staff, removal: Removal) {
   claim succeeds or not is_possible(old db, staff, removal)
   claim if succeeds { is_done(removal, old db, db) }
+  claim if succeeds and removal is :swap(swap) {
+    swap.is_as_seen(old db)
+      and swap.is_made(old db, db)
+      and every id: Text { db.photos_on(id) == old db.photos_on(id) }
+  }
 
   match removal {
     :drop(code) =>
@@ -192,10 +259,9 @@ fn take_back(edit db: State, staff: Staff, code: Str) {
 }
 
 fn swap_photos(edit db: State, staff: Staff, swap: Swap) {
-  incoming = placing.review_at(db, staff, swap.incoming, :queue)
-  outgoing = placing.review_at(db, staff, swap.outgoing, :spread(swap.spread_id))
-  db.reviews.put(swap.outgoing, Review { ..outgoing, place: :queue })
-  db.reviews.put(swap.incoming, Review { ..incoming, place: :spread(swap.spread_id) })
+  placing.check_place(db, staff, swap.incoming, :queue)
+  placing.check_place(db, staff, swap.outgoing, :spread(swap.spread_id))
+  placing.exchange(edit db, swap.incoming, swap.outgoing)
 }
 
 fn unmatch(edit db: State, code: Str, position: Int, student_id: Text?) {
@@ -208,6 +274,7 @@ fn unmatch(edit db: State, code: Str, position: Int, student_id: Text?) {
 
 // The spread's photos go back to the queue, with their matches.
 fn cut(edit db: State, staff: Staff, spread_id: Str) {
+  claim succeeds == (staff.role >= Role.adviser.rank() and old db.spreads.has(spread_id))
   claim if succeeds {
     every code: Text {
       was = old db.place_of(code)

@@ -19,7 +19,7 @@ pub data Choice { photo: PhotoTag, effect: Effect }
 // Returns a photo's swaps, and then its trades. `from` is the spread that the editor saw it on, or
 // none if they saw it in the queue.
 export query choices(staff: Staff, db: State, code: Text, from: Text?) -> List<Choice> {
-  _ = placing.review_at(db, staff, code, if from is some(id) { :spread(id) } else { :queue })
+  placing.check_place(db, staff, code, if from is some(id) { :spread(id) } else { :queue })
   (survey, photo) = (Survey(access.book(db, staff)), access.photo(db, staff, code))
   swaps = weighing.swaps_for(survey, photo).map(it => Choice {
     photo: tag(survey, it.other),
@@ -40,6 +40,10 @@ pub data SwapQuestion {
 }
 
 export query question(staff: Staff, db: State, swap: Swap) -> SwapQuestion {
+  claim if succeeds {
+    result.swap == swap and result.warning.is_right(db, :swap(swap))
+  }
+
   warning = removing.warning(staff, db, :swap(swap))
   survey = Survey(access.book(db, staff))
   incoming = access.photo(db, staff, swap.incoming)

@@ -6,13 +6,49 @@ import ./survey { Survey }
 // A swap with the `other` photo. `lost` has students' ids.
 pub data Weighed { other: Photo, balance: Int, lost: List<Text> }
 
+spec fn can_swap(first: Photo, second: Photo) -> Bool {
+  (first.review.place, second.review.place) is (:queue, :spread(_)) | (:spread(_), :queue)
+}
+
+spec fn is_favored(other: Photo) -> Bool {
+  if other.review.place is :queue {
+    other.review.is_handed_in
+  } else {
+    not other.review.is_handed_in
+  }
+}
+
+spec fn may_precede(first: Weighed, second: Weighed) -> Bool {
+  if first.balance != second.balance {
+    first.balance > second.balance
+  } else if first.lost.size != second.lost.size {
+    first.lost.size < second.lost.size
+  } else if is_favored(first.other) != is_favored(second.other) {
+    is_favored(first.other)
+  } else {
+    first.other.offer.sent_at <= second.other.offer.sent_at
+  }
+}
+
 // Returns every swap for a waiting or a placed photo, with the best first.
 pub fn swaps_for(survey: Survey, photo: Photo) -> List<Weighed> {
+  require photo.review.place is not :dropped
+  claim is_permutation(
+    result.map(it => it.other),
+    survey.book.photos.filter(it => can_swap(photo, it)),
+  )
+  claim every i in 1..result.size { may_precede(result[i - 1], result[i]) }
+
   others = survey.book.photos.filter(other => {
     if photo.is_placed() { other.review.place is :queue } else { other.is_placed() }
   })
 
-  ranked(others.map(other => weigh(survey, photo, other)))
+  swaps = others.map(other => weigh(survey, photo, other))
+  ordered = ranked(swaps)
+  prove others == survey.book.photos.filter(it => can_swap(photo, it))
+  prove swaps.map(it => it.other) == others
+  proof permutation_map(ordered, swaps, it => it.other)
+  ordered
 }
 
 // It's better to take out a picture that hasn't been handed in, and to put in one that has.
@@ -28,6 +64,8 @@ fn ranked(swaps: [Weighed]) -> List<Weighed> {
 }
 
 fn weigh(survey: Survey, photo: Photo, other: Photo) -> Weighed {
+  claim identical(result.other, other)
+
   incoming = if photo.is_placed() { other } else { photo }
   outgoing = if photo.is_placed() { photo } else { other }
   (arriving, leaving) = (incoming.students(), outgoing.students())

@@ -76,7 +76,13 @@ fn summary(planned: [Planned], photos: [OfferedPhoto]) -> Text {
 }
 
 // `only_here` counts the students who are on no other spread.
-view SpreadCard(spread: Planned, photos: [OfferedPhoto], only_here: Int, may_change: Bool, on.swap: OfferedPhoto) {
+view SpreadCard(
+  spread: Planned,
+  photos: [OfferedPhoto],
+  only_here: Int,
+  may_change: Bool,
+  on.swap: OfferedPhoto,
+) {
   live title = spread.plan.title
   var is_editing = false
   var is_cutting = false
@@ -98,7 +104,11 @@ view SpreadCard(spread: Planned, photos: [OfferedPhoto], only_here: Int, may_cha
       for photo in photos {
         <li>
           <FilledSlot photo={photo}/>
-          <button class="ghost small swap" aria-label="Swap {photo.occasion}, {photo.code}" on.click={on.swap(photo)}>
+          <button
+            class="ghost small swap"
+            aria-label="Swap {photo.occasion}, {photo.code}"
+            on.click={on.swap(photo)}
+          >
             <Icon name={icons.arrow_left_right}/>"Swap"
           </button>
         </li>
