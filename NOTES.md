@@ -94,6 +94,7 @@ Placing:
 - A swap always asks first, with both photos, the spread, the gains and the losses, and says if the
   incoming picture isn't handed in. It also names as unconfirmed each student whom an unconfirmed
   name in either photo clearly means and who would be missing afterward, even one who is a loss.
+  Enter accepts it straight away only if there are no losses.
 - A swap or a trade is refused, with the reason, if either photo isn't where the person saw it, and
   a swap if its gains or losses are no longer the same students. Nothing else stops one, not even a
   correction to those students' names. Canceling or a refusal leads back to the list.
