@@ -2,7 +2,9 @@
 
 ## Open questions about the spec
 
-None.
+- **Should Z ask before it takes a student out of the book?** The ticket wants one key, but a rule
+  below says that the person first sees who would lose their only appearance. So Z asks in just that
+  case, as when the photo that it takes off a spread had brought in someone who was missing.
 
 ## Rules that must always hold
 
@@ -35,15 +37,21 @@ Placing:
 - A spread never holds more photos than it has slots, and a photo is on one spread at most.
 - If two editors reach for a spread's last slot, one gets it, and the other's photo stays in the
   queue.
-- Before a photo is dropped, taken back or swapped out, a match is undone or a spread is cut, the
-  person sees who would lose their only appearance. If that list has changed since they saw it,
-  nothing is done.
+- Before a photo is dropped, taken back or swapped out, a match or a move is undone or a spread is
+  cut, the person sees who would lose their only appearance. If that list has changed since they saw
+  it, nothing is done.
 - A swap or a trade moves both photos or neither, moves no other, and never changes how many photos
   any spread holds.
 - A swap brings into the book exactly the gains that the person saw, and takes out exactly the
   losses that they saw. A trade changes nobody's count.
 - Dropping several photos drops exactly those picked, or none, and never changes anyone's count.
 - No other change takes a student out of the book while they stay on the roster.
+
+Undoing:
+
+- Z moves only the photo that the person last moved, and only from where they put it to where it was
+  just before. It never undoes what someone else has done.
+- Z changes no match and no "Picture handed in" tick.
 
 ## Other rules that a user would notice
 
@@ -88,6 +96,7 @@ Placing:
 - A photo's list has every photo that it could be swapped with: the highest balance first, then the
   fewest losses, then a placed picture that isn't handed in or a waiting one that is, and then the
   older offer. A placed photo's list ends with those on other spreads, by page and then older offer.
+  Each of those says "Trade" in place of a balance.
 - Typing narrows that list by occasion, code, spread title or page. One or two digits alone aren't
   looked for in codes, so that a page can be found. Its rows follow other editors' changes, and say
   if a photo has moved, but only typing or opening it again adds, removes or reorders any.
@@ -99,6 +108,16 @@ Placing:
   a swap if its gains or losses are no longer the same students. Nothing else stops one, not even a
   correction to those students' names. Canceling or a refusal leads back to the list.
 - While a spread is full, the list of spreads to place a photo on says that it can be swapped in.
+- At the desk, Z undoes the last move made there in that tab: placing one photo, moving it to another
+  spread, dropping it or sending it back to the queue. The desk then shows its pile with the cursor
+  on it, clears a search or a student only if that would hide it, and says where the photo is.
+- There's nothing to undo after an undo, a swap, a trade, dropping picked photos, a reload or leaving
+  the desk. Nor is there after a move that someone else had already made, or one that may not have
+  been saved. All else leaves the move available, including a Z that's canceled or refused.
+- Z is refused, with the reason, if the photo has been deleted or moved since, even if it has come
+  back, or if the spread that it came from is full or has been cut. It gives no "only chance" warning.
+- If a move is still being saved, Z waits and undoes that one. It does nothing if that move isn't
+  made, or if the person has begun something else by then.
 - A class list with one bad line is refused whole. A heading is a bad line unless it says first
   name, last name and grade, in that order.
 - A line and a student are alike if first name, last name and grade agree, ignoring capitals but not
