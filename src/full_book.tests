@@ -1,4 +1,4 @@
-// The book that the tests of swaps and trades start from. Both of its spreads are full.
+// The books that the tests of swaps, trades and undoing start from.
 import server/scenarios { TestClient }
 import ./account { as_adviser }
 import ./families { offered }
@@ -6,6 +6,7 @@ import ./matching { confirm_as }
 import ./photos
 import ./placing { Spot }
 import ./removing { Removal, Swap }
+import ./rows { Slots }
 import ./spreads { added_spread }
 import ./roster
 
@@ -20,50 +21,65 @@ const students = """
   """
 
 // Each photo's occasion is a letter, and `codes` is by that.
-pub data FullBook { codes: Map<Text, Text>, sports: Text, clubs: Text }
+pub data LetteredBook { codes: Map<Text, Text>, sports: Text, clubs: Text }
 
-// A and B are on Sports, C and D are on Clubs, and W, X and Y wait. All are handed in. Nobody has
-// confirmed Y's names, or any that's `also_in_a`. Omar and Pia are missing.
-pub fn full_book(also_in_a: Str = "") -> FullBook {
+// Both spreads are full. A and B are on Sports, C and D are on Clubs, and W, X and Y wait. All are
+// handed in. Nobody has confirmed Y's names, or any that's `also_in_a`. Omar and Pia are missing.
+pub fn full_book(also_in_a: Str = "") -> LetteredBook {
+  lettered_book(students, 2, [
+    ("A", "Ana Tanaka, Ben Wright, {also_in_a}", ["Ana", "Ben"]),
+    ("B", "Ana Tanaka, Ben Wright", ["Ana", "Ben"]),
+    ("C", "Cy Moreau, Dara Okafor", ["Cy", "Dara"]),
+    ("D", "Eli Petrov", ["Eli"]),
+    ("W", "Omar Haddad, Cy Moreau", ["Omar", "Cy"]),
+    ("X", "Pia Lindqvist", ["Pia"]),
+    ("Y", "Eli Petrov, Omar Haddad", []),
+  ])
+}
+
+// Each spread has three slots. A and B are on Sports, C is on Clubs, and V and W wait. All are
+// handed in and confirmed. Omar is missing.
+pub fn roomy_book() -> LetteredBook {
+  lettered_book("Ana,Tanaka,7\nBen,Wright,7\nCy,Moreau,7\nOmar,Haddad,7", 3, [
+    ("A", "Ana Tanaka, Ben Wright", ["Ana", "Ben"]),
+    ("B", "Ana Tanaka, Ben Wright", ["Ana", "Ben"]),
+    ("C", "Cy Moreau", ["Cy"]),
+    ("V", "Ana Tanaka, Cy Moreau", ["Ana", "Cy"]),
+    ("W", "Omar Haddad", ["Omar"]),
+  ])
+}
+
+// An offer is its letter, the names that were typed, and those that are confirmed. A to D are placed.
+fn lettered_book(class_list: Str, slots: Slots, offers: List<(Text, Text, List<Text>)>) -> LetteredBook {
   adviser = as_adviser()
-  _ = adviser.send(Server.roster.add(students))
-  (sports, clubs) = (added_spread("Sports", 4, slots: 2), added_spread("Clubs", 6, slots: 2))
-  offers: List<(Text, Text, List<Text>, Text?)> = [
-    ("A", "Ana Tanaka, Ben Wright, {also_in_a}", ["Ana", "Ben"], sports),
-    ("B", "Ana Tanaka, Ben Wright", ["Ana", "Ben"], sports),
-    ("C", "Cy Moreau, Dara Okafor", ["Cy", "Dara"], clubs),
-    ("D", "Eli Petrov", ["Eli"], clubs),
-    ("W", "Omar Haddad, Cy Moreau", ["Omar", "Cy"], none),
-    ("X", "Pia Lindqvist", ["Pia"], none),
-    ("Y", "Eli Petrov, Omar Haddad", [], none),
-  ]
-
-  var codes = Map<Text, Text>()
-  for (occasion, names, confirmed, spread) in offers {
+  _ = adviser.send(Server.roster.add(class_list))
+  (sports, clubs) = (added_spread("Sports", 4, slots), added_spread("Clubs", 6, slots))
+  var book = LetteredBook { codes: Map(), sports, clubs }
+  for (occasion, names, confirmed) in offers {
     code = offered(occasion, names)
     for position, first in confirmed { confirm_as(adviser, code, position, first) }
     adviser.send(Server.placing.set_handed_in(code, true))
-    if spread is some(id) { adviser.send(Server.placing.place(code, none, id)) }
-    codes[occasion] = code
+    if occasion <= "D" { adviser.send(Server.placing.place(code, none, book.spread_of(occasion))) }
+    book.codes[occasion] = code
   }
 
-  FullBook { codes, sports, clubs }
+  book
 }
 
 // Returns the spread that this photo starts on.
-pub fn FullBook.spread_of(self, occasion: Str) -> Text {
+pub fn LetteredBook.spread_of(self, occasion: Str) -> Text {
   if occasion is "A" | "B" { @sports } else { @clubs }
 }
 
-pub fn FullBook.swap(self, incoming: Str, outgoing: Str) -> Swap {
+pub fn LetteredBook.swap(self, incoming: Str, outgoing: Str) -> Swap {
   Swap { incoming: @codes[incoming], outgoing: @codes[outgoing], spread_id: @spread_of(outgoing) }
 }
 
-pub fn FullBook.spot(self, occasion: Str) -> Spot {
+pub fn LetteredBook.spot(self, occasion: Str) -> Spot {
   Spot { code: @codes[occasion], spread_id: @spread_of(occasion) }
 }
 
-pub fn FullBook.confirm_y(self) {
+pub fn LetteredBook.confirm_y(self) {
   for position, first in ["Eli", "Omar"] { confirm_as(as_adviser(), @codes["Y"], position, first) }
 }
 

@@ -2,7 +2,7 @@ import calls { Seen }
 import test_tabs { BrowserTab, css }
 import server/scenarios { TestClient, anonymous, becomes_true, wait }
 import ./account { as_adviser }
-import ./full_book { FullBook, full_book, layout, missing }
+import ./full_book { LetteredBook, full_book, layout, missing, roomy_book }
 import ./main { play }
 import ./matching { counts }
 import ./people { invited }
@@ -14,7 +14,7 @@ import ./roster
 import ./families
 
 // Returns each choice in a few words, as in "C 0 Dara Okafor" or "A trade".
-fn FullBook.list_for(self, occasion: Str) -> List<Text> {
+fn LetteredBook.list_for(self, occasion: Str) -> List<Text> {
   from: Text? = if occasion is "W" | "X" | "Y" { none } else { @spread_of(occasion) }
   as_adviser().send(Server.swapping.choices(@codes[occasion], from)).map(it => match it.effect {
     :swap(balance, lost) => Text("{it.photo.occasion} {balance} {lost.join(", ")}".trim())
@@ -23,7 +23,7 @@ fn FullBook.list_for(self, occasion: Str) -> List<Text> {
 }
 
 // Returns the gains, the losses and the unconfirmed, with a bar between them.
-fn FullBook.asked(self, incoming: Str, outgoing: Str) -> Text {
+fn LetteredBook.asked(self, incoming: Str, outgoing: Str) -> Text {
   asked = as_adviser().send(Server.swapping.question(@swap(incoming, outgoing)))
   groups = [asked.warning.gained, asked.warning.lost, asked.unconfirmed]
   groups.map(group => group.map(student => student.name).join(", ")).join("|")
@@ -148,7 +148,7 @@ test "four swaps bring 4 of the 9 who are missing into the full sample" with sce
 // ## Through the page
 
 // Opens this photo's list at an editor's desk.
-fn FullBook.open_list(self, occasion: Str) -> BrowserTab {
+fn LetteredBook.open_list(self, occasion: Str) -> BrowserTab {
   pile = if occasion is "W" | "X" | "Y" { "queue" } else { "placed" }
   tab = invited("ed").0.open_tab("/review?pile={pile}&photo={@codes[occasion]}")
   tab.press("s")
@@ -250,7 +250,8 @@ test "a placed photo's list has the waiting ones, and its question names the unc
     with scenarios, test_tabs {
   play(() => {
     tab = full_book().open_list("D")
-    expect listed(tab) == "YWXAB" and tab.texts(css(".effect")) == ["+1", "0", "0"]
+    expect listed(tab) == "YWXAB"
+      and tab.texts(css(".effect")) == ["+1", "0", "0", "Trade", "Trade"]
     expect tab.texts(css("[role=listbox] :is(h3, b)"))
       == ["Y", "W", "X", "Trade places with", "A", "B"]
     tab.press("enter")
@@ -366,6 +367,17 @@ test "a trade asks nothing, and is only with a photo on another spread" with sce
   })
 }
 
+test "a trade's own row says so, where a swap's has its balance" with scenarios, test_tabs {
+  play(() => {
+    book = roomy_book()
+    expect book.open_list("A").texts(css("[role=option]")) == [
+      "W {book.codes["W"]} Handed in +1 Loses nobody",
+      "V {book.codes["V"]} Handed in 0 Loses nobody",
+      "C {book.codes["C"]} Clubs, pp. 6–7 · Handed in Trade",
+    ]
+  })
+}
+
 test "a trade with a photo that has moved does nothing, and says why" with scenarios, test_tabs {
   play(() => {
     (book, is_taken_back) = (full_book(), each(true, false))
@@ -404,7 +416,8 @@ test "the Spreads screen opens the same list, to swap or to trade" with scenario
     book = full_book()
     tab = invited("ed").0.open_tab("/spreads")
     tab.press_in("Swap D, {book.codes["D"]}", "enter")
-    expect listed(tab) == "YWXAB" and tab.texts(css(".effect")) == ["+1", "0", "0"]
+    expect listed(tab) == "YWXAB"
+      and tab.texts(css(".effect")) == ["+1", "0", "0", "Trade", "Trade"]
     press_each(tab, "down down enter")
     expect named(tab) == ["Pia Lindqvist", "Eli Petrov", ""]
     press_each(tab, "tab enter")

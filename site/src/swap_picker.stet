@@ -166,6 +166,8 @@ view ChoiceRow(seen: Choice, latest: Choice?) {
       } else {
         <small class="cost lost">"Loses {lost.join(", ")}"</small>
       }
+    } else {
+      <span class="effect">"Trade"</span>
     }
   </span>
 }
