@@ -49,8 +49,13 @@ pub fn roomy_book() -> LetteredBook {
   ])
 }
 
-// An offer is its letter, the names that were typed, and those that are confirmed. A to D are placed.
-fn lettered_book(class_list: Str, slots: Slots, offers: List<(Text, Text, List<Text>)>) -> LetteredBook {
+// An offer is its letter, the names that were typed, and those that are confirmed. A to D are
+// placed.
+fn lettered_book(
+  class_list: Str,
+  slots: Slots,
+  offers: List<(Text, Text, List<Text>)>,
+) -> LetteredBook {
   adviser = as_adviser()
   _ = adviser.send(Server.roster.add(class_list))
   (sports, clubs) = (added_spread("Sports", 4, slots), added_spread("Clubs", 6, slots))
@@ -59,7 +64,10 @@ fn lettered_book(class_list: Str, slots: Slots, offers: List<(Text, Text, List<T
     code = offered(occasion, names)
     for position, first in confirmed { confirm_as(adviser, code, position, first) }
     adviser.send(Server.placing.set_handed_in(code, true))
-    if occasion <= "D" { adviser.send(Server.placing.place(code, none, book.spread_of(occasion))) }
+    if occasion <= "D" {
+      adviser.send(Server.placing.place(code, none, book.spread_of(occasion)))
+    }
+
     book.codes[occasion] = code
   }
 

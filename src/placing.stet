@@ -80,7 +80,7 @@ fn take_slot(edit db: State, code: Str, review: Review, spread_id: Str) {
     )
   }
 
-  db.reviews.put(code, Review { ..review, place: :spread(spread_id) })
+  db.reviews.put(code, review.moved_to(:spread(spread_id)))
 }
 
 // A photo, and the spread that it was seen on.
@@ -125,8 +125,8 @@ pub fn exchange(edit db: State, first: Text, second: Text) {
     panic("every placed photo has a slot")
   }
 
-  db.reviews.put(first, Review { ..one, place: other.place })
-  db.reviews.put(second, Review { ..other, place: one.place })
+  db.reviews.put(first, one.moved_to(other.place))
+  db.reviews.put(second, other.moved_to(one.place))
 }
 
 fn has_slot(db: State, place: Place) -> Bool {
@@ -176,7 +176,7 @@ export mutation drop_waiting(_staff: Staff, edit db: State, codes: List<Text>) {
   }
 
   for code in codes {
-    db.reviews.put(code, Review { ..db.reviews.get(code) else Review {}, place: :dropped })
+    db.reviews.put(code, (db.reviews.get(code) else Review {}).moved_to(:dropped))
   }
 }
 
@@ -194,7 +194,7 @@ export mutation restore(staff: Staff, edit db: State, code: Text) {
     fail calls.invalid("Someone else has just placed that photo. It's {whereabouts(db, review)}.")
   }
 
-  db.reviews.put(code, Review { ..review, place: :queue })
+  db.reviews.put(code, review.moved_to(:queue))
 }
 
 export mutation set_handed_in(staff: Staff, edit db: State, code: Text, is_handed_in: Bool) {

@@ -243,8 +243,7 @@ fn change(edit db: State, staff: Staff, removal: Removal) {
   }
 
   match removal {
-    :drop(code) =>
-      db.reviews.put(code, Review { ..access.review(db, staff, code), place: :dropped })
+    :drop(code) => db.reviews.put(code, access.review(db, staff, code).moved_to(:dropped))
     :take_back(code) => take_back(edit db, staff, code)
     :unmatch(code, position, student_id) => unmatch(edit db, code, position, student_id)
     :cut(spread_id) => cut(edit db, staff, spread_id)
@@ -255,7 +254,7 @@ fn change(edit db: State, staff: Staff, removal: Removal) {
 fn take_back(edit db: State, staff: Staff, code: Str) {
   review = access.review(db, staff, code)
   if review.place is not :spread(_) { fail calls.invalid("That photo is no longer on a spread.") }
-  db.reviews.put(code, Review { ..review, place: :queue })
+  db.reviews.put(code, review.moved_to(:queue))
 }
 
 fn swap_photos(edit db: State, staff: Staff, swap: Swap) {
@@ -290,7 +289,7 @@ fn cut(edit db: State, staff: Staff, spread_id: Str) {
       db.place_of(other) == if codes[..done].has(other) { :queue } else { old db.place_of(other) }
     }
 
-    _ = db.reviews.update(code, review => { review.place = :queue })
+    _ = db.reviews.update(code, review => { review = review.moved_to(:queue) })
   }
 
   if db.photos_on(spread_id) != 0 { panic("each of its photos has just been moved") }

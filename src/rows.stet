@@ -43,7 +43,12 @@ pub data Spread { title: Title, page: LeftPage, slots: Slots }
 pub type Place = queue | spread(Text) | dropped
 
 // What the staff have done with an offer. One that they haven't touched has these defaults.
-pub data Review { place: Place = :queue, is_handed_in: Bool = false }
+// `moves` tells a photo that has stayed where it was put from one that has left and come back.
+pub data Review { place: Place = :queue, is_handed_in: Bool = false, moves: Int = 0 }
+
+pub fn Review.moved_to(self, place: Place) -> Review {
+  Review { ..self, place, moves: @moves + Int(place != @place) }
+}
 
 // What someone on the staff has confirmed that a name means. A student is given by their id.
 pub type Match = student(Text) | not_a_student

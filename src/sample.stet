@@ -30,11 +30,11 @@ export mutation load(staff: Staff, edit db: State, edit tx: Tx) {
   confirm_placed_names(edit db.matches, access.book(db, staff), offers)
   add_spreads(edit db, edit tx)
   for number, (code, page) in offers {
-    is_handed_in = number % 4 != 3
+    review = Review { ..access.review(db, staff, code), is_handed_in: number % 4 != 3 }
     if page is some(on_page) {
-      place(edit db, code, on_page, is_handed_in)
+      place(edit db, code, review, on_page)
     } else {
-      db.reviews.put(code, Review { is_handed_in })
+      db.reviews.put(code, review)
     }
   }
 }
@@ -79,11 +79,11 @@ fn add_spreads(edit db: State, edit tx: Tx) {
   }
 }
 
-fn place(edit db: State, code: Str, page: Int, is_handed_in: Bool) {
+fn place(edit db: State, code: Str, review: Review, page: Int) {
   (id, _) = db.spreads.find(it => it.page, page) else panic("that spread has been added")
   spread = db.spreads.get(id) else panic("it has just been found")
   if db.photos_on(id) >= spread.slots { panic("the sample's photos fit its spreads") }
-  db.reviews.put(code, Review { place: :spread(id), is_handed_in })
+  db.reviews.put(code, review.moved_to(:spread(id)))
 }
 
 fn add_offer(edit offers: Offers, occasion: Str, sender: Str, names: Str, sent_at: Moment) -> Text {

@@ -210,6 +210,15 @@ pub State is saved_state.Stored {
 
     // This says that the shortcut misses no loss.
     proved require tx.skips_proof or loses_nobody_unwarned(before, after)
+
+    // An undo goes by this count, to tell whether anyone has moved the photo since.
+    counts_moves = reviews.all_changes(before.reviews, (code, old_review, new_review) => {
+      (earlier, later) = (old_review else Review {}, new_review else Review {})
+      not offers.has(code) or later.moves >= earlier.moves + Int(later.place != earlier.place)
+    })
+
+    kept_count = tx.keeps_rule("each move of a photo is counted", counts_moves)
+    proved require kept_count
   }
 
   // These are true of all the rows. They run after every change, and when a new release starts.

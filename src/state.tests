@@ -32,7 +32,7 @@ fn broken_rule(user_id: Str, role: Int, make_edit: fn(edit State)) -> Text? {
 
   before.spreads.insert("clubs", Spread { title: "Clubs", page: 2, slots: 2 })
   for code in ["X", "Y"] {
-    before.reviews.insert(code, Review { place: :spread("clubs") })
+    before.reviews.insert(code, Review { place: :spread("clubs"), moves: 1 })
   }
 
   before.heeded.record(["ada", "cy"])  // This is from some earlier change.
@@ -90,7 +90,7 @@ test "only an adviser changes the spreads" {
 }
 
 test "only staff match names and place photos" {
-  dropped = Review { place: :dropped }
+  dropped = Review { place: :dropped, moves: 1 }
   expect is_allowed("ed", 1, current => current.reviews.put("A", dropped))
   expect not is_allowed("", current => current.reviews.put("A", dropped))
   expect is_allowed("ed", 1, current => current.matches.put(("N", 0), :not_a_student))
@@ -98,7 +98,7 @@ test "only staff match names and place photos" {
 }
 
 test "a spread never holds more photos than it has slots" {
-  placed = Review { place: :spread(each("clubs", "no such spread")) }
+  placed = Review { place: :spread(each("clubs", "no such spread")), moves: 1 }
   expect not is_allowed("ann", 5, current => current.reviews.put("A", placed))
   smaller = Spread { title: "Clubs", page: 2, slots: 1 }
   expect not is_allowed("ann", 5, current => current.spreads.put("clubs", smaller))
@@ -132,8 +132,8 @@ type Loss = drop | take_back | forget_review | unmatch | delete_offer
 // Each of these takes Ada out of the book.
 fn lose_ada(edit current: State, loss: Loss) {
   match loss {
-    :drop => current.reviews.put("X", Review { place: :dropped })
-    :take_back => current.reviews.put("X", Review { place: :queue })
+    :drop => current.reviews.put("X", Review { place: :dropped, moves: 2 })
+    :take_back => current.reviews.put("X", Review { place: :queue, moves: 2 })
     :forget_review => current.reviews.remove("X")
     :unmatch => current.matches.remove(("X", 0))
     :delete_offer => current.offers.remove("X")
@@ -154,9 +154,22 @@ test "nobody loses their only appearance unwarned" {
 }
 
 test "it takes no warning if the student has another photo, or has left" {
-  expect is_allowed("ed", 1, current => current.reviews.put("Y", Review { place: :dropped }))
+  expect is_allowed("ed", 1, current => current.reviews.put("Y", Review {
+    place: :dropped,
+    moves: 2,
+  }))
+
   expect is_allowed("ann", 5, current => {
     current.matches.remove(("X", 0))
     current.students.remove("ada")
   })
+}
+
+test "each move of a photo is counted" {
+  rule = some("each move of a photo is counted")
+  uncounted = each(Review { place: :dropped, moves: 1 }, Review { place: :spread("clubs") })
+  expect broken_rule("ed", 1, current => current.reviews.put("Y", uncounted)) == rule
+  expect broken_rule("ed", 1, current => current.reviews.remove("Y")) == rule
+  expect broken_rule("ed", 1, current => current.reviews.put("A", Review { place: :dropped }))
+    == rule
 }
