@@ -61,25 +61,25 @@ fn give_each_route_work(adviser: TestClient, name: Str) {
   (first, second) = (added_spread(name, page, slots: 3), added_spread(name, page + 2, slots: 3))
   code = offered("The fall play", "{name}, Coach")
   confirm_as(adviser, code, 0, name)
-  adviser.send(Server.placing.place(code, none, first))
-  adviser.send(Server.placing.place(code, first, second))
+  _ = adviser.send(Server.placing.place(code, none, first))
+  _ = adviser.send(Server.placing.place(code, first, second))
   unmatching: removing.Removal = :unmatch(code, 0, enrolled(adviser, name).id)
 
   // Each removal is undone, so that the same request works when the test sends it again.
   remove_as_warned(adviser, unmatching)
   confirm_as(adviser, code, 0, name)
   remove_as_warned(adviser, :take_back(code))
-  adviser.send(Server.placing.place(code, none, second))
+  _ = adviser.send(Server.placing.place(code, none, second))
   remove_as_warned(adviser, :drop(code))
-  adviser.send(Server.placing.restore(code))
-  adviser.send(Server.placing.place(code, none, second))
+  _ = adviser.send(Server.placing.restore(code))
+  _ = adviser.send(Server.placing.place(code, none, second))
   for removal in [unmatching, :drop(code), :take_back(code), :cut(second)] {
     _ = adviser.send(Server.removing.warning(removal))
   }
 
   waiting = offered("The bake sale", name)
   adviser.send(Server.placing.drop_waiting([waiting]))
-  adviser.send(Server.placing.restore(waiting))
+  _ = adviser.send(Server.placing.restore(waiting))
   swap = removing.Swap { incoming: waiting, outgoing: code, spread_id: second }
   _ = adviser.send(Server.swapping.choices(waiting, none))
   _ = adviser.send(Server.swapping.choices(code, second))
@@ -111,8 +111,16 @@ test "each removal refuses those who may not make it, though they have its warni
       spread_id: book.clubs,
     }
 
-    removal =
-      each(unmatching, :drop(book.chess), :take_back(book.chess), :cut(book.clubs), :swap(swap))
+    remove_as_warned(adviser, :take_back(book.chess))
+    move = adviser.send(Server.placing.place(book.chess, none, book.clubs)) else never
+    removal = each(
+      unmatching,
+      :drop(book.chess),
+      :take_back(book.chess),
+      :cut(book.clubs),
+      :swap(swap),
+      :undo(move),
+    )
     warning = Server.removing.warning(removal)
     remove = Server.removing.remove(removal, Seen.of(adviser.send(warning)))
     for reply in [anonymous(), leaver].flat_map(it => [
@@ -127,7 +135,7 @@ test "each removal refuses those who may not make it, though they have its warni
     }
 
     expect counts(adviser) == [("Ada", 2), ("Bo", 1), ("Cy", 2), ("Di", 0)]
-    if removal is :cut(_) { adviser.send(remove) } else { editor.send(remove) }
+    _ = if removal is :cut(_) { adviser.send(remove) } else { editor.send(remove) }
     expect counts(adviser).has(("Bo", 0))
   })
 }

@@ -65,7 +65,7 @@ fn lettered_book(
     for position, first in confirmed { confirm_as(adviser, code, position, first) }
     adviser.send(Server.placing.set_handed_in(code, true))
     if occasion <= "D" {
-      adviser.send(Server.placing.place(code, none, book.spread_of(occasion)))
+      _ = adviser.send(Server.placing.place(code, none, book.spread_of(occasion)))
     }
 
     book.codes[occasion] = code

@@ -28,9 +28,9 @@ test "a count includes only confirmed matches in placed photos, once per photo" 
     confirm_as(adviser, waiting, 0, "Cy")
     expect counts(adviser) == [("Ada", 0), ("Bo", 0), ("Cy", 0)]
 
-    adviser.send(Server.placing.place(twice, none, spread))
+    _ = adviser.send(Server.placing.place(twice, none, spread))
     expect counts(adviser) == [("Ada", 1), ("Bo", 0), ("Cy", 0)]
-    adviser.send(Server.placing.place(waiting, none, spread))
+    _ = adviser.send(Server.placing.place(waiting, none, spread))
     adviser.send(Server.matching.add_student(waiting, enrolled(adviser, "Bo").id))
     confirm_as(adviser, waiting, 1, "Ada")
     expect counts(adviser) == [("Ada", 2), ("Bo", 1), ("Cy", 1)]

@@ -22,7 +22,7 @@ test "the queue reorders as photos are placed and new offers come" with scenario
     expect occasions_in(adviser, :queue) == ["Chess", "Relay", "Choir"]
 
     // Placing it changes nothing until its names are confirmed.
-    adviser.send(Server.placing.place(chess, none, added_spread("Clubs", 2, slots: 1)))
+    _ = adviser.send(Server.placing.place(chess, none, added_spread("Clubs", 2, slots: 1)))
     expect occasions_in(adviser, :queue) == ["Relay", "Choir"]
     confirm_as(adviser, chess, 0, "Elizabeth")
     confirm_as(adviser, chess, 1, "Bo")
@@ -152,7 +152,7 @@ fn shared_desk() -> SharedDesk {
   _ = added_spread("Sports", 6, slots: 2)
   (chess, mural) = (offered("Chess", "Mimi, Bo Li"), offered("Mural", "Grandma"))
   spare = offered("Spare", "Bo Li")
-  as_adviser().send(Server.placing.place(mural, none, art))
+  _ = as_adviser().send(Server.placing.place(mural, none, art))
   SharedDesk { tab: as_adviser().open_tab("/review"), chess, mural, spare, clubs }
 }
 
@@ -162,7 +162,7 @@ fn SharedDesk.meddle(self, meddling: Meddling) {
   match meddling {
     :nothing => {}
     :matches_the_name => other.send(Server.matching.confirm(@chess, 0, none))
-    :fills_a_spread => other.send(Server.placing.place(@spare, none, @clubs))
+    :fills_a_spread => _ = other.send(Server.placing.place(@spare, none, @clubs))
     :frees_a_slot => remove_as_warned(other, :take_back(@mural))
     :brings_in_maya => other.send(Server.matching.add_student(@mural, enrolled(other, "Maya").id))
   }

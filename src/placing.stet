@@ -2,6 +2,7 @@
 import calls
 import server/backend { Staff }
 import ./access
+import ./book { Photo }
 import ./rows { Place, Review }
 import ./state { State }
 
@@ -27,8 +28,39 @@ pub spec fn are_exchanged(first: Text, second: Text, before: State, after: State
   }
 }
 
+// One photo's move, which the page sends back to undo it. `number` is its place among that photo's
+// moves. `sent_at` is the offer's time, since a deleted offer's code can be given to a new one.
+pub data Move { code: Text, occasion: Text, sent_at: Moment, from: Place, to: Place, number: Int }
+
+// It's the last move that anyone has made of that very offer.
+pub spec fn Move.is_latest(self, db: State, staff: Staff) -> Bool {
+  db.offers.row(@code) is some(saved)
+    and access.open(staff, saved) returns offer
+    and offer.sent_at == @sent_at
+    and db.place_of(@code) == @to
+    and (db.reviews.row(@code)?.moves else 0) == @number
+}
+
+pub spec fn Move.can_be_undone(self, db: State, staff: Staff) -> Bool {
+  @is_latest(db, staff) and if @from is :spread(id) { free_slots(db, id) > 0 } else { true }
+}
+
+// Returns the move that this change has made. It's none if someone else had already made it.
+pub fn move_since(db: State, before: Photo) -> Move? {
+  after = db.reviews.get(before.code) else Review {}
+  if after.place == before.review.place { return none }
+  Move {
+    code: before.code,
+    occasion: before.offer.occasion,
+    sent_at: before.offer.sent_at,
+    from: before.review.place,
+    to: after.place,
+    number: after.moves,
+  }
+}
+
 // `from` is the spread that the editor saw the photo on, or none if they saw it in the queue.
-export mutation place(staff: Staff, edit db: State, code: Text, from: Text?, to: Text) {
+export mutation place(staff: Staff, edit db: State, code: Text, from: Text?, to: Text) -> Move? {
   spec is_as_seen = old db.place_of(code) == if from is some(id) { :spread(id) } else { :queue }
   claim succeeds == (old db.offers.has(code) and is_as_seen and free_slots(old db, to) > 0)
   claim if fails { identical(db, old db) } else { changes_only(code, old db, db) }
@@ -36,13 +68,15 @@ export mutation place(staff: Staff, edit db: State, code: Text, from: Text?, to:
     db.place_of(code) == :spread(to) and has_come(db, code) == has_come(old db, code)
   }
 
-  review = access.review(db, staff, code)
+  photo = access.photo(db, staff, code)
+  review = photo.review
   seen: Place = if from is some(id) { :spread(id) } else { :queue }
   if review.place != seen {
     fail calls.invalid("Someone else has just moved that photo. It's {whereabouts(db, review)}.")
   }
 
   take_slot(edit db, code, review, to)
+  move_since(db, photo)
 }
 
 // Changes are made one at a time, so when two editors reach for a last slot, one of them is first.
@@ -58,8 +92,8 @@ pub fn last_slot_goes_to_one(
   proved require db.offers.has(codes.1) and db.place_of(codes.1) == :queue
   claim result
 
-  place(editors.0, edit db, codes.0, none, to) catch _ { return proof_only(false) }
-  place(editors.1, edit db, codes.1, none, to) catch _ {
+  _ = place(editors.0, edit db, codes.0, none, to) catch _ { return proof_only(false) }
+  _ = place(editors.1, edit db, codes.1, none, to) catch _ {
     return proof_only(db.place_of(codes.0) == :spread(to) and db.place_of(codes.1) == :queue)
   }
 
@@ -181,7 +215,7 @@ export mutation drop_waiting(_staff: Staff, edit db: State, codes: List<Text>) {
 }
 
 // Puts a dropped photo back in the queue.
-export mutation restore(staff: Staff, edit db: State, code: Text) {
+export mutation restore(staff: Staff, edit db: State, code: Text) -> Move? {
   claim succeeds == (old db.offers.has(code) and old db.place_of(code) is not :spread(_))
   claim if succeeds {
     db.place_of(code) == :queue and changes_only(code, old db, db)
@@ -189,12 +223,31 @@ export mutation restore(staff: Staff, edit db: State, code: Text) {
 
   claim has_come(db, code) == has_come(old db, code)
 
-  review = access.review(db, staff, code)
+  photo = access.photo(db, staff, code)
+  review = photo.review
   if review.place is :spread(_) {
     fail calls.invalid("Someone else has just placed that photo. It's {whereabouts(db, review)}.")
   }
 
   db.reviews.put(code, review.moved_to(:queue))
+  move_since(db, photo)
+}
+
+// Puts a photo back where it was before this move. That may take it off a spread, so it's one of
+// the removals, and needs its warning.
+pub fn undo(edit db: State, staff: Staff, move: Move) {
+  photo = access.photo(db, staff, move.code)
+  review = photo.review
+  if photo.offer.sent_at != move.sent_at { fail calls.not_found("That offer has been deleted.") }
+  if review.place != move.to or review.moves != move.number {
+    fail calls.invalid("It has been moved since, and is now {whereabouts(db, review)}.")
+  }
+
+  if move.from is :spread(id) {
+    take_slot(edit db, move.code, review, id)
+  } else {
+    db.reviews.put(move.code, review.moved_to(move.from))
+  }
 }
 
 export mutation set_handed_in(staff: Staff, edit db: State, code: Text, is_handed_in: Bool) {

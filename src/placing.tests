@@ -23,7 +23,7 @@ test "of four editors who reach for the last slot at once, exactly one gets it" 
     simulate(only: [], () => {
       adviser = as_adviser()
       (spread, other) = (added_spread("Field day", 2, slots: 2), added_spread("Clubs", 4, slots: 4))
-      adviser.send(Server.placing.place(offered("Relay", "Bo"), none, spread))
+      _ = adviser.send(Server.placing.place(offered("Relay", "Bo"), none, spread))
       editors = ["a", "b", "c", "d"].map(name => invited(name).0)
       codes = editors.map(_ => offered("Tug of war", "Cy"))
       replies =
@@ -33,7 +33,9 @@ test "of four editors who reach for the last slot at once, exactly one gets it" 
 
       // Placing a photo from the queue works only if it's still there.
       for i, reply in replies {
-        if reply.status() != 200 { adviser.send(Server.placing.place(codes[i], none, other)) }
+        if reply.status() != 200 {
+          _ = adviser.send(Server.placing.place(codes[i], none, other))
+        }
       }
 
       expect filled(adviser) == [2, 3]
@@ -59,11 +61,11 @@ test "a photo moves between spreads, but not from a screen that's out of date" w
   play(() => {
     (adviser, code) = (as_adviser(), offered("Relay", "Bo"))
     (first, second) = (added_spread("Field day", 2, slots: 1), added_spread("Clubs", 4, slots: 1))
-    adviser.send(Server.placing.place(code, none, first))
+    _ = adviser.send(Server.placing.place(code, none, first))
     expect adviser.send(Server.placing.place(code, none, second)) fails e
       and e.message == "Someone else has just moved that photo. It's on “Field day”."
     expect adviser.send(Server.placing.restore(code)) fails e and e.kind is :invalid
-    adviser.send(Server.placing.place(code, first, second))
+    _ = adviser.send(Server.placing.place(code, first, second))
     expect filled(adviser) == [0, 1]
     expect adviser.send(Server.placing.place("XX-000", none, first)) fails e
       and e.kind is :not_found
@@ -78,7 +80,7 @@ test "a photo is placed once, even if the call is sent again after a crash" with
     _ = simulate(() => same_call.post_call(placing))
     kill()
     start([])
-    same_call.send(placing)
+    _ = same_call.send(placing)
     expect filled(adviser) == [1]
   })
 }
@@ -117,7 +119,7 @@ test "the cursor stays on its photo when someone else places it" with scenarios,
     (spread, relay) = (added_spread("Field day", 2, slots: 1), offered("Relay", "Bo"))
     _ = offered("Tug of war", "Cy")
     tab = invited("ed").0.open_tab("/review")
-    as_adviser().send(Server.placing.place(relay, none, spread))
+    _ = as_adviser().send(Server.placing.place(relay, none, spread))
     expect becomes_true(5s, () => tab.texts(css(".occasion")) == ["Tug of war"])
     expect tab.texts(css(".panel h2")) == ["Relay"] and tab.is_visible("On Field day")
   })
@@ -130,7 +132,7 @@ test "the loser's photo stays in the queue, though their page has heard that the
     (_, tug) = (offered("Relay", "Bo"), offered("Tug of war", "Cy"))
     tab = invited("flo").0.open_tab("/review")
     tab.press("p")
-    as_adviser().send(Server.placing.place(tug, none, wanted))
+    _ = as_adviser().send(Server.placing.place(tug, none, wanted))
     expect becomes_true(5s, () => tab.texts(css("[role=option]"))[0] == "Field day pp. 2–3 Full")
     tab.press("enter")
     expect occasions_in(as_adviser(), :queue) == ["Relay"]
@@ -270,7 +272,7 @@ test "picked photos are dropped together, or not at all if one has left the queu
     expect tab.texts(css("dialog h2")) == ["Drop 3 photos?"]
     expect tab.texts(css("dialog li b")) == ["Omar Haddad"] and tab.is_focused("Keep them")
 
-    other.send(Server.placing.place(book.codes["C"], none, book.spread))
+    _ = other.send(Server.placing.place(book.codes["C"], none, book.spread))
     wait(each(0s, 5s))
     tab.click("Drop them")
     expect tab.is_visible(none_dropped) and occasions_in(other, :dropped).is_empty()
@@ -330,7 +332,7 @@ test "whatever is picked, and whatever becomes of C, just those are dropped or e
     if not is_before_asking { tab.press("shift+d") }
     match departure {
       :stays => {}
-      :is_placed => other.send(Server.placing.place(book.codes["C"], none, book.spread))
+      :is_placed => _ = other.send(Server.placing.place(book.codes["C"], none, book.spread))
       :is_dropped | :is_deleted => remove_as_warned(other, :drop(book.codes["C"]))
     }
 

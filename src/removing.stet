@@ -2,9 +2,10 @@
 import calls { Seen }
 import server/backend { Staff }
 import ./access
+import ./book { Photo }
 import ./counting
 import ./namesakes
-import ./placing
+import ./placing { Move }
 import ./roles { Role }
 import ./rows { Match, Review, Student }
 import ./state { State }
@@ -20,16 +21,23 @@ pub type Removal =
   | unmatch(code: Text, position: Int, student_id: Text?)
   | cut(spread_id: Text)
   | swap(Swap)
+  | undo(Move)
 
 pub data NamedStudent { key id: Text, name: Text, grade: Int }
 
-// `unplaced` has the codes of the photos that would come off a spread. Only a swap has gains.
+// `unplaced` has the codes of the photos that would come off a spread. Only a swap or an undo has
+// gains.
 pub data Warning { lost: List<NamedStudent>, unplaced: List<Text>, gained: List<NamedStudent> = [] }
 
 // Whether the student would then appear in this photo. It shares no code with what it checks.
 spec fn would_show(db: State, removal: Removal, code: Text, student_id: Text) -> Bool {
   if removal is :swap(swap) and code == swap.incoming { return db.is_confirmed(code, student_id) }
+  if removal is :undo(move) and code == move.code {
+    return move.from is :spread(_) and db.is_confirmed(code, student_id)
+  }
+
   db.shows(code, student_id) and match removal {
+    :undo(_) => true
     :drop(removed) | :take_back(removed) => code != removed
     :swap(swap) => code != swap.outgoing
     :cut(spread_id) => db.place_of(code) != :spread(spread_id)
@@ -45,9 +53,11 @@ spec fn would_lose(db: State, removal: Removal, student_id: Text) -> Bool {
 }
 
 spec fn would_gain(db: State, removal: Removal, student_id: Text) -> Bool {
-  removal is :swap(swap)
-    and db.is_confirmed(swap.incoming, student_id)
-    and not db.is_in_book(student_id)
+  not db.is_in_book(student_id) and match removal {
+    :swap(swap) => db.is_confirmed(swap.incoming, student_id)
+    :undo(move) => move.from is :spread(_) and db.is_confirmed(move.code, student_id)
+    else => false
+  }
 }
 
 // It changes the appearances that it's meant to, and no others.
@@ -90,6 +100,7 @@ spec fn is_possible(db: State, staff: Staff, removal: Removal) -> Bool {
       db.matches.row((code, position)) == some(Match.of(student_id))
     :cut(spread_id) => staff.role >= Role.adviser.rank() and db.spreads.has(spread_id)
     :swap(swap) => swap.is_as_seen(db)
+    :undo(move) => move.can_be_undone(db, staff)
   }
 }
 
@@ -105,7 +116,13 @@ export query warning(staff: Staff, db: State, removal: Removal) -> Warning {
 }
 
 // A refusal undoes the change, so it's only saved if its effect is the one that the person saw.
-export mutation remove(staff: Staff, edit db: State, removal: Removal, seen: Seen<Warning>) {
+// Returns the move, if this was to drop a photo or take one back.
+export mutation remove(
+  staff: Staff,
+  edit db: State,
+  removal: Removal,
+  seen: Seen<Warning>,
+) -> Move? {
   claim if warning(staff, old db, removal) returns shown and seen.value == shown { succeeds }
   claim if succeeds {
     seen.value.is_right(old db, removal) and is_done(removal, old db, db)
@@ -143,6 +160,11 @@ export mutation remove(staff: Staff, edit db: State, removal: Removal, seen: See
     }
   }
 
+  moving: Photo? = match removal {
+    :drop(code) | :take_back(code) => access.photo(db, staff, code)
+    else => none
+  }
+
   effect = carry_out(edit db, staff, removal)
   if removal is :swap(_) {
     prove if seen.value.is_right(old db, removal) {
@@ -160,6 +182,7 @@ export mutation remove(staff: Staff, edit db: State, removal: Removal, seen: See
   }
 
   db.heeded.record(seen.value.lost.map(student => student.id))
+  placing.move_since(db, try moving)
 }
 
 // This goes by ids, so correcting a student's name or grade doesn't stop a swap.
@@ -248,6 +271,7 @@ fn change(edit db: State, staff: Staff, removal: Removal) {
     :unmatch(code, position, student_id) => unmatch(edit db, code, position, student_id)
     :cut(spread_id) => cut(edit db, staff, spread_id)
     :swap(swap) => swap_photos(edit db, staff, swap)
+    :undo(move) => placing.undo(edit db, staff, move)
   }
 }
 

@@ -17,7 +17,7 @@ import ./spreads { added_spread }
 pub fn placed(occasion: Str, first_names: [Text], spread_id: Str) -> Text {
   (adviser, code) = (as_adviser(), offered(occasion, first_names.join(",")))
   for position, first in first_names { confirm_as(adviser, code, position, first) }
-  adviser.send(Server.placing.place(code, none, spread_id))
+  _ = adviser.send(Server.placing.place(code, none, spread_id))
   code
 }
 
@@ -37,7 +37,9 @@ fn who_would_lose(staff: TestClient, removal: Removal) -> List<Text> {
 }
 
 pub fn remove_as_warned(staff: TestClient, removal: Removal) {
-  staff.send(Server.removing.remove(removal, Seen.of(staff.send(Server.removing.warning(removal)))))
+  _ = staff.send(
+    Server.removing.remove(removal, Seen.of(staff.send(Server.removing.warning(removal))))
+  )
 }
 
 test "a warning names just those who would lose their only appearance, and changes nothing"
@@ -62,7 +64,7 @@ test "only the adviser cuts a spread, and its photos go back to the queue" with 
     seen = Seen.of(adviser.send(Server.removing.warning(:cut(book.clubs))))
     expect editor.send(Server.removing.remove(:cut(book.clubs), seen)) fails e
       and e.kind is :forbidden
-    adviser.send(Server.removing.remove(:cut(book.clubs), seen))
+    _ = adviser.send(Server.removing.remove(:cut(book.clubs), seen))
     expect counts(adviser) == [("Ada", 0), ("Bo", 0), ("Cy", 1), ("Di", 0)]
     expect occasions_in(adviser, :queue) == ["Chess", "Choir"]
     expect editor.send(Server.placing.place(book.chess, none, book.clubs)) fails e
@@ -91,7 +93,7 @@ test "a photo that was seen in the queue isn't dropped once someone has placed i
   play(() => {
     (book, adviser, band) = (small_book(), as_adviser(), offered("Band", "Coach"))
     seen = Seen.of(adviser.send(Server.removing.warning(:drop(band))))
-    adviser.send(Server.placing.place(band, none, book.sports))
+    _ = adviser.send(Server.placing.place(band, none, book.sports))
     expect adviser.send(Server.removing.remove(:drop(band), seen)) fails e
       and e.code == "changed_elsewhere"
     expect occasions_in(adviser, :placed).has("Band")
@@ -106,7 +108,7 @@ test "a removal is made once, even if the call is sent again after a crash" with
     _ = simulate(() => same_call.post_call(cutting))
     kill()
     start([])
-    same_call.send(cutting)
+    _ = same_call.send(cutting)
     expect counts(as_adviser()) == [("Ada", 0), ("Bo", 0), ("Cy", 1), ("Di", 0)]
     expect occasions_in(as_adviser(), :queue) == ["Chess", "Choir"]
   })
@@ -118,8 +120,8 @@ test "a dropped photo frees its slot, and keeps its matches for when it's restor
     remove_as_warned(editor, :drop(book.chess))
     expect counts(editor) == [("Ada", 1), ("Bo", 0), ("Cy", 1), ("Di", 0)]
     expect remove_as_warned(editor, :take_back(book.chess)) fails e and e.kind is :invalid
-    editor.send(Server.placing.restore(book.chess))
-    editor.send(Server.placing.place(book.chess, none, book.sports))
+    _ = editor.send(Server.placing.restore(book.chess))
+    _ = editor.send(Server.placing.place(book.chess, none, book.sports))
     expect counts(editor) == [("Ada", 2), ("Bo", 1), ("Cy", 2), ("Di", 0)]
   })
 }
@@ -151,7 +153,7 @@ test "a swap moves its two photos, which keep their matches and their ticks" wit
     expect names_of(shown.gained) == ["Omar Haddad"] and names_of(shown.lost) == ["Dara Okafor"]
     expect layout() == "AB CD WXY"
 
-    editor.send(Server.removing.remove(:swap(book.swap("W", "C")), Seen.of(shown)))
+    _ = editor.send(Server.removing.remove(:swap(book.swap("W", "C")), Seen.of(shown)))
     expect layout() == "AB DW CXY" and counts(editor).map(it => it.1) == [2, 2, 1, 0, 1, 1, 0]
     photos = editor.send(Server.photos.list())
     expect photos.filter(it => not it.is_handed_in).map(it => Text(it.occasion)) == [unticked]
@@ -198,7 +200,7 @@ test "a swap isn't stopped by another swap, a tick or a corrected name" with sce
       _ = adviser.send(Server.roster.update(it.id, Edit.of(it.student, corrected)))
     }
 
-    editor.send(Server.removing.remove(removal, seen))
+    _ = editor.send(Server.removing.remove(removal, seen))
     expect layout() == "BX DW ACY" and missing() == ["Dara"]
   })
 }
@@ -213,7 +215,7 @@ test "a swap is refused if either photo has moved, and says which" with scenario
       remove_as_warned(adviser, :drop(book.codes[moved]))
     } else {
       from: Text? = if moved == "A" { book.sports } else { none }
-      adviser.send(Server.placing.place(book.codes[moved], from, band))
+      _ = adviser.send(Server.placing.place(book.codes[moved], from, band))
     }
 
     (before, place) = (layout(), if is_dropped { "with the dropped photos" } else { "on “Band”" })
@@ -251,7 +253,7 @@ test "a crash leaves a swap whole or unmade, and sending it again makes it once"
     kill()
     start([])
     expect layout() is "AB CD WXY" | "AB DW CXY"
-    same_call.send(swapping)
+    _ = same_call.send(swapping)
     expect layout() == "AB DW CXY"
   })
 }

@@ -104,7 +104,7 @@ test "a missing student whose photo is placed but unconfirmed is pointed out"
     with scenarios, test_tabs {
   play(() => {
     (book, adviser) = (small_book(), as_adviser())
-    adviser.send(Server.placing.place(offered("Band", "Di Wu"), none, book.sports))
+    _ = adviser.send(Server.placing.place(offered("Band", "Di Wu"), none, book.sports))
     tab = adviser.open_tab("/roster")
     tab.click("placed, to confirm")
     expect tab.texts(css(".student")) == ["Di Wu placed, to confirm"]

@@ -27,7 +27,7 @@ test "a spread can't shrink below the photos that are on it" with scenarios {
   play(() => {
     (adviser, id) = (as_adviser(), added_spread("Clubs", 2, slots: 3))
     for _ in 0..2 {
-      adviser.send(Server.placing.place(offered("Chess", "Bo"), none, id))
+      _ = adviser.send(Server.placing.place(offered("Chess", "Bo"), none, id))
     }
 
     plan = Plan { title: "Clubs", page: 2, slots: 3 }
@@ -45,7 +45,7 @@ test "a spread can't shrink below the photos that are on it" with scenarios {
 test "each spread shows its photos, its room, and who depends on it" with scenarios, test_tabs {
   play(() => {
     (book, (editor, _)) = (small_book(), invited("ed"))
-    editor.send(Server.placing.place(offered("Band", "Di, Bo"), none, book.sports))
+    _ = editor.send(Server.placing.place(offered("Band", "Di, Bo"), none, book.sports))
     editor.send(Server.placing.set_handed_in(book.chess, true))
     tab = editor.open_tab("/spreads")
     expect tab.is_visible("4 of 5 slots filled · 3 pictures not handed in")

@@ -133,7 +133,7 @@ test "four swaps bring 4 of the 9 who are missing into the full sample" with sce
       for _ in spread.filled..spread.plan.slots {
         top = waiting(adviser)[0]
         confirm_clear_guesses(adviser, top)
-        adviser.send(Server.placing.place(top.code, none, spread.id))
+        _ = adviser.send(Server.placing.place(top.code, none, spread.id))
       }
     }
 
@@ -387,7 +387,7 @@ test "a trade with a photo that has moved does nothing, and says why" with scena
     if is_taken_back {
       remove_as_warned(as_adviser(), :take_back(book.codes["D"]))
     } else {
-      as_adviser().send(Server.placing.place(book.codes["D"], book.clubs, band))
+      _ = as_adviser().send(Server.placing.place(book.codes["D"], book.clubs, band))
     }
 
     before = layout()
@@ -456,7 +456,7 @@ test "whoever loses a last slot is offered a swap" with scenarios, test_tabs {
     expect not tab.is_visible(swap_hint)
     tab.set_network(:late_request(2s))
     tab.press("enter")
-    as_adviser().send(Server.placing.place(tug, none, spread))
+    _ = as_adviser().send(Server.placing.place(tug, none, spread))
     expect becomes_true(10s, () => tab.has_text(css("dialog"), "so this photo stays in the queue"))
     expect becomes_true(10s, () => tab.is_visible(swap_hint))
   })

@@ -75,7 +75,7 @@ pub view SwapPicker(photo: OfferedPhoto, on.done: Text, on.close) {
   fn ask(swap: Swap) { @asked = await Server.swapping.question(swap) }
 
   fn accept(question: SwapQuestion, seen: Seen<Warning>) {
-    await Server.removing.remove(:swap(question.swap), seen) catch error {
+    _ = await Server.removing.remove(:swap(question.swap), seen) catch error {
       @refusal = error.message
       @asked = none
       return

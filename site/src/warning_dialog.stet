@@ -16,7 +16,7 @@ pub fn remove_if_harmless(removal: Removal) -> Bool {
   if not warning.lost.is_empty() { return false }
 
   // allow(unchecked-edit): Nobody has to read an empty warning. The server checks that it still is.
-  await Server.removing.remove(removal, Seen.of(warning))
+  _ = await Server.removing.remove(removal, Seen.of(warning))
   true
 }
 
@@ -74,7 +74,7 @@ view Decision(
       class={if @is_harmless { "primary" } else { "danger" }}
       autofocus={@is_harmless}
       on.click={
-        await Server.removing.remove(removal, @decision.seen)
+        _ = await Server.removing.remove(removal, @decision.seen)
         await on.done()
       }
     >

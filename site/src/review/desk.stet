@@ -124,7 +124,7 @@ pub helper desk(photos: List<OfferedPhoto>, listed: List<Text>, filters: Text, f
     skip if running
 
     if sent.pile is :dropped {
-      await Server.placing.restore(sent.code)
+      _ = await Server.placing.restore(sent.code)
     } else if not await remove_or_ask(:take_back(sent.code), :take_back(sent)) {
       return
     }

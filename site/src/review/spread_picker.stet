@@ -45,7 +45,7 @@ pub view SpreadPicker(
   action place(spread: Planned) {
     skip if running
 
-    await Server.placing.place(photo.code, photo.spread?.id, spread.id) catch error {
+    _ = await Server.placing.place(photo.code, photo.spread?.id, spread.id) catch error {
       @refusal = error.message
       _ = @refused.add(spread.id)
       return
