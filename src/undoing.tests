@@ -1,7 +1,8 @@
 // Undoing a move, which placing.stet and removing.stet share.
 import calls { Seen }
 import tasks
-import server/scenarios { kill, start }
+import test_tabs { BrowserTab, css }
+import server/scenarios { kill, start, wait }
 import ./account { as_adviser }
 import ./families { offered }
 import ./full_book { LetteredBook, layout, missing, roomy_book }
@@ -12,6 +13,7 @@ import ./photos { OfferedPhoto, occasions_in }
 import ./placing { Move }
 import ./removing { Removal, remove_as_warned }
 import ./roster
+import ./school
 
 type Target = queue | sports | clubs | dropped
 
@@ -183,5 +185,253 @@ test "a move that's sent again after a crash can still be undone" with scenarios
     start([])
     undo(same_call.send(moving))
     expect layout() == "AB C VW" and counts(as_adviser()).map(it => it.1) == [2, 2, 1, 0]
+  })
+}
+
+// ## Through the page
+
+const nothing_to_undo = "There's nothing to undo."
+
+fn desk() -> BrowserTab { invited("ed").0.open_tab("/review") }
+fn chosen(tab: BrowserTab) -> Text { tab.texts(css(".panel h2")).join("") }
+
+fn press_each(tab: BrowserTab, keys: Str) {
+  for key in keys.split(' ') {
+    wait(1s)
+    tab.press(key)
+  }
+}
+
+// Returns the pile that's shown, and the photo on the cursor's row, as in "Queue 2: V".
+fn cursor(tab: BrowserTab) -> Text {
+  pile = tab.texts(css("[role=tab][aria-selected=true]")).join("")
+  "{pile}: {tab.texts(css("tr[aria-current] .occasion")).join("")}"
+}
+
+fn go_to(tab: BrowserTab, occasion: Str) {
+  press_each(tab, "g {photo_called(occasion).pile.name[..1]}")
+  tab.click(css(".occasion", text: occasion))
+}
+
+// Makes the move at the desk, and accepts any question.
+fn move_at(tab: BrowserTab, occasion: Str, to: Target) {
+  go_to(tab, occasion)
+  match to {
+    :queue => tab.press("b")
+    :dropped => tab.press("d")
+    :sports | :clubs => {
+      tab.press("p")
+      tab.type("Search the spreads", to.name)
+      press_each(tab, "enter")
+    }
+  }
+
+  wait(1s)
+  if tab.count(css("dialog")) > 0 { tab.click(css("dialog .answers button:last-child")) }
+}
+
+// Returns Ana's count, Ben's, Cy's and Omar's.
+fn tally() -> List<Int> { counts(as_adviser()).map(it => it.1) }
+
+test "Z alone puts a placed photo back in the queue, and a second has nothing to undo"
+    with scenarios, test_tabs {
+  play(() => {
+    (_, tab) = (roomy_book(), desk())
+    press_each(tab, "j p down enter")
+    expect layout() == "AB CV W" and tally() == [3, 2, 2, 0] and chosen(tab) == "W"
+    tab.press("z")
+    expect layout() == "AB C VW" and tally() == [2, 2, 1, 0] and cursor(tab) == "Queue 2: V"
+    expect tab.is_visible("Undone. “V” is back in the queue.")
+      and not tab.is_visible(nothing_to_undo)
+    tab.press("z")
+    expect layout() == "AB C VW" and tab.is_visible(nothing_to_undo)
+  })
+}
+
+test "Z puts a photo back on its spread from another, from the queue or from the dropped"
+    with scenarios, test_tabs {
+  play(() => {
+    (_, tab) = (roomy_book(), desk())
+    (occasion, to): (Str, Target) = each(("A", :clubs), ("B", :queue), ("B", :dropped))
+    move_at(tab, occasion, to)
+    expect layout() != "AB C VW"
+    if to is :queue { press_each(tab, "g q") }
+    tab.press("z")
+    expect layout() == "AB C VW"
+      and tally() == [2, 2, 1, 0]
+      and cursor(tab) == "Placed 3: {occasion}"
+    expect tab.is_visible("Undone. “{occasion}” is back on Sports.")
+    ben = as_adviser().send(Server.roster.list()).first_where(it => it.name == "Ben Wright")
+    expect ben?.pages == some([4])
+  })
+}
+
+test "Z is a letter in the search box, and outside it clears a search that would hide the photo"
+    with scenarios, test_tabs {
+  play(() => {
+    (_, tab) = (roomy_book(), desk())
+    move_at(tab, "W", :dropped)
+    press_each(tab, "/ z")
+    expect tab.value("Search offers") == "z" and layout() == "AB C V"
+    tab.press("enter")
+    tab.press("z")
+    wait(5s)
+    expect tab.value("Search offers") == "" and cursor(tab) == "Queue 2: W"
+    expect tab.texts(css("tr[aria-current] .gain b")) == ["+1"]
+      and tab.texts(css("tr[aria-current] .chip.missing")) == ["Omar Haddad"]
+  })
+}
+
+test "Z clears a search or a student only if that would hide the photo" with scenarios, test_tabs {
+  play(() => {
+    (_, tab) = (roomy_book(), desk())
+    (student, search) = (each("Ana Tanaka", "Cy Moreau"), each("wright", "haddad"))
+    move_at(tab, "B", :queue)
+    tab.click("All 4")
+    tab.click(css(".student .name", text: student))
+    tab.type("Search offers", search)
+    press_each(tab, "enter g d z")
+    expect cursor(tab).ends_with(": B") and chosen(tab) == "B"
+    expect tab.is_visible("Show everyone's photos") == (student == "Ana Tanaka")
+    expect tab.value("Search offers") == if search == "wright" { search } else { "" }
+  })
+}
+
+test "Z drops again a photo that was sent back from the dropped" with scenarios, test_tabs {
+  play(() => {
+    (_, tab, occasion) = (roomy_book(), desk(), each("V", "W"))
+    move_at(tab, occasion, :dropped)
+    move_at(tab, occasion, :queue)
+    press_each(tab, "g q z")
+    expect occasions_in(as_adviser(), :dropped) == [occasion]
+      and cursor(tab) == "Dropped 1: {occasion}"
+    expect tab.is_visible("Undone. “{occasion}” is back with the dropped photos.")
+  })
+}
+
+test "Z outlasts ticks, matches and a canceled drop, keeps them, and goes back only one move"
+    with scenarios, test_tabs {
+  play(() => {
+    (_, tab) = (roomy_book(), desk())
+    move_at(tab, "W", :dropped)
+    move_at(tab, "V", :clubs)
+    go_to(tab, "V")
+    press_each(tab, "i a")
+    tab.type("Search the roster", "ben")
+    press_each(tab, "enter u y")  // Ana's match is undone, and made again.
+    go_to(tab, "C")
+    press_each(tab, "d")
+    tab.click("Keep it")
+    press_each(tab, "z")
+    expect cursor(tab) == "Queue 1: V" and not tab.is_checked("Picture handed in")
+    expect tab.texts(css("tr[aria-current] .chip")) == ["Ana Tanaka", "Cy Moreau", "Ben Wright"]
+    press_each(tab, "z")
+    expect layout() == "AB C V" and tab.is_visible(nothing_to_undo)
+  })
+}
+
+test "Z leaves alone what another editor has done to another photo" with scenarios, test_tabs {
+  play(() => {
+    (book, tab) = (roomy_book(), desk())
+    move_at(tab, "V", :clubs)
+    _ = book.move("W", :dropped)
+    press_each(tab, "z")
+    expect layout() == "AB C V" and occasions_in(as_adviser(), :dropped) == ["W"]
+  })
+}
+
+test "Z does nothing if the photo has been moved or deleted, and says why"
+    with scenarios, test_tabs {
+  play(() => {
+    (book, tab, pause) = (roomy_book(), desk(), each(0s, 5s))
+    move_at(tab, "V", :clubs)
+    _ = book.move("V", :sports)
+    wait(pause)
+    tab.press("z")
+    expect layout() == "ABV C W" and cursor(tab) == "Queue 1: W"
+    expect tab.is_visible(
+      "Can't undo your move of “V”. It has been moved since, and is now on “Sports”."
+    )
+
+    move_at(tab, "W", :dropped)
+    as_adviser().send(Server.school.delete_dropped(Seen.of([book.codes["W"]])))
+    wait(pause)
+    tab.press("z")
+    expect layout() == "ABV C "
+      and tab.is_visible("Can't undo your move of “W”. That offer has been deleted.")
+  })
+}
+
+type Ending = trade | swap | drop_picked | reload | leave_by_link | leave_and_go_back
+
+test "a trade, a swap, dropping picked photos, a reload or leaving ends the undo"
+    with scenarios, test_tabs {
+  play(() => {
+    (_, tab, ending) = (roomy_book(), desk(), each(Ending.all))
+    move_at(tab, "V", :clubs)
+    match ending {
+      :trade | :swap => {
+        go_to(tab, "A")
+        press_each(tab, if ending is :trade { "s down enter" } else { "s enter enter" })
+      }
+      :drop_picked => press_each(tab, "x shift+d tab enter")
+      :reload => tab.reload()
+      :leave_by_link | :leave_and_go_back => {
+        tab.click("Roster")
+        if ending is :leave_by_link { tab.click("Review") } else { tab.back() }
+      }
+    }
+
+    press_each(tab, "z")
+    expect tab.is_visible(nothing_to_undo)
+      and layout() == match ending {
+        :trade => "BC AV W"
+        :swap => "BW CV A"
+        :drop_picked => "AB CV "
+        else => "AB CV W"
+      }
+  })
+}
+
+test "each tab has its own last move" with scenarios, test_tabs {
+  play(() => {
+    (_, editor) = (roomy_book(), invited("ed").0)
+    (first, second) = (editor.open_tab("/review"), editor.open_tab("/review"))
+    move_at(first, "V", :clubs)
+    press_each(second, "z")
+    expect second.is_visible(nothing_to_undo) and layout() == "AB CV W"
+    press_each(first, "z")
+    expect layout() == "AB C VW"
+  })
+}
+
+test "Z is among the keys and the commands, even with no photo under the cursor"
+    with scenarios, test_tabs {
+  play(() => {
+    (_, tab) = (roomy_book(), desk())
+    move_at(tab, "V", :clubs)
+    press_each(tab, "g d ?")
+    expect tab.has_text(css("dialog"), "Undo my last move")
+    press_each(tab, "escape ctrl+k")
+    tab.type(css("dialog input"), "last move")
+    tab.press("enter")
+    expect layout() == "AB C VW" and cursor(tab) == "Queue 2: V"
+  })
+}
+
+test "Z asks first if someone would lose their only appearance" with scenarios, test_tabs {
+  play(() => {
+    (_, tab) = (roomy_book(), desk())
+    move_at(tab, "W", :clubs)
+    press_each(tab, "z")
+    expect tab.is_visible("Undo your move of “W”?") and tab.is_focused("Keep it")
+    expect tab.texts(css(".losses b")) == ["Omar Haddad"]
+    press_each(tab, "enter g p")
+    expect layout() == "AB CW V"
+
+    press_each(tab, "z tab enter")
+    expect layout() == "AB C VW" and cursor(tab) == "Queue 2: W" and tab.count(css("dialog")) == 0
+    press_each(tab, "z")
+    expect tab.is_visible(nothing_to_undo)
   })
 }

@@ -8,6 +8,7 @@ import ../../src/photos { OfferedPhoto }
 import ../../src/placing { Spot }
 import ../../src/removing { Swap, Warning }
 import ../../src/swapping { Choice, PhotoTag, SwapQuestion }
+import ./last_move
 import ./warning_dialog { SwapDialog }
 
 fn fits(photo: PhotoTag, typed: Str) -> Bool {
@@ -53,7 +54,7 @@ pub view SwapPicker(photo: OfferedPhoto, on.done: Text, on.close) {
     {
       match (photo.spread, other.spread) {
         (some(here), some(there)) => {
-          await Server.placing.trade(
+          await last_move.trade(
             Spot { code: photo.code, spread_id: here.id },
             Spot { code: other.code, spread_id: there.id },
           )
@@ -75,7 +76,7 @@ pub view SwapPicker(photo: OfferedPhoto, on.done: Text, on.close) {
   fn ask(swap: Swap) { @asked = await Server.swapping.question(swap) }
 
   fn accept(question: SwapQuestion, seen: Seen<Warning>) {
-    _ = await Server.removing.remove(:swap(question.swap), seen) catch error {
+    await last_move.remove(:swap(question.swap), seen) catch error {
       @refusal = error.message
       @asked = none
       return

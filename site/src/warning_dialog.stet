@@ -7,6 +7,7 @@ import ../../share/words
 import ../../src/removing { NamedStudent, Removal, Warning }
 import ../../src/roster { Listed }
 import ../../src/swapping { PhotoTag, SwapQuestion }
+import ./last_move
 
 // Returns false, and does nothing, if there's a warning that the person has to read.
 pub fn remove_if_harmless(removal: Removal) -> Bool {
@@ -16,7 +17,7 @@ pub fn remove_if_harmless(removal: Removal) -> Bool {
   if not warning.lost.is_empty() { return false }
 
   // allow(unchecked-edit): Nobody has to read an empty warning. The server checks that it still is.
-  _ = await Server.removing.remove(removal, Seen.of(warning))
+  await last_move.remove(removal, Seen.of(warning))
   true
 }
 
@@ -74,7 +75,7 @@ view Decision(
       class={if @is_harmless { "primary" } else { "danger" }}
       autofocus={@is_harmless}
       on.click={
-        _ = await Server.removing.remove(removal, @decision.seen)
+        await last_move.remove(removal, @decision.seen)
         await on.done()
       }
     >

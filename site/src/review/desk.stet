@@ -2,8 +2,9 @@
 import widgets/toasts
 import ../../../src/matching
 import ../../../src/photos { Name, OfferedPhoto }
-import ../../../src/placing
+import ../../../src/placing { Move }
 import ../../../src/removing { Removal }
+import ../last_move
 import ../warning_dialog
 
 // What's being asked in a dialog. It keeps the photo as it was seen, so it can't drift to another.
@@ -16,12 +17,13 @@ pub type Question =
   | drop_picked(codes: List<Text>)
   | take_back(OfferedPhoto)
   | unmatch(Removal)
+  | undo(Move)
 
 // The photo that the cursor was put on, and the filters that the table had then.
 data Held { filters: Text, code: Text? }
 
 // `listed` has the codes in the table, and `filters` changes whenever the person asks for others.
-pub helper desk(photos: List<OfferedPhoto>, listed: List<Text>, filters: Text, first_code: Text?) {
+pub helper desk(photos: List<OfferedPhoto>, listed: List<Text>, filters: Text, first_code: Text?, on.undone: Move) {
   var held = Held { filters, code: first_code }
   var last_row = 0
   var name_position: Int? = none
@@ -62,6 +64,8 @@ pub helper desk(photos: List<OfferedPhoto>, listed: List<Text>, filters: Text, f
     @name_position = @first_name?.position
   }
 
+  task start_with_nothing_to_undo { last_move.forget() }
+
   pub fn select(chosen: Str) { @held = Held { filters, code: chosen } }
 
   pub fn select_name(position: Int) {
@@ -81,7 +85,10 @@ pub helper desk(photos: List<OfferedPhoto>, listed: List<Text>, filters: Text, f
     select_name(next.position)
   }
 
-  pub fn ask(asked: Question?) { @question = asked }
+  pub fn ask(asked: Question?) {
+    if asked is not none { undo.stop() }
+    @question = asked
+  }
 
   // A dialog acts on the photo as it was seen, but warns of it as it is now.
   pub fn latest(seen: OfferedPhoto) -> OfferedPhoto {
@@ -123,13 +130,47 @@ pub helper desk(photos: List<OfferedPhoto>, listed: List<Text>, filters: Text, f
   pub action send_back(sent: OfferedPhoto) {
     skip if running
 
+    undo.stop()
     if sent.pile is :dropped {
-      _ = await Server.placing.restore(sent.code)
+      await last_move.restore(sent.code)
     } else if not await remove_or_ask(:take_back(sent.code), :take_back(sent)) {
       return
     }
 
     move_on([sent.code], "“{sent.occasion}” is back in the queue.")
+  }
+
+  live is_moving = last_move.is_saving or send_back.running
+
+  // If a move is still on its way, that's the one that's meant, so this waits for it. Whatever the
+  // reviewer begins meanwhile stops the wait, or else it would be undone instead.
+  pub action undo() {
+    skip if running
+
+    earlier = copy last_move.kept
+    if @is_moving {
+      await until not @is_moving
+      if last_move.kept is not none and last_move.kept == earlier { return }
+    }
+
+    move = last_move.kept else return toasts.show("There's nothing to undo.")
+    put_back(move)
+  }
+
+  action put_back(move: Move) {
+    skip if running
+
+    is_done = await remove_or_ask(:undo(move), :undo(move)) catch error {
+      if error.kind is not (:invalid | :not_found) { fail error }
+      return toasts.show("Can't undo your move of “{move.occasion}”. {error.message}", kind: :error)
+    }
+
+    if is_done { finish_undo(move) }
+  }
+
+  pub fn finish_undo(move: Move) {
+    if @question is some(:undo(_)) { @question = none }
+    on.undone(move)
   }
 
   // Returns false if someone would lose their only appearance, and so a dialog has to ask first.

@@ -16,6 +16,7 @@ pub type Action =
   | swap
   | drop
   | send_back
+  | undo
   | toggle_handed_in
   | toggle_picked
   | pick_listed
@@ -36,6 +37,7 @@ pub fn commands(photo: OfferedPhoto?, name: Name?) -> List<Command<Action>> {
   if name is some(current) { found.append(name_commands(current)) }
   if photo is some(current) { found.append(photo_commands(current)) }
   found + [
+    command(:undo, "Undo my last move", "z"),
     command(:step_photo(1), "Next photo", "j"),
     command(:step_photo(-1), "Previous photo", "k"),
     command(:step_name(1), "Next name", "l"),

@@ -1,8 +1,8 @@
 // The waiting photos that have been picked, to be dropped in one step.
 import extra/data_table/selection
 import ../../../src/photos { OfferedPhoto }
-import ../../../src/placing
 import ../../../src/roster { Listed }
+import ../last_move
 import ../warning_dialog { DropWaitingDialog }
 import ./desk
 import ./keys { Key }
@@ -121,7 +121,7 @@ pub view DropPicked(
   live hopeful = students.filter(it => @ids.has(it.entry.id)).sorted_by(it => it.name[..])
 
   fn drop() {
-    await Server.placing.drop_waiting(codes) catch error {
+    await last_move.drop_waiting(codes) catch error {
       if error.kind is not :invalid { fail error }
 
       // `photos` may not yet show what has left the queue.

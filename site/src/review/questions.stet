@@ -72,6 +72,13 @@ pub view Questions(
       on.done={cursor.ask(none)}
       on.close={cursor.ask(none)}
     />
+    some(:undo(move)) => <WarningDialog
+      removal={:undo(move)}
+      title="Undo your move of “{move.occasion}”?"
+      accept="Undo it"
+      on.done={cursor.finish_undo(move)}
+      on.close={cursor.ask(none)}
+    />
   }
 }
 

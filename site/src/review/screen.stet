@@ -4,8 +4,10 @@ import icons { Icon }
 import extra/data_table
 import widgets/shortcuts
 import widgets/tabs
+import widgets/toasts
 import ../../../src/account
 import ../../../src/photos { OfferedPhoto, Pile }
+import ../../../src/placing { Move }
 import ../../../src/roster { Listed }
 import ../../../src/spreads
 import ../name_chips
@@ -38,7 +40,7 @@ view ReviewScreen(
   live table = data_table.table(@lines, line => line.code, @columns, is_paged: false)
   live listed = @table.matching_rows().map(line => line.code)
   live cursor =
-    desk.desk(@photos, @listed, "{@pile.name} {@student} {@table.shown_query.search}", photo)
+    desk.desk(@photos, @listed, "{@pile.name} {@student} {@table.shown_query.search}", photo, on.undone: show_undone(value))
 
   live picked = picking.picks(@photos, @listed)
   live commands = keys.commands(@cursor.photo, @cursor.name)
@@ -55,8 +57,24 @@ view ReviewScreen(
       :pick_listed => @picked.pick_listed()
       :unpick_all => @picked.clear()
       :drop_picked => @cursor.ask(:drop_picked(@picked.codes))
+      :undo => @cursor.undo()
       else => keys.act_on_photo(@cursor, chosen)
     }
+  }
+
+  // Puts the cursor on the photo, and clears just what would hide it.
+  fn show_undone(move: Move) {
+    (its_pile, whereabouts): (Pile, Text) = match move.from {
+      :queue => (:queue, "in the queue")
+      :spread(id) => (:placed, "on {@spreads.first_where(it => it.id == id)?.plan.title else "its spread"}")
+      :dropped => (:dropped, "with the dropped photos")
+    }
+
+    @pile = its_pile
+    if not @narrowed.any(it => it.code == move.code) { @student = "" }
+    if not @listed.has(move.code) { @table.show(@table.shown_query.with_search("")) }
+    @cursor.select(move.code)
+    toasts.show("Undone. “{move.occasion}” is back {whereabouts}.", kind: :success)
   }
 
   <main

@@ -4,8 +4,8 @@ import widgets/combobox
 import widgets/dialog
 import ../../../share/words
 import ../../../src/photos { OfferedPhoto }
-import ../../../src/placing
 import ../../../src/spreads { Planned }
+import ../last_move
 
 fn search(spreads: [Planned], photo: OfferedPhoto, typed: Str) -> List<Planned> {
   others = spreads.filter(spread => spread.id != photo.spread?.id)
@@ -45,7 +45,7 @@ pub view SpreadPicker(
   action place(spread: Planned) {
     skip if running
 
-    _ = await Server.placing.place(photo.code, photo.spread?.id, spread.id) catch error {
+    await last_move.place(photo.code, photo.spread?.id, spread.id) catch error {
       @refusal = error.message
       _ = @refused.add(spread.id)
       return
