@@ -2,7 +2,7 @@
 import calls { Seen }
 import tasks
 import test_tabs { BrowserTab, css }
-import server/scenarios { kill, start, wait }
+import server/scenarios { becomes_true, kill, start, wait }
 import ./account { as_adviser }
 import ./families { offered }
 import ./full_book { LetteredBook, layout, missing, roomy_book }
@@ -13,6 +13,7 @@ import ./photos { OfferedPhoto, occasions_in }
 import ./placing { Move }
 import ./removing { Removal, remove_as_warned }
 import ./roster
+import ./sample { with_sample }
 import ./school
 
 type Target = queue | sports | clubs | dropped
@@ -433,5 +434,138 @@ test "Z asks first if someone would lose their only appearance" with scenarios, 
     expect layout() == "AB C VW" and cursor(tab) == "Queue 2: W" and tab.count(css("dialog")) == 0
     press_each(tab, "z")
     expect tab.is_visible(nothing_to_undo)
+  })
+}
+
+test "a refused move or a refused Z leaves the undo for later" with scenarios, test_tabs {
+  play(() => {
+    (book, tab) = (roomy_book(), desk())
+    move_at(tab, "A", :clubs)
+    go_to(tab, "W")
+    press_each(tab, "p")
+    fill_sports(book)
+    press_each(tab, "enter")
+    expect tab.has_text(css("dialog"), "so this photo stays in the queue")
+    press_each(tab, "escape z")
+    expect tab.is_visible(
+      "Can't undo your move of “A”. The last slot on “Sports” has been taken, so this photo stays on “Clubs”."
+    )
+
+    _ = book.move("X", :dropped)
+    press_each(tab, "z")
+    expect layout() == "ABY C VW" and cursor(tab) == "Placed 4: A"
+  })
+}
+
+test "there's nothing to undo if someone else had already made the move" with scenarios, test_tabs {
+  play(() => {
+    (book, tab) = (roomy_book(), desk())
+    move_at(tab, "A", :clubs)
+    go_to(tab, "V")
+    press_each(tab, "d")
+    _ = book.move("V", :dropped)
+    press_each(tab, "enter z")
+    expect tab.is_visible(nothing_to_undo) and layout() == "B AC W"
+  })
+}
+
+test "Z brings a photo into view that's far down its pile" with scenarios, test_tabs {
+  play(() => {
+    tab = with_sample().open_tab("/review")
+    tab.resize(1280, 700)
+    for _ in 0..20 { tab.press("j") }
+    (occasion, search) = (chosen(tab), each("", "zz"))
+    press_each(tab, "d")
+    wait(1s)
+    tab.click("Drop it")
+    tab.type("Search offers", search)
+    press_each(tab, "enter g p z")
+    wait(1s)
+    (row, table) = (tab.bounding_box(css("tr[aria-current]")), tab.bounding_box(css(".offers")))
+    expect cursor(tab).ends_with(": {occasion}") and row.overlaps(table)
+  })
+}
+
+// ## On a bad network
+
+test "a Z that's pressed ahead of the server undoes that move, and never an earlier one"
+    with scenarios, test_tabs {
+  play(() => {
+    (_, tab) = (roomy_book(), desk())
+    move_at(tab, "V", :clubs)
+    go_to(tab, "A")
+    keys = each("b z", "p enter escape z")
+    match each(0..3) {
+      0 => tab.set_network(:late_request(1s))
+      1 => tab.set_network(:lost_reply(1))
+      else => tab.set_network(:late_request(1s), only: "/_calls/")
+    }
+
+    for key in keys.split(' ') { tab.press(key) }
+    wait(4s)
+    expect layout() == "AB CV W" and tab.is_visible("Undone. “A” is back on Sports.")
+  })
+}
+
+test "a waiting Z does nothing if its move isn't made, or if another has been begun"
+    with scenarios, test_tabs {
+  play(() => {
+    (book, tab, is_refused) = (roomy_book(), desk(), each(true, false))
+    move_at(tab, "V", :clubs)
+    go_to(tab, "A")
+    tab.set_network(:late_request(1s))
+    for key in ["p", "enter", "escape", "z"] { tab.press(key) }
+    if is_refused {
+      _ = book.move("A", :dropped)
+    } else {
+      for key in ["j", "b"] { tab.press(key) }
+    }
+
+    wait(10s)
+    expect layout() == if is_refused { "B CV W" } else { " ACV BW" }
+    tab.press("z")
+    expect layout() == if is_refused { "B C VW" } else { "B ACV W" }
+  })
+}
+
+test "a slow undo leaves a dialog that has been opened since, and the move that's made in it"
+    with scenarios, test_tabs {
+  play(() => {
+    (_, tab) = (roomy_book(), desk())
+    move_at(tab, "V", :clubs)
+    tab.set_network(:late_request(1s))
+    for key in ["z", "p"] { tab.press(key) }
+    wait(each(0s, 3s))
+    tab.press("enter")
+    wait(10s)
+    expect layout() == "ABW C V" and tab.count(css("dialog")) == 0
+    tab.press("z")
+    expect tab.is_visible("Undo your move of “W”?")
+  })
+}
+
+test "an undo whose reply is lost is made once, and says so" with scenarios, test_tabs {
+  play(() => {
+    (_, tab) = (roomy_book(), desk())
+    move_at(tab, "V", :clubs)
+    tab.set_network(:lost_reply(1))
+    for key in ["z", "z"] { tab.press(key) }
+    expect becomes_true(20s, () => tab.is_visible("Undone. “V” is back in the queue."))
+    expect layout() == "AB C VW" and cursor(tab) == "Queue 2: V"
+  })
+}
+
+test "after a move that may have been saved, Z doesn't undo the one before"
+    with scenarios, test_tabs {
+  play(() => {
+    (_, tab) = (roomy_book(), desk())
+    move_at(tab, "V", :clubs)
+    go_to(tab, "A")
+    tab.set_network(:lost_reply(1000))
+    tab.press("b")
+    wait(2m)
+    tab.set_network(:ok)
+    press_each(tab, "z")
+    expect tab.is_visible(nothing_to_undo) and layout() == "B CV AW"
   })
 }

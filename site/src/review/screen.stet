@@ -70,11 +70,15 @@ view ReviewScreen(
       :dropped => (:dropped, "with the dropped photos")
     }
 
+    toasts.show("Undone. “{move.occasion}” is back {whereabouts}.", kind: :success)
+
+    // The reviewer has gone on without waiting for the answer, and their dialog needs the cursor.
+    if @cursor.question is not none { return }
+
     @pile = its_pile
     if not @narrowed.any(it => it.code == move.code) { @student = "" }
     if not @listed.has(move.code) { @table.show(@table.shown_query.with_search("")) }
     @cursor.select(move.code)
-    toasts.show("Undone. “{move.occasion}” is back {whereabouts}.", kind: :success)
   }
 
   <main
