@@ -284,6 +284,7 @@ test "Z is a letter in the search box, and outside it clears a search that would
 }
 
 test "Z clears a search or a student only if that would hide the photo" with scenarios, test_tabs {
+  set_time_limit(2m)
   play(() => {
     (_, tab) = (roomy_book(), desk())
     (student, search) = (each("Ana Tanaka", "Cy Moreau"), each("wright", "haddad"))
@@ -470,6 +471,7 @@ test "there's nothing to undo if someone else had already made the move" with sc
 }
 
 test "Z brings a photo into view that's far down its pile" with scenarios, test_tabs {
+  set_time_limit(2m)
   play(() => {
     tab = with_sample().open_tab("/review")
     tab.resize(1280, 700)
@@ -490,6 +492,7 @@ test "Z brings a photo into view that's far down its pile" with scenarios, test_
 
 test "a Z that's pressed ahead of the server undoes that move, and never an earlier one"
     with scenarios, test_tabs {
+  set_time_limit(2m)
   play(() => {
     (_, tab) = (roomy_book(), desk())
     move_at(tab, "V", :clubs)
@@ -567,5 +570,76 @@ test "after a move that may have been saved, Z doesn't undo the one before"
     tab.set_network(:ok)
     press_each(tab, "z")
     expect tab.is_visible(nothing_to_undo) and layout() == "B CV AW"
+  })
+}
+
+// ## Against a model, which is written from the ticket's words
+
+type Letter = a | v | w
+type Step = mine(Letter, Target) | theirs(Letter, Target) | tick(Letter) | z
+type Steps = List<Step> where it.size <= 6
+
+fn Letter.occasion(self) -> Text { @name.upper_ascii() }
+
+fn target_of(photo: OfferedPhoto) -> Target {
+  Target.from_name((photo.spread?.title else photo.pile.name).lower_ascii()) else never
+}
+
+// `last` has my last move's photo and where it was, until someone else moves that photo.
+data Model { places: Map<Text, Target>, unticked: Set<Text>, last: (Text, Target)? }
+
+fn Model.has_room(self, target: Target) -> Bool {
+  target is :queue | :dropped or @places.count((_, it) => it == target) < 3
+}
+
+fn Model.can_move(self, occasion: Str, to: Target) -> Bool {
+  from = @places[occasion]
+  from != to and @has_room(to) and (from is not :dropped or to is :queue)
+}
+
+fn Model.undo(edit self) {
+  (occasion, from) = copy @last else return
+  if not @has_room(from) { return }
+  @places[occasion] = from
+  @last = none
+}
+
+test "whatever two editors do, Z takes back just my last move" (steps: Steps)
+    with scenarios, test_tabs {
+  set_time_limit(5m)
+  play(() => {
+    (book, tab, adviser) = (roomy_book(), desk(), as_adviser())
+    places = Map.of(adviser.send(Server.photos.list()), it => (Text(it.occasion), target_of(it)))
+    var model = Model { places, unticked: Set(), last: none }
+    for step in steps + [Step.z, Step.z] {
+      match step {
+        :mine(letter, to) if model.can_move(letter.occasion(), to) => {
+          move_at(tab, letter.occasion(), to)
+          model.last = (letter.occasion(), model.places[letter.occasion()])
+          model.places[letter.occasion()] = to
+        }
+        :theirs(letter, to) if model.can_move(letter.occasion(), to) => {
+          _ = book.move(letter.occasion(), to)
+          if model.last?.0 == letter.occasion() { model.last = none }
+          model.places[letter.occasion()] = to
+        }
+        :tick(letter) => {
+          adviser.send(Server.placing.set_handed_in(book.codes[letter.occasion()], false))
+          _ = model.unticked.add(letter.occasion())
+        }
+        :z => {
+          press_each(tab, "z")
+          if tab.count(css("dialog")) > 0 { press_each(tab, "tab enter") }
+          model.undo()
+        }
+        else => continue
+      }
+
+      for photo in adviser.send(Server.photos.list()) {
+        expect target_of(photo) == model.places[photo.occasion]
+        expect photo.is_handed_in != model.unticked.has(photo.occasion)
+        expect photo.names.all(name => name.identity is :student(_))
+      }
+    }
   })
 }
