@@ -428,6 +428,7 @@ test "Z asks first if someone would lose their only appearance" with scenarios, 
     press_each(tab, "z")
     expect tab.is_visible("Undo your move of “W”?") and tab.is_focused("Keep it")
     expect tab.texts(css(".losses b")) == ["Omar Haddad"]
+      and tab.is_visible("It would go back to the queue.")
     press_each(tab, "enter g p")
     expect layout() == "AB CW V"
 

@@ -23,7 +23,13 @@ pub type Question =
 data Held { filters: Text, code: Text? }
 
 // `listed` has the codes in the table, and `filters` changes whenever the person asks for others.
-pub helper desk(photos: List<OfferedPhoto>, listed: List<Text>, filters: Text, first_code: Text?, on.undone: Move) {
+pub helper desk(
+  photos: List<OfferedPhoto>,
+  listed: List<Text>,
+  filters: Text,
+  first_code: Text?,
+  on.undone: Move,
+) {
   var held = Held { filters, code: first_code }
   var last_row = 0
   var name_position: Int? = none

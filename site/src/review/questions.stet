@@ -78,7 +78,9 @@ pub view Questions(
       accept="Undo it"
       on.done={cursor.finish_undo(move)}
       on.close={cursor.ask(none)}
-    />
+    >
+      <p>"It would go back to the queue."</p>  // No other undo takes a photo out of the book.
+    </WarningDialog>
   }
 }
 

@@ -39,8 +39,13 @@ view ReviewScreen(
   live columns = offer_table.columns_for(@pile)
   live table = data_table.table(@lines, line => line.code, @columns, is_paged: false)
   live listed = @table.matching_rows().map(line => line.code)
-  live cursor =
-    desk.desk(@photos, @listed, "{@pile.name} {@student} {@table.shown_query.search}", photo, on.undone: show_undone(value))
+  live cursor = desk.desk(
+    @photos,
+    @listed,
+    "{@pile.name} {@student} {@table.shown_query.search}",
+    photo,
+    on.undone: show_undone(value),
+  )
 
   live picked = picking.picks(@photos, @listed)
   live commands = keys.commands(@cursor.photo, @cursor.name)
@@ -66,7 +71,8 @@ view ReviewScreen(
   fn show_undone(move: Move) {
     (its_pile, whereabouts): (Pile, Text) = match move.from {
       :queue => (:queue, "in the queue")
-      :spread(id) => (:placed, "on {@spreads.first_where(it => it.id == id)?.plan.title else "its spread"}")
+      :spread(id) =>
+        (:placed, "on {@spreads.first_where(it => it.id == id)?.plan.title else "its spread"}")
       :dropped => (:dropped, "with the dropped photos")
     }
 
