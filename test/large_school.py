@@ -1,5 +1,5 @@
 #!/usr/bin/env python3
-"""Fills a real server with a large school, and checks its counts, its queue, a swap and a warning.
+"""Fills a real server with a large school, and checks its counts, its queue, a swap, an undo and a warning.
 Then a stranger floods its form."""
 import http.client, json, os, random, socket, subprocess, sys, tempfile, time, uuid
 
@@ -92,6 +92,19 @@ def swap_and_trade(adviser, photos, ids, counts):
     assert {row["entry"]["id"]: row["count"] for row in adviser.call("roster/list")} == counts
 
 
+def move_and_undo(adviser, export, **arguments):
+    """After the undo, the desk has to show just what it did before the move."""
+    before = adviser.call("photos/list")
+    removal = {"undo": adviser.timed(export, **arguments)}
+    adviser.timed("removing/remove", removal=removal, seen=adviser.timed("removing/warning", removal=removal))
+    assert adviser.call("photos/list") == before
+
+
+def drop_and_undo(adviser):
+    removal = {"drop": adviser.call("photos/list")[-1]["code"]}
+    move_and_undo(adviser, "removing/remove", removal=removal, seen=adviser.call("removing/warning", removal=removal))
+
+
 def cut_a_spread(adviser, counts):
     """Those whom the warning names have to be just those whose counts then fall to 0."""
     removal = {"cut": adviser.call("spreads/list")[0]["id"]}
@@ -122,6 +135,7 @@ def check(port):
     assert gains == [len(photo["prospect"]["brings_in"]) for photo in queue]
     assert gains == sorted(gains, reverse=True)
     swap_and_trade(adviser, photos, ids, counts)
+    drop_and_undo(adviser)
     cut_a_spread(adviser, counts)
 
 
@@ -169,6 +183,8 @@ def check_floods(port):
         assert len(adviser.timed("roster/list")) == STUDENTS + 1
         offer("10.0.0.2", ["Solo"], status=403)
         spread = adviser.call("spreads/add", plan={"title": "Clubs", "page": 2, "slots": 1})
+        if title == "the most escapes":
+            move_and_undo(adviser, "placing/place", code=junk, to=spread)
         adviser.call("placing/place", code=junk, to=spread)
         assert len(adviser.timed("swapping/choices", code=junk, **{"from": spread})) == MAX_OFFERS - 1
         warning = adviser.call("removing/warning", removal={"drop": junk})
