@@ -3,12 +3,18 @@ import calls
 import server/backend { Staff }
 import ./access
 import ./book { Photo }
+import ./roles { Role }
 import ./rows { Place, Review }
 import ./state { State }
 
 spec fn free_slots(db: State, spread_id: Str) -> Int {
   spread = db.spreads.row(spread_id) else return 0
   spread.slots - db.photos_on(spread_id)
+}
+
+// Every member of staff has that rank.
+spec fn may_move(db: State, staff: Staff, code: Str) -> Bool {
+  staff.role >= Role.editor.rank() and db.offers.has(code)
 }
 
 spec fn has_come(db: State, code: Str) -> Bool { db.reviews.row(code)?.is_handed_in else false }
@@ -45,6 +51,28 @@ pub spec fn Move.can_be_undone(self, db: State, staff: Staff) -> Bool {
   @is_latest(db, staff) and if @from is :spread(id) { free_slots(db, id) > 0 } else { true }
 }
 
+// The photo is back with the tick that it had, and every match and all else is as it was.
+pub spec fn Move.is_undone(self, before: State, after: State) -> Bool {
+  after.place_of(@code) == @from
+    and has_come(after, @code) == has_come(before, @code)
+    and changes_only(@code, before, State { ..after, heeded: before.heeded })
+}
+
+// The answer has where the photo really was and is, and is none just if it has stayed.
+pub spec fn tells_move(
+  answer: Move?,
+  code: Text,
+  before: State,
+  after: State,
+  staff: Staff,
+) -> Bool {
+  move = answer else return after.place_of(code) == before.place_of(code)
+  move.code == code
+    and move.from == before.place_of(code)
+    and move.from != move.to
+    and move.is_latest(after, staff)
+}
+
 // Returns the move that this change has made. It's none if someone else had already made it.
 pub fn move_since(db: State, before: Photo) -> Move? {
   after = db.reviews.get(before.code) else Review {}
@@ -62,7 +90,8 @@ pub fn move_since(db: State, before: Photo) -> Move? {
 // `from` is the spread that the editor saw the photo on, or none if they saw it in the queue.
 export mutation place(staff: Staff, edit db: State, code: Text, from: Text?, to: Text) -> Move? {
   spec is_as_seen = old db.place_of(code) == if from is some(id) { :spread(id) } else { :queue }
-  claim succeeds == (old db.offers.has(code) and is_as_seen and free_slots(old db, to) > 0)
+  claim succeeds == (may_move(old db, staff, code) and is_as_seen and free_slots(old db, to) > 0)
+  claim if succeeds { tells_move(result, code, old db, db, staff) }
   claim if fails { identical(db, old db) } else { changes_only(code, old db, db) }
   claim if succeeds {
     db.place_of(code) == :spread(to) and has_come(db, code) == has_come(old db, code)
@@ -88,7 +117,7 @@ pub fn last_slot_goes_to_one(
   to: Text,
 ) -> ProofOnly<Bool> fails nothing {
   proved require free_slots(db, to) == 1 and codes.0 != codes.1
-  proved require db.offers.has(codes.0) and db.place_of(codes.0) == :queue
+  proved require may_move(db, editors.0, codes.0) and db.place_of(codes.0) == :queue
   proved require db.offers.has(codes.1) and db.place_of(codes.1) == :queue
   claim result
 
@@ -216,7 +245,8 @@ export mutation drop_waiting(_staff: Staff, edit db: State, codes: List<Text>) {
 
 // Puts a dropped photo back in the queue.
 export mutation restore(staff: Staff, edit db: State, code: Text) -> Move? {
-  claim succeeds == (old db.offers.has(code) and old db.place_of(code) is not :spread(_))
+  claim succeeds == (may_move(old db, staff, code) and old db.place_of(code) is not :spread(_))
+  claim if succeeds { tells_move(result, code, old db, db, staff) }
   claim if succeeds {
     db.place_of(code) == :queue and changes_only(code, old db, db)
   }
@@ -236,6 +266,9 @@ export mutation restore(staff: Staff, edit db: State, code: Text) -> Move? {
 // Puts a photo back where it was before this move. That may take it off a spread, so it's one of
 // the removals, and needs its warning.
 pub fn undo(edit db: State, staff: Staff, move: Move) {
+  claim succeeds == move.can_be_undone(old db, staff)
+  claim if succeeds { move.is_undone(old db, db) } else { identical(db, old db) }
+
   photo = access.photo(db, staff, move.code)
   review = photo.review
   if photo.offer.sent_at != move.sent_at { fail calls.not_found("That offer has been deleted.") }

@@ -152,6 +152,18 @@ export mutation remove(
     every id: Text { db.photos_on(id) == old db.photos_on(id) }
   }
 
+  // An undo moves only that photo, and only if nobody has moved it since.
+  claim if succeeds and removal is :undo(move) {
+    move.can_be_undone(old db, staff) and move.is_undone(old db, db)
+  }
+
+  claim if succeeds {
+    match removal {
+      :drop(code) | :take_back(code) => placing.tells_move(result, code, old db, db, staff)
+      else => result is none
+    }
+  }
+
   // Just those whom the person was shown come into the book, or leave it.
   claim if succeeds {
     every id: Text {
@@ -228,6 +240,10 @@ fn carry_out(edit db: State, staff: Staff, removal: Removal) -> Warning {
       and every id: Text { db.photos_on(id) == old db.photos_on(id) }
   }
 
+  claim if succeeds and removal is :undo(move) {
+    move.can_be_undone(old db, staff) and move.is_undone(old db, db)
+  }
+
   before = access.book(db, staff)
   change(edit db, staff, removal)
   after = access.book(db, staff)
@@ -263,6 +279,10 @@ fn change(edit db: State, staff: Staff, removal: Removal) {
     swap.is_as_seen(old db)
       and swap.is_made(old db, db)
       and every id: Text { db.photos_on(id) == old db.photos_on(id) }
+  }
+
+  claim if succeeds and removal is :undo(move) {
+    move.can_be_undone(old db, staff) and move.is_undone(old db, db)
   }
 
   match removal {

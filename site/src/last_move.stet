@@ -13,11 +13,13 @@ pub fn forget() { @kept = none }
 // A call that gives none leaves nothing to undo, and one that's refused leaves what there was.
 fn keep(call: fn() -> Move? fails CallError) {
   @unanswered += 1
-  on_exit(() => { @unanswered -= 1 })
   @kept = await call() catch error {
+    @unanswered -= 1
     if error.kind is :uncertain { forget() }
     fail error
   }
+
+  @unanswered -= 1
 }
 
 pub fn place(code: Text, from: Text?, to: Text) {
