@@ -21,39 +21,42 @@ At the desk, J and K move among photos, Y confirms a name, P places the photo an
 
 ## What's proved, and what's tested
 
-NOTES.md has the rules. The proofs take the word of Stet's store for what it saves and finds, and of its sign-in for who is calling. They stop at what a query or a mutation returns, and say nothing of a call that panics.
+NOTES.md has the rules, and REVIEWS.md the bugs that a review found. The proofs trust Stet's store for what it saves and finds, and its sign-in for who is calling. They say nothing of a call that panics.
+
+Unless a rule says otherwise, it's proved of the server's answers and what it saves. The page is only tested: what it shows, what each key does, and that it sends the server what the person saw and chose. Where a rule lists students, it's proved which students they are, and the names beside them are only tested.
 
 These are proved of every change, including any that's added later:
 
-- No student who stays on the roster loses their only appearance, unless the same change records a warning that names them. Only `removing.remove` can record one, and it records the one that the page sent back.
+- No student who stays on the roster loses their only appearance, unless the page sent back a warning that names them.
 - No spread is left with more photos than slots, and no photo on a spread that's gone.
-- Each time that a photo changes place, its number of moves goes up. That number never falls while its offer is saved.
-- Only staff change matches or places, and a match is never replaced. Only an adviser changes the roster, the spreads or the public form, or deletes an offer. Nobody rewrites one.
+- Every move of a photo is counted, so Z can tell whether anyone has moved it since, even away and back.
+- Only staff change matches or move photos, and a match has to be undone before it's changed. Only an adviser changes the roster, the spreads or the public form, or deletes an offer. Nobody rewrites an offer.
 
-These are proved of today's queries and mutations, from the saved rows:
+These are proved of what the server does today:
 
 - **Counts.** The roster lists every student once, with the number of placed photos in which they're confirmed.
-- **The queue.** The desk lists every offer once, in the pile that it's saved in. Given the guesses at names, a waiting photo brings in just the missing students who are confirmed in it or whom a name clearly means, once each. Those that bring in more come first, and ties are settled as NOTES.md says.
-- **Warnings.** A warning has just the students who would lose their only appearance, once each. A removal works if its warning is still the same, is refused if that list of students has changed, and takes away no other appearances. That's proved of the students' ids, and that the names beside them come from the saved roster is only tested.
-- **Placing.** It works exactly when the photo is where the editor saw it and the spread has a free slot, and it changes nothing else. Of two editors who reach for a last slot, the first gets it and the other's photo stays in the queue. That the store takes them one at a time, and that the page asks for the spread that the editor chose, are only tested.
-- **Swapping.** The question has just the students who would come into the book and those who would leave it, once each. A swap works exactly when both photos are where the editor saw them and those are still the same students. It then exchanges the two photos' places, and moves no other. It changes no match, no tick and no spread's number of photos, and just those students come and go. That's proved of the students' ids. That the store undoes a refused swap, and that the page sends back the question that it showed, are only tested.
+- **The queue.** The desk lists every offer once, in the right pile. A waiting photo brings in just the missing students who are confirmed in it or are the one best guess for a name in it, once each. Making those guesses is only tested. Photos that bring in more come first. A tie goes to the photo that's the only chance for more students, then to the one whose doubtful names fit more missing students, and then to the older offer.
+- **Warnings.** The warning for dropping a photo, sending it back, undoing a match or a move, or cutting a spread has just the students who would lose their only appearance, once each. Going ahead works if the warning is still the same, and is refused if those students have changed. It takes away only the appearances that it's meant to.
+- **Placing.** It works exactly when the photo is where the editor saw it and the spread has a free slot, and it changes nothing else. Of two editors who reach for a last slot, the first gets it and the other's photo stays in the queue.
+- **Swapping.** The question before a swap has just the students who would come into the book and those who would leave it, once each. The swap works exactly when both photos are where the editor saw them and those are still the same students. It exchanges the two photos' places, and just those students come and go. It changes no other photo, no match, no "Picture handed in" tick and no spread's number of photos.
 - **Trading.** It works exactly when the two photos are on different spreads, where the editor saw them. It then exchanges their places, and otherwise does nothing. It changes no other photo, no tick, no spread's number of photos and nobody's count.
-- **Undoing.** Placing, dropping or sending back one photo answers with where it really was and is, and with its number of moves. Undoing that move works only if the same offer is still there with that number, and any spread that it came from has a free slot. Then it does work, if its warning is still the same. It puts that photo back, and changes no other, no match and no tick. That the page keeps the answer to this tab's last move, sends it back unchanged and forgets it when it should, is only tested.
-- **Finding a swap.** The function behind the list has every photo that could be swapped, once each. Given each one's balance and losses, they're in the order that NOTES.md says. Working out those balances and losses, the list of trades and who is named as unconfirmed are only tested, against a slow model.
-- **Dropping several.** It works exactly when every photo that's sent is still waiting. It then drops just those, and otherwise none, and never changes anyone's count. Given what each photo brings in, the function behind the question finds just the students whom the picked photos bring in and no other would. That the page sends the photos that were picked, and shows those students, is only tested.
-- **Class lists.** A paste never changes or removes a student. Pairing marks each line as added or skipped, and adds just enough for each line to have a like student of its own, so the same list would add nobody again. Reading the lines, what counts as alike, which of several like lines is skipped, and saving those that are added, are only tested.
-- **Matching.** Confirming a name or adding a student saves that one match, and changes nothing else. That a fair one is accepted is only tested.
-- **The public form.** Its notice comes from the adviser's settings alone. Apart from the limit for each address, whether an offer is refused, and in what words, depends only on those settings and on how many offers there are. No two offers get the same code. Each comes from `random_code`, which isn't itself proved to be random. Starting over never opens or closes the form, or changes the adviser's own words on it.
+- **Undoing.** When a photo is placed, dropped or sent back, the server tells the page where it really was. Undoing that move puts it back there, and changes no other photo, no match and no tick. It works only if the offer hasn't been deleted, nobody has moved the photo since, and any spread that it came from has a free slot. Then it does work, if its warning is still the same. That Z picks your last move, and forgets it when it should, is only tested.
+- **Finding a swap.** The search finds every photo that could be swapped, once each, and orders them by their balances and losses as NOTES.md says. The rest is only tested: working out those balances and losses, making the list's rows from what was found, the list of trades, and who is named as unconfirmed.
+- **Dropping several.** It works exactly when every picked photo is waiting. It then drops just those, and otherwise none, and never changes anyone's count.
+- **Class lists.** A paste never changes or removes a student. It picks just enough lines to add for each line to have a student of its own, so the same list would add nobody again. The rest is only tested: reading the lines, telling whether a line and a student are alike, which of several like lines is skipped, and saving those that are added.
+- **Matching.** Confirming a name or adding a student to a photo saves that one match, and changes nothing else. That a valid match is never refused is only tested.
+- **The public form.** What it says comes from the adviser's settings alone. Whether a properly filled-in offer is refused, and in what words, depends only on those settings, the number of offers and the limit for each network address. No two saved offers have the same code, but a deleted offer's code can be given out again. That codes are random isn't proved. Starting over never opens or closes the form, and clears only wording that's the same as the sample's.
+- **Privacy.** An offer or a student's details can only be read for a signed-in member of staff. That doesn't cover the matches, where each photo is or the number of students.
 
-Code can only look inside an offer or a student on behalf of a signed-in member of staff. That doesn't cover the matches, the places or the number of students, which any route could read. On the page, the one function that skips a warning's dialog is proved to do so only if the warning names nobody.
+Two things are proved of the page. The step that skips a warning's dialog goes ahead only if the warning names nobody. And from what each photo brings in, the page finds just the students whose last waiting photos have all been picked to drop.
 
 Three rules are checked on every change, and aren't proved: a match is to a student on the roster, a place or a match belongs to an offer, and an open invitation's sender, if one is on record, is still an adviser who isn't disabled. These are only tested:
 
-- All that the page shows, including the names in a warning or a swap's question, the highlight in a list of swaps, the cursor after an undo, a namesake's "Goes by" and a family's receipts.
 - That an invitation records who sent it, and that one with no sender on record ends when any adviser is removed.
-- The rest of each reply, such as the names and counts on a photo's chips, and the pages beside a student.
+- The rest of each reply, such as the counts beside a photo's names, and the pages beside a student.
+- That the store makes changes one at a time, and saves nothing of one that's refused. The rules for a last slot, a swap and a changed warning rely on that.
 - What happens when editors act at once, a reply is lost or the server restarts.
-- That each route refuses those who may not use it, and that only an adviser changes the staff. The access test can't make every kind of removal work, and prints a note to say so. A scene in src/access.tests tries all six in its place.
+- That each route refuses those who may not use it, and that only an adviser changes the staff. The access test prints a note that it can't try every change that has a warning, so a scene in src/access.tests tries all six.
 - That no other reply to a visitor depends on the roster, another offer, a match or a photo's place, apart from the limits in NOTES.md. How long a reply takes isn't compared.
 - That the desk still opens when a stranger has filled the form with junk.
 - The guesses at names, which stop at the limits in NOTES.md. The nicknames are mostly English and Spanish, so give any other in a student's "Goes by".
