@@ -79,3 +79,75 @@ I saw each of these. They look deliberate, or could fairly be wanted, but could 
   students there are, so a newer `Sam` that fits three missing students passes an older `Ida` that
   fits two, where NOTES.md has the older first. And a picked photo that leaves the queue and comes
   back is dropped, where NOTES.md says that none are.
+
+## 2027-01-09, a second review, of 3bfa912
+
+The code is the same as above, so I looked elsewhere, from Chromium and over HTTP:
+
+- The Roster, Spreads, Settings and Staff screens, with two tabs editing at once, and the download.
+- The desk with the mouse, double clicks, held keys, Caps Lock, keys inside dialogs and a phone's
+  screen. The desk and the public form while offline, and about 40 names against a roster of similar
+  ones.
+- Signing out in another tab, being disabled with a dialog open, and restarting with an old or a new
+  ADMIN_EMAIL. Mail through a local relay that refused an address, and was down across a restart.
+- A release opening data from before Z, a journal that was cut short or damaged, and eight kills under
+  load, which lost none of 1,870 accepted offers. Four editors at once in a school of 2,500.
+
+I couldn't try a backup or `--verify`, since this toolchain lacks their tools. I saw no leak, panic or
+unwarned loss of an only appearance. I found six more bugs, which are numbered on from those above.
+The cases start from `roomy_book` again.
+
+### Bugs, worst first
+
+6. **Another editor's change moves the cursor to a different name, so U undoes the wrong match.**
+   - Input: add Cy to A with the A key. Two editors each put their cursor on that "Added by staff"
+     row. One presses U, and three seconds later the other does.
+   - Right: Ana stays matched. NOTES.md says "Another editor's change never moves the desk's cursor".
+   - Seen: the second editor's cursor jumps to "Ana Tanaka", and U unmatches her with no question or
+     message. Her count falls from 2 to 1.
+7. **An exact full name ties with a student who has a different name, which loses "only chance".**
+   - Input: paste `Mohamed,Mohamed,7` and `Mohamed,Ali,6`, offer a photo of `Mohamed Mohamed`, and
+     press D on it. Or paste `Maria Jose,Garcia,7` and `Jose Maria,Garcia,6`, and offer
+     `Maria Jose Garcia`.
+   - Right: what Mohamed Mohamed gets while Mohamed Ali isn't on the roster. The photo is "+1" and his
+     only chance, and D says so. The name is letter for letter one student's, and isn't the other's.
+   - Seen: the photo is only "maybe", and Y does nothing. D says just "Nobody would lose their only
+     appearance", with the focus on "Drop it".
+8. **The public form refuses a long name with a reason that isn't true.**
+   - Input: under "Who is in it?", type
+     `Omar Haddad in the blue shirt standing next to the tall teacher on the left`.
+   - Right: it's taken, or the family is told that a name can have 60 characters at most. Neither the
+     form, README.md nor NOTES.md gives that limit.
+   - Seen: "Type from 1 to 40 names, with a comma or a new line after each", above a list that shows
+     one name.
+9. **On a slow line, D and then Enter cancels the drop.**
+   - Input: on a 300 ms line, press D on V, and Enter 0.15 seconds later.
+   - Right: V is dropped, as it is on a fast line, or the question stays open.
+   - Seen: Enter presses "Close" under "Checking who would be left out…". V stays in the queue, and
+     nothing says that it wasn't dropped.
+10. **A reload puts the cursor on a placed photo while the table shows the queue.**
+    - Input: under Spreads, click A. Press G and Q, then J, and reload.
+    - Right: the cursor is on a photo in the table, as after any other reload.
+    - Seen: no row is marked, and the panel has A. D and Enter drop A from Sports.
+11. **The desk's roster puts Álvarez and de la Cruz after Zhang.**
+    - Input: paste `Luis,Álvarez,7`, `Ana,de la Cruz,7` and `Wei,Zhang,7`.
+    - Right: Álvarez, de la Cruz, Haddad, Zhang, as the Roster screen's table has them.
+    - Seen: Haddad, Zhang, de la Cruz, Álvarez. The tiles above that table have this order too.
+
+One more input for bug 1: `James' friend` is "+1" for James Carter, and his real photo has no star.
+
+### For the owner to decide
+
+I saw each of these too.
+
+- **Should two full names with no comma between them both count?** Drop W, and offer
+  `Omar Haddad / Ben Wright`. They tie, as NOTES.md says, so D doesn't warn of Omar. Confirming Ben
+  leaves Omar with "no offers", and a later offer with the same words is "nobody new". The two also
+  tie if they're joined by `+`, `with`, `y`, a full stop or a space.
+- **Should the question before a drop say that the photo is on a spread?** Press D on V, and have
+  another editor place it on Clubs. The first Enter is stopped because "this has changed", but the
+  question reads just as before. The second drops V from Clubs.
+- **Should a held B repeat?** I unmatched the sample's placed photos, so that none would ask first,
+  and held B for under a second. Eleven went back to the queue, and Z undoes only the last move.
+- **Should the adviser hear that an invitation couldn't be sent?** When the relay refuses the address,
+  only the server's log says so, and Staff shows "invited" as for any other.
