@@ -18,7 +18,7 @@ import ./school
 
 type Target = queue | sports | clubs | dropped
 
-fn photo_called(occasion: Str) -> OfferedPhoto {
+pub fn photo_called(occasion: Str) -> OfferedPhoto {
   as_adviser().send(Server.photos.list()).first_where(it => it.occasion == occasion) else never
 }
 
@@ -193,10 +193,10 @@ test "a move that's sent again after a crash can still be undone" with scenarios
 
 const nothing_to_undo = "There's nothing to undo."
 
-fn desk() -> BrowserTab { invited("ed").0.open_tab("/review") }
-fn chosen(tab: BrowserTab) -> Text { tab.texts(css(".panel h2")).join("") }
+pub fn desk() -> BrowserTab { invited("ed").0.open_tab("/review") }
+pub fn chosen(tab: BrowserTab) -> Text { tab.texts(css(".panel h2")).join("") }
 
-fn press_each(tab: BrowserTab, keys: Str) {
+pub fn press_each(tab: BrowserTab, keys: Str) {
   for key in keys.split(' ') {
     wait(1s)
     tab.press(key)
@@ -209,7 +209,7 @@ fn cursor(tab: BrowserTab) -> Text {
   "{pile}: {tab.texts(css("tr[aria-current] .occasion")).join("")}"
 }
 
-fn go_to(tab: BrowserTab, occasion: Str) {
+pub fn go_to(tab: BrowserTab, occasion: Str) {
   press_each(tab, "g {photo_called(occasion).pile.name[..1]}")
   tab.click(css(".occasion", text: occasion))
 }
@@ -232,7 +232,7 @@ fn move_at(tab: BrowserTab, occasion: Str, to: Target) {
 }
 
 // Returns Ana's count, Ben's, Cy's and Omar's.
-fn tally() -> List<Int> { counts(as_adviser()).map(it => it.1) }
+pub fn tally() -> List<Int> { counts(as_adviser()).map(it => it.1) }
 
 test "Z alone puts a placed photo back in the queue, and a second has nothing to undo"
     with scenarios, test_tabs {

@@ -1,0 +1,91 @@
+// Which name the desk's cursor is on, as names come and go.
+import test_tabs { BrowserTab, css }
+import server/scenarios { becomes_true, wait }
+import ./account { as_adviser }
+import ./full_book { roomy_book }
+import ./main { play }
+import ./matching
+import ./removing { remove_as_warned }
+import ./roster { enrolled }
+import ./undoing { chosen, desk, go_to, photo_called, press_each, tally }
+
+// Returns the first name of each student who is shown in the chosen photo, or on the cursor's row.
+fn shown(tab: BrowserTab) -> List<Text> { first_names(tab, ".names .choices b") }
+fn under_cursor(tab: BrowserTab) -> List<Text> { first_names(tab, ".names [aria-current] b") }
+
+fn first_names(tab: BrowserTab, selector: Str) -> List<Text> {
+  tab.texts(css(selector)).map(name => Text(name.cut(' ').0))
+}
+
+// Returns the first name of each student who is saved as confirmed in the photo.
+fn confirmed(occasion: Str) -> List<Text> {
+  photo_called(occasion).names.filter_map(name => {
+    :student(student) = name.identity else return none
+    Text(student.name.cut(' ').0)
+  })
+}
+
+// Adds a student to a photo that has two names, and puts the cursor on the new row.
+fn add_and_choose(tab: BrowserTab, occasion: Str, first: Str) {
+  go_to(tab, occasion)
+  press_each(tab, "a")
+  tab.type("Search the roster", first)
+  press_each(tab, "enter l l")
+  expect under_cursor(tab) == [first]
+}
+
+fn other_adds(occasion: Str, first: Str) {
+  other = as_adviser()
+  other.send(Server.matching.add_student(photo_called(occasion).code, enrolled(other, first).id))
+}
+
+fn other_unmatches(occasion: Str, first: Str) {
+  (photo, id) = (photo_called(occasion), enrolled(as_adviser(), first).id)
+  name =
+    photo.names.first_where(it => it.identity is :student(student) and student.id == id) else never
+  remove_as_warned(as_adviser(), :unmatch(photo.code, name.position, id))
+}
+
+test "once another editor has removed my name, U does nothing until H or L goes to the first"
+    with scenarios, test_tabs {
+  play(() => {
+    (_, tab) = (roomy_book(), desk())
+    add_and_choose(tab, "A", "Cy")
+    other_unmatches("A", "Cy")
+    expect becomes_true(5s, () => shown(tab) == ["Ana", "Ben"])
+    press_each(tab, "u")
+    expect tally() == [2, 2, 1, 0] and under_cursor(tab).is_empty() and chosen(tab) == "A"
+    press_each(tab, each("l", "h"))
+    expect under_cursor(tab) == ["Ana"]
+    press_each(tab, "u")
+    expect tally() == [1, 2, 1, 0]
+  })
+}
+
+test "a second U doesn't reach another name, once my first has removed its own"
+    with scenarios, test_tabs {
+  play(() => {
+    (_, tab) = (roomy_book(), desk())
+    add_and_choose(tab, "A", "Cy")
+    press_each(tab, "u")
+    expect shown(tab) == ["Ana", "Ben"]
+    press_each(tab, "u")
+    expect confirmed("A") == ["Ana", "Ben"]
+  })
+}
+
+test "a student who is added in my name's place doesn't get the cursor, and P still works"
+    with scenarios, test_tabs {
+  play(() => {
+    (_, tab) = (roomy_book(), desk())
+    add_and_choose(tab, "V", "Ben")
+    other_unmatches("V", "Ben")
+    wait(each(0s, 5s))
+    other_adds("V", "Omar")
+    expect becomes_true(5s, () => shown(tab) == ["Ana", "Cy", "Omar"])
+    press_each(tab, "u")
+    expect confirmed("V") == ["Ana", "Cy", "Omar"]
+    press_each(tab, "p")
+    expect tab.is_visible("Where does “V” go?")
+  })
+}
