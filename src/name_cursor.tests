@@ -1,4 +1,5 @@
 // Which name the desk's cursor is on, as names come and go.
+import calls { Seen }
 import test_tabs { BrowserTab, css }
 import server/scenarios { becomes_true, wait }
 import ./account { as_adviser }
@@ -7,6 +8,7 @@ import ./main { play }
 import ./matching
 import ./removing { remove_as_warned }
 import ./roster { enrolled }
+import ./school
 import ./undoing { chosen, desk, go_to, photo_called, press_each, tally }
 
 // Returns the first name of each student who is shown in the chosen photo, or on the cursor's row.
@@ -87,5 +89,104 @@ test "a student who is added in my name's place doesn't get the cursor, and P st
     expect confirmed("V") == ["Ana", "Cy", "Omar"]
     press_each(tab, "p")
     expect tab.is_visible("Where does “V” go?")
+  })
+}
+
+test "U does nothing on the photo that takes the place of a deleted one" with scenarios, test_tabs {
+  play(() => {
+    (book, tab) = (roomy_book(), desk())
+    remove_as_warned(as_adviser(), :drop(book.codes["V"]))
+    wait(5s)
+    go_to(tab, "V")
+    tab.hide()  // So it hears of both changes at once.
+    as_adviser().send(Server.school.delete_dropped(Seen.of([book.codes["V"]])))
+    remove_as_warned(as_adviser(), :drop(book.codes["W"]))
+    tab.show()
+    expect becomes_true(1m, () => chosen(tab) == "W")
+    press_each(tab, "u")
+    expect confirmed("W") == ["Omar"] and under_cursor(tab).is_empty()
+  })
+}
+
+test "Enter on a removed name's Undo button doesn't undo the next student to be added"
+    with scenarios, test_tabs {
+  play(() => {
+    (_, tab) = (roomy_book(), desk())
+    add_and_choose(tab, "V", "Ben")
+    tab.focus("Undo the match for an added student")
+    tab.hide()  // So it hears of both changes at once.
+    other_unmatches("V", "Ben")
+    other_adds("V", "Omar")
+    tab.show()
+    expect becomes_true(1m, () => shown(tab) == ["Ana", "Cy", "Omar"])
+    press_each(tab, "enter")
+    expect confirmed("V") == ["Ana", "Cy", "Omar"]
+  })
+}
+
+// ## Against a model, which is written from the ticket's words
+
+type Extra = cy | omar
+type Step = next | previous | unmatch | toggled(Extra) | replaced
+type Steps = List<Step> where it.size <= 6
+
+// `added` has the students whom the staff have added to A, and `choice` the one that I chose.
+data Model { typed: List<Text>, added: List<Text>, unmatched: Set<Text>, choice: Text? }
+
+fn Model.rows(self) -> List<Text> { @typed + @added }
+
+fn Model.step(edit self, by: Int) {
+  rows = @rows()
+  at = rows.find_where(it => it == @choice)
+  @choice = if at is some(from) { rows.get(from + by) else @choice } else { rows[0] }
+}
+
+fn Model.unmatch(edit self, first: Text) {
+  if @added.has(first) {
+    @added.retain(it => it != first)
+    if @choice == first { @choice = none }
+  } else {
+    _ = @unmatched.add(first)
+  }
+}
+
+// The other editor adds the student to A, or removes them if they're there.
+fn Model.other_toggles(edit self, first: Text) {
+  if @added.has(first) {
+    other_unmatches("A", first)
+    @unmatch(first)
+  } else {
+    other_adds("A", first)
+    @added.push(first)
+  }
+}
+
+test "whatever names come and go, the cursor is on the one that I chose or on none" (steps: Steps)
+    with scenarios, test_tabs {
+  set_time_limit(5m)
+  play(() => {
+    (_, tab) = (roomy_book(), desk())
+    add_and_choose(tab, "A", "Cy")
+    var model = Model { typed: ["Ana", "Ben"], added: ["Cy"], unmatched: Set(), choice: "Cy" }
+    for step in steps + [Step.unmatch] {
+      match step {
+        :next | :previous => {
+          tab.press(if step is :next { "l" } else { "h" })
+          model.step(if step is :next { 1 } else { -1 })
+        }
+        :unmatch => {
+          tab.press("u")
+          if tab.count(css("dialog")) > 0 { press_each(tab, "tab enter") }
+          if copy model.choice is some(first) { model.unmatch(first) }
+        }
+        :toggled(extra) => model.other_toggles(if extra is :cy { "Cy" } else { "Omar" })
+        :replaced => for first in ["Cy", "Omar"] { model.other_toggles(first) }
+      }
+
+      wait(3s)
+      rows = model.rows()
+      expect confirmed("A") == rows.filter(it => not model.unmatched.has(it))
+      expect under_cursor(tab) == rows.filter(it => it == model.choice) and chosen(tab) == "A"
+    }
   })
 }
