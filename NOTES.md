@@ -47,6 +47,10 @@ Placing:
 - Dropping several photos drops exactly those picked, or none, and never changes anyone's count.
 - No other change takes a student out of the book while they stay on the roster.
 
+At the desk:
+
+- Another editor's change never makes a key act on a name that the person didn't choose.
+
 Undoing:
 
 - Z moves only the photo that the person last moved, and only from where they put it to where it was
@@ -85,6 +89,10 @@ Undoing:
   waiting stay picked. Picks last through other searches, and never include a later offer.
 - Another editor's change never moves the desk's cursor or a picker's highlight. So a slot that's
   freed while the picker is open can only be chosen after typing in it or opening it again.
+- The cursor starts on a photo's first unconfirmed name, or else its first. If the cursor's name is
+  removed, by anyone, it stays on that photo and on no name, whoever is added later. If its photo is
+  deleted, it takes the next photo and no name. Keys for a name then change nothing until one is
+  chosen, H or L goes to the first, and the photo's keys still work.
 - In a swap, a waiting photo takes a placed photo's slot, and that one goes back to the queue. In a
   trade, two photos on different spreads change places, even if both are full, with no question.
   Each photo keeps its matches and its "Picture handed in" tick. Dropped photos take no part.

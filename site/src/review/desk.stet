@@ -22,6 +22,21 @@ pub type Question =
 // The photo that the cursor was put on, and the filters that the table had then.
 data Held { filters: Text, code: Text? }
 
+// An added student's position is used again once they're removed, so it isn't enough to go by.
+pub data NameId { position: Int, added_student: Text? }
+
+pub fn name_id(name: Name) -> NameId {
+  added_student: Text? = match name.identity {
+    :student(student) if name.typed is none => student.id
+    else => none
+  }
+
+  NameId { position: name.position, added_student }
+}
+
+// The name that the cursor is on, if any, and its photo.
+data HeldName { code: Text?, id: NameId? }
+
 // `listed` has the codes in the table, and `filters` changes whenever the person asks for others.
 pub helper desk(
   photos: List<OfferedPhoto>,
@@ -32,7 +47,7 @@ pub helper desk(
 ) {
   var held = Held { filters, code: first_code }
   var last_row = 0
-  var name_position: Int? = none
+  var held_name = HeldName { code: none, id: none }
   pub var question: Question? = none
 
   // The cursor holds on to its photo as the queue reorders, and even if someone else takes the
@@ -48,7 +63,17 @@ pub helper desk(
 
   live first_name = @names.first_where(it => it.identity is :open(_)) else @names.first()
 
-  pub live name = @names.first_where(it => it.position == @name_position) else @first_name
+  live was_deleted = @held_name.code is some(held) and not photos.any(it => it.code == held)
+
+  // The cursor holds on to its name too, even if someone else matches it. If the name or its photo
+  // is removed, the cursor is on none, so that a key can't land on one that wasn't chosen.
+  pub live name: Name? = if @held_name.code == @code {
+    @names.first_where(it => name_id(it) == @held_name.id)
+  } else if @was_deleted {
+    none
+  } else {
+    @first_name
+  }
 
   live code = @photo?.code
 
@@ -63,11 +88,10 @@ pub helper desk(
     if @code is some(shown) and @row is not none { Window.reveal_row("offers", shown) }
   }
 
-  // The cursor holds on to its name too, even if someone else matches it.
-  task start_at_first_name {
-    restart on @code
+  task hold_name {
+    restart on @code, @name
 
-    @name_position = @first_name?.position
+    @held_name = HeldName { code: @code, id: @name.map(name_id) }
   }
 
   task start_with_nothing_to_undo { last_move.forget() }
@@ -75,7 +99,8 @@ pub helper desk(
   pub fn select(chosen: Str) { @held = Held { filters, code: chosen } }
 
   pub fn select_name(position: Int) {
-    @name_position = position
+    chosen = @names.first_where(it => it.position == position)
+    @held_name = HeldName { code: @code, id: chosen.map(name_id) }
     Window.scroll_into_view("name-{position}")
   }
 
@@ -86,8 +111,8 @@ pub helper desk(
   }
 
   pub fn step_name(by: Int) {
-    from = @names.find_where(it => it.position == @name?.position) else return
-    next = @names.get(from + by) else return
+    from = @names.find_where(it => it.position == @name?.position)
+    next = @names.get(from.map(at => at + by) else 0) else return
     select_name(next.position)
   }
 
@@ -104,7 +129,7 @@ pub helper desk(
   // The cursor moves on at once, so that a quick reviewer's next key is for the next name.
   pub fn confirm(photo_code: Str, position: Int, student_id: Text?) {
     next = @names.first_where(it => it.position > position and it.identity is :open(_))?.position
-    select_name(next else position)
+    if photo_code == @code { select_name(next else position) }
     @question = none
     Server.matching.confirm(photo_code, position, student_id)
   }
@@ -128,7 +153,7 @@ pub helper desk(
 
     student_id: Text? = if matched.identity is :student(student) { student.id } else { none }
     removal: Removal = :unmatch(photo_code, matched.position, student_id)
-    @name_position = matched.position
+    select_name(matched.position)
     _ = await remove_or_ask(removal, :unmatch(removal))
   }
 

@@ -120,11 +120,12 @@ fn photo_commands(photo: OfferedPhoto) -> List<Command<Action>> {
 
 // Carries out an action that's about the cursor's photo or name.
 pub fn act_on_photo(cursor: desk.desk, chosen: Action) {
-  (some(photo), some(name)) = (copy cursor.photo, copy cursor.name) else return
+  (some(photo), current) = (copy cursor.photo, copy cursor.name) else return
   match chosen {
-    :confirm(student_id) => cursor.confirm(photo.code, name.position, student_id)
-    :find => cursor.ask(:who_is(photo.code, name))
-    :unmatch => cursor.unmatch(photo.code, name)
+    :confirm(student_id) if current is some(name) =>
+      cursor.confirm(photo.code, name.position, student_id)
+    :find if current is some(name) => cursor.ask(:who_is(photo.code, name))
+    :unmatch if current is some(name) => cursor.unmatch(photo.code, name)
     :add_student => cursor.ask(:who_else(photo.code))
     :place => cursor.ask(:which_spread(photo))
     :swap => cursor.ask(:which_photo(photo))

@@ -24,7 +24,7 @@ pub view PhotoPanel(photo: OfferedPhoto, cursor: desk.desk, on.help) {
       <PhotoButtons photo={photo} cursor={cursor}/>
     </header>
     <ol class="names" id="names">
-      for name in photo.names key (photo.code, name.position) {
+      for name in photo.names key (photo.code, desk.name_id(name)) {
         <NameRow code={photo.code} name={name} cursor={cursor}/>
       }
     </ol>
