@@ -26,3 +26,50 @@ test "each quick press of I flips the box, and the last is saved" with scenarios
     expect photo_called("W").is_handed_in == ends and tab.is_checked(tick) == ends
   })
 }
+
+type Flip = by_key | by_mouse | other_photo | pause
+type Flips = List<Flip> where it.size <= 6
+
+test "however the boxes are flipped, each flip shows at once and what's shown is saved" (
+  flips: Flips,
+  is_reply_late: Bool,
+) with scenarios, test_tabs {
+  set_time_limit(5m)
+  play(() => {
+    (_, tab) = (roomy_book(), desk())
+    tab.set_network(if is_reply_late { :late_reply(1500ms) } else { :late_request(1500ms) })
+    var ticks = [true, true], row = 0  // W is above V.
+    for flip in [Flip.by_mouse] + flips + [Flip.by_key] {
+      match flip {
+        :by_key => tab.press("i")
+        :by_mouse => tab.click(tick)
+        :other_photo => {
+          row = 1 - row
+          tab.press(if row == 1 { "j" } else { "k" })
+        }
+        :pause => wait(1s)
+      }
+
+      if flip is :by_key | :by_mouse { ticks[row] = not ticks[row] }
+      expect tab.is_checked(tick) == ticks[row]
+    }
+
+    wait(10s)
+    expect [photo_called("W").is_handed_in, photo_called("V").is_handed_in] == ticks
+    expect tab.is_checked(tick) == ticks[row]
+  })
+}
+
+test "if a tick can't be saved, the page says so and shows what is" with scenarios, test_tabs {
+  play(() => {
+    (_, tab) = (roomy_book(), desk())
+    tab.set_network(:offline)
+    for _ in 0..each(1, 3) { tab.press("i") }
+    expect not tab.is_checked(tick)
+    wait(1m)
+    tab.set_network(:ok)
+    wait(10s)
+    expect tab.is_checked(tick) and photo_called("W").is_handed_in
+    expect tab.has_text(css("#notices"), "The server can't be reached.")
+  })
+}
