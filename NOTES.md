@@ -93,6 +93,8 @@ Undoing:
   removed, by anyone, it stays on that photo and on no name, whoever is added later. If its photo is
   deleted, it takes the next photo and no name. Keys for a name then change nothing until one is
   chosen, H or L goes to the first, and the photo's keys still work.
+- Each press of I flips the box that's shown, and the last is what's saved. If saving fails, the page
+  says so and shows what is saved.
 - In a swap, a waiting photo takes a placed photo's slot, and that one goes back to the queue. In a
   trade, two photos on different spreads change places, even if both are full, with no question.
   Each photo keeps its matches and its "Picture handed in" tick. Dropped photos take no part.

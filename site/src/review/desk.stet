@@ -37,6 +37,11 @@ pub fn name_id(name: Name) -> NameId {
 // The name that the cursor is on, if any, and its photo.
 data HeldName { code: Text?, id: NameId? }
 
+// The tick that the person sees, which is their last one while that's being saved.
+pub fn is_ticked(photo: OfferedPhoto) -> Bool {
+  Server.placing.set_handed_in.pending_for(photo.code)?.is_handed_in else photo.is_handed_in
+}
+
 // `listed` has the codes in the table, and `filters` changes whenever the person asks for others.
 pub helper desk(
   photos: List<OfferedPhoto>,

@@ -131,7 +131,7 @@ pub fn act_on_photo(cursor: desk.desk, chosen: Action) {
     :swap => cursor.ask(:which_photo(photo))
     :drop => cursor.ask(:drop(photo))
     :send_back => cursor.send_back(photo)
-    :toggle_handed_in => Server.placing.set_handed_in(photo.code, not photo.is_handed_in)
+    :toggle_handed_in => Server.placing.set_handed_in(photo.code, not desk.is_ticked(photo))
     :step_photo(by) => cursor.step_photo(by)
     :step_name(by) => cursor.step_name(by)
     else => {}

@@ -61,12 +61,10 @@ view PhotoButtons(photo: OfferedPhoto, cursor: desk.desk) {
 }
 
 view HandedIn(photo: OfferedPhoto) {
-  live pending = Server.placing.set_handed_in.pending_for(photo.code)
-
   <label>
     <input
       type="checkbox"
-      checked={@pending?.is_handed_in else photo.is_handed_in}
+      checked={desk.is_ticked(photo)}
       on.change={Server.placing.set_handed_in(photo.code, checked)}
     />
     <span>"Picture handed in " <Key letter="i"/></span>
