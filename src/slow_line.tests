@@ -2,10 +2,10 @@
 import test_tabs { BrowserTab, css }
 import server/scenarios { wait }
 import ./account { as_adviser }
-import ./full_book { roomy_book }
+import ./full_book { layout, roomy_book }
 import ./main { play }
 import ./placing
-import ./undoing { desk, photo_called }
+import ./undoing { cursor, desk, go_to, move_at, photo_called, press_each, tally }
 
 // Presses all of the keys before the answer to the first save has come.
 fn hurry(tab: BrowserTab, keys: Str) {
@@ -71,5 +71,63 @@ test "if a tick can't be saved, the page says so and shows what is" with scenari
     wait(10s)
     expect tab.is_checked(tick) and photo_called("W").is_handed_in
     expect tab.has_text(css("#notices"), "The server can't be reached.")
+  })
+}
+
+// ## Z, while the question or the list is still showing
+
+fn notices(tab: BrowserTab) -> Text { tab.texts(css("#notices")).join("") }
+
+test "Z straight after a drop or a placing puts the photo back" with scenarios, test_tabs {
+  play(() => {
+    (_, tab) = (roomy_book(), desk())
+    press_each(tab, each("j d", "j p down"))
+    wait(1s)
+    hurry(tab, "enter z")
+    wait(3s)
+    expect layout() == "AB C VW" and tally() == [2, 2, 1, 0] and cursor(tab) == "Queue 2: V"
+    expect tab.is_visible("Undone. “V” is back in the queue.") and notices(tab) == ""
+  })
+}
+
+test "Z straight after a placing asks first if someone would leave the book"
+    with scenarios, test_tabs {
+  play(() => {
+    (_, tab, is_accepted) = (roomy_book(), desk(), each(true, false))
+    press_each(tab, "p down")
+    hurry(tab, "enter z")
+    wait(3s)
+    expect tab.texts(css(".losses b")) == ["Omar Haddad"] and layout() == "AB CW V"
+    press_each(tab, if is_accepted { "tab enter" } else { "enter" })
+    expect layout() == if is_accepted { "AB C VW" } else { "AB CW V" }
+  })
+}
+
+test "Z straight after a placing that's refused leaves the move before" with scenarios, test_tabs {
+  play(() => {
+    (book, tab) = (roomy_book(), desk())
+    move_at(tab, "A", :clubs)
+    go_to(tab, "V")
+    press_each(tab, "p down")
+    hurry(tab, "enter z")
+    _ = as_adviser().send(Server.placing.place(book.codes["W"], none, book.clubs))
+    wait(5s)
+    expect tab.is_visible(
+      "The last slot on “Clubs” has been taken, so this photo stays in the queue."
+    )
+    expect layout() == "B ACW V" and tab.value("Search the spreads") == ""
+    tab.press("z")
+    expect tab.value("Search the spreads") == "z" and layout() == "B ACW V"
+  })
+}
+
+test "z is a letter until a spread is chosen, even if another move is being saved"
+    with scenarios, test_tabs {
+  play(() => {
+    (_, tab) = (roomy_book(), desk())
+    go_to(tab, "A")
+    hurry(tab, each("b j p z", "p enter escape j p z"))
+    wait(5s)
+    expect tab.value("Search the spreads") == "z" and photo_called("A").spread?.title != "Sports"
   })
 }

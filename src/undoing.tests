@@ -16,7 +16,7 @@ import ./roster
 import ./sample { with_sample }
 import ./school
 
-type Target = queue | sports | clubs | dropped
+pub type Target = queue | sports | clubs | dropped
 
 pub fn photo_called(occasion: Str) -> OfferedPhoto {
   as_adviser().send(Server.photos.list()).first_where(it => it.occasion == occasion) else never
@@ -191,7 +191,7 @@ test "a move that's sent again after a crash can still be undone" with scenarios
 
 // ## Through the page
 
-const nothing_to_undo = "There's nothing to undo."
+pub const nothing_to_undo = "There's nothing to undo."
 
 pub fn desk() -> BrowserTab { invited("ed").0.open_tab("/review") }
 pub fn chosen(tab: BrowserTab) -> Text { tab.texts(css(".panel h2")).join("") }
@@ -204,7 +204,7 @@ pub fn press_each(tab: BrowserTab, keys: Str) {
 }
 
 // Returns the pile that's shown, and the photo on the cursor's row, as in "Queue 2: V".
-fn cursor(tab: BrowserTab) -> Text {
+pub fn cursor(tab: BrowserTab) -> Text {
   pile = tab.texts(css("[role=tab][aria-selected=true]")).join("")
   "{pile}: {tab.texts(css("tr[aria-current] .occasion")).join("")}"
 }
@@ -215,7 +215,7 @@ pub fn go_to(tab: BrowserTab, occasion: Str) {
 }
 
 // Makes the move at the desk, and accepts any question.
-fn move_at(tab: BrowserTab, occasion: Str, to: Target) {
+pub fn move_at(tab: BrowserTab, occasion: Str, to: Target) {
   go_to(tab, occasion)
   match to {
     :queue => tab.press("b")
