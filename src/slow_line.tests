@@ -1,10 +1,11 @@
 // Keys that are pressed at the desk while an earlier change is still being saved.
 import test_tabs { BrowserTab, css }
-import server/scenarios { wait }
+import server/scenarios { becomes_true, wait }
 import ./account { as_adviser }
 import ./full_book { layout, roomy_book }
 import ./main { play }
 import ./placing
+import ./removing { remove_as_warned }
 import ./undoing { cursor, desk, go_to, move_at, photo_called, press_each, tally }
 
 // Presses all of the keys before the answer to the first save has come.
@@ -129,5 +130,51 @@ test "z is a letter until a spread is chosen, even if another move is being save
     hurry(tab, each("b j p z", "p enter escape j p z"))
     wait(5s)
     expect tab.value("Search the spreads") == "z" and photo_called("A").spread?.title != "Sports"
+  })
+}
+
+// Each of these leaves the focus on what Enter would accept. Sending C back loses Cy.
+table Way  | pile: Str | opening: Str {
+  dropping | "q"       | "j d"
+  placing  | "q"       | "j p down"
+  moving   | "p"       | "j j p"
+  warned   | "p"       | "j j b tab"
+}
+
+test "however a move is accepted and its answer is held up, Z undoes it" with scenarios, test_tabs {
+  set_time_limit(2m)
+  play(() => {
+    (_, tab, way) = (roomy_book(), desk(), each(Way.all))
+    press_each(tab, "g {way.pile} {way.opening}")
+    wait(1s)
+    tab.set_network(each(:late_reply(1s), :lost_reply(1)))
+    for key in ["enter", "z"] { tab.press(key) }
+    expect becomes_true(20s, () => tab.screen().contains("Undone."))
+    expect layout() == "AB C VW" and tab.count(css("dialog")) == 0 and notices(tab) == ""
+  })
+}
+
+test "of two moves that are being saved, Z undoes the later one or nothing"
+    with scenarios, test_tabs {
+  set_time_limit(2m)
+  play(() => {
+    (book, tab, first, is_refused) =
+      (roomy_book(), desk(), each("b", "p enter escape"), each(true, false))
+    go_to(tab, "A")
+
+    // B has to ask for its warning first, so that's what is held up.
+    tab.set_network(
+      :late_request(1s),
+      only: if first == "b" { "/removing/warning" } else { "/place" },
+    )
+    for key in "{first} g q".split(' ') { tab.press(key) }
+    tab.click(css(".occasion", text: "V"))
+    tab.press("p")
+    if first == "b" { tab.set_network(:late_request(1s), only: "/place") }
+    if is_refused { remove_as_warned(as_adviser(), :drop(book.codes["V"])) }
+    for key in ["enter", "z"] { tab.press(key) }
+    wait(10s)
+    expect photo_called("A").spread?.title == if first == "b" { none } else { "Clubs" }
+    expect photo_called("V").pile == if is_refused { :dropped } else { :queue }
   })
 }
