@@ -126,9 +126,10 @@ Undoing:
   been saved. All else leaves the move available, including a Z that's canceled or refused.
 - Z is refused, with the reason, if the photo has been deleted or moved since, even if it has come
   back, or if the spread that it came from is full or has been cut. It gives no "only chance" warning.
-- If a move is still being saved, Z waits and undoes that one. It does nothing if that move isn't
-  made, or if the person has begun something else by then. A slow undo leaves the cursor alone if
-  they've opened a photo's dialog meanwhile.
+- If a move is still being saved, Z waits and undoes that one, even if its question or list is still
+  showing. Before a spread is chosen, "z" in the list's search is only a letter. Z does nothing if
+  that move isn't made, or if the person has begun something else by then. A slow undo leaves the
+  cursor alone if they've opened a photo's dialog meanwhile.
 - A class list with one bad line is refused whole. A heading is a bad line unless it says first
   name, last name and grade, in that order.
 - A line and a student are alike if first name, last name and grade agree, ignoring capitals but not

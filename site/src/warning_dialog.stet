@@ -13,11 +13,12 @@ import ./last_move
 pub fn remove_if_harmless(removal: Removal) -> Bool {
   claim before Server.removing.remove(_, seen) { seen.value.lost.is_empty() }
 
+  turn: Int? = if removal is :take_back(_) { last_move.take_turn() } else { none }
   warning = await Server.removing.warning(removal)
   if not warning.lost.is_empty() { return false }
 
   // allow(unchecked-edit): Nobody has to read an empty warning. The server checks that it still is.
-  await last_move.remove(removal, Seen.of(warning))
+  await last_move.remove(removal, Seen.of(warning), turn: turn)
   true
 }
 

@@ -42,6 +42,8 @@ pub fn is_ticked(photo: OfferedPhoto) -> Bool {
   Server.placing.set_handed_in.pending_for(photo.code)?.is_handed_in else photo.is_handed_in
 }
 
+fn is_removing(removal: Removal) -> Bool { Server.removing.remove.pending_for(removal) is not none }
+
 // `listed` has the codes in the table, and `filters` changes whenever the person asks for others.
 pub helper desk(
   photos: List<OfferedPhoto>,
@@ -126,6 +128,14 @@ pub helper desk(
     @question = asked
   }
 
+  // Whether the dialog is only still showing because its answer is being saved.
+  pub live is_answered = match @question {
+    some(:which_spread(photo)) => Server.placing.place.pending_for(photo.code) is not none
+    some(:drop(photo)) => is_removing(:drop(photo.code))
+    some(:take_back(photo)) => is_removing(:take_back(photo.code))
+    else => false
+  }
+
   // A dialog acts on the photo as it was seen, but warns of it as it is now.
   pub fn latest(seen: OfferedPhoto) -> OfferedPhoto {
     photos.first_where(it => it.code == seen.code) else seen
@@ -145,12 +155,13 @@ pub helper desk(
   }
 
   // Once its photo has been dealt with, the cursor takes whichever one is in its row next, unless
-  // the reviewer has gone on without waiting for the answer.
+  // the reviewer has gone on without waiting for the answer. This reads only vars, since a caller
+  // that has waited still has the desk's arguments from before.
   pub fn move_on(photo_codes: [Text], done: Str) {
     toasts.show(done, kind: :success, duration: 3s)
-    if not photo_codes.any(it => it == @code) { return }
+    if not photo_codes.any(it => it == @held.code) { return }
     @question = none
-    @held = Held { filters, code: none }
+    @held.code = none
   }
 
   pub action unmatch(photo_code: Text, matched: Name) {
@@ -183,10 +194,9 @@ pub helper desk(
   pub action undo() {
     skip if running
 
-    earlier = copy last_move.kept
     if @is_moving {
       await until not @is_moving
-      if last_move.kept is not none and last_move.kept == earlier { return }
+      if last_move.kept is not none and not last_move.is_last_made { return }
     }
 
     move = last_move.kept else return toasts.show("There's nothing to undo.")

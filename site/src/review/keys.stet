@@ -1,4 +1,5 @@
 // The desk's keyboard. One list of commands feeds the keys, the palette and the help sheet.
+import browser
 import widgets/dialog
 import widgets/shortcuts { Command }
 import ../../../src/photos { Name, OfferedPhoto, Pile }
@@ -78,6 +79,21 @@ pub fn arrows() -> List<Command<Action>> {
     command(:step_name(1), "", "right"),
     command(:step_name(-1), "", "left"),
   ]
+}
+
+// Returns a key that the browser has reported, as a handler would be given it.
+pub fn event_for(key: KeyboardEvent) -> KeyEvent {
+  KeyEvent {
+    key: key.key,
+    shift: key.shift_key,
+    ctrl: key.ctrl_key,
+    alt: key.alt_key,
+    meta: key.meta_key,
+    repeat: key.repeat,
+    in_text_field: key.in_text_field,
+    code: key.code,
+    time_stamp: key.time_stamp,
+  }
 }
 
 // Y is only for a clear guess, so that it can't settle a tie by accident.

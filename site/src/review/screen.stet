@@ -1,5 +1,6 @@
 // The review desk: a table of offers, with the chosen one's names below it and the roster beside
 // it.
+import browser
 import icons { Icon }
 import extra/data_table
 import widgets/shortcuts
@@ -67,6 +68,14 @@ view ReviewScreen(
     }
   }
 
+  // A dialog keeps its keys to itself, so this hears Z first while one's answer is being saved.
+  fn overhear(key: KeyboardEvent) {
+    if not @cursor.is_answered or shortcuts.keys_of(keys.event_for(key)) != "z" { return }
+    key.prevent_default()
+    key.stop_propagation()
+    run(:undo)
+  }
+
   // Puts the cursor on the photo, and clears just what would hide it.
   fn show_undone(move: Move) {
     (its_pile, whereabouts): (Pile, Text) = match move.from {
@@ -92,6 +101,7 @@ view ReviewScreen(
     id="desk"
     tabindex="-1"
     autofocus
+    on.mount={document.on_keydown(key => overhear(key), capture: true)}
     on.keydown={
       if event.in_text_field and event.key is "Enter" | "Escape" | "ArrowDown" {
         return Window.focus("desk")
