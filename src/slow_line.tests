@@ -178,3 +178,16 @@ test "of two moves that are being saved, Z undoes the later one or nothing"
     expect photo_called("V").pile == if is_refused { :dropped } else { :queue }
   })
 }
+
+// ## One change after another
+
+test "B on a second photo works while the first is being saved" with scenarios, test_tabs {
+  play(() => {
+    (_, tab) = (roomy_book(), desk())
+    move_at(tab, "V", :clubs)
+    go_to(tab, "B")
+    hurry(tab, "b j b")
+    wait(10s)
+    expect layout() == "A V BCW"
+  })
+}
