@@ -7,6 +7,7 @@ import ./main { play }
 import ./placing
 import ./removing { remove_as_warned }
 import ./undoing { cursor, desk, go_to, move_at, photo_called, press_each, tally }
+import ./photos
 
 // Presses all of the keys before the answer to the first save has come.
 fn hurry(tab: BrowserTab, keys: Str) {
@@ -189,5 +190,147 @@ test "B on a second photo works while the first is being saved" with scenarios, 
     hurry(tab, "b j b")
     wait(10s)
     expect layout() == "A V BCW"
+  })
+}
+
+// Returns where each photo is, in the order of their letters, and how many of its names are
+// matched.
+fn book_state() -> Text {
+  photos = as_adviser().send(Server.photos.list()).sorted_by(it => it.occasion[..])
+  photos
+    .map(it => {
+      matched = it.names.count(name => name.identity is not :open(_))
+      "{it.occasion}:{(it.spread?.title else it.pile.name)[..1]}{matched}{if it.is_handed_in { "" } else { "-" }}"
+    })
+    .join(" ")
+}
+
+// `before` is pressed on a fast line, and `keys` before the first of its saves is answered. Then
+// the book has to be as `ends` has it, and the page has to show `says`.
+data Haste { before: Text, keys: Text, ends: Text, says: Text = "" }
+
+const too_soon = "while your last change was being saved."
+
+// The book starts as "A:S2 B:S2 C:C1 V:q2 W:q1", with the cursor on W and V below it.
+const hastes: List<Haste> = [
+  // The second change is made.
+  Haste { before: "j", keys: "u l u", ends: "A:S2 B:S2 C:C1 V:q0 W:q1" },
+  Haste { before: "j", keys: "u g p u i", ends: "A:S1- B:S2 C:C1 V:q1 W:q1" },
+  Haste {
+    before: "d tab enter d enter g d",
+    keys: "b j b",
+    ends: "A:S2 B:S2 C:C1 V:q2 W:q1",
+    says: "“W” is back in the queue.",
+  },
+  Haste {
+    before: "j d enter g p",
+    keys: "z p enter z",
+    ends: "A:S2 B:S2 C:C1 V:q2 W:q1",
+    says: "Undone. “A” is back on Sports.",
+  },
+
+  // It's still being asked about.
+  Haste {
+    before: "g p",
+    keys: "b j b",
+    ends: "A:q2 B:S2 C:C1 V:q2 W:q1",
+    says: "Send “B” back to the queue?",
+  },
+  Haste { before: "g p", keys: "b d", ends: "A:q2 B:S2 C:C1 V:q2 W:q1", says: "Drop “A”?" },
+  Haste { before: "j", keys: "i d enter", ends: "A:S2 B:S2 C:C1 V:q2- W:q1", says: "Drop “V”?" },
+  Haste {
+    before: "g p j j u tab",
+    keys: "enter escape k d",
+    ends: "A:S2 B:S2 C:C0 V:q2 W:q1",
+    says: "Drop “B”?",
+  },
+
+  // The page says that it wasn't made.
+  Haste {
+    before: "j",
+    keys: "u n",
+    ends: "A:S2 B:S2 C:C1 V:q1 W:q1",
+    says: "“N” did nothing {too_soon}",
+  },
+  Haste {
+    before: "u",
+    keys: "y u",
+    ends: "A:S2 B:S2 C:C1 V:q2 W:q1",
+    says: "“U” did nothing {too_soon}",
+  },
+  Haste {
+    before: "j d",
+    keys: "enter d enter",
+    ends: "A:S2 B:S2 C:C1 V:d2 W:q1",
+    says: "“D” did nothing {too_soon}",
+  },
+  Haste {
+    before: "j p",
+    keys: "enter i",
+    ends: "A:S2 B:S2 C:C1 V:S2 W:q1",
+    says: "“I” did nothing {too_soon}",
+  },
+  Haste {
+    before: "j p",
+    keys: "enter escape b",
+    ends: "A:S2 B:S2 C:C1 V:S2 W:q1",
+    says: "“B” did nothing {too_soon}",
+  },
+  Haste {
+    before: "j p",
+    keys: "enter down enter",
+    ends: "A:S2 B:S2 C:C1 V:S2 W:q1",
+    says: "Choosing “Clubs” did nothing {too_soon}",
+  },
+  Haste {
+    before: "g p j j s up",
+    keys: "enter up enter",
+    ends: "A:S2 B:C2 C:S1 V:q2 W:q1",
+    says: "Choosing “A” did nothing {too_soon}",
+  },
+  Haste {
+    before: "j x shift+d",
+    keys: "enter z",
+    ends: "A:S2 B:S2 C:C1 V:d2 W:q1",
+    says: "There's nothing to undo.",
+  },
+  Haste {
+    before: "s enter",
+    keys: "enter z",
+    ends: "A:q2 B:S2 C:C1 V:q2 W:S1",
+    says: "There's nothing to undo.",
+  },
+  Haste {
+    before: "g p j j",
+    keys: "i b k p",
+    ends: "A:S2 B:S2 C:C1- V:q2 W:q1",
+    says: "“C” wasn't sent back",
+  },
+]
+
+test "a change that's asked for during another is made, or the page says that it wasn't"
+    with scenarios, test_tabs {
+  set_time_limit(5m)
+  play(() => {
+    (_, tab, haste) = (roomy_book(), desk(), each(hastes))
+    press_each(tab, haste.before)
+    wait(4s)
+    hurry(tab, haste.keys)
+    wait(2s)
+    expect book_state() == haste.ends and tab.screen().contains(haste.says)
+    expect notices(tab) == ""
+  })
+}
+
+test "an Enter that comes before the question leaves it open, and says so"
+    with scenarios, test_tabs {
+  play(() => {
+    (_, tab) = (roomy_book(), desk())
+    hurry(tab, "j i d enter")
+    expect tab.is_visible("That wasn't done yet. Answer once the question is ready.")
+    wait(2s)
+    expect layout() == "AB C VW" and tab.is_focused("Drop it")
+    tab.press("enter")
+    expect layout() == "AB C W"
   })
 }
