@@ -50,6 +50,8 @@ Placing:
 At the desk:
 
 - Another editor's change never makes a key act on a name that the person didn't choose.
+- A change that's asked for while a different one is being saved is made, or the page says that it
+  wasn't. Z has its own exceptions, below.
 
 Undoing:
 
@@ -95,6 +97,11 @@ Undoing:
   chosen, H or L goes to the first, and the photo's keys still work.
 - Each press of I flips the box that's shown, and the last is what's saved. If saving fails, the page
   says so and shows what is saved.
+- While a change is being saved, the page says that a press did nothing if it's a key for a change
+  that doesn't apply to what's still shown, a second choice in a list, or any letter but Z in a
+  dialog that has been answered. An Enter that comes before a question is ready leaves it open.
+- A slow answer never closes or replaces a dialog that has been opened since. If B, U or Z then turns
+  out to need a question of its own, it isn't done, and the page says so.
 - In a swap, a waiting photo takes a placed photo's slot, and that one goes back to the queue. In a
   trade, two photos on different spreads change places, even if both are full, with no question.
   Each photo keeps its matches and its "Picture handed in" tick. Dropped photos take no part.

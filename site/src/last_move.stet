@@ -43,7 +43,9 @@ pub fn place(code: Text, from: Text?, to: Text) {
   await keep(take_turn(), () => await Server.placing.place(code, from, to))
 }
 
-pub fn restore(code: Text) { await keep(take_turn(), () => await Server.placing.restore(code)) }
+pub fn restore(code: Text) {
+  await keep(take_turn(), () => await Server.placing.restore(code))
+}
 
 pub fn trade(first: Spot, second: Spot) {
   await keep(take_turn(), () => {

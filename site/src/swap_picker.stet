@@ -9,6 +9,7 @@ import ../../src/placing { Spot }
 import ../../src/removing { Swap, Warning }
 import ../../src/swapping { Choice, PhotoTag, SwapQuestion }
 import ./last_move
+import ./too_soon
 import ./warning_dialog { SwapDialog }
 
 fn fits(photo: PhotoTag, typed: Str) -> Bool {
@@ -46,8 +47,16 @@ pub view SwapPicker(photo: OfferedPhoto, on.done: Text, on.close) {
     @listed = @latest
   }
 
+  fn pick(choice: Choice) {
+    if choose.running and not choose.running_for(choice) {
+      return too_soon.refuse("Choosing “{choice.photo.occasion}”")
+    }
+
+    choose(choice)
+  }
+
   action choose(choice: Choice) {
-    skip if running
+    skip if running for choice
 
     @refusal = none
     other = choice.photo
@@ -114,7 +123,7 @@ pub view SwapPicker(photo: OfferedPhoto, on.done: Text, on.close) {
         @typed = value
         @listed = @latest else @listed
       }
-      on.pick={choose(value)}
+      on.pick={pick(value)}
     >
       view heading(_choice, index) {
         if index == @first_trade { <h3>"Trade places with"</h3> }

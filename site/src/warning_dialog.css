@@ -14,3 +14,4 @@ ul { display: grid; grid-template-columns: 1fr 1fr; gap: .25rem 1rem; max-height
 .swapped dd { margin: 0 }
 .swapped code { white-space: nowrap }
 .answers { display: flex; gap: .5rem; justify-content: end }
+.checking { outline: 0 }

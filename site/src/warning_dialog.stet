@@ -3,6 +3,7 @@
 import calls { Seen }
 import icons { Icon }
 import widgets/dialog
+import widgets/toasts
 import ../../share/words
 import ../../src/removing { NamedStudent, Removal, Warning }
 import ../../src/roster { Listed }
@@ -47,8 +48,23 @@ pub view WarningDialog(
         on.close={on.close()}
       />
     } else {
-      <p role="status">{@warning.failure?.message else "Checking who would be left out…"}</p>
-      <div class="answers"><button on.click={on.close()}>"Close"</button></div>
+      // This has the focus while it waits, so that an Enter that's meant to accept doesn't close
+      // it.
+      <p
+        class="checking"
+        role="status"
+        tabindex="-1"
+        autofocus={@warning.failure is none}
+        on.keydown.enter={toasts.show(
+          "That wasn't done yet. Answer once the question is ready.",
+          kind: :warning,
+        )}
+      >
+        {@warning.failure?.message else "Checking who would be left out…"}
+      </p>
+      <div class="answers">
+        <button autofocus={@warning.failure is not none} on.click={on.close()}>"Close"</button>
+      </div>
     }
   </dialog.AlertDialog>
 }

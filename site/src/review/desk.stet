@@ -44,6 +44,13 @@ pub fn is_ticked(photo: OfferedPhoto) -> Bool {
 
 fn is_removing(removal: Removal) -> Bool { Server.removing.remove.pending_for(removal) is not none }
 
+fn is_exchanging(code: Str) -> Bool {
+  Server.placing.trade.pending.any(it => it.args.first.code == code)
+    or Server.removing.remove.pending.any(it => {
+      it.args.removal is :swap(swap) and (swap.incoming == code or swap.outgoing == code)
+    })
+}
+
 // `listed` has the codes in the table, and `filters` changes whenever the person asks for others.
 pub helper desk(
   photos: List<OfferedPhoto>,
@@ -106,8 +113,8 @@ pub helper desk(
   pub fn select(chosen: Str) { @held = Held { filters, code: chosen } }
 
   pub fn select_name(position: Int) {
-    chosen = @names.first_where(it => it.position == position)
-    @held_name = HeldName { code: @code, id: chosen.map(name_id) }
+    id = @names.first_where(it => it.position == position).map(name_id)
+    @held_name = HeldName { code: @code, id }
     Window.scroll_into_view("name-{position}")
   }
 
@@ -133,7 +140,11 @@ pub helper desk(
     some(:which_spread(photo)) => Server.placing.place.pending_for(photo.code) is not none
     some(:drop(photo)) => is_removing(:drop(photo.code))
     some(:take_back(photo)) => is_removing(:take_back(photo.code))
-    else => false
+    some(:unmatch(removal)) => is_removing(removal)
+    some(:undo(move)) => is_removing(:undo(move))
+    some(:drop_picked(codes)) => Server.placing.drop_waiting.pending_for(codes) is not none
+    some(:which_photo(photo)) => is_exchanging(photo.code)
+    some(:who_is(_, _) | :who_else(_)) | none => false
   }
 
   // A dialog acts on the photo as it was seen, but warns of it as it is now.
@@ -154,33 +165,43 @@ pub helper desk(
     Server.matching.add_student(photo_code, student_id)
   }
 
+  // A slow answer leaves alone a dialog that has been opened since.
+  pub fn close(answered: Question) {
+    if @question == answered { @question = none }
+  }
+
   // Once its photo has been dealt with, the cursor takes whichever one is in its row next, unless
   // the reviewer has gone on without waiting for the answer. This reads only vars, since a caller
   // that has waited still has the desk's arguments from before.
   pub fn move_on(photo_codes: [Text], done: Str) {
     toasts.show(done, kind: :success, duration: 3s)
-    if not photo_codes.any(it => it == @held.code) { return }
-    @question = none
-    @held.code = none
+    if @question is none and photo_codes.any(it => it == @held.code) { @held.code = none }
   }
 
-  pub action unmatch(photo_code: Text, matched: Name) {
-    skip if running
-
+  pub fn unmatch(photo_code: Text, matched: Name) {
     student_id: Text? = if matched.identity is :student(student) { student.id } else { none }
-    removal: Removal = :unmatch(photo_code, matched.position, student_id)
     select_name(matched.position)
-    _ = await remove_or_ask(removal, :unmatch(removal))
+    remove_match(:unmatch(photo_code, matched.position, student_id))
+  }
+
+  action remove_match(removal: Removal) {
+    skip if running for removal
+
+    _ = await remove_or_ask(removal, :unmatch(removal), "A match wasn't undone")
   }
 
   // Sends a placed or a dropped photo back to the queue.
   pub action send_back(sent: OfferedPhoto) {
-    skip if running
+    skip if running for sent
 
     undo.stop()
     if sent.pile is :dropped {
       await last_move.restore(sent.code)
-    } else if not await remove_or_ask(:take_back(sent.code), :take_back(sent)) {
+    } else if not await remove_or_ask(
+      :take_back(sent.code),
+      :take_back(sent),
+      "“{sent.occasion}” wasn't sent back",
+    ) {
       return
     }
 
@@ -188,6 +209,14 @@ pub helper desk(
   }
 
   live is_moving = last_move.is_saving or send_back.running
+
+  // Whether a change is on its way that will alter which keys apply.
+  pub live is_saving = @is_moving
+    or put_back.running
+    or remove_match.running
+    or not Server.removing.remove.pending.is_empty()
+    or not Server.matching.confirm.pending.is_empty()
+    or not Server.matching.add_student.pending.is_empty()
 
   // If a move is still on its way, that's the one that's meant, so this waits for it. Whatever the
   // reviewer begins meanwhile stops the wait, or else it would be undone instead.
@@ -200,13 +229,14 @@ pub helper desk(
     }
 
     move = last_move.kept else return toasts.show("There's nothing to undo.")
-    put_back(move)
+    if not is_removing(:undo(move)) { put_back(move) }
   }
 
   action put_back(move: Move) {
-    skip if running
+    skip if running for move
 
-    is_done = await remove_or_ask(:undo(move), :undo(move)) catch error {
+    not_done = "Your move of “{move.occasion}” wasn't undone"
+    is_done = await remove_or_ask(:undo(move), :undo(move), not_done) catch error {
       if error.kind is not (:invalid | :not_found) { fail error }
       return toasts.show("Can't undo your move of “{move.occasion}”. {error.message}", kind: :error)
     }
@@ -215,14 +245,22 @@ pub helper desk(
   }
 
   pub fn finish_undo(move: Move) {
-    if @question is some(:undo(_)) { @question = none }
+    close(:undo(move))
     on.undone(move)
   }
 
   // Returns false if someone would lose their only appearance, and so a dialog has to ask first.
-  fn remove_or_ask(removal: Removal, otherwise: Question) -> Bool {
-    is_done = await warning_dialog.remove_if_harmless(removal)
-    if not is_done { @question = otherwise }
-    is_done
+  fn remove_or_ask(removal: Removal, otherwise: Question, not_done: Str) -> Bool {
+    if await warning_dialog.remove_if_harmless(removal) { return true }
+    if @question is none {
+      @question = otherwise
+    } else {
+      toasts.show(
+        "{not_done}, since someone would lose their only appearance. Try it again to see who.",
+        kind: :warning,
+      )
+    }
+
+    false
   }
 }

@@ -27,6 +27,7 @@ pub type Action =
   | search
   | palette
   | help
+  | too_soon(key: Text)
 
 fn command(id: Action, label: Str, keys: shortcuts.Keys) -> Command<Action> {
   Command { id, label, keys }
@@ -79,6 +80,15 @@ pub fn arrows() -> List<Command<Action>> {
     command(:step_name(1), "", "right"),
     command(:step_name(-1), "", "left"),
   ]
+}
+
+// The keys for a change that may not apply until the one before it has been saved. These go last,
+// so they only get a key that no other command has.
+pub fn held_up() -> List<Command<Action>> {
+  found: List<shortcuts.Keys> = ["y", "n", "f", "u", "p", "s", "d", "b"]
+  (found + List.filled_by(9, i => shortcuts.Keys("{i + 1}"))).map(
+    key => command(:too_soon(key), "", key)
+  )
 }
 
 // Returns a key that the browser has reported, as a handler would be given it.

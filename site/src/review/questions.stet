@@ -4,7 +4,7 @@ import ../../../src/roster { Listed }
 import ../../../src/spreads { Planned }
 import ../swap_picker { SwapPicker }
 import ../warning_dialog { WarningDialog }
-import ./desk
+import ./desk { Question }
 import ./picking { DropPicked }
 import ./spread_picker { SpreadPicker }
 import ./student_picker { StudentPicker }
@@ -16,41 +16,48 @@ pub view Questions(
   students: [Listed],
   spreads: [Planned],
 ) {
-  match cursor.question {
-    none => {}
-    some(:who_is(code, name)) => <StudentPicker
+  fn finish(answered: Question, code: Text, done: Str) {
+    cursor.close(answered)
+    cursor.move_on([code], done)
+  }
+
+  asked = cursor.question else return
+
+  match asked {
+    :who_is(code, name) => <StudentPicker
       title="Who is “{name.typed else ""}”?"
       students={students}
       on.pick={cursor.confirm(code, name.position, value)}
       on.close={cursor.ask(none)}
     />
-    some(:who_else(code)) => <StudentPicker
+    :who_else(code) => <StudentPicker
       title="Who else is in the picture?"
       students={students}
       on.pick={cursor.add_student(code, value)}
       on.close={cursor.ask(none)}
     />
-    some(:which_spread(photo)) => <SpreadPicker
+    :which_spread(photo) => <SpreadPicker
       key={photo.code}
       photo={photo}
       unconfirmed={cursor.latest(photo).names.count(name => name.identity is :open(_))}
       spreads={spreads}
-      on.placed={cursor.move_on([photo.code], "“{photo.occasion}” is on {value.plan.title}.")}
+      on.placed={finish(asked, photo.code, "“{photo.occasion}” is on {value.plan.title}.")}
       on.swap={cursor.ask(:which_photo(photo))}
       on.close={cursor.ask(none)}
     />
-    some(:which_photo(photo)) => <SwapPicker
+    :which_photo(photo) => <SwapPicker
       key={photo.code}
       photo={photo}
-      on.done={cursor.move_on([photo.code], value)}
+      on.done={finish(asked, photo.code, value)}
       on.close={cursor.ask(none)}
     />
-    some(:drop(photo)) => <DropDialog
+    :drop(photo) => <DropDialog
       photo={cursor.latest(photo)}
       students={students}
-      cursor={cursor}
+      on.done={finish(asked, photo.code, "“{photo.occasion}” has been dropped.")}
+      on.close={cursor.ask(none)}
     />
-    some(:drop_picked(codes)) => <DropPicked
+    :drop_picked(codes) => <DropPicked
       codes={codes}
       photos={photos}
       students={students}
@@ -58,21 +65,21 @@ pub view Questions(
       cursor={cursor}
       on.close={cursor.ask(none)}
     />
-    some(:take_back(photo)) => <WarningDialog
+    :take_back(photo) => <WarningDialog
       removal={:take_back(photo.code)}
       title="Send “{photo.occasion}” back to the queue?"
       accept="Send it back"
-      on.done={cursor.move_on([photo.code], "“{photo.occasion}” is back in the queue.")}
+      on.done={finish(asked, photo.code, "“{photo.occasion}” is back in the queue.")}
       on.close={cursor.ask(none)}
     />
-    some(:unmatch(removal)) => <WarningDialog
+    :unmatch(removal) => <WarningDialog
       removal={removal}
       title="Undo this match?"
       accept="Undo it"
-      on.done={cursor.ask(none)}
+      on.done={cursor.close(asked)}
       on.close={cursor.ask(none)}
     />
-    some(:undo(move)) => <WarningDialog
+    :undo(move) => <WarningDialog
       removal={:undo(move)}
       title="Undo your move of “{move.occasion}”?"
       accept="Undo it"
@@ -85,7 +92,7 @@ pub view Questions(
 }
 
 // A photo in the queue is nobody's appearance yet, but it may be their only hope of one.
-view DropDialog(photo: OfferedPhoto, students: [Listed], cursor: desk.desk) {
+view DropDialog(photo: OfferedPhoto, students: [Listed], on.done, on.close) {
   live ids = photo.prospect?.only_chance_for else []
   live hopeful = students.filter(student => @ids.has(student.entry.id))
 
@@ -94,8 +101,8 @@ view DropDialog(photo: OfferedPhoto, students: [Listed], cursor: desk.desk) {
     title="Drop “{photo.occasion}”?"
     accept="Drop it"
     has_other_cost={not @hopeful.is_empty()}
-    on.done={cursor.move_on([photo.code], "“{photo.occasion}” has been dropped.")}
-    on.close={cursor.ask(none)}
+    on.done={on.done()}
+    on.close={on.close()}
   >
     if not @hopeful.is_empty() {
       names = @hopeful.map(student => student.name).join(", ")

@@ -13,6 +13,7 @@ import ../../../src/roster { Listed }
 import ../../../src/spreads
 import ../name_chips
 import ../shell { Shell }
+import ../too_soon
 import ./desk
 import ./keys { Action, Key, KeysHelp }
 import ./offer_table { OfferTable }
@@ -64,16 +65,19 @@ view ReviewScreen(
       :unpick_all => @picked.clear()
       :drop_picked => @cursor.ask(:drop_picked(@picked.codes))
       :undo => @cursor.undo()
+      :too_soon(key) => if @cursor.is_saving { too_soon.refuse("“{key.upper_ascii()}”") }
       else => keys.act_on_photo(@cursor, chosen)
     }
   }
 
-  // A dialog keeps its keys to itself, so this hears Z first while one's answer is being saved.
+  // A dialog keeps its keys to itself. But once it's answered, a letter is meant for the desk.
   fn overhear(key: KeyboardEvent) {
-    if not @cursor.is_answered or shortcuts.keys_of(keys.event_for(key)) != "z" { return }
+    if not @cursor.is_answered { return }
+    pressed = shortcuts.keys_of(keys.event_for(key)) else return
+    if pressed.size > 1 and pressed != "shift+d" { return }
     key.prevent_default()
     key.stop_propagation()
-    run(:undo)
+    run(if pressed == "z" { :undo } else { :too_soon(key.key) })
   }
 
   // Puts the cursor on the photo, and clears just what would hide it.
@@ -106,7 +110,9 @@ view ReviewScreen(
       if event.in_text_field and event.key is "Enter" | "Escape" | "ArrowDown" {
         return Window.focus("desk")
       }
-      if @listener.press(event, @commands + keys.arrows()) is some(chosen) { run(chosen) }
+      if @listener.press(event, @commands + keys.arrows() + keys.held_up()) is some(chosen) {
+        run(chosen)
+      }
     }
   >
     <title>"Review"</title>

@@ -6,6 +6,7 @@ import ../../../share/words
 import ../../../src/photos { OfferedPhoto }
 import ../../../src/spreads { Planned }
 import ../last_move
+import ../too_soon
 
 fn search(spreads: [Planned], photo: OfferedPhoto, typed: Str) -> List<Planned> {
   others = spreads.filter(spread => spread.id != photo.spread?.id)
@@ -42,8 +43,16 @@ pub view SpreadPicker(
 
   live has_full = search(spreads, photo, "").any(it => it.filled >= it.plan.slots)
 
+  fn pick(spread: Planned) {
+    if place.running and not place.running_for(spread) {
+      return too_soon.refuse("Choosing “{spread.plan.title}”")
+    }
+
+    place(spread)
+  }
+
   action place(spread: Planned) {
-    skip if running
+    skip if running for spread
 
     await last_move.place(photo.code, photo.spread?.id, spread.id) catch error {
       @refusal = error.message
@@ -76,7 +85,7 @@ pub view SpreadPicker(
         @typed = value
         @found = search(spreads, photo, value)
       }
-      on.pick={place(value)}
+      on.pick={pick(value)}
     >
       view row(spread) {
         <b>{spread.plan.title}</b>
