@@ -2,6 +2,7 @@ import calls { Edit }
 import test_tabs { BrowserTab, css, open_tab }
 import server/scenarios { anonymous, kill, start, wait }
 import ./account { as_adviser, sign_in_by_form }
+import ./full_book { roomy_book }
 import ./main { play }
 import ./photos
 import ./school
@@ -42,6 +43,34 @@ test "a mistake is explained, and what was typed stays" with scenarios, test_tab
     expect tab.is_visible("Type from 1 to 40 names, with a comma or a new line after each.")
     expect tab.is_visible("Enter a name of up to 100 characters.")
     expect tab.value("What was the occasion?") == "Field day"
+  })
+}
+
+const wrong_number = "Type from 1 to 40 names, with a comma or a new line after each."
+const too_long = "A name can have 60 characters at most. Shorten each one that's marked below."
+
+test "a name that's too long is marked and explained, whoever it is" with scenarios, test_tabs {
+  play(() => {
+    (_, tab, who) = (roomy_book(), open_tab("/"), each("Omar Haddad", "Zed Nobody"))
+    long = "{who} in the blue shirt standing next to the tall teacher on the left"
+    fields = [
+      ("What was the occasion?", "Field day"),
+      ("Who is in it?", "Ana Tanaka, {long}"),
+      ("Your name", "Pat Lee"),
+      ("Email or phone (optional)", "555-0100"),
+    ]
+
+    for (label, text) in fields { tab.type(label, text) }
+    tab.click("Offer this photo")
+    expect tab.texts(css(".field-error")) == [too_long]
+    expect tab.texts(css(".chip")) == ["Ana Tanaka", "{long} (over 60 characters)"]
+    for (label, text) in fields { expect tab.value(label) == text }
+    expect as_adviser().send(Server.photos.list()).size == 5
+
+    tab.type("Who is in it?", "Ana Tanaka, {who}")
+    wait(1s)
+    tab.click("Offer this photo")
+    expect as_adviser().send(Server.photos.list()).size == 6
   })
 }
 
