@@ -74,6 +74,63 @@ test "a name that's too long is marked and explained, whoever it is" with scenar
   })
 }
 
+const too_much = "That's more text than the form can take. Take out any extra spaces or lines, and keep to 40 names of up to 60 characters."
+
+// Offers `short` names of two letters and then one of each length, with `spaces` after them.
+fn expect_true_answer(short: Size, lengths: [Size], spaces: Size) {
+  (tab, long) = (open_tab("/"), lengths.map(length => "é".repeat(length)))
+  typed = "{"Bo,".repeat(short)}{long.join("\n")}{" ".repeat(spaces)}"
+  tab.type("What was the occasion?", "Field day")
+  tab.paste("Who is in it?", typed)
+  tab.type("Your name", "Pat Lee")
+  over = long.filter(name => name.char_count() > 60)
+  expect tab.texts(css(".chip.too-long")) == over.map(name => "{name} (over 60 characters)")
+  tab.click("Offer this photo")
+
+  count = short + lengths.count(length => length > 0)
+  faults = [
+    (too_much, typed.size > 10_000),
+    (too_long, not over.is_empty()),
+    (wrong_number, not (1 <= count <= 40)),
+  ]
+
+  reasons = faults.filter(it => it.1).map(it => Text(it.0))
+  expect tab.texts(css(".field-error")) == reasons[..min(1, reasons.size)]
+  expect as_adviser().send(Server.photos.list()).size == Int(reasons.is_empty())
+}
+
+type Few = Int where 0 <= it <= 45
+type Length = Int where 0 <= it <= 70
+type Lengths = List<Length> where it.size <= 3
+
+test "whatever names are typed, they're taken or the reason that's given is true" (
+  short: Few,
+  lengths: Lengths,
+  is_padded: Bool,
+) with scenarios, test_tabs {
+  set_time_limit(2m)
+  play(
+    () => expect_true_answer(short, lengths.map(it => Size(it)), if is_padded { 10_000 } else { 0 })
+  )
+}
+
+test "each limit on the names has its own reason, from just past its edge"
+    with scenarios, test_tabs {
+  play(() => {
+    (short, length, spaces): (Size, Size, Size) = each(
+      (0, 60, 0),
+      (0, 61, 0),
+      (40, 0, 0),
+      (41, 0, 0),
+      (41, 61, 0),
+      (1, 0, 9_997),
+      (1, 0, 9_998),
+    )
+
+    expect_true_answer(short, [length], spaces)
+  })
+}
+
 test "one address can send 100 offers in an hour" with scenarios {
   play(() => {
     offering = Server.families.offer_photo(new_offer("Field day", "Bo"))
