@@ -13,6 +13,7 @@ Who may see and do what:
 - A family needs no account. They can read the school's name and how to hand in a picture, and can
   offer a photo. They can't read or change any offer afterward, even their own.
 - The public form never suggests a name, and nothing that it answers depends on who attends.
+- When the public form refuses an offer, its reason is true.
 - Only yearbook staff can read offers or the roster. Nobody joins the staff without an invitation.
 - Nobody joins the staff by an invitation whose sender has since been disabled or demoted.
 - An editor can match names, and can place, move, swap, trade, take back and drop photos.
@@ -68,6 +69,8 @@ Undoing:
   adviser is disabled or demoted, someone withdraws it, or its week runs out.
 - The form is open to anyone, and asks for nothing that only families know. One network address can
   send 100 offers an hour, which everyone at that address shares.
+- The form marks each name that's too long as it's typed. If the names break several limits, it gives
+  one reason: too much text, or else a name that's too long, or else their number.
 - A placed photo counts before its picture is handed in, and is flagged for staff to chase.
 - An unconfirmed name moves its photo up the queue if it clearly points to one missing student.
 - "Only chance" is the page's warning, and the server doesn't check it, since a drop can be undone.

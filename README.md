@@ -14,6 +14,7 @@ At the desk, J and K move among photos, Y confirms a name, P places the photo an
 
 ## Limits to know
 
+- **An offer has from 1 to 40 names, of up to 60 characters each.** An accent that's typed as a separate mark counts as a character. With the spaces between them, the names can take 10,000 bytes.
 - **Swaps are weighed one at a time.** So the best swap at each step may not make the best book. A balance also counts clear guesses, which bring nobody in until they're confirmed.
 - **A class list knows a student by name and grade.** So a corrected spelling or grade looks like a new student: edit the student on the roster before you paste it. A late namesake needs both lines in one list, since one line alone is taken for the student who is already there. Give namesakes each a "Goes by", which is all that tells them apart.
 - **A full name among other words is suggested, whatever those words say.** So "friend of Ben Wright" suggests Ben, and moves the photo up the queue. It counts for nothing until someone confirms it.

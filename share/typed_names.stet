@@ -3,6 +3,7 @@ import unicode
 
 pub const max_names = 40
 pub const max_name_length = 60
+pub const max_bytes = 10_000
 
 // Names may be on separate lines, or have commas, semicolons, "and" or "&" between them.
 pub fn split(typed: Str) -> List<Text> {
@@ -16,19 +17,12 @@ pub fn split(typed: Str) -> List<Text> {
   lines.lines().map(line => Text(unicode.trim(line))).filter(name => not name.is_empty())
 }
 
-pub fn are_acceptable(typed: Str) -> Bool {
-  if typed.size > 10_000 { return false }
-  names = split(typed)
-  1 <= names.size <= max_names and names.all(name => name.char_count() <= max_name_length)
-}
+pub fn is_too_long(name: Str) -> Bool { name.char_count() > max_name_length }
 
 expect split("Liz Park, Mo and  Andy\r\n\n Rosalind; Bo & Cy,")
   == ["Liz Park", "Mo", "Andy", "Rosalind", "Bo", "Cy"]
 
 expect split("Ana, Bo, and Cy") == ["Ana", "Bo", "Cy"]
-expect not are_acceptable(" , \n")
-expect are_acceptable("Bo,".repeat(40)) and not are_acceptable("Bo,".repeat(41))
-expect are_acceptable("é".repeat(60)) and not are_acceptable("é".repeat(61))
 
 test "an “and” after any separator isn't part of the next name" {
   expect split("Ana{each(",", ", ", ";", "\n", ",\r\n")}{each("and", "And", "AND")} Cy")

@@ -20,9 +20,22 @@ export query notice(db: State) -> Notice by anyone {
   Notice(db.school)
 }
 
-pub type TypedNames = Text
-  where typed_names.are_acceptable(it),
+// Each limit has a type of its own, so that it has its own message. They're tested in this order.
+pub type NamesText = Text
+  where it.size <= typed_names.max_bytes,
+    "That's more text than the form can take. Take out any extra spaces or lines, and keep to 40 names of up to 60 characters."
+
+pub type ShortNames = NamesText
+  where not typed_names.split(it).any(name => typed_names.is_too_long(name)),
+    "A name can have 60 characters at most. Shorten each one that's marked below."
+
+pub type TypedNames = ShortNames
+  where 1 <= typed_names.split(it).size <= typed_names.max_names,
     "Type from 1 to 40 names, with a comma or a new line after each."
+
+expect TypedNames.of(" , \n") is none
+expect TypedNames.of("Bo,".repeat(40)) is not none and TypedNames.of("Bo,".repeat(41)) is none
+expect TypedNames.of("é".repeat(60)) is not none and TypedNames.of("é".repeat(61)) is none
 
 pub data NewOffer { occasion: Occasion, names: TypedNames, sender: PersonName, contact: Contact }
 

@@ -48,6 +48,7 @@ form.card { padding: 1.75rem; box-shadow: 0 10px 30px #0001 }
 h2 { font-size: 1.4rem }
 textarea { min-height: 5.5rem }
 .chips { margin-top: .5rem }
+.too-long { border-color: currentColor; border-radius: .6rem; background: none; color: var(--destructive); overflow-wrap: anywhere }
 
 .receipt { display: flex; flex-wrap: wrap; gap: 1rem; align-items: center; border-color: var(--covered); outline: 0 }
 .receipt div { flex: 1 1 12rem; overflow-wrap: anywhere }

@@ -101,7 +101,13 @@ view OfferForm(is_first: Bool) {
         "Put a comma or a new line between names. Nicknames and guesses at spelling are fine."
       </small>
       <ul class="chips" aria-label="The names that you've typed">
-        for i, name in @names key i { <li class="chip">{name}</li> }
+        for i, name in @names key i {
+          if typed_names.is_too_long(name) {
+            <li class="chip too-long">"{name} " <b>"(over {typed_names.max_name_length} characters)"</b></li>
+          } else {
+            <li class="chip">{name}</li>
+          }
+        }
       </ul>
     </div>
     <div class="pair">
