@@ -1,9 +1,10 @@
 // The desk's keys, wherever on its screen the focus is.
-import test_tabs { BrowserTab, css }
+import test_tabs { css }
 import server/scenarios { wait }
+import ./families { offered }
 import ./full_book { layout, roomy_book }
 import ./main { play }
-import ./undoing { chosen, cursor, desk, move_at, press_each }
+import ./undoing { chosen, cursor, desk, move_at, photo_called, press_each }
 
 test "Z still puts a photo back after a click on Review" with scenarios, test_tabs {
   play(() => {
@@ -33,5 +34,66 @@ test "the keys are off while the account menu is open, and on once it's closed"
     expect chosen(tab) == "W" and tab.is_visible("Sign out")
     press_each(tab, "escape {key}")
     expect chosen(tab) == "V" and not tab.is_visible("Sign out")
+  })
+}
+
+test "the keys work once each at every stop of Tab, apart from a text box"
+    with scenarios, test_tabs {
+  set_time_limit(2m)
+  play(() => {
+    (_, tab) = (roomy_book(), desk())
+    _ = offered("X", "Coach")
+    wait(3s)
+    tab.press("z")  // This brings a toast, whose button is a stop too.
+    tab.focus("Who's Missing")
+    var stops = List<Text>()
+    for _ in 0..60 {
+      if tab.count(css(":focus")) > 0 {
+        stops.push(tab.name_of(css(":focus")))
+        is_typing = tab.is_focused("Search offers")
+        tab.press("j")
+        if is_typing {
+          expect tab.value("Search offers") == "j"
+          tab.press("backspace")
+        } else {
+          expect chosen(tab) == "V"
+          tab.press("k")
+        }
+
+        expect chosen(tab) == "W"
+      }
+
+      if stops.has("Dismiss") { break }
+      tab.press("tab")
+    }
+
+    for stop in ["Roster", "Account menu", "Search offers", "Add someone", "Dismiss"] {
+      expect stops.has(stop)
+    }
+  })
+}
+
+test "a dialog that's opened from the top bar has the keys until it's closed"
+    with scenarios, test_tabs {
+  play(() => {
+    (_, tab) = (roomy_book(), desk())
+    tab.focus("Roster")
+    press_each(tab, "{each("p", "d", "?", "ctrl+k")} j")
+    expect tab.count(css("dialog")) == 1 and chosen(tab) == "W"
+    press_each(tab, "escape g p")
+    expect cursor(tab) == "Placed 3: A"
+  })
+}
+
+test "Tab and Enter work the top bar, and the keys end with the desk" with scenarios, test_tabs {
+  play(() => {
+    (_, tab) = (roomy_book(), desk())
+    tab.focus("Roster")
+    press_each(tab, "tab enter")
+    expect tab.is_visible("Sign out")
+    press_each(tab, "escape shift+tab enter")
+    expect tab.address() == "/roster"
+    press_each(tab, "i")
+    expect photo_called("W").is_handed_in
   })
 }
