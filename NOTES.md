@@ -94,6 +94,8 @@ Undoing:
   waiting stay picked. Picks last through other searches, and never include a later offer.
 - Another editor's change never moves the desk's cursor or a picker's highlight. So a slot that's
   freed while the picker is open can only be chosen after typing in it or opening it again.
+- The desk's keys work wherever the focus is on its screen, except in a text box, a dialog or an open
+  menu. Tab and Enter still work the top bar, where the arrows are the desk's.
 - The cursor starts on a photo's first unconfirmed name, or else its first. If the cursor's name is
   removed, by anyone, it stays on that photo and on no name, whoever is added later. If its photo is
   deleted, it takes the next photo and no name. Keys for a name then change nothing until one is

@@ -1,7 +1,6 @@
 // The desk's keys, wherever on its screen the focus is.
 import test_tabs { css }
-import server/scenarios { wait }
-import ./families { offered }
+import server/scenarios
 import ./full_book { layout, roomy_book }
 import ./main { play }
 import ./undoing { chosen, cursor, desk, move_at, photo_called, press_each }
@@ -42,8 +41,6 @@ test "the keys work once each at every stop of Tab, apart from a text box"
   set_time_limit(2m)
   play(() => {
     (_, tab) = (roomy_book(), desk())
-    _ = offered("X", "Coach")
-    wait(3s)
     tab.press("z")  // This brings a toast, whose button is a stop too.
     tab.focus("Who's Missing")
     var stops = List<Text>()
@@ -51,16 +48,11 @@ test "the keys work once each at every stop of Tab, apart from a text box"
       if tab.count(css(":focus")) > 0 {
         stops.push(tab.name_of(css(":focus")))
         is_typing = tab.is_focused("Search offers")
-        tab.press("j")
-        if is_typing {
-          expect tab.value("Search offers") == "j"
-          tab.press("backspace")
-        } else {
-          expect chosen(tab) == "V"
-          tab.press("k")
-        }
-
-        expect chosen(tab) == "W"
+        tab.press("i")
+        expect tab.value("Search offers") == if is_typing { "i" } else { "" }
+        expect photo_called("W").is_handed_in == is_typing
+        tab.press(if is_typing { "backspace" } else { "i" })
+        expect photo_called("W").is_handed_in
       }
 
       if stops.has("Dismiss") { break }

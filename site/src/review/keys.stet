@@ -85,10 +85,24 @@ pub fn arrows() -> List<Command<Action>> {
 // The keys for a change that may not apply until the one before it has been saved. These go last,
 // so they only get a key that no other command has.
 pub fn held_up() -> List<Command<Action>> {
-  found: List<shortcuts.Keys> = ["y", "n", "f", "u", "p", "s", "d", "b"]
-  (found + List.filled_by(9, i => shortcuts.Keys("{i + 1}"))).map(
-    key => command(:too_soon(key), "", key)
-  )
+  letters = "y n f u 1 2 3 4 5 6 7 8 9 p s d b".split(' ').list()
+  letters.map(key => command(:too_soon(key), "", shortcuts.Keys(key)))
+}
+
+// Once a dialog has been answered, a letter is meant for the desk. Only Z can wait for the save.
+pub fn after_answer(key: KeyEvent) -> Action? {
+  pressed = try shortcuts.keys_of(key)
+  if pressed == "z" { return :undo }
+  if pressed.size == 1 or pressed == "shift+d" { :too_soon(key.key) } else { none }
+}
+
+// Whether the focus is on something else, such as the top bar or a toast, that has no use for keys.
+// When nothing has the focus, the desk's element hears them itself.
+pub fn is_beside_desk(key: KeyboardEvent) -> Bool {
+  target = key.target?.as<Element>() else return false
+  not target.matches("html, body, #desk, #desk *")
+    and not key.in_text_field
+    and document.query_selector("dialog[open], [role=menu]") is none
 }
 
 // Returns a key that the browser has reported, as a handler would be given it.

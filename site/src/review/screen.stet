@@ -70,14 +70,24 @@ view ReviewScreen(
     }
   }
 
-  // A dialog keeps its keys to itself. But once it's answered, a letter is meant for the desk.
+  fn command_for(pressed: KeyEvent) -> Action? {
+    @listener.press(pressed, @commands + keys.arrows() + keys.held_up())
+  }
+
+  // Takes the keys that are meant for the desk, but wouldn't reach its element.
   fn overhear(key: KeyboardEvent) {
-    if not @cursor.is_answered { return }
-    pressed = shortcuts.keys_of(keys.event_for(key)) else return
-    if pressed.size > 1 and pressed != "shift+d" { return }
+    found: Action? = if @cursor.is_answered {
+      keys.after_answer(keys.event_for(key))
+    } else if keys.is_beside_desk(key) {
+      command_for(keys.event_for(key))
+    } else {
+      none
+    }
+
+    chosen = found else return
     key.prevent_default()
     key.stop_propagation()
-    run(if pressed == "z" { :undo } else { :too_soon(key.key) })
+    run(chosen)
   }
 
   // Puts the cursor on the photo, and clears just what would hide it.
@@ -110,9 +120,7 @@ view ReviewScreen(
       if event.in_text_field and event.key is "Enter" | "Escape" | "ArrowDown" {
         return Window.focus("desk")
       }
-      if @listener.press(event, @commands + keys.arrows() + keys.held_up()) is some(chosen) {
-        run(chosen)
-      }
+      if command_for(event) is some(chosen) { run(chosen) }
     }
   >
     <title>"Review"</title>
