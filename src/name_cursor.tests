@@ -3,6 +3,7 @@ import calls { Seen }
 import test_tabs { BrowserTab, css }
 import server/scenarios { becomes_true, wait }
 import ./account { as_adviser }
+import ./families { offered }
 import ./full_book { roomy_book }
 import ./main { play }
 import ./matching
@@ -105,6 +106,33 @@ test "U does nothing on the photo that takes the place of a deleted one" with sc
     expect becomes_true(1m, () => chosen(tab) == "W")
     press_each(tab, "u")
     expect confirmed("W") == ["Omar"] and under_cursor(tab).is_empty()
+  })
+}
+
+test "U does nothing on a photo that another editor moves into an empty table"
+    with scenarios, test_tabs {
+  play(() => {
+    (book, tab) = (roomy_book(), desk())
+    press_each(tab, "g d")
+    remove_as_warned(as_adviser(), :drop(book.codes["V"]))
+    expect becomes_true(5s, () => chosen(tab) == "V")
+    press_each(tab, "u")
+    expect confirmed("V") == ["Ana", "Cy"] and under_cursor(tab).is_empty()
+
+    // My own Z brings it to that table with its first name.
+    press_each(tab, "b z")
+    expect under_cursor(tab) == ["Ana"]
+  })
+}
+
+test "a new offer in an empty queue is ready for Y" with scenarios, test_tabs {
+  play(() => {
+    _ = as_adviser().send(Server.roster.add("Bo,Li,6"))
+    tab = desk()
+    _ = offered("Chess", "Bo Li")
+    expect becomes_true(5s, () => chosen(tab) == "Chess")
+    press_each(tab, "y")
+    expect confirmed("Chess") == ["Bo"]
   })
 }
 
