@@ -97,9 +97,10 @@ Undoing:
 - The desk's keys work wherever the focus is on its screen, except in a text box, a dialog or an open
   menu. Tab and Enter still work the top bar, where the arrows are the desk's.
 - The cursor starts on a photo's first unconfirmed name, or else its first. If the cursor's name is
-  removed, by anyone, it stays on that photo and on no name, whoever is added later. If its photo is
-  deleted, it takes the next photo and no name. Keys for a name then change nothing until one is
-  chosen, H or L goes to the first, and the photo's keys still work.
+  removed, by anyone, it stays on that photo and on no name, whoever is added later. It's also on no name
+  in a photo that it gets because its own was deleted, or that someone moves into an empty table.
+  Keys for a name then change nothing until one is chosen, H or L goes to the first, and the photo's
+  keys still work.
 - Each press of I flips the box that's shown, and the last is what's saved. If saving fails, the page
   says so and shows what is saved.
 - While a change is being saved, the page says that a press did nothing if it's a key for a change

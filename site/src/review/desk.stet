@@ -62,6 +62,9 @@ pub helper desk(
   var held = Held { filters, code: first_code }
   var last_row = 0
   var held_name = HeldName { code: none, id: none }
+
+  // The filters and the number of offers, for as long as the table is empty.
+  var while_empty: (Text, Int)? = none
   pub var question: Question? = none
 
   // The cursor holds on to its photo as the queue reorders, and even if someone else takes the
@@ -78,12 +81,14 @@ pub helper desk(
   live first_name = @names.first_where(it => it.identity is :open(_)) else @names.first()
 
   live was_deleted = @held_name.code is some(held) and not photos.any(it => it.code == held)
+  live was_moved_in = @while_empty == some((filters, photos.size))
 
-  // The cursor holds on to its name too, even if someone else matches it. If the name or its photo
-  // is removed, the cursor is on none, so that a key can't land on one that wasn't chosen.
+  // The cursor holds on to its name too, even if someone else matches it. It's on none if the name
+  // is removed, or if someone else's change has brought the photo. Otherwise a key could land on a
+  // name that the reviewer didn't choose.
   pub live name: Name? = if @held_name.code == @code {
     @names.first_where(it => name_id(it) == @held_name.id)
-  } else if @was_deleted {
+  } else if @was_deleted or @was_moved_in {
     none
   } else {
     @first_name
@@ -103,14 +108,18 @@ pub helper desk(
   }
 
   task hold_name {
-    restart on @code, @name
+    restart on @code, @name, filters, photos.size
 
     @held_name = HeldName { code: @code, id: @name.map(name_id) }
+    @while_empty = if @code is none { (filters, photos.size) } else { none }
   }
 
   task start_with_nothing_to_undo { last_move.forget() }
 
-  pub fn select(chosen: Str) { @held = Held { filters, code: chosen } }
+  pub fn select(chosen: Str) {
+    @held = Held { filters, code: chosen }
+    @while_empty = none
+  }
 
   pub fn select_name(position: Int) {
     id = @names.first_where(it => it.position == position).map(name_id)
