@@ -33,10 +33,6 @@ pub type TypedNames = ShortNames
   where 1 <= typed_names.split(it).size <= typed_names.max_names,
     "Type from 1 to 40 names, with a comma or a new line after each."
 
-expect TypedNames.of(" , \n") is none
-expect TypedNames.of("Bo,".repeat(40)) is not none and TypedNames.of("Bo,".repeat(41)) is none
-expect TypedNames.of("é".repeat(60)) is not none and TypedNames.of("é".repeat(61)) is none
-
 pub data NewOffer { occasion: Occasion, names: TypedNames, sender: PersonName, contact: Contact }
 
 // This is generous, since the families at an open evening all share the school's address.

@@ -46,6 +46,10 @@ test "a mistake is explained, and what was typed stays" with scenarios, test_tab
   })
 }
 
+expect TypedNames.of(" , \n") is none
+expect TypedNames.of("Bo,".repeat(40)) is not none and TypedNames.of("Bo,".repeat(41)) is none
+expect TypedNames.of("é".repeat(60)) is not none and TypedNames.of("é".repeat(61)) is none
+
 const wrong_number = "Type from 1 to 40 names, with a comma or a new line after each."
 const too_long = "A name can have 60 characters at most. Shorten each one that's marked below."
 
