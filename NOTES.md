@@ -2,9 +2,7 @@
 
 ## Open questions about the spec
 
-- **Should Z ask before it takes a student out of the book?** The ticket wants one key, but a rule
-  below says that the person first sees who would lose their only appearance. So Z asks in just that
-  case, as when the photo that it takes off a spread had brought in someone who was missing.
+None.
 
 ## Rules that must always hold
 
@@ -67,6 +65,7 @@ Undoing:
   isn't one yet, so disabling or demoting them withdraws none.
 - An invitation whose sender was removed before senders were recorded stays open until the next
   adviser is disabled or demoted, someone withdraws it, or its week runs out.
+- If the mail relay refuses an invitation, only the server's log says so.
 - The form is open to anyone, and asks for nothing that only families know. One network address can
   send 100 offers an hour, which everyone at that address shares.
 - The form marks each name that's too long as it's typed. If the names break several limits, it gives
@@ -74,15 +73,20 @@ Undoing:
 - A placed photo counts before its picture is handed in, and is flagged for staff to chase.
 - An unconfirmed name moves its photo up the queue if it clearly points to one missing student.
 - "Only chance" is the page's warning, and the server doesn't check it, since a drop can be undone.
-  So two editors who drop a student's last waiting photos at the same moment aren't warned.
+  So two editors who drop a student's last waiting photos within about two seconds aren't warned.
+  Another waiting photo takes the warning away even if that student is only a clear guess in it.
+- The question before a drop doesn't name unconfirmed students, or say if the photo is on a spread.
+- A held B repeats.
+- A family's names are separated by new lines, commas, semicolons, "and" or "&". So two that are
+  joined by anything else, such as "/", are one name, and only one student can be confirmed for it.
 - A tab keeps its receipts, each a code and an occasion, through a reload and after the form has
   closed, until the tab is closed or they're cleared. The server never repeats a code to a visitor.
 - Taking a student off the roster unmatches their names, and has no other effect on a photo.
 - A cut spread's photos go back to the queue. A photo keeps its matches wherever it goes.
 - A match is never replaced. It's undone first, which brings the warning above.
 - A spread can't be given fewer slots than it has photos, and no two spreads share their pages.
-- In the queue, a tie goes to a photo that's some student's only chance, then to one with a doubtful
-  name that may be a missing student's, and then to the older offer.
+- In the queue, a tie goes to the photo that's the only chance for more students, then to the one
+  whose doubtful names fit more missing students, and then to the older offer.
 - A confirmed match teaches that name for other photos, unless it's only a description, such as
   "my son" or "?". Descriptions are known by a short list of English words.
 - Where no student fits a whole typed name, it suggests each whose exact first and last name are side
@@ -90,8 +94,9 @@ Undoing:
   punctuation between words don't matter.
 - Staff can pick waiting photos, or all that the table lists, and drop them in one step. That always
   asks first, with their number and each missing student whom they bring in and no other waiting
-  photo would. If one has left the queue since it was picked, none are dropped, and those still
-  waiting stay picked. Picks last through other searches, and never include a later offer.
+  photo would. If one is no longer in the queue, none are dropped, and those still waiting stay
+  picked. One that has left and come back is dropped with the rest. Picks last through other
+  searches, and never include a later offer.
 - Another editor's change never moves the desk's cursor or a picker's highlight. So a slot that's
   freed while the picker is open can only be chosen after typing in it or opening it again.
 - The desk's keys work wherever the focus is on its screen, except in a text box, a dialog or an open
@@ -133,7 +138,8 @@ Undoing:
 - While a spread is full, the list of spreads to place a photo on says that it can be swapped in.
 - At the desk, Z undoes the last move made there in that tab: placing one photo, moving it to another
   spread, dropping it or sending it back to the queue. The desk then shows its pile with the cursor
-  on it, clears a search or a student only if that would hide it, and says where the photo is.
+  on it, clears a search or a student only if that would hide it, and says where the photo is. It
+  asks first only if it would take a student out of the book.
 - There's nothing to undo after an undo, a swap, a trade, dropping picked photos, a reload or leaving
   the desk. Nor is there after a move that someone else had already made, or one that may not have
   been saved. All else leaves the move available, including a Z that's canceled or refused.
@@ -144,12 +150,13 @@ Undoing:
   that move isn't made, or if the person has begun something else by then. A slow undo leaves the
   cursor alone if they've opened a photo's dialog meanwhile.
 - A class list with one bad line is refused whole. A heading is a bad line unless it says first
-  name, last name and grade, in that order.
+  name, last name and grade, in that order. A fourth column is "Goes by", whatever its heading says.
 - A line and a student are alike if first name, last name and grade agree, ignoring capitals but not
-  accents. Each student on the roster accounts for one such line at most, which is skipped. Lines
-  whose "Goes by" agrees in the same way are paired first, and then the earliest. The rest are added.
+  accents, the kind of apostrophe or a doubled space. Each student on the roster accounts for one
+  such line at most, which is skipped. Lines whose "Goes by" agrees in the same way are paired first,
+  and then the earliest. The rest are added.
 - Where students are alike, each one's "Goes by" follows their name wherever staff choose one or are
-  warned about one.
+  warned about one. The roster's download leaves it out.
 - Who was added and who was skipped stays on that tab's roster screen until the adviser dismisses
   it, signs out or closes the tab.
 - The form refuses offers once 3,000 are saved, until the adviser deletes some. Only the oldest

@@ -54,6 +54,8 @@ Two things are proved of the page. The step that skips a warning's dialog goes a
 Three rules are checked on every change, and aren't proved: a match is to a student on the roster, a place or a match belongs to an offer, and an open invitation's sender, if one is on record, is still an adviser who isn't disabled. These are only tested:
 
 - That an invitation records who sent it, and that one with no sender on record ends when any adviser is removed.
+- That a key acts only on the name that you chose, and that a change which you ask for during another is made, or the page says that it wasn't.
+- That the public form's reason for refusing what was typed is true.
 - The rest of each reply, such as the counts beside a photo's names, and the pages beside a student.
 - That the store makes changes one at a time, and saves nothing of one that's refused. The rules for a last slot, a swap and a changed warning rely on that.
 - What happens when editors act at once, a reply is lost or the server restarts.
@@ -68,7 +70,7 @@ With 2,500 students and 1,500 offers in which every name is misspelled, each of 
 
 - src/state.stet has the tables and their rules, and src/access.stet says who may read them. src/families.stet is all that a visitor can do, apart from signing in or resetting a password.
 - src/counting.stet, src/queue.stet, src/guessing.stet, src/weighing.stet and src/namesakes.stet are plain functions of the book. src/removing.stet has the warnings, and src/heeded.stet the record of the last one. A swap is one of its removals, and src/swapping.stet has the list and the question that lead to it. An undo is another, and src/placing.stet has the move that it takes back.
-- site/src/ is the page, with the review desk in site/src/review/. site/src/last_move.stet keeps the move that Z would undo.
+- site/src/ is the page, with the review desk in site/src/review/. site/src/last_move.stet keeps the move that Z would undo. The desk also listens to the whole document, for keys in the top bar or in a dialog that has been answered.
 
 The page uses Stet's data table, dialogs, comboboxes, tabs, menus, toasts and shortcuts. It leaves out four parts that might have fit. The data table's own checkboxes forget a row that leaves the table, but a picked photo that leaves the queue has to stop the drop, so the desk keeps an extra/data_table/selection of its own. The list of swaps is a combobox and not a table, since it's for typing and picking one, in a fixed order. The data table's grid edits cells, but the desk's cursor is on a photo and its names. extra/sortable puts rows in order by hand, but the queue orders itself, and a spread's slots have no order. extra/panes would let the roster be resized, but it has no more to show when it's wider.
 

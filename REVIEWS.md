@@ -1,5 +1,8 @@
 # Reviews
 
+Of the bugs below, 1, 7, 10 and 11 are still open, and the rest are fixed. The owner has settled
+every question: the answer is what the program does, and NOTES.md or README.md has the rule.
+
 ## 2027-01-09, of f4420b0
 
 I drove the built server from Chromium and over HTTP, and tried invitations in scenes that aren't

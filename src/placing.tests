@@ -291,6 +291,21 @@ test "picked photos are dropped together, or not at all if one has left the queu
   })
 }
 
+test "a picked photo that has come back to the queue is dropped with the rest"
+    with scenarios, test_tabs {
+  play(() => {
+    (book, other) = (four_photos(), as_adviser())
+    tab = invited("ed").0.open_tab("/review")
+    book.pick(tab, ["A", "C"])
+    remove_as_warned(other, :drop(book.codes["C"]))
+    wait(5s)
+    _ = other.send(Server.placing.restore(book.codes["C"]))
+    wait(5s)
+    for key in ["shift+d", "enter"] { tab.press(key) }
+    expect occasions_in(other, :dropped) == ["A", "C"]
+  })
+}
+
 test "all that a search finds are dropped by the keys alone, apart from later offers"
     with scenarios, test_tabs {
   play(() => {
