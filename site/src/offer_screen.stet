@@ -103,7 +103,9 @@ view OfferForm(is_first: Bool) {
       <ul class="chips" aria-label="The names that you've typed">
         for i, name in @names key i {
           if typed_names.is_too_long(name) {
-            <li class="chip too-long">"{name} " <b>"(over {typed_names.max_name_length} characters)"</b></li>
+            <li class="chip too-long">
+              "{name} " <b>"(over {typed_names.max_name_length} characters)"</b>
+            </li>
           } else {
             <li class="chip">{name}</li>
           }
