@@ -56,7 +56,7 @@ pub spec fn describes(
     }
 }
 
-// Ties are settled as NOTES.md says.
+// Ties are settled as README.md says.
 spec fn may_precede(first: Prospect, second: Prospect) -> Bool {
   if first.brings_in.size != second.brings_in.size {
     first.brings_in.size > second.brings_in.size
