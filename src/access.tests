@@ -4,12 +4,13 @@ import server/request_search
 import server/scenarios { TestClient, anonymous }
 import server/two_worlds
 import ./account { as_adviser }
+import ./example_books { placed, small_book }
 import ./families { new_offer, offered }
 import ./main { play }
 import ./matching { confirm_as, counts }
 import ./people { invited }
 import ./placing
-import ./removing { remove_as_warned, small_book }
+import ./removing { remove_as_warned }
 import ./reset
 import ./roster { enrolled }
 import ./spreads { added_spread }
@@ -87,7 +88,7 @@ fn give_each_route_work(adviser: TestClient, name: Str) {
   remove_as_warned(adviser, :swap(swap))
   remove_as_warned(adviser, :swap(removing.Swap { ..swap, incoming: code, outgoing: waiting }))
 
-  other = removing.placed("The science fair", [name], first)
+  other = placed("The science fair", [name], first)
   for (one, two) in [(code, other), (other, code)] {
     adviser.send(
       Server.placing.trade(

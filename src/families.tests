@@ -2,7 +2,7 @@ import calls { Edit }
 import test_tabs { BrowserTab, css, open_tab }
 import server/scenarios { anonymous, kill, start, wait }
 import ./account { as_adviser, sign_in_by_form }
-import ./full_book { roomy_book }
+import ./example_books { roomy_book }
 import ./main { play }
 import ./photos
 import ./school

@@ -1,9 +1,9 @@
 // The desk's keys, wherever on its screen the focus is.
 import test_tabs { css }
 import server/scenarios
-import ./full_book { layout, roomy_book }
+import ./at_desk { chosen, cursor, desk, move_at, press_each }
+import ./example_books { layout, photo_called, roomy_book }
 import ./main { play }
-import ./undoing { chosen, cursor, desk, move_at, photo_called, press_each }
 
 test "Z still puts a photo back after a click on Review" with scenarios, test_tabs {
   play(() => {

@@ -3,14 +3,14 @@ import calls { Seen }
 import test_tabs { BrowserTab, css }
 import server/scenarios { becomes_true, wait }
 import ./account { as_adviser }
+import ./at_desk { chosen, desk, go_to, press_each }
+import ./example_books { photo_called, roomy_book, tally }
 import ./families { offered }
-import ./full_book { roomy_book }
 import ./main { play }
 import ./matching
 import ./removing { remove_as_warned }
 import ./roster { enrolled }
 import ./school
-import ./undoing { chosen, desk, go_to, photo_called, press_each, tally }
 
 // Returns the first name of each student who is shown in the chosen photo, or on the cursor's row.
 fn shown(tab: BrowserTab) -> List<Text> { first_names(tab, ".names .choices b") }
@@ -152,7 +152,7 @@ test "Enter on a removed name's Undo button doesn't undo the next student to be 
   })
 }
 
-// ## Against a model, which is written from the ticket's words
+// ## Against a model, which is written from the cursor's rule in NOTES.md
 
 type Extra = cy | omar
 type Step = next | previous | unmatch | toggled(Extra) | replaced

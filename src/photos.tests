@@ -1,11 +1,13 @@
 import test_tabs { BrowserTab, css }
 import server/scenarios { TestClient, becomes_true, wait }
 import ./account { as_adviser }
+import ./at_desk { chosen, press_at_once }
+import ./example_books { small_book }
 import ./families { offered }
 import ./main { play }
 import ./matching { confirm_as, counts }
 import ./placing
-import ./removing { remove_as_warned, small_book }
+import ./removing { remove_as_warned }
 import ./roster { enrolled }
 import ./spreads { added_spread }
 
@@ -36,12 +38,6 @@ test "the queue reorders as photos are placed and new offers come" with scenario
 
 // ## Through the page
 
-fn press_each(tab: BrowserTab, keys: Str) {
-  for key in keys.split(' ') { tab.press(key) }
-}
-
-fn chosen(tab: BrowserTab) -> Text { tab.texts(css(".panel h2")).join("") }
-
 // The queue starts as Chess, Relay, Choir and Picnic.
 fn desk_with_four_offers() -> BrowserTab {
   _ = as_adviser()
@@ -59,23 +55,23 @@ test "the adviser works through the queue with the keys alone" with scenarios, t
     expect tab.texts(css(".gain b")) == ["+2", "+2", "+1"] and tab.count(css(".only-chance")) == 1
 
     // The second Y does nothing, since two students are called Maya.
-    press_each(tab, "y y 2 n y i p")
+    press_at_once(tab, "y y 2 n y i p")
     tab.type("Search the spreads", "spo")
     tab.press("enter")
     expect counts(as_adviser())
       == [("Elizabeth", 1), ("Bo", 1), ("Cy", 0), ("Maya", 0), ("Maya", 1)]
     expect tab.texts(css(".occasion")) == ["Choir", "Picnic", "Relay"] and chosen(tab) == "Choir"
 
-    press_each(tab, "j down k d")
+    press_at_once(tab, "j down k d")
     wait(1s)
     tab.press("enter")
     expect tab.texts(css("[role=tab]")) == ["Queue 2", "Placed 1", "Dropped 1"]
       and chosen(tab) == "Relay"
 
-    press_each(tab, "g d b g p")
+    press_at_once(tab, "g d b g p")
     expect tab.texts(css("[role=tab]")) == ["Queue 3", "Placed 1", "Dropped 0"]
     expect tab.texts(css(".spread")) == ["Sports"] and tab.is_checked("Picture handed in")
-    press_each(tab, "l l u")
+    press_at_once(tab, "l l u")
     expect tab.texts(css("td .chip")) == ["Elizabeth Park", "Maya Ruiz", "Coach?", "Bo Li"]
   })
 }
@@ -85,7 +81,7 @@ test "keys that are pressed ahead of a slow server each reach their own name"
   play(() => {
     tab = desk_with_four_offers()
     tab.set_network(:late_request(1s))
-    press_each(tab, "y 1 n y")
+    press_at_once(tab, "y 1 n y")
     wait(10s)
     expect tab.texts(css("tr[aria-current] .chip"))
       == ["Elizabeth Park", "Maya Chen", "Coach", "Bo Li"]
@@ -96,12 +92,12 @@ test "a search finds a photo by a guessed name, and its letters aren't commands"
     with scenarios, test_tabs {
   play(() => {
     tab = desk_with_four_offers()
-    press_each(tab, "j j / d")
+    press_at_once(tab, "j j / d")
     expect tab.is_focused("Search offers") and tab.count(css("dialog")) == 0
     tab.type("Search offers", "elizabeth")
     wait(1s)
     expect tab.texts(css(".occasion")) == ["Chess", "Relay"] and chosen(tab) == "Chess"
-    press_each(tab, "enter j ?")
+    press_at_once(tab, "enter j ?")
     expect chosen(tab) == "Relay" and tab.has_text(css("dialog"), "Confirm Elizabeth Park")
   })
 }
@@ -126,7 +122,7 @@ test "the keys work on arrival by a link, and the palette moves a placed photo"
   play(() => {
     (_, tab) = (small_book(), as_adviser().open_tab("/roster"))
     tab.click("Review")
-    press_each(tab, "g p j ctrl+k")
+    press_at_once(tab, "g p j ctrl+k")
     tab.type(css("dialog input"), "place the photo")
     tab.press("enter")
     expect tab.texts(css("[role=option] b")) == ["Sports"]
@@ -208,7 +204,7 @@ test "a slow answer doesn't move the cursor off the photo that it has gone on to
     tab = desk_with_four_offers()
     tab.press("p")
     tab.set_network(:late_request(2s))
-    press_each(tab, "enter escape j a")
+    press_at_once(tab, "enter escape j a")
     expect chosen(tab) == "Relay"
     wait(10s)
     expect occasions_in(as_adviser(), :placed) == ["Chess"]
@@ -225,7 +221,7 @@ test "a dialog that has been left open warns of just what a new one would"
     desk.meddle(each(Meddling.all))
     warnings = css("dialog .alert, dialog .harmless, dialog .losses")
     left_open = desk.tab.texts(warnings)
-    press_each(desk.tab, "escape {key}")
+    press_at_once(desk.tab, "escape {key}")
     expect left_open == desk.tab.texts(warnings) and not left_open.is_empty()
   })
 }

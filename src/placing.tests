@@ -3,13 +3,14 @@ import tasks
 import test_tabs { BrowserTab, css }
 import server/scenarios { TestClient, anonymous, becomes_true, kill, start, wait }
 import ./account { as_adviser }
+import ./at_desk { press_at_once }
+import ./example_books { full_book, layout, placed }
 import ./families { NewOffer, new_offer, offered }
-import ./full_book { full_book, layout }
 import ./main { play }
 import ./matching { counts }
 import ./people { invited }
 import ./photos { occasions_in }
-import ./removing { placed, remove_as_warned }
+import ./removing { remove_as_warned }
 import ./roster
 import ./school
 import ./spreads { added_spread }
@@ -286,7 +287,7 @@ test "picked photos are dropped together, or not at all if one has left the queu
     expect occasions_in(other, :placed) == ["Chess", "C"] and occasions_in(other, :queue) == ["D"]
     expect tab.texts(css(".panel h2")) == ["D"] and tab.count(css(".picks")) == 0
 
-    for key in ["g", "d", "b"] { tab.press(key) }
+    press_at_once(tab, "g d b")
     expect occasions_in(other, :dropped) == ["B"]
   })
 }
@@ -301,7 +302,7 @@ test "a picked photo that has come back to the queue is dropped with the rest"
     wait(5s)
     _ = other.send(Server.placing.restore(book.codes["C"]))
     wait(5s)
-    for key in ["shift+d", "enter"] { tab.press(key) }
+    press_at_once(tab, "shift+d enter")
     expect occasions_in(other, :dropped) == ["A", "C"]
   })
 }
@@ -315,7 +316,7 @@ test "all that a search finds are dropped by the keys alone, apart from later of
     tab = as_adviser().open_tab("/review")
     tab.press("/")
     tab.type("Search offers", "zzjunk")
-    for key in ["enter", "shift+x"] { tab.press(key) }
+    press_at_once(tab, "enter shift+x")
 
     _ = anonymous().send(junk)
     expect becomes_true(5s, () => tab.texts(css("[role=tab]"))[0] == "Queue 65")
@@ -393,7 +394,7 @@ test "picks last through a search, which says how many it hides, until they're u
 
     // Only a waiting photo can be picked.
     tab.type("Search offers", "")
-    for key in ["enter", "c", "g", "p", "x", "shift+x", "shift+d"] { tab.press(key) }
+    press_at_once(tab, "enter c g p x shift+x shift+d")
     expect tab.count(css(".picks, dialog, td input")) == 0
       and tab.texts(css(".occasion")) == ["Chess"]
   })

@@ -3,8 +3,8 @@ import tasks
 import test_tabs { css }
 import server/scenarios { TestClient, becomes_true, kill, start, wait }
 import ./account { as_adviser }
+import ./example_books { full_book, layout, missing, small_book }
 import ./families { offered }
-import ./full_book { full_book, layout, missing }
 import ./main { play }
 import ./matching { confirm_as, counts }
 import ./people { invited }
@@ -12,25 +12,6 @@ import ./photos { occasions_in }
 import ./placing
 import ./roster { enrolled }
 import ./spreads { added_spread }
-
-// Offers a photo of these students, confirms each of them, and places it. Returns its code.
-pub fn placed(occasion: Str, first_names: [Text], spread_id: Str) -> Text {
-  (adviser, code) = (as_adviser(), offered(occasion, first_names.join(",")))
-  for position, first in first_names { confirm_as(adviser, code, position, first) }
-  _ = adviser.send(Server.placing.place(code, none, spread_id))
-  code
-}
-
-// Ada is in both of the photos on Clubs, and Bo in just one. Cy is on Clubs and on Sports.
-pub data SmallBook { clubs: Text, sports: Text, chess: Text, choir: Text, relay: Text }
-
-pub fn small_book() -> SmallBook {
-  _ = as_adviser().send(Server.roster.add("Ada, Okafor, 7\nBo, Li, 6\nCy, Moss, 6\nDi, Wu, 8"))
-  (clubs, sports) = (added_spread("Clubs", 2, slots: 3), added_spread("Sports", 4, slots: 2))
-  chess = placed("Chess", ["Ada", "Bo", "Cy"], clubs)
-  choir = placed("Choir", ["Ada", "Ada"], clubs)
-  SmallBook { chess, choir, relay: placed("Relay", ["Cy"], sports), clubs, sports }
-}
 
 fn who_would_lose(staff: TestClient, removal: Removal) -> List<Text> {
   staff.send(Server.removing.warning(removal)).lost.map(student => student.name)

@@ -1,11 +1,13 @@
 import test_tabs { BrowserTab, css }
 import server/scenarios { TestClient, wait }
 import ./account { as_adviser }
+import ./at_desk { press_at_once }
+import ./example_books { small_book }
 import ./main { play }
 import ./families { offered }
 import ./matching { counts }
 import ./people { invited }
-import ./removing { remove_as_warned, small_book }
+import ./removing { remove_as_warned }
 import ./placing
 import ./spreads { added_spread }
 
@@ -205,7 +207,7 @@ fn DrawnLine.is_like(self, other: DrawnLine) -> Bool {
   names[0] == names[1] and @is_older == other.is_older
 }
 
-// This is the ticket's rule, with each student crossed off as they're paired.
+// This is the rule for like lines in NOTES.md, with each student crossed off as they're paired.
 fn lines_to_add(roster: [DrawnLine], pasted: [DrawnLine]) -> List<DrawnLine> {
   var students = roster.list(), lines = pasted.list()
   nicknames = [0, 1, 1, 2]
@@ -273,7 +275,7 @@ test "namesakes are told apart wherever staff choose one or are warned about one
     expect tab.texts("Show everyone's photos") == ["With {pepe}"]
     tab.press("d")
     expect tab.is_visible("It's the only waiting photo that would bring in {pepe}.")
-    for key in ["escape", "x", "shift+d"] { tab.press(key) }
+    press_at_once(tab, "escape x shift+d")
     expect tab.texts(css(".losses li")) == ["{pepe} Grade 7"]
     tab.press("escape")
     tab.press("p")

@@ -1,10 +1,11 @@
 import test_tabs { css, open_tab }
 import server/scenarios { anonymous, becomes_true, wait }
 import ./account { as_adviser }
+import ./example_books { small_book }
 import ./families { NewOffer, new_offer, offered }
 import ./main { play }
 import ./photos { occasions_in }
-import ./removing { remove_as_warned, small_book }
+import ./removing { remove_as_warned }
 
 test "the adviser words the public form, and closes it on a family who has it open"
     with scenarios, test_tabs {

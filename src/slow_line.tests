@@ -2,17 +2,17 @@
 import test_tabs { BrowserTab, css }
 import server/scenarios { becomes_true, wait }
 import ./account { as_adviser }
-import ./full_book { layout, roomy_book }
+import ./at_desk { cursor, desk, go_to, move_at, press_at_once, press_each }
+import ./example_books { layout, photo_called, roomy_book, tally }
 import ./main { play }
 import ./placing
 import ./removing { remove_as_warned }
-import ./undoing { cursor, desk, go_to, move_at, photo_called, press_each, tally }
 import ./photos
 
 // Presses all of the keys before the answer to the first save has come.
 fn hurry(tab: BrowserTab, keys: Str) {
   tab.set_network(:late_request(1s))
-  for key in keys.split(' ') { tab.press(key) }
+  press_at_once(tab, keys)
 }
 
 const tick = "Picture handed in"
@@ -149,7 +149,7 @@ test "however a move is accepted and its answer is held up, Z undoes it" with sc
     press_each(tab, "g {way.pile} {way.opening}")
     wait(1s)
     tab.set_network(each(:late_reply(1s), :lost_reply(1)))
-    for key in ["enter", "z"] { tab.press(key) }
+    press_at_once(tab, "enter z")
     expect becomes_true(20s, () => tab.screen().contains("Undone."))
     expect layout() == "AB C VW" and tab.count(css("dialog")) == 0 and notices(tab) == ""
   })
@@ -168,12 +168,12 @@ test "of two moves that are being saved, Z undoes the later one or nothing"
       :late_request(1s),
       only: if first == "b" { "/removing/warning" } else { "/place" },
     )
-    for key in "{first} g q".split(' ') { tab.press(key) }
+    press_at_once(tab, "{first} g q")
     tab.click(css(".occasion", text: "V"))
     tab.press("p")
     if first == "b" { tab.set_network(:late_request(1s), only: "/place") }
     if is_refused { remove_as_warned(as_adviser(), :drop(book.codes["V"])) }
-    for key in ["enter", "z"] { tab.press(key) }
+    press_at_once(tab, "enter z")
     wait(10s)
     expect photo_called("A").spread?.title == if first == "b" { none } else { "Clubs" }
     expect photo_called("V").pile == if is_refused { :dropped } else { :queue }

@@ -1,12 +1,12 @@
 import test_tabs { css }
 import server/scenarios
 import ./account { as_adviser }
+import ./example_books { small_book }
 import ./families { offered }
 import ./main { play }
 import ./people { invited }
 import ./photos { occasions_in }
 import ./placing
-import ./removing { small_book }
 
 // Returns the new spread's id.
 pub fn added_spread(title: Title, page: LeftPage, slots: Slots) -> Text {

@@ -2,7 +2,8 @@ import calls { Seen }
 import test_tabs { BrowserTab, css }
 import server/scenarios { TestClient, anonymous, becomes_true, wait }
 import ./account { as_adviser }
-import ./full_book { LetteredBook, full_book, layout, missing, roomy_book }
+import ./at_desk { press_at_once, press_each }
+import ./example_books { LetteredBook, full_book, layout, missing, roomy_book }
 import ./main { play }
 import ./matching { counts }
 import ./people { invited }
@@ -160,14 +161,6 @@ fn highlighted(tab: BrowserTab) -> Text { tab.texts(css("[aria-selected=true] b"
 
 fn named(tab: BrowserTab) -> List<Text> {
   [css(".gains b"), css(".losses b"), css(".unconfirmed li b")].map(it => tab.texts(it).join(", "))
-}
-
-// Each key comes after a pause for reading.
-fn press_each(tab: BrowserTab, keys: Str) {
-  for key in keys.split(' ') {
-    wait(1s)
-    tab.press(key)
-  }
 }
 
 test "an editor finds a swap and makes it with the keys alone" with scenarios, test_tabs {
@@ -405,7 +398,7 @@ test "a dropped photo has no list, and a list may be empty" with scenarios, test
     press_each(tab, "s enter")
     expect tab.is_visible("There's no photo to swap it with.")
     tab.press("escape")
-    for key in ["g", "d", "s"] { tab.press(key) }
+    press_at_once(tab, "g d s")
     expect tab.texts(css(".panel h2")) == ["Relay"] and tab.count(css("dialog")) == 0
     expect not tab.is_visible("Swap")
   })

@@ -4,8 +4,9 @@ import tasks
 import test_tabs { BrowserTab, css }
 import server/scenarios { becomes_true, kill, start, wait }
 import ./account { as_adviser }
+import ./at_desk { Target, chosen, cursor, desk, go_to, move_at, press_at_once, press_each }
+import ./example_books { LetteredBook, layout, missing, photo_called, roomy_book, tally }
 import ./families { offered }
-import ./full_book { LetteredBook, layout, missing, roomy_book }
 import ./main { play }
 import ./matching { counts }
 import ./people { invited }
@@ -15,12 +16,6 @@ import ./removing { Removal, remove_as_warned }
 import ./roster
 import ./sample { with_sample }
 import ./school
-
-pub type Target = queue | sports | clubs | dropped
-
-pub fn photo_called(occasion: Str) -> OfferedPhoto {
-  as_adviser().send(Server.photos.list()).first_where(it => it.occasion == occasion) else never
-}
 
 // The adviser moves the photo from wherever it is, as the desk would.
 fn LetteredBook.move(self, occasion: Str, to: Target) -> Move? {
@@ -191,48 +186,7 @@ test "a move that's sent again after a crash can still be undone" with scenarios
 
 // ## Through the page
 
-pub const nothing_to_undo = "There's nothing to undo."
-
-pub fn desk() -> BrowserTab { invited("ed").0.open_tab("/review") }
-pub fn chosen(tab: BrowserTab) -> Text { tab.texts(css(".panel h2")).join("") }
-
-pub fn press_each(tab: BrowserTab, keys: Str) {
-  for key in keys.split(' ') {
-    wait(1s)
-    tab.press(key)
-  }
-}
-
-// Returns the pile that's shown, and the photo on the cursor's row, as in "Queue 2: V".
-pub fn cursor(tab: BrowserTab) -> Text {
-  pile = tab.texts(css("[role=tab][aria-selected=true]")).join("")
-  "{pile}: {tab.texts(css("tr[aria-current] .occasion")).join("")}"
-}
-
-pub fn go_to(tab: BrowserTab, occasion: Str) {
-  press_each(tab, "g {photo_called(occasion).pile.name[..1]}")
-  tab.click(css(".occasion", text: occasion))
-}
-
-// Makes the move at the desk, and accepts any question.
-pub fn move_at(tab: BrowserTab, occasion: Str, to: Target) {
-  go_to(tab, occasion)
-  match to {
-    :queue => tab.press("b")
-    :dropped => tab.press("d")
-    :sports | :clubs => {
-      tab.press("p")
-      tab.type("Search the spreads", to.name)
-      press_each(tab, "enter")
-    }
-  }
-
-  wait(1s)
-  if tab.count(css("dialog")) > 0 { tab.click(css("dialog .answers button:last-child")) }
-}
-
-// Returns Ana's count, Ben's, Cy's and Omar's.
-pub fn tally() -> List<Int> { counts(as_adviser()).map(it => it.1) }
+const nothing_to_undo = "There's nothing to undo."
 
 test "Z alone puts a placed photo back in the queue, and a second has nothing to undo"
     with scenarios, test_tabs {
@@ -505,7 +459,7 @@ test "a Z that's pressed ahead of the server undoes that move, and never an earl
       else => tab.set_network(:late_request(1s), only: "/_calls/")
     }
 
-    for key in keys.split(' ') { tab.press(key) }
+    press_at_once(tab, keys)
     wait(4s)
     expect layout() == "AB CV W" and tab.is_visible("Undone. “A” is back on Sports.")
   })
@@ -518,12 +472,8 @@ test "a waiting Z does nothing if its move isn't made, or if another has been be
     move_at(tab, "V", :clubs)
     go_to(tab, "A")
     tab.set_network(:late_request(1s))
-    for key in ["p", "enter", "escape", "z"] { tab.press(key) }
-    if is_refused {
-      _ = book.move("A", :dropped)
-    } else {
-      for key in ["j", "b"] { tab.press(key) }
-    }
+    press_at_once(tab, "p enter escape z")
+    if is_refused { _ = book.move("A", :dropped) } else { press_at_once(tab, "j b") }
 
     wait(10s)
     expect layout() == if is_refused { "B CV W" } else { " ACV BW" }
@@ -538,7 +488,7 @@ test "a slow undo leaves a dialog that has been opened since, and the move that'
     (_, tab) = (roomy_book(), desk())
     move_at(tab, "V", :clubs)
     tab.set_network(:late_request(1s))
-    for key in ["z", "p"] { tab.press(key) }
+    press_at_once(tab, "z p")
     wait(each(0s, 3s))
     tab.press("enter")
     wait(10s)
@@ -553,7 +503,7 @@ test "an undo whose reply is lost is made once, and says so" with scenarios, tes
     (_, tab) = (roomy_book(), desk())
     move_at(tab, "V", :clubs)
     tab.set_network(:lost_reply(1))
-    for key in ["z", "z"] { tab.press(key) }
+    press_at_once(tab, "z z")
     expect becomes_true(20s, () => tab.is_visible("Undone. “V” is back in the queue."))
     expect layout() == "AB C VW" and cursor(tab) == "Queue 2: V"
   })
@@ -574,7 +524,7 @@ test "after a move that may have been saved, Z doesn't undo the one before"
   })
 }
 
-// ## Against a model, which is written from the ticket's words
+// ## Against a model, which is written from Z's rules in NOTES.md
 
 type Letter = a | v | w
 type Step = mine(Letter, Target) | theirs(Letter, Target) | tick(Letter) | z

@@ -1,14 +1,38 @@
-// The books that the tests of swaps, trades and undoing start from.
+// The saved books that scenes start from, and ways to read back what has become of them. For a book
+// that's a plain value, see book.tests.
 import server/scenarios { TestClient }
 import ./account { as_adviser }
 import ./families { offered }
 import ./matching { confirm_as }
-import ./photos
+import ./photos { OfferedPhoto }
 import ./placing { Spot }
 import ./removing { Removal, Swap }
 import ./rows { Slots }
 import ./spreads { added_spread }
 import ./roster
+
+// ## A book whose photos have names
+
+// Offers a photo of these students, confirms each of them, and places it. Returns its code.
+pub fn placed(occasion: Str, first_names: [Text], spread_id: Str) -> Text {
+  (adviser, code) = (as_adviser(), offered(occasion, first_names.join(",")))
+  for position, first in first_names { confirm_as(adviser, code, position, first) }
+  _ = adviser.send(Server.placing.place(code, none, spread_id))
+  code
+}
+
+// Ada is in both of the photos on Clubs, and Bo in just one. Cy is on Clubs and on Sports.
+pub data SmallBook { clubs: Text, sports: Text, chess: Text, choir: Text, relay: Text }
+
+pub fn small_book() -> SmallBook {
+  _ = as_adviser().send(Server.roster.add("Ada, Okafor, 7\nBo, Li, 6\nCy, Moss, 6\nDi, Wu, 8"))
+  (clubs, sports) = (added_spread("Clubs", 2, slots: 3), added_spread("Sports", 4, slots: 2))
+  chess = placed("Chess", ["Ada", "Bo", "Cy"], clubs)
+  choir = placed("Choir", ["Ada", "Ada"], clubs)
+  SmallBook { chess, choir, relay: placed("Relay", ["Cy"], sports), clubs, sports }
+}
+
+// ## Books whose photos have letters
 
 const students = """
   Ana,Tanaka,7
@@ -91,6 +115,12 @@ pub fn LetteredBook.confirm_y(self) {
   for position, first in ["Eli", "Omar"] { confirm_as(as_adviser(), @codes["Y"], position, first) }
 }
 
+// ## Reading a book back
+
+pub fn photo_called(occasion: Str) -> OfferedPhoto {
+  as_adviser().send(Server.photos.list()).first_where(it => it.occasion == occasion) else never
+}
+
 // Returns the photos on Sports, on Clubs and in the queue, as in "AB CD WXY".
 pub fn layout() -> Text {
   photos = as_adviser().send(Server.photos.list()).filter(photo => photo.pile is not :dropped)
@@ -105,3 +135,6 @@ pub fn layout() -> Text {
 pub fn missing() -> List<Text> {
   matching.counts(as_adviser()).filter(it => it.1 == 0).map(it => it.0)
 }
+
+// Returns each student's count. In `roomy_book` those are Ana's, Ben's, Cy's and Omar's.
+pub fn tally() -> List<Int> { matching.counts(as_adviser()).map(it => it.1) }
