@@ -2,6 +2,7 @@ import calls { Seen }
 import test_tabs { BrowserTab, css }
 import server/scenarios { TestClient, becomes_true }
 import ./account { as_adviser }
+import ./example_books { roomy_book }
 import ./families { offered }
 import ./main { play }
 import ./people { invited }
@@ -114,5 +115,26 @@ test "a name among other words is suggested, and one key confirms it" with scena
     expect names_shown(tab) == ["Maya Chen gr. 6 missing among other words Y"]
     tab.press("y")
     expect tab.texts(css("td .chip")) == ["Maya Chen", "Grandma?"]
+  })
+}
+
+// A clear guess has Y, and any other has its number.
+test "how a name is suggested depends on which mark was typed for its apostrophe"
+    with scenarios, test_tabs {
+  play(() => {
+    (_, adviser) = (roomy_book(), as_adviser())
+    _ = adviser.send(Server.roster.add("Kay,O'Neil,7"))
+    cases: List<(Text, Text)> = [
+      ("Kay O’Neil", "Y"),
+      ("Kay ONeil", "Y"),
+      ("Kay O`Neil", "spelling Y"),
+      ("Back row: Kay O`Neil", "among other words Y"),
+      ("Back row: Kay O’Neil‘s mom", "part of the name 1"),
+      ("Kay’s friend", "part of the name 1"),
+    ]
+
+    code = offered("Choir", cases.map(it => it.0).join("\n"))
+    expect names_shown(adviser.open_tab("/review?photo={code}"))
+      == cases.map(it => "Kay O'Neil gr. 7 missing {it.1}")
   })
 }

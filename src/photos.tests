@@ -2,7 +2,7 @@ import test_tabs { BrowserTab, css }
 import server/scenarios { TestClient, becomes_true, wait }
 import ./account { as_adviser }
 import ./at_desk { chosen, press_at_once }
-import ./example_books { small_book }
+import ./example_books { roomy_book, small_book }
 import ./families { offered }
 import ./main { play }
 import ./matching { confirm_as, counts }
@@ -114,6 +114,20 @@ test "the table marks who is missing, and says what each photo would do for them
     expect tab.texts(css(".suggestion .count")) == ["missing", "in 1"]
     expect tab.attribute(css("progress"), "value") == "3"
       and tab.attribute(css("progress"), "max") == "5"
+  })
+}
+
+test "of two doubtful photos, the one whose name fits more missing students comes first"
+    with scenarios, test_tabs {
+  play(() => {
+    (_, adviser) = (roomy_book(), as_adviser())
+    _ = adviser.send(Server.roster.add("Ida,Bell,7\nIda,Cole,7\nSam,Dunn,7\nSam,Eng,7\nSam,Fox,7"))
+    _ = offered("Of Ida", "Ida")
+    wait(1m)
+    _ = offered("Of Sam", "Sam")
+    tab = adviser.open_tab("/review")
+    expect tab.texts(css(".occasion")) == ["W", "Of Sam", "Of Ida", "V"]
+    expect tab.texts(css(".gain > :first-child")) == ["+1", "maybe", "maybe", "nobody new"]
   })
 }
 

@@ -3,8 +3,8 @@ import tasks
 import test_tabs { BrowserTab, css }
 import server/scenarios { TestClient, anonymous, becomes_true, kill, start, wait }
 import ./account { as_adviser }
-import ./at_desk { press_at_once }
-import ./example_books { full_book, layout, placed }
+import ./at_desk { desk, press_at_once, press_each }
+import ./example_books { full_book, layout, placed, roomy_book }
 import ./families { NewOffer, new_offer, offered }
 import ./main { play }
 import ./matching { counts }
@@ -289,6 +289,29 @@ test "picked photos are dropped together, or not at all if one has left the queu
 
     press_at_once(tab, "g d b")
     expect occasions_in(other, :dropped) == ["B"]
+  })
+}
+
+test "Enter keeps a picked photo that's someone's only chance" with scenarios, test_tabs {
+  play(() => {
+    (book, tab) = (roomy_book(), desk())
+    press_each(tab, "x shift+d")
+    expect tab.texts(css("dialog h2")) == ["Drop 1 photo?"] and tab.is_focused("Keep it")
+    expect tab.is_visible("1 missing student would lose their only chance")
+    expect tab.texts(css(".losses li")) == ["Omar Haddad Grade 7"]
+    press_each(tab, "enter")
+    expect layout() == "AB C VW" and tab.count(css("dialog")) == 0
+    expect tab.is_checked("Pick W, {book.codes["W"]}")
+  })
+}
+
+test "Enter drops a picked photo that's nobody's only chance" with scenarios, test_tabs {
+  play(() => {
+    (_, tab) = (roomy_book(), desk())
+    press_each(tab, "j x shift+d")
+    expect tab.is_visible("Nobody would lose their only chance.") and tab.is_focused("Drop it")
+    press_each(tab, "enter")
+    expect occasions_in(as_adviser(), :dropped) == ["V"] and tab.is_visible("Dropped 1 photo.")
   })
 }
 

@@ -1,8 +1,8 @@
 import test_tabs { BrowserTab, css }
 import server/scenarios { TestClient, wait }
-import ./account { as_adviser }
+import ./account { as_adviser, sign_in_by_form }
 import ./at_desk { press_at_once }
-import ./example_books { small_book }
+import ./example_books { roomy_book, small_book }
 import ./main { play }
 import ./families { offered }
 import ./matching { counts }
@@ -183,6 +183,24 @@ test "the adviser reads who was added and who was skipped, until she dismisses i
     tab.click(css(".report:has(.skipped) button"))
     tab.reload()
     expect tab.texts(css(".report li")) == ["Bo Li Kindergarten"]
+  })
+}
+
+test "a curled apostrophe makes another student, and signing out clears the reports"
+    with scenarios, test_tabs {
+  play(() => {
+    (_, tab) = (roomy_book(), as_adviser().open_tab("/roster"))
+    paste(tab, "First,Last,Grade,Homeroom\nKay,O'Neil,7,B12")
+    expect tab.texts(css(".added li")) == ["Kay O'Neil “B12” Grade 7"]
+    paste(tab, "Kay,O’Neil,7")
+    expect tab.texts(css(".added li")) == ["Kay O’Neil Grade 7", "Kay O'Neil “B12” Grade 7"]
+
+    tab.click("Account menu")
+    tab.click("Sign out")
+    tab.visit("/roster")
+    sign_in_by_form(tab, "admin", "a-password")
+    expect tab.count(css(".report")) == 0
+    expect tab.is_visible("Edit Kay O'Neil") and tab.is_visible("Edit Kay O’Neil")
   })
 }
 

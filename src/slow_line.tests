@@ -15,6 +15,11 @@ fn hurry(tab: BrowserTab, keys: Str) {
   press_at_once(tab, keys)
 }
 
+// `hurry` only holds up a save, and not the query for a warning.
+fn delay_warning(tab: BrowserTab) {
+  tab.set_network(:late_request(1s), only: "/removing/warning")
+}
+
 const tick = "Picture handed in"
 
 test "each quick press of I flips the box, and the last is saved" with scenarios, test_tabs {
@@ -180,6 +185,19 @@ test "of two moves that are being saved, Z undoes the later one or nothing"
   })
 }
 
+test "a Z that waits for a move isn't put off by a match that's undone meanwhile"
+    with scenarios, test_tabs {
+  play(() => {
+    (_, tab) = (roomy_book(), desk())
+    go_to(tab, "A")
+    delay_warning(tab)
+    press_at_once(tab, "b g q j u z")
+    wait(3s)
+    expect book_state() == "A:S2 B:S2 C:C1 V:q1 W:q1"
+    expect tab.is_visible("Undone. “A” is back on Sports.")
+  })
+}
+
 // ## One change after another
 
 test "B on a second photo works while the first is being saved" with scenarios, test_tabs {
@@ -332,5 +350,64 @@ test "an Enter that comes before the question leaves it open, and says so"
     expect layout() == "AB C VW" and tab.is_focused("Drop it")
     tab.press("enter")
     expect layout() == "AB C W"
+  })
+}
+
+test "an Enter that comes before the question about a cut leaves that open too"
+    with scenarios, test_tabs {
+  play(() => {
+    (_, tab) = (roomy_book(), as_adviser().open_tab("/spreads"))
+    delay_warning(tab)
+    tab.click("Cut Clubs")
+    tab.press("enter")
+    expect tab.is_visible("That wasn't done yet. Answer once the question is ready.")
+    wait(2s)
+    expect tab.texts(css(".losses b")) == ["Cy Moreau"] and tab.is_focused("Keep it")
+    expect layout() == "AB C VW"
+  })
+}
+
+const needs_asking = "since someone would lose their only appearance. Try it again to see who."
+
+test "a U that needs a question leaves a later dialog open, and says that it wasn't done"
+    with scenarios, test_tabs {
+  play(() => {
+    (_, tab) = (roomy_book(), desk())
+    go_to(tab, "C")
+    delay_warning(tab)
+    press_at_once(tab, "u a")
+    wait(2s)
+    expect tab.texts(css("dialog h2")) == ["Who else is in the picture?"]
+    expect tab.is_visible("A match wasn't undone, {needs_asking}") and tally() == [2, 2, 1, 0]
+  })
+}
+
+test "a Z that needs a question leaves a later dialog open, and can be pressed again"
+    with scenarios, test_tabs {
+  play(() => {
+    (_, tab) = (roomy_book(), desk())
+    move_at(tab, "W", :clubs)
+    delay_warning(tab)
+    press_at_once(tab, "z a")
+    wait(2s)
+    expect tab.texts(css("dialog h2")) == ["Who else is in the picture?"]
+    expect tab.is_visible("Your move of “W” wasn't undone, {needs_asking}")
+    expect layout() == "AB CW V"
+    press_each(tab, "escape z")
+    expect tab.texts(css(".losses b")) == ["Omar Haddad"]
+  })
+}
+
+test "B leaves a dropped photo where another editor has just placed it" with scenarios, test_tabs {
+  play(() => {
+    (book, tab, other) = (roomy_book(), desk(), as_adviser())
+    move_at(tab, "V", :dropped)
+    go_to(tab, "V")
+    hurry(tab, "b")
+    _ = other.send(Server.placing.restore(book.codes["V"]))
+    _ = other.send(Server.placing.place(book.codes["V"], none, book.clubs))
+    wait(2s)
+    expect notices(tab).contains("Someone else has just placed that photo. It's on “Clubs”.")
+    expect layout() == "AB CV W"
   })
 }

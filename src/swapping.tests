@@ -2,8 +2,8 @@ import calls { Seen }
 import test_tabs { BrowserTab, css }
 import server/scenarios { TestClient, anonymous, becomes_true, wait }
 import ./account { as_adviser }
-import ./at_desk { press_at_once, press_each }
-import ./example_books { LetteredBook, full_book, layout, missing, roomy_book }
+import ./at_desk { desk, press_at_once, press_each }
+import ./example_books { LetteredBook, full_book, layout, missing, roomy_book, tally }
 import ./main { play }
 import ./matching { counts }
 import ./people { invited }
@@ -197,6 +197,20 @@ test "an editor finds a swap and makes it with the keys alone" with scenarios, t
     press_each(tab, "escape j")
     expect tab.texts(css("tr[aria-current] .chip")) == ["Ana Tanaka", "Ben Wright"]
     expect tab.is_checked("Picture handed in")
+  })
+}
+
+test "a swap that brings nobody in and loses nobody says both, and Enter makes it"
+    with scenarios, test_tabs {
+  play(() => {
+    (_, tab) = (roomy_book(), desk())
+    press_each(tab, "j s")
+    tab.click(css("[role=option] b", text: "A"))
+    expect tab.is_visible("No missing student would come into the book.")
+    expect tab.is_visible("Nobody would lose their only appearance.")
+      and tab.is_focused("Swap them")
+    press_each(tab, "enter")
+    expect layout() == "BV C AW" and tally() == [2, 1, 2, 0]
   })
 }
 
