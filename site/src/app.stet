@@ -2,6 +2,7 @@
 // import that file here.
 import calls { CallError }
 import site
+import ./last_move
 import ./layout { Layout }
 import ./account_screen
 import ./offer_screen
@@ -12,10 +13,9 @@ import ./settings_screen
 import ./spreads_screen
 import ./staff_screen
 import ./sign_in { SignInForm }
-import ./warning_dialog
 
 // A warning only counts as seen if the view that shows it says so, or if it names nobody.
-claim never uses calls.Seen.of except [warning_dialog.remove_if_harmless]
+claim never uses calls.Seen.of except [last_move.remove_if_harmless]
 
 // The page's settings, which an ordinary app leaves as they are.
 const config = site.Config {}

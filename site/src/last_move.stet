@@ -13,7 +13,7 @@ var last_turn = 0
 var kept_turn = 0
 pub live is_last_made = @kept_turn == @last_turn
 
-pub fn take_turn() -> Int {
+fn take_turn() -> Int {
   @last_turn += 1
   @last_turn
 }
@@ -61,10 +61,35 @@ pub fn drop_waiting(codes: List<Text>) {
   })
 }
 
-// `turn` is for a move that took its turn before it asked for the warning.
-pub fn remove(removal: Removal, seen: Seen<Warning>, turn: Int? = none) {
-  if removal is not (:unmatch(_, _, _) | :undo(_)) {
-    return await keep(turn else take_turn(), () => await Server.removing.remove(removal, seen))
+// `seen` is the warning that the person has read.
+pub fn remove(removal: Removal, seen: Seen<Warning>) {
+  await send_removal(turn_for(removal), removal, seen)
+}
+
+// Returns false, and does nothing, if there's a warning that the person has to read.
+pub fn remove_if_harmless(removal: Removal) -> Bool {
+  claim before Server.removing.remove(_, seen) { seen.value.lost.is_empty() }
+
+  turn = turn_for(removal)
+  warning = await Server.removing.warning(removal)
+  if not warning.lost.is_empty() { return false }
+
+  // allow(unchecked-edit): Nobody has to read an empty warning. The server checks that it still is.
+  await send_removal(turn, removal, Seen.of(warning))
+  true
+}
+
+// Undoing a match or a move isn't a new move, so it doesn't take the last one's place.
+fn turn_for(removal: Removal) -> Int? {
+  match removal {
+    :drop(_) | :take_back(_) | :cut(_) | :swap(_) => take_turn()
+    :unmatch(_, _, _) | :undo(_) => none
+  }
+}
+
+fn send_removal(turn: Int?, removal: Removal, seen: Seen<Warning>) {
+  if turn is some(taken) {
+    return await keep(taken, () => await Server.removing.remove(removal, seen))
   }
 
   _ = await Server.removing.remove(removal, seen)

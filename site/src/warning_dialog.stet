@@ -10,19 +10,6 @@ import ../../src/roster { Listed }
 import ../../src/swapping { PhotoTag, SwapQuestion }
 import ./last_move
 
-// Returns false, and does nothing, if there's a warning that the person has to read.
-pub fn remove_if_harmless(removal: Removal) -> Bool {
-  claim before Server.removing.remove(_, seen) { seen.value.lost.is_empty() }
-
-  turn: Int? = if removal is :take_back(_) { last_move.take_turn() } else { none }
-  warning = await Server.removing.warning(removal)
-  if not warning.lost.is_empty() { return false }
-
-  // allow(unchecked-edit): Nobody has to read an empty warning. The server checks that it still is.
-  await last_move.remove(removal, Seen.of(warning), turn: turn)
-  true
-}
-
 // `has_other_cost` says that `children` has a warning of its own.
 pub view WarningDialog(
   removal: Removal,

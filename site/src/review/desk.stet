@@ -5,7 +5,6 @@ import ../../../src/photos { Name, OfferedPhoto }
 import ../../../src/placing { Move }
 import ../../../src/removing { Removal }
 import ../last_move
-import ../warning_dialog
 
 // What's being asked in a dialog. It keeps the photo as it was seen, so it can't drift to another.
 pub type Question =
@@ -260,7 +259,7 @@ pub helper desk(
 
   // Returns false if someone would lose their only appearance, and so a dialog has to ask first.
   fn remove_or_ask(removal: Removal, otherwise: Question, not_done: Str) -> Bool {
-    if await warning_dialog.remove_if_harmless(removal) { return true }
+    if await last_move.remove_if_harmless(removal) { return true }
     if @question is none {
       @question = otherwise
     } else {
