@@ -5,8 +5,9 @@ import ../../src/placing { Move, Spot }
 import ../../src/removing { Removal, Warning }
 
 pub var kept: Move? = none
-var unanswered = 0
-pub live is_saving = @unanswered > 0
+
+// The number of moves that have been sent, and that the server hasn't replied to.
+pub var unanswered = 0
 
 // Moves take turns as they're asked for. One that needs a warning first may be saved out of turn.
 var last_turn = 0

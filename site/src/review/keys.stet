@@ -3,8 +3,9 @@ import browser
 import widgets/dialog
 import widgets/shortcuts { Command }
 import ../../../src/photos { Name, OfferedPhoto, Pile }
-import ../../../src/placing
-import ./desk
+import ./asking { asking }
+import ./changes { changes, toggle_handed_in }
+import ./cursor { cursor }
 
 pub type Action =
   | step_photo(Int)
@@ -159,19 +160,19 @@ fn photo_commands(photo: OfferedPhoto) -> List<Command<Action>> {
 }
 
 // Carries out an action that's about the cursor's photo or name.
-pub fn act_on_photo(cursor: desk.desk, chosen: Action) {
+pub fn act_on_photo(cursor: cursor, asking: asking, changes: changes, chosen: Action) {
   (some(photo), current) = (copy cursor.photo, copy cursor.name) else return
   match chosen {
     :confirm(student_id) if current is some(name) =>
-      cursor.confirm(photo.code, name.position, student_id)
-    :find if current is some(name) => cursor.ask(:who_is(photo.code, name))
-    :unmatch if current is some(name) => cursor.unmatch(photo.code, name)
-    :add_student => cursor.ask(:who_else(photo.code))
-    :place => cursor.ask(:which_spread(photo))
-    :swap => cursor.ask(:which_photo(photo))
-    :drop => cursor.ask(:drop(photo))
-    :send_back => cursor.send_back(photo)
-    :toggle_handed_in => Server.placing.set_handed_in(photo.code, not desk.is_ticked(photo))
+      changes.confirm(photo.code, name.position, student_id)
+    :find if current is some(name) => asking.ask(:who_is(photo.code, name))
+    :unmatch if current is some(name) => changes.unmatch(photo.code, name)
+    :add_student => asking.ask(:who_else(photo.code))
+    :place => asking.ask(:which_spread(photo))
+    :swap => asking.ask(:which_photo(photo))
+    :drop => asking.ask(:drop(photo))
+    :send_back => changes.send_back(photo)
+    :toggle_handed_in => toggle_handed_in(photo)
     :step_photo(by) => cursor.step_photo(by)
     :step_name(by) => cursor.step_name(by)
     else => {}

@@ -4,7 +4,7 @@ import icons { Icon }
 import extra/data_table
 import ../../../src/photos { OfferedPhoto, Pile }
 import ../name_chips { NameChips }
-import ./desk
+import ./cursor { cursor }
 import ./picking
 
 // This is what the table's search reads.
@@ -55,7 +55,7 @@ pub view OfferTable(
   photos: [OfferedPhoto],
   pile: Pile,
   is_narrowed: Bool,
-  cursor: desk.desk,
+  cursor: cursor,
   picked: picking.picks,
 ) {
   live by_code = Map.of(photos, photo => (photo.code, copy photo))

@@ -5,10 +5,18 @@ import ../../../src/guessing { Reason }
 import ../../../src/photos { Name, OfferedPhoto, Suggestion }
 import ../../../src/placing
 import ../name_chips { StudentLabel }
-import ./desk
+import ./asking { asking }
+import ./changes { changes, is_ticked }
+import ./cursor { cursor, name_id }
 import ./keys { Key }
 
-pub view PhotoPanel(photo: OfferedPhoto, cursor: desk.desk, on.help) {
+pub view PhotoPanel(
+  photo: OfferedPhoto,
+  cursor: cursor,
+  asking: asking,
+  changes: changes,
+  on.help,
+) {
   <section class="panel" aria-label="The chosen photo" tabindex="-1">
     <header>
       <div>
@@ -21,15 +29,15 @@ pub view PhotoPanel(photo: OfferedPhoto, cursor: desk.desk, on.help) {
           <RelativeTime at={photo.sent_at} is_past={true}/>
         </p>
       </div>
-      <PhotoButtons photo={photo} cursor={cursor}/>
+      <PhotoButtons photo={photo} asking={asking} changes={changes}/>
     </header>
     <ol class="names" id="names">
-      for name in photo.names key (photo.code, desk.name_id(name)) {
-        <NameRow code={photo.code} name={name} cursor={cursor}/>
+      for name in photo.names key (photo.code, name_id(name)) {
+        <NameRow code={photo.code} name={name} cursor={cursor} asking={asking} changes={changes}/>
       }
     </ol>
     <footer>
-      <button class="ghost small" on.click={cursor.ask(:who_else(photo.code))}>
+      <button class="ghost small" on.click={asking.ask(:who_else(photo.code))}>
         <Icon name={icons.user_plus}/>"Add someone"<Key letter="a"/>
       </button>
       <HandedIn photo={photo}/>
@@ -43,20 +51,20 @@ pub view PhotoPanel(photo: OfferedPhoto, cursor: desk.desk, on.help) {
   </section>
 }
 
-view PhotoButtons(photo: OfferedPhoto, cursor: desk.desk) {
+view PhotoButtons(photo: OfferedPhoto, asking: asking, changes: changes) {
   if photo.spread is some(spread) { <span class="badge success">"On {spread.title}"</span> }
   if photo.pile is :dropped {
     <span class="badge">"Dropped"</span>
   } else {
-    <button class="primary" on.click={cursor.ask(:which_spread(photo))}>
+    <button class="primary" on.click={asking.ask(:which_spread(photo))}>
       if photo.pile is :queue { "Place" } else { "Move" }
       <Key letter="p"/>
     </button>
-    <button on.click={cursor.ask(:which_photo(photo))}>"Swap"<Key letter="s"/></button>
-    <button on.click={cursor.ask(:drop(photo))}>"Drop"<Key letter="d"/></button>
+    <button on.click={asking.ask(:which_photo(photo))}>"Swap"<Key letter="s"/></button>
+    <button on.click={asking.ask(:drop(photo))}>"Drop"<Key letter="d"/></button>
   }
   if photo.pile is not :queue {
-    <button on.click={cursor.send_back(photo)}>"Back to queue"<Key letter="b"/></button>
+    <button on.click={changes.send_back(photo)}>"Back to queue"<Key letter="b"/></button>
   }
 }
 
@@ -64,14 +72,14 @@ view HandedIn(photo: OfferedPhoto) {
   <label>
     <input
       type="checkbox"
-      checked={desk.is_ticked(photo)}
+      checked={is_ticked(photo)}
       on.change={Server.placing.set_handed_in(photo.code, checked)}
     />
     <span>"Picture handed in " <Key letter="i"/></span>
   </label>
 }
 
-view NameRow(code: Text, name: Name, cursor: desk.desk) {
+view NameRow(code: Text, name: Name, cursor: cursor, asking: asking, changes: changes) {
   live is_current = cursor.name?.position == name.position
   live typed = name.typed else ""
 
@@ -95,7 +103,7 @@ view NameRow(code: Text, name: Name, cursor: desk.desk) {
               suggestion={suggestion}
               letter={keys.key_for(name, index)}
               aria-label="{@typed} is {suggestion.student.name}"
-              on.click={cursor.confirm(code, name.position, suggestion.student.id)}
+              on.click={changes.confirm(code, name.position, suggestion.student.id)}
             />
           }
           if suggestions.is_empty() { <span class="muted">"No suggestions"</span> }
@@ -106,7 +114,7 @@ view NameRow(code: Text, name: Name, cursor: desk.desk) {
       <button
         class="ghost small"
         aria-label="Find {@typed}"
-        on.click={cursor.ask(:who_is(code, name))}
+        on.click={asking.ask(:who_is(code, name))}
       >
         "Find"
         <Key letter="f"/>
@@ -114,7 +122,7 @@ view NameRow(code: Text, name: Name, cursor: desk.desk) {
       <button
         class="ghost small"
         aria-label="{@typed} is not a student"
-        on.click={cursor.confirm(code, name.position, none)}
+        on.click={changes.confirm(code, name.position, none)}
       >
         "Not a student"
         <Key letter="n"/>
@@ -123,7 +131,7 @@ view NameRow(code: Text, name: Name, cursor: desk.desk) {
       <button
         class="ghost small"
         aria-label="Undo the match for {name.typed else "an added student"}"
-        on.click={cursor.unmatch(code, name)}
+        on.click={changes.unmatch(code, name)}
       >
         "Undo"
         <Key letter="u"/>

@@ -4,7 +4,7 @@ import ../../../src/photos { OfferedPhoto }
 import ../../../src/roster { Listed }
 import ../last_move
 import ../warning_dialog { DropWaitingDialog }
-import ./desk
+import ./asking { asking }
 import ./keys { Key }
 
 // The table's own selection would forget a photo that left the queue, and so drop the rest.
@@ -85,7 +85,7 @@ fn brought_in(photos: [OfferedPhoto], picked: Set<Text>, is_picked: Bool) -> Set
   found
 }
 
-pub view PickBar(picked: picks, cursor: desk.desk) {
+pub view PickBar(picked: picks, asking: asking) {
   if picked.refusal is some(reason) {
     <div class="alert danger row">
       <span role="alert">{reason}</span>
@@ -101,7 +101,7 @@ pub view PickBar(picked: picks, cursor: desk.desk) {
         }
       </span>
       <button class="ghost small" on.click={picked.clear()}>"Unpick all"<Key letter="c"/></button>
-      <button class="small" on.click={cursor.ask(:drop_picked(picked.codes))}>
+      <button class="small" on.click={asking.ask(:drop_picked(picked.codes))}>
         "Drop {picked.codes.size.with_noun("photo", "photos")}"<Key letter="⇧d"/>
       </button>
     </div>
@@ -114,7 +114,7 @@ pub view DropPicked(
   photos: [OfferedPhoto],
   students: [Listed],
   picked: picks,
-  cursor: desk.desk,
+  on.done: Text,
   on.close,
 ) {
   live ids = last_chances(photos, Set.of(codes))
@@ -131,7 +131,7 @@ pub view DropPicked(
 
     picked.forget(Set.of(codes))
     on.close()
-    cursor.move_on(codes, "Dropped {codes.size.with_noun("photo", "photos")}.")
+    await on.done("Dropped {codes.size.with_noun("photo", "photos")}.")
   }
 
   <DropWaitingDialog

@@ -14,7 +14,9 @@ import ../../../src/spreads
 import ../name_chips
 import ../shell { Shell }
 import ../too_soon
-import ./desk
+import ./asking
+import ./changes
+import ./cursor
 import ./keys { Action, Key, KeysHelp }
 import ./offer_table { OfferTable }
 import ./photo_panel { PhotoPanel }
@@ -41,14 +43,11 @@ view ReviewScreen(
   live columns = offer_table.columns_for(@pile)
   live table = data_table.table(@lines, line => line.code, @columns, is_paged: false)
   live listed = @table.matching_rows().map(line => line.code)
-  live cursor = desk.desk(
-    @photos,
-    @listed,
-    "{@pile.name} {@student} {@table.shown_query.search}",
-    photo,
-    on.undone: show_undone(value),
-  )
+  live filters = "{@pile.name} {@student} {@table.shown_query.search}"
 
+  live cursor = cursor.cursor(@photos, @listed, @filters, photo)
+  live asking = asking.asking(on.begin: @changes.cancel_waiting_undo())
+  live changes = changes.changes(@cursor, @asking, on.undone: show_undone(value))
   live picked = picking.picks(@photos, @listed)
   live commands = keys.commands(@cursor.photo, @cursor.name)
     + keys.pick_commands(@cursor.photo, @pile, not @picked.codes.is_empty())
@@ -63,10 +62,12 @@ view ReviewScreen(
       :toggle_picked => if @cursor.photo is some(current) { @picked.toggle(current) }
       :pick_listed => @picked.pick_listed()
       :unpick_all => @picked.clear()
-      :drop_picked => @cursor.ask(:drop_picked(@picked.codes))
-      :undo => @cursor.undo()
-      :too_soon(key) => if @cursor.is_saving { too_soon.refuse("“{key.upper_ascii()}”") }
-      else => keys.act_on_photo(@cursor, chosen)
+      :drop_picked => @asking.ask(:drop_picked(@picked.codes))
+      :undo => @changes.undo()
+      :too_soon(key) => if @changes.saving is not :nothing {
+        too_soon.refuse("“{key.upper_ascii()}”")
+      }
+      else => keys.act_on_photo(@cursor, @asking, @changes, chosen)
     }
   }
 
@@ -76,7 +77,7 @@ view ReviewScreen(
 
   // Takes the keys that are meant for the desk, but wouldn't reach its element.
   fn overhear(key: KeyboardEvent) {
-    found: Action? = if @cursor.is_answered {
+    found: Action? = if @changes.saving is :answer {
       keys.after_answer(keys.event_for(key))
     } else if keys.is_beside_desk(key) {
       command_for(keys.event_for(key))
@@ -102,7 +103,7 @@ view ReviewScreen(
     toasts.show("Undone. “{move.occasion}” is back {whereabouts}.", kind: :success)
 
     // The reviewer has gone on without waiting for the answer, and their dialog needs the cursor.
-    if @cursor.question is not none { return }
+    if @asking.question is not none { return }
 
     @pile = its_pile
     if not @narrowed.any(it => it.code == move.code) { @student = "" }
@@ -151,9 +152,15 @@ view ReviewScreen(
           picked={@picked}
         />
       </tabs.Panel>
-      <PickBar picked={@picked} cursor={@cursor}/>
+      <PickBar picked={@picked} asking={@asking}/>
       if @cursor.photo is some(chosen) {
-        <PhotoPanel photo={chosen} cursor={@cursor} on.help={run(:help)}/>
+        <PhotoPanel
+          photo={chosen}
+          cursor={@cursor}
+          asking={@asking}
+          changes={@changes}
+          on.help={run(:help)}
+        />
       }
     </div>
     if not @students.is_empty() {
@@ -164,7 +171,8 @@ view ReviewScreen(
       />
     }
     <Questions
-      cursor={@cursor}
+      asking={@asking}
+      changes={@changes}
       picked={@picked}
       photos={@photos}
       students={@students}
