@@ -65,6 +65,22 @@ test "the keys work once each at every stop of Tab, apart from a text box"
   })
 }
 
+test "the help sheet lists just the keys that apply to the cursor's photo and name"
+    with scenarios, test_tabs {
+  play(() => {
+    (_, tab) = (roomy_book(), desk())
+    (before, first, last) = each(
+      ("", "U P S D A I", " X Shift X"),
+      ("u x", "Y F N P S D A I", " X Shift X Shift D C"),
+      ("g p", "U P S D B A I", ""),
+      ("j d enter g d", "U B A I", ""),
+    )
+    press_each(tab, "{before} ?".trim())
+    expect tab.texts(css("dialog kbd:not(:has(kbd))")).join(" ")
+      == "{first} Z J K L H G Q G P G D / Ctrl K ?{last}"
+  })
+}
+
 test "a dialog that's opened from the top bar has the keys until it's closed"
     with scenarios, test_tabs {
   play(() => {

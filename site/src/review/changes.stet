@@ -40,10 +40,6 @@ pub fn is_ticked(photo: OfferedPhoto) -> Bool {
   Server.placing.set_handed_in.pending_for(photo.code)?.is_handed_in else photo.is_handed_in
 }
 
-pub fn toggle_handed_in(photo: OfferedPhoto) {
-  Server.placing.set_handed_in(photo.code, not is_ticked(photo))
-}
-
 pub helper changes(cursor: cursor, asking: asking, on.undone: Move) {
   task start_with_nothing_to_undo { last_move.forget() }
 
@@ -75,6 +71,10 @@ pub helper changes(cursor: cursor, asking: asking, on.undone: Move) {
   pub fn add_student(photo_code: Str, student_id: Str) {
     asking.close()
     Server.matching.add_student(photo_code, student_id)
+  }
+
+  pub fn toggle_handed_in(photo: OfferedPhoto) {
+    Server.placing.set_handed_in(photo.code, not is_ticked(photo))
   }
 
   pub fn unmatch(photo_code: Text, matched: Name) {

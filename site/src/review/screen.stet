@@ -13,10 +13,10 @@ import ../../../src/roster { Listed }
 import ../../../src/spreads
 import ../name_chips
 import ../shell { Shell }
-import ../too_soon
 import ./asking
 import ./changes
 import ./cursor
+import ./keyboard
 import ./keys { Action, Key, KeysHelp }
 import ./offer_table { OfferTable }
 import ./photo_panel { PhotoPanel }
@@ -49,46 +49,36 @@ view ReviewScreen(
   live asking = asking.asking(on.begin: @changes.cancel_waiting_undo())
   live changes = changes.changes(@cursor, @asking, on.undone: show_undone(value))
   live picked = picking.picks(@photos, @listed)
-  live commands = keys.commands(@cursor.photo, @cursor.name)
-    + keys.pick_commands(@cursor.photo, @pile, not @picked.codes.is_empty())
-  var listener = shortcuts.Listener()
+  live commands = keys.commands(@cursor.photo, @cursor.name, @pile, not @picked.codes.is_empty())
+  live keyboard = keyboard.keyboard(@commands, @changes.saving, on.run: run(value))
   var opened: Action? = none
 
+  // Every command ends here, whether it came from a key or from the palette.
   fn run(chosen: Action) {
+    (current, named) = (copy @cursor.photo, copy @cursor.name)
     match chosen {
-      :show(wanted) => @pile = wanted
-      :search => Window.focus_match(".toolbar input", 0)
-      :palette | :help => @opened = chosen
-      :toggle_picked => if @cursor.photo is some(current) { @picked.toggle(current) }
+      :step_photo(by) => @cursor.step_photo(by)
+      :step_name(by) => @cursor.step_name(by)
+      :confirm(student_id) => if (current, named) is (some(it), some(name)) {
+        @changes.confirm(it.code, name.position, student_id)
+      }
+      :find => if (current, named) is (some(it), some(name)) { @asking.ask(:who_is(it.code, name)) }
+      :unmatch => if (current, named) is (some(it), some(name)) { @changes.unmatch(it.code, name) }
+      :add_student => if current is some(it) { @asking.ask(:who_else(it.code)) }
+      :place => if current is some(it) { @asking.ask(:which_spread(it)) }
+      :swap => if current is some(it) { @asking.ask(:which_photo(it)) }
+      :drop => if current is some(it) { @asking.ask(:drop(it)) }
+      :send_back => if current is some(it) { @changes.send_back(it) }
+      :undo => @changes.undo()
+      :toggle_handed_in => if current is some(it) { @changes.toggle_handed_in(it) }
+      :toggle_picked => if current is some(it) { @picked.toggle(it) }
       :pick_listed => @picked.pick_listed()
       :unpick_all => @picked.clear()
       :drop_picked => @asking.ask(:drop_picked(@picked.codes))
-      :undo => @changes.undo()
-      :too_soon(key) => if @changes.saving is not :nothing {
-        too_soon.refuse("“{key.upper_ascii()}”")
-      }
-      else => keys.act_on_photo(@cursor, @asking, @changes, chosen)
+      :show(wanted) => @pile = wanted
+      :search => Window.focus_match(".toolbar input", 0)
+      :palette | :help => @opened = chosen
     }
-  }
-
-  fn command_for(pressed: KeyEvent) -> Action? {
-    @listener.press(pressed, @commands + keys.arrows() + keys.held_up())
-  }
-
-  // Takes the keys that are meant for the desk, but wouldn't reach its element.
-  fn overhear(key: KeyboardEvent) {
-    found: Action? = if @changes.saving is :answer {
-      keys.after_answer(keys.event_for(key))
-    } else if keys.is_beside_desk(key) {
-      command_for(keys.event_for(key))
-    } else {
-      none
-    }
-
-    chosen = found else return
-    key.prevent_default()
-    key.stop_propagation()
-    run(chosen)
   }
 
   // Puts the cursor on the photo, and clears just what would hide it.
@@ -116,13 +106,8 @@ view ReviewScreen(
     id="desk"
     tabindex="-1"
     autofocus
-    on.mount={document.on_keydown(key => overhear(key), capture: true)}
-    on.keydown={
-      if event.in_text_field and event.key is "Enter" | "Escape" | "ArrowDown" {
-        return Window.focus("desk")
-      }
-      if command_for(event) is some(chosen) { run(chosen) }
-    }
+    on.mount={document.on_keydown(key => @keyboard.overhear(key), capture: true)}
+    on.keydown={@keyboard.hear(event)}
   >
     <title>"Review"</title>
     <h1 class="sr-only">"Review"</h1>
