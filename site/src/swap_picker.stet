@@ -47,17 +47,9 @@ pub view SwapPicker(photo: OfferedPhoto, on.done: Text, on.close) {
     @listed = @latest
   }
 
-  fn pick(choice: Choice) {
-    if choose.running and not choose.running_for(choice) {
-      return too_soon.refuse("Choosing “{choice.photo.occasion}”")
-    }
+  live choices = too_soon.one_at_a_time<Choice>(choice => await choose(choice))
 
-    choose(choice)
-  }
-
-  action choose(choice: Choice) {
-    skip if running for choice
-
+  fn choose(choice: Choice) {
     @refusal = none
     other = choice.photo
     {
@@ -123,7 +115,7 @@ pub view SwapPicker(photo: OfferedPhoto, on.done: Text, on.close) {
         @typed = value
         @listed = @latest else @listed
       }
-      on.pick={pick(value)}
+      on.pick={@choices.pick(value, value.photo.occasion)}
     >
       view heading(_choice, index) {
         if index == @first_trade { <h3>"Trade places with"</h3> }

@@ -43,17 +43,9 @@ pub view SpreadPicker(
 
   live has_full = search(spreads, photo, "").any(it => it.filled >= it.plan.slots)
 
-  fn pick(spread: Planned) {
-    if place.running and not place.running_for(spread) {
-      return too_soon.refuse("Choosing “{spread.plan.title}”")
-    }
+  live choices = too_soon.one_at_a_time<Planned>(spread => await place(spread))
 
-    place(spread)
-  }
-
-  action place(spread: Planned) {
-    skip if running for spread
-
+  fn place(spread: Planned) {
     await last_move.place(photo.code, photo.spread?.id, spread.id) catch error {
       @refusal = error.message
       _ = @refused.add(spread.id)
@@ -85,7 +77,7 @@ pub view SpreadPicker(
         @typed = value
         @found = search(spreads, photo, value)
       }
-      on.pick={pick(value)}
+      on.pick={@choices.pick(value, value.plan.title)}
     >
       view row(spread) {
         <b>{spread.plan.title}</b>
