@@ -9,8 +9,8 @@ import ../../src/placing { Spot }
 import ../../src/removing { Swap, Warning }
 import ../../src/swapping { Choice, PhotoTag, SwapQuestion }
 import ./last_move
+import ./swap_dialog { SwapDialog }
 import ./too_soon
-import ./warning_dialog { SwapDialog }
 
 fn fits(photo: PhotoTag, typed: Str) -> Bool {
   var parts: List<Text> = [photo.occasion]

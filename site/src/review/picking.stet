@@ -1,9 +1,10 @@
 // The waiting photos that have been picked, to be dropped in one step.
 import extra/data_table/selection
 import ../../../src/photos { OfferedPhoto }
+import ../../../src/removing { NamedStudent }
 import ../../../src/roster { Listed }
 import ../last_move
-import ../warning_dialog { DropWaitingDialog }
+import ../warning_parts { Answers, Frame, Losses }
 import ./asking { asking }
 import ./keys { Key }
 
@@ -118,7 +119,12 @@ pub view DropPicked(
   on.close,
 ) {
   live ids = last_chances(photos, Set.of(codes))
-  live hopeful = students.filter(it => @ids.has(it.entry.id)).sorted_by(it => it.name[..])
+  live hopeful = students.filter(it => @ids.has(it.entry.id))
+    .map(it => NamedStudent { id: it.entry.id, name: it.name, grade: it.entry.student.grade })
+    .sorted_by(it => it.name[..])
+
+  live counted = codes.size.with_noun("photo", "photos")
+  live them = if codes.size == 1 { "it" } else { "them" }
 
   fn drop() {
     await last_move.drop_waiting(codes) catch error {
@@ -131,13 +137,17 @@ pub view DropPicked(
 
     picked.forget(Set.of(codes))
     on.close()
-    await on.done("Dropped {codes.size.with_noun("photo", "photos")}.")
+    await on.done("Dropped {@counted}.")
   }
 
-  <DropWaitingDialog
-    count={codes.size}
-    hopeful={@hopeful}
-    on.accept={await drop()}
-    on.close={on.close()}
-  />
+  <Frame title="Drop {@counted}?" on.close={on.close()}>
+    <Losses lost={@hopeful} stake={:chance}/>
+    <Answers
+      is_harmless={@hopeful.is_empty()}
+      decline="Keep {@them}"
+      accept="Drop {@them}"
+      on.accept={await drop()}
+      on.close={on.close()}
+    />
+  </Frame>
 }
