@@ -4,8 +4,8 @@ import server/backend { Staff }
 import ./access
 import ./book { Photo }
 import ./counting
+import ./moves { Move }
 import ./namesakes
-import ./placing { Move }
 import ./roles { Role }
 import ./rows { Match, Review, Student }
 import ./state { State }
@@ -87,7 +87,7 @@ spec fn Swap.is_as_seen(self, db: State) -> Bool {
 
 // Those two photos have moved, and nothing else has changed but the record of the warning.
 spec fn Swap.is_made(self, before: State, after: State) -> Bool {
-  placing.are_exchanged(@incoming, @outgoing, before, after)
+  moves.are_exchanged(@incoming, @outgoing, before, after)
     and identical(after, State { ..before, reviews: after.reviews, heeded: after.heeded })
 }
 
@@ -159,7 +159,7 @@ export mutation remove(
 
   claim if succeeds {
     match removal {
-      :drop(code) | :take_back(code) => placing.tells_move(result, code, old db, db, staff)
+      :drop(code) | :take_back(code) => moves.tells_move(result, code, old db, db, staff)
       else => result is none
     }
   }
@@ -194,7 +194,7 @@ export mutation remove(
   }
 
   db.heeded.record(seen.value.lost.map(student => student.id))
-  placing.move_since(db, try moving)
+  moves.move_since(db, try moving)
 }
 
 // This goes by ids, so correcting a student's name or grade doesn't stop a swap.
@@ -291,7 +291,7 @@ fn change(edit db: State, staff: Staff, removal: Removal) {
     :unmatch(code, position, student_id) => unmatch(edit db, code, position, student_id)
     :cut(spread_id) => cut(edit db, staff, spread_id)
     :swap(swap) => swap_photos(edit db, staff, swap)
-    :undo(move) => placing.undo(edit db, staff, move)
+    :undo(move) => moves.undo(edit db, staff, move)
   }
 }
 
@@ -302,9 +302,9 @@ fn take_back(edit db: State, staff: Staff, code: Str) {
 }
 
 fn swap_photos(edit db: State, staff: Staff, swap: Swap) {
-  placing.check_place(db, staff, swap.incoming, :queue)
-  placing.check_place(db, staff, swap.outgoing, :spread(swap.spread_id))
-  placing.exchange(edit db, swap.incoming, swap.outgoing)
+  moves.check_place(db, staff, swap.incoming, :queue)
+  moves.check_place(db, staff, swap.outgoing, :spread(swap.spread_id))
+  moves.exchange(edit db, swap.incoming, swap.outgoing)
 }
 
 fn unmatch(edit db: State, code: Str, position: Int, student_id: Text?) {

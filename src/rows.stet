@@ -42,6 +42,11 @@ pub data Spread { title: Title, page: LeftPage, slots: Slots }
 // Where a photo is. A spread is given by its id.
 pub type Place = queue | spread(Text) | dropped
 
+// Returns where a photo is that was seen on this spread, or with none, in the queue.
+pub fn Place.of(spread_id: Text?) -> Place {
+  if spread_id is some(id) { :spread(id) } else { :queue }
+}
+
 // What the staff have done with an offer. One that they haven't touched has these defaults.
 // `moves` tells a photo that has stayed where it was put from one that has left and come back.
 pub data Review { place: Place = :queue, is_handed_in: Bool = false, moves: Int = 0 }

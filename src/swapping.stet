@@ -3,9 +3,10 @@
 import server/backend { Staff }
 import ./access
 import ./book { Photo }
+import ./moves
 import ./photos { SpreadTag }
-import ./placing
 import ./removing { NamedStudent, Swap, Warning }
+import ./rows { Place }
 import ./state { State }
 import ./survey { Survey }
 import ./weighing
@@ -19,7 +20,7 @@ pub data Choice { photo: PhotoTag, effect: Effect }
 // Returns a photo's swaps, and then its trades. `from` is the spread that the editor saw it on, or
 // none if they saw it in the queue.
 export query choices(staff: Staff, db: State, code: Text, from: Text?) -> List<Choice> {
-  placing.check_place(db, staff, code, if from is some(id) { :spread(id) } else { :queue })
+  moves.check_place(db, staff, code, Place.of(from))
   (survey, photo) = (Survey(access.book(db, staff)), access.photo(db, staff, code))
   swaps = weighing.swaps_for(survey, photo).map(it => Choice {
     photo: tag(survey, it.other),

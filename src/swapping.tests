@@ -13,6 +13,7 @@ import ./sample { with_sample }
 import ./spreads
 import ./roster
 import ./families
+import ./placing
 
 // Returns each choice in a few words, as in "C 0 Dara Okafor" or "A trade".
 fn LetteredBook.list_for(self, occasion: Str) -> List<Text> {

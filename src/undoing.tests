@@ -1,4 +1,4 @@
-// Undoing a move, which placing.stet and removing.stet share.
+// Undoing a move, from the record in moves.stet to the Z key.
 import calls { Seen }
 import tasks
 import test_tabs { BrowserTab, css }
@@ -9,9 +9,10 @@ import ./example_books { LetteredBook, layout, missing, photo_called, roomy_book
 import ./families { offered }
 import ./main { play }
 import ./matching { counts }
+import ./moves { Move }
 import ./people { invited }
 import ./photos { OfferedPhoto, occasions_in }
-import ./placing { Move }
+import ./placing
 import ./removing { Removal, remove_as_warned }
 import ./roster
 import ./sample { with_sample }

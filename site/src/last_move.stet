@@ -1,7 +1,8 @@
 // The last move that this tab has made. Each call that moves a photo goes through here, so that Z
 // can't undo an earlier move by mistake.
 import calls { CallError, Seen }
-import ../../src/placing { Move, Spot }
+import ../../src/moves { Move }
+import ../../src/placing { Spot }
 import ../../src/removing { Removal, Warning }
 
 pub var kept: Move? = none

@@ -1,7 +1,7 @@
 // The question that the desk has open, if any. questions.stet draws its dialog.
 import widgets/toasts
+import ../../../src/moves { Move }
 import ../../../src/photos { Name, OfferedPhoto }
-import ../../../src/placing { Move }
 import ../../../src/removing { Removal }
 
 // It keeps the photo as it was seen, so it can't drift to another.

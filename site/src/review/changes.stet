@@ -1,8 +1,9 @@
 // The changes that the reviewer makes at the desk, and whether any is still being saved.
 import widgets/toasts
 import ../../../src/matching
+import ../../../src/moves { Move }
 import ../../../src/photos { Name, OfferedPhoto }
-import ../../../src/placing { Move }
+import ../../../src/placing
 import ../../../src/removing { Removal }
 import ../last_move
 import ./asking { Question, asking }

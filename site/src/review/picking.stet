@@ -119,7 +119,8 @@ pub view DropPicked(
   on.close,
 ) {
   live ids = last_chances(photos, Set.of(codes))
-  live hopeful = students.filter(it => @ids.has(it.entry.id))
+  live hopeful = students
+    .filter(it => @ids.has(it.entry.id))
     .map(it => NamedStudent { id: it.entry.id, name: it.name, grade: it.entry.student.grade })
     .sorted_by(it => it.name[..])
 

@@ -7,8 +7,8 @@ import widgets/shortcuts
 import widgets/tabs
 import widgets/toasts
 import ../../../src/account
+import ../../../src/moves { Move }
 import ../../../src/photos { OfferedPhoto, Pile }
-import ../../../src/placing { Move }
 import ../../../src/roster { Listed }
 import ../../../src/spreads
 import ../name_chips
