@@ -25,15 +25,21 @@ pub fn appearances(photos: [Photo]) -> Map<Text, Int> {
   counts
 }
 
-// Returns the ids of the students who are in the book `before` some change, and not `after` it.
-pub fn who_is_lost(before: [Photo], after: [Photo]) -> List<Text> {
-  claim result.all_distinct(id => id)
+// The ids of the students who leave the book in some change, and of those who come into it.
+pub data Difference { lost: List<Text>, gained: List<Text> }
+
+pub fn difference(before: [Photo], after: [Photo]) -> Difference {
+  claim result.lost.all_distinct(id => id) and result.gained.all_distinct(id => id)
   claim every id: Text {
-    result.has(id)
-      == (before.any(photo => appears_in(photo, id))
-        and not after.any(photo => appears_in(photo, id)))
+    was_in = before.any(photo => appears_in(photo, id))
+    is_in = after.any(photo => appears_in(photo, id))
+    result.lost.has(id) == (was_in and not is_in)
+      and result.gained.has(id) == (is_in and not was_in)
   }
 
-  remaining = appearances(after)
-  appearances(before).keys().filter(id => not remaining.has(id))
+  (earlier, later) = (appearances(before), appearances(after))
+  Difference {
+    lost: earlier.keys().filter(id => not later.has(id)),
+    gained: later.keys().filter(id => not earlier.has(id)),
+  }
 }

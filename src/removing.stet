@@ -1,13 +1,14 @@
-// The changes that can take a student out of the book, and the warning that comes before each.
+// A removal is any change that could take a student out of the book, even a swap or an undo, which
+// can bring students in too. Each is asked about by `warning`, and then made by `remove`.
 import calls { Seen }
 import server/backend { Staff }
 import ./access
 import ./book { Photo }
-import ./counting
+import ./counting { Difference }
 import ./moves { Move }
-import ./namesakes
+import ./named_students { NamedStudent, are_same, by_name }
 import ./roles { Role }
-import ./rows { Match, Review, Student }
+import ./rows { Match }
 import ./state { State }
 
 // The incoming photo was seen in the queue, and the outgoing one on the spread.
@@ -23,11 +24,11 @@ pub type Removal =
   | swap(Swap)
   | undo(Move)
 
-pub data NamedStudent { key id: Text, name: Text, grade: Int }
-
 // `unplaced` has the codes of the photos that would come off a spread. Only a swap or an undo has
 // gains.
 pub data Warning { lost: List<NamedStudent>, unplaced: List<Text>, gained: List<NamedStudent> = [] }
+
+// ## What the claims mean
 
 // Whether the student would then appear in this photo. It shares no code with what it checks.
 spec fn would_show(db: State, removal: Removal, code: Text, student_id: Text) -> Bool {
@@ -103,6 +104,8 @@ spec fn is_possible(db: State, staff: Staff, removal: Removal) -> Bool {
     :undo(move) => move.can_be_undone(db, staff)
   }
 }
+
+// ## Asking, and going ahead
 
 // This makes the very change that `remove` would, on a copy, so the two can't disagree.
 export query warning(staff: Staff, db: State, removal: Removal) -> Warning {
@@ -208,26 +211,6 @@ fn check_same_students(seen: Warning, effect: Warning) {
   }
 }
 
-fn are_same(seen: [NamedStudent], current: [NamedStudent]) -> Bool {
-  claim result
-    == (seen.all_distinct(it => it.id) and every id: Text {
-      seen.any(it => it.id == id) == current.any(it => it.id == id)
-    })
-
-  var unseen = Set.of(current.map(it => it.id))
-  for done, student in seen {
-    invariant seen[..done].all_distinct(it => it.id)
-    invariant every id: Text {
-      Int(unseen.has(id)) + Int(seen[..done].any(it => it.id == id))
-        == Int(current.any(it => it.id == id))
-    }
-
-    if not unseen.swap_remove(student.id) { return false }
-  }
-
-  unseen.is_empty()
-}
-
 fn carry_out(edit db: State, staff: Staff, removal: Removal) -> Warning {
   claim succeeds or not is_possible(old db, staff, removal)
   claim if succeeds {
@@ -247,30 +230,17 @@ fn carry_out(edit db: State, staff: Staff, removal: Removal) -> Warning {
   before = access.book(db, staff)
   change(edit db, staff, removal)
   after = access.book(db, staff)
-  ids = counting.who_is_lost(before.photos, after.photos)
-  prove every id: Text { ids.has(id) == would_lose(old db, removal, id) }
-  gained = counting.who_is_lost(after.photos, before.photos)  // Undoing it would lose these.
+  Difference { lost, gained } = counting.difference(before.photos, after.photos)
+  prove every id: Text { lost.has(id) == would_lose(old db, removal, id) }
   still_placed = Set.of(after.placed_codes())
   Warning {
-    lost: by_name(ids, before.students),
+    lost: by_name(lost, before.students),
     unplaced: before.placed_codes().filter(code => not still_placed.has(code)),
     gained: by_name(gained, before.students),
   }
 }
 
-pub fn by_name(ids: [Text], students: Map<Text, Student>) -> List<NamedStudent> {
-  claim every id: Text { result.any(it => it.id == id) == ids.has(id) }
-  claim if ids.all_distinct(id => id) { result.all_distinct(it => it.id) }
-  claim every it in result {
-    students.get(it.id) is some(student)
-      and it.name == namesakes.shown_name(student, students.values())
-      and it.grade == student.grade
-  }
-
-  names = namesakes.shown_names(students)
-  lost = ids.map(id => NamedStudent { id, name: names[id], grade: students[id].grade })
-  lost.sorted_by(student => (student.name[..], student.id[..]))
-}
+// ## The removals themselves
 
 fn change(edit db: State, staff: Staff, removal: Removal) {
   claim succeeds or not is_possible(old db, staff, removal)

@@ -4,8 +4,9 @@ import server/backend { Staff }
 import ./access
 import ./book { Photo }
 import ./moves
+import ./named_students { NamedStudent }
 import ./photos { SpreadTag }
-import ./removing { NamedStudent, Swap, Warning }
+import ./removing { Swap, Warning }
 import ./rows { Place }
 import ./state { State }
 import ./survey { Survey }
@@ -54,7 +55,7 @@ export query question(staff: Staff, db: State, swap: Swap) -> SwapQuestion {
     incoming: tag(survey, incoming),
     outgoing: tag(survey, outgoing),
     warning,
-    unconfirmed: removing.by_name(
+    unconfirmed: named_students.by_name(
       weighing.unconfirmed(survey, incoming, outgoing),
       survey.book.students,
     ),

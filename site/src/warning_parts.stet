@@ -2,7 +2,7 @@
 import icons { Icon }
 import widgets/dialog
 import ../../share/words
-import ../../src/removing { NamedStudent }
+import ../../src/named_students { NamedStudent }
 
 pub view Frame(title: Str, children: view(), on.close) {
   <dialog.AlertDialog class="warning-dialog" aria-label={title} on.close={on.close()}>

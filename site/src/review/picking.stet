@@ -1,7 +1,7 @@
 // The waiting photos that have been picked, to be dropped in one step.
 import extra/data_table/selection
+import ../../../src/named_students { NamedStudent }
 import ../../../src/photos { OfferedPhoto }
-import ../../../src/removing { NamedStudent }
 import ../../../src/roster { Listed }
 import ../last_move
 import ../warning_parts { Answers, Frame, Losses }
