@@ -56,7 +56,8 @@ pub spec fn describes(
     }
 }
 
-// Ties are settled as README.md says.
+// The queue's whole order, as README.md gives it. That more missing students always come first is
+// also claimed by `photos.list`, which doesn't go by this.
 spec fn may_precede(first: Prospect, second: Prospect) -> Bool {
   if first.brings_in.size != second.brings_in.size {
     first.brings_in.size > second.brings_in.size
@@ -71,7 +72,6 @@ spec fn may_precede(first: Prospect, second: Prospect) -> Bool {
 
 // Returns the photos that are waiting, with the most useful first.
 pub fn of(photos: [Photo], guesses: Guesses, counts: Map<Text, Int>) -> List<Prospect> {
-  claim every i in 1..result.size { result[i - 1].brings_in.size >= result[i].brings_in.size }
   claim every i in 1..result.size { may_precede(result[i - 1], result[i]) }
 
   // No family's offer is lost from the queue, or is in it twice.
@@ -208,7 +208,6 @@ fn chances_by_student(prospects: [Prospect]) -> Map<Text, Int> {
 
 fn ranked(prospects: [Prospect]) -> List<Prospect> {
   claim is_permutation(result, prospects)
-  claim every i in 1..result.size { result[i - 1].brings_in.size >= result[i].brings_in.size }
   claim every i in 1..result.size { may_precede(result[i - 1], result[i]) }
 
   prospects.sorted_by(

@@ -126,6 +126,16 @@ export mutation remove(
   removal: Removal,
   seen: Seen<Warning>,
 ) -> Move? {
+  // However the removal is done, nobody leaves the book or comes into it whom the person wasn't
+  // shown, and all of those who were shown do.
+  claim if succeeds {
+    every id: Text {
+      seen.value.gains(id) == (db.is_in_book(id) and not old db.is_in_book(id))
+        and seen.value.names(id) == (old db.is_in_book(id) and not db.is_in_book(id))
+    }
+  }
+
+  // It goes ahead if the warning is still the one that was seen, and does just what it's meant to.
   claim if warning(staff, old db, removal) returns shown and seen.value == shown { succeeds }
   claim if succeeds {
     seen.value.is_right(old db, removal) and is_done(removal, old db, db)
@@ -135,13 +145,6 @@ export mutation remove(
   claim if succeeds {
     every id: Text {
       db.heeded.has_just_named(id, since: old db.heeded) == seen.value.names(id)
-    }
-  }
-
-  // However the removal is done, nobody leaves the book whom the person wasn't shown.
-  claim if succeeds {
-    every id: Text {
-      db.is_in_book(id) or seen.value.names(id) or not old db.is_in_book(id)
     }
   }
 
@@ -160,18 +163,11 @@ export mutation remove(
     move.can_be_undone(old db, staff) and move.is_undone(old db, db)
   }
 
+  // The page is told of the move that Z would undo.
   claim if succeeds {
     match removal {
       :drop(code) | :take_back(code) => moves.tells_move(result, code, old db, db, staff)
       else => result is none
-    }
-  }
-
-  // Just those whom the person was shown come into the book, or leave it.
-  claim if succeeds {
-    every id: Text {
-      seen.value.gains(id) == (db.is_in_book(id) and not old db.is_in_book(id))
-        and seen.value.names(id) == (old db.is_in_book(id) and not db.is_in_book(id))
     }
   }
 
