@@ -1,6 +1,5 @@
 // Finds a student's exact first and last name among other words, as in "Back row: Jane Doe".
-import text_search
-import unicode
+import ./name_words { exact_words }
 import ./rows { Student }
 
 // `students` has the positions of those who have each name, and `longest` counts a name's words.
@@ -30,29 +29,3 @@ pub fn FullNames.find_in(self, typed: Str) -> Set<Int> {
 
   found
 }
-
-// Returns the runs of letters and digits, with no capitals or accents. A word loses its apostrophes
-// unless it ends in "'s", so that "Doe's" is neither "Doe" nor "Does".
-fn exact_words(text: Str) -> List<Text> {
-  var plain = ""
-  for character in text_search.fold(text).chars {
-    if character is '\'' | '’' | '‘' | 'ʼ' | '`' | '´' {
-      plain.add("'")
-    } else {
-      plain.push_char(
-        if unicode.is_word_char(character) and character != '_' { character } else { ' ' }
-      )
-    }
-  }
-
-  var words = List<Text>()
-  for run in plain.split(' ') {
-    word = unicode.trim_where(run, character => character == '\'')
-    if word.is_empty() { continue }
-    words.push(if word.ends_with("'s") { Text(word) } else { word.replace("'", "") })
-  }
-
-  words
-}
-
-expect exact_words("1.José O’Neil-Díaz's ‘Mom’") == ["1", "jose", "oneil", "diaz's", "mom"]

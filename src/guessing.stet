@@ -2,7 +2,8 @@
 // one of them confirms it.
 import ./book { Book }
 import ./full_names { FullNames }
-import ./likeness { Likeness, Word, words_of }
+import ./likeness { Likeness, Word }
+import ./name_words { is_possessive, words_of }
 import ./nicknames
 
 // `among_words` is for a student whose full name was typed along with other words, and `partial`
@@ -31,6 +32,11 @@ const descriptions = Set.of(
 
 // The students, by position, who have a word in their first name or nickname, or their last name.
 data Entry { word: Word, given: List<Int> = [], family: List<Int> = [] }
+
+// The words of a typed name that a guess goes by, in their order. A student has to fit all that are
+// `needed`. `scored` also has those that seem to be filler, but are in a name on the roster. Such a
+// word counts only for a student who has it, as Son Tran and Mai Her do.
+data Reading { needed: List<Text>, scored: List<Text> }
 
 // How well one typed word fits one student.
 data Hit { likeness: Likeness, is_given: Bool }
@@ -98,44 +104,62 @@ pub fn Guesser.guesses(edit self, typed: Str) -> List<Guess> {
   found
 }
 
+// There are three kinds of guess. A later kind only replaces a fit that's partial.
 fn Guesser.fits(edit self, typed: Str) -> List<Fit> {
-  all_words = words_of(typed)
-  var words = all_words.filter(word => not filler.has(word)), said = without_relations(all_words)
+  words = words_of(typed)
+  reading = @read(words, is_possessive(typed))
+  var fits = @fits_word_by_word(reading)
+  @add_earlier_matches(edit fits, words, reading)
+  @add_names_among_words(edit fits, typed)
+  fits.values()
+}
+
+fn Guesser.read(self, words: [Text], has_possessive: Bool) -> Reading {
+  var needed = words.filter(word => not filler.has(word)), scored = without_relations(words)
 
   // Without its filler, "Dan's friend" would be Dan.
-  is_possessive = typed.contains("'s ") or typed.contains("’s ")
-  if words.is_empty() or is_possessive { (words, said) = (copy all_words, copy all_words) }
+  if needed.is_empty() or has_possessive { (needed, scored) = (words.list(), words.list()) }
 
   // This limits the work. A long name's ends say the most.
-  if words.size > 4 { words.remove_range(2, words.size - 2) }
-  said.retain(word => words.has(word) or @entries.has(word))
-  for word in said { @look_up(word) }
+  if needed.size > 4 { needed.remove_range(2, needed.size - 2) }
+  scored.retain(word => needed.has(word) or @entries.has(word))
+  Reading { needed, scored }
+}
+
+// Returns a fit for each student whose name is like any of the needed words, by their position.
+fn Guesser.fits_word_by_word(edit self, reading: Reading) -> Map<Int, Fit> {
+  for word in reading.scored { @look_up(word) }
 
   var fits = Map<Int, Fit>()
-  for word in words {
+  for word in reading.needed {
     for student, _ in @hits[word] {
-      if not fits.has(student) { fits[student] = @fit(student, said, words) }
+      if not fits.has(student) { fits[student] = @fit(student, reading) }
     }
   }
 
-  // An earlier match is worth a nickname. So it teaches "Bubba", but doesn't settle "Maya".
-  for student in @confirmed.get(all_words) else Set() {
+  fits
+}
+
+// An earlier match is worth a nickname. So it teaches "Bubba", but doesn't settle "Maya".
+fn Guesser.add_earlier_matches(
+  self,
+  edit fits: Map<Int, Fit>,
+  words: List<Text>,
+  reading: Reading,
+) {
+  points = Likeness.nickname.points * reading.needed.size
+  for student in @confirmed.get(words) else Set() {
     if fits.get(student) is some(fit) and fit.reason is not :partial { continue }
-    fits[student] = Fit {
-      student,
-      points: Likeness.nickname.points * words.size,
-      reason: :matched_before,
-    }
+    fits[student] = Fit { student, points, reason: :matched_before }
   }
+}
 
-  // With no better fit, everyone whose full name is in it ties.
-  if fits.all((_, fit) => fit.reason is :partial) {
-    for student in @full_names.find_in(typed) {
-      fits[student] = Fit { student, points: 0, reason: :among_words }
-    }
+// With no better fit, everyone whose full name is in the text ties.
+fn Guesser.add_names_among_words(self, edit fits: Map<Int, Fit>, typed: Str) {
+  if fits.any((_, fit) => fit.reason is not :partial) { return }
+  for student in @full_names.find_in(typed) {
+    fits[student] = Fit { student, points: 0, reason: :among_words }
   }
-
-  fits.values()
 }
 
 // Leaves out a pair such as "my son", in which neither word is a name.
@@ -155,9 +179,9 @@ fn without_relations(words: [Text]) -> List<Text> {
 fn Guesser.look_up(edit self, typed: Str) {
   if @hits.has(typed) { return }
   var hits = Map<Int, Hit>()
-  (word, full_names) = (Word(typed), nicknames.full_names(typed))
+  (word, long_forms) = (Word(typed), nicknames.long_forms(typed))
   for _, entry in @entries {
-    found = likeness.compare(word, full_names, entry.word) else continue
+    found = likeness.compare(word, long_forms, entry.word) else continue
     for student in entry.given {
       keep_closer(edit hits, student, Hit { likeness: found, is_given: true })
     }
@@ -175,13 +199,12 @@ fn keep_closer(edit hits: Map<Int, Hit>, student: Int, hit: Hit) {
   if hit.likeness.points > (hits.get(student)?.likeness.points else 0) { hits[student] = hit }
 }
 
-// A word that isn't `needed` counts only for a student who has it, as Son Tran and Mai Her do.
-fn Guesser.fit(self, student: Int, words: [Text], needed: [Text]) -> Fit {
+fn Guesser.fit(self, student: Int, reading: Reading) -> Fit {
   var points = 0, reason = Reason.same, is_first = true
   (first, last) = @initials[student]
-  for word in words {
+  for word in reading.scored {
     found = @hits[word].get(student)
-    if found?.likeness != some(:same) and not needed.has(word) { continue }
+    if found?.likeness != some(:same) and not reading.needed.has(word) { continue }
     if found is some(hit) {
       // A name usually starts with the first name, so "Jordan" is likelier that than a last name.
       points += hit.likeness.points + (if hit.is_given == is_first { 1 } else { 0 })

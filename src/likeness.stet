@@ -1,5 +1,4 @@
 // How closely a word that a family typed resembles a word on the roster.
-import text_search
 
 // The closest comes first.
 pub table Likeness | points: Int {
@@ -19,25 +18,10 @@ pub fn Word.new(text: Str) -> Word {
   Word { text, letters }
 }
 
-// Returns a name's words with no capitals, accents or punctuation. "O'Neil" is one word, and
-// "Diaz-Park" is two.
-pub fn words_of(name: Str) -> List<Text> {
-  var plain = ""
-  for character in text_search.fold(name).chars {
-    match character {
-      '\'' | '’' => {}
-      '-' | '.' | ',' | '(' | ')' | '"' | '“' | '”' | '?' | '!' | '/' | '\t' => plain.add(" ")
-      else => plain.push_char(character)
-    }
-  }
-
-  plain.split(' ').list().filter(word => not word.is_empty()).map(word => Text(word))
-}
-
-// `full_names` are those that `typed` is a nickname for.
-pub fn compare(typed: Word, full_names: [Text], known: Word) -> Likeness? {
+// `long_forms` are the names that `typed` is a nickname for.
+pub fn compare(typed: Word, long_forms: [Text], known: Word) -> Likeness? {
   if typed.text == known.text { return :same }
-  if full_names.has(known.text) { return :nickname }
+  if long_forms.has(known.text) { return :nickname }
   if typed.text.size >= 3 and known.text.starts_with(typed.text) { return :shortened }
 
   // One slip would turn many short names into another, so a longer word is allowed more.
@@ -69,8 +53,6 @@ fn count_slips(first: [u8], second: [u8]) -> Int {
   grid[grid.size - 1]
 }
 
-expect words_of(" José  O'Neil-Díaz (Jr.)") == ["jose", "oneil", "diaz", "jr"]
-expect words_of("King, Jr.") == ["king", "jr"]
 expect count_slips("kitten", "sitting") == 3 and count_slips("", "bo") == 2
 expect count_slips("micheal", "michael") == 1 and count_slips("kaitlyn", "caitlin") == 2
 

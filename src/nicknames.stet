@@ -76,6 +76,6 @@ fn read_list() -> Map<Text, List<Text>> {
 }
 
 // Returns the names that a lower-case word may be short for.
-pub fn full_names(nickname: Str) -> List<Text> { names_by_nickname.get(nickname) else [] }
+pub fn long_forms(nickname: Str) -> List<Text> { names_by_nickname.get(nickname) else [] }
 
-expect full_names("teddy") == ["edward", "theodore"] and full_names("edward").is_empty()
+expect long_forms("teddy") == ["edward", "theodore"] and long_forms("edward").is_empty()
