@@ -1,7 +1,8 @@
 import calls { Edit, Seen }
 import test_tabs { css, open_tab }
 import server/scenarios { TestClient }
-import ./account { as_adviser }
+import ./account { as_adviser, sign_in_by_form }
+import ./at_desk { chosen, press_each }
 import ./families { Notice }
 import ./main { play }
 import ./photos { occasions_in }
@@ -22,6 +23,21 @@ test "the sample is loaded once, and leaves work to do" with scenarios {
     expect everyone.size == 60 and everyone.count(student => student.count == 0) == 30
     expect occasions_in(adviser, :placed).size == 14 and occasions_in(adviser, :queue).size == 24
     expect with_sample() fails e and e.kind is :invalid
+  })
+}
+
+test "the example in README.md goes as it says" with scenarios, test_tabs {
+  play(() => {
+    tab = open_tab("/")
+    tab.click("Yearbook staff")
+    sign_in_by_form(tab, "admin", "a-password")
+    tab.click("Load the sample school")
+    expect tab.is_visible("30 of 60 still missing") and chosen(tab) == "Planting the garden beds"
+    press_each(tab, "y y y")
+    expect tab.texts(css(".confirmed b")) == ["Esperanza Molina", "Rosa Delgado", "Caitlin O'Neil"]
+    press_each(tab, "p enter")
+    expect tab.is_visible("“Planting the garden beds” is on First days.")
+    expect tab.is_visible("27 of 60 still missing")
   })
 }
 
