@@ -4,8 +4,7 @@
 //   forgive a slip, so any other mark can stay in its word, and count as a misspelling.
 // - `exact_words` takes the accents ` and ´ as well, since it's for a search that forgives no slip.
 // - `is_possessive` takes only ' and ’. It looks for the "'s" that `words_of` drops, so it reads
-//   the name as it was typed, with no `fold`. README.md's limits have poor guesses that come of
-//   that.
+//   the name as it was typed, with no `fold`. Some poor guesses in README.md come of that.
 //
 // Having them agree would change some guesses.
 import text_search

@@ -116,6 +116,7 @@ pub fn commands(
   (name.map(suggestion_commands) else []) + applying.map(it => it.command)
 }
 
+// Whether this is the action's key, even if it doesn't apply now.
 pub fn is_for(action: Action, pressed: Keys) -> Bool {
   entries.any(it => it.command.id == action and it.command.keys == pressed)
 }
